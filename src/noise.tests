@@ -1,0 +1,21 @@
+import ../tests/statistics { expect_covariance, expect_normal }
+
+fn across_seeds(tick: Int, position: Size, first_seed: Int = 0) -> List<F64> {
+  List.filled_by(10_000, i => normals(u64(first_seed + i), tick, 2)[position])
+}
+
+test "the numbers are standard normal, across seeds and across ticks" {
+  expect_normal(across_seeds(each(0, -1, Int.max_value()), each(0, 1)), 0.0, 1.0)
+  expect_normal(List.filled_by(10_000, tick => normals(0, tick, 1)[0]), 0.0, 1.0)
+}
+
+test "other positions, ticks and seeds get unrelated numbers" {
+  numbers = across_seeds(0, 0)
+  expect_covariance(numbers, across_seeds(0, 1), 0.0)
+  expect_covariance(numbers, across_seeds(each(1, 1 << 62, Int.min_value()), 0), 0.0)
+  expect_covariance(numbers, across_seeds(each(-1, 0, 1), 0, first_seed: 1), 0.0)
+}
+
+test "every number is within 8.6 of zero" (seed: u64, tick: Int) {
+  expect normals(seed, tick, 3).all(number => number.abs() <= 8.6)
+}
