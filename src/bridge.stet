@@ -1,0 +1,38 @@
+// Fills in the path between two known points by random midpoint splits.
+//
+// Given its two ends, a piece of Brownian motion is a Brownian bridge, whatever the drift is and
+// whatever happens outside it. So a split needs only the piece's ends and its midpoint's noise.
+import ./noise
+
+// Every channel's value at one tick.
+pub data Point { tick: Int, values: List<F64> }
+
+// A span may cover every Int, so a distance needs all 64 bits.
+pub fn distance(from: Int, to: Int) -> u64 {
+  require from <= to
+
+  u64(i128(to) - i128(from))
+}
+
+// Rounds down.
+pub fn middle(from: Int, to: Int) -> Int { from + Int(distance(from, to) / 2) }
+
+// The source of a path's random motion.
+pub data Motion { seed: u64, volatilities: List<F64> }
+
+// Returns the point in the middle of a piece that has at least one tick inside it.
+pub fn Motion.split(self, left: Point, right: Point) -> Point {
+  tick = middle(left.tick, right.tick)
+
+  // The share is a little under a half if the piece's length is odd.
+  share = F64(distance(left.tick, tick)) / F64(distance(left.tick, right.tick))
+  deviation = (share * F64(distance(tick, right.tick))).sqrt()
+
+  normals = noise.normals(@seed, tick, @volatilities.size)
+  values = List.filled_by(@volatilities.size, channel => {
+    expected = left.values[channel] + share * (right.values[channel] - left.values[channel])
+    expected + deviation * @volatilities[channel] * normals[channel]
+  })
+
+  Point { tick, values }
+}

@@ -1,0 +1,54 @@
+// The path has the distribution of Brownian motion, at every zoom.
+import brownian { Channel, RandomPath, Settings }
+import ./statistics { expect_covariance, expect_normal }
+
+// Returns one increment of the paths of many seeds.
+fn increments(settings: Settings, from: Int, to: Int, channel: Int = 0) -> List<F64> {
+  List.filled_by(2000, seed => {
+    path = RandomPath.new(Settings { ..settings, seed: u64(seed) })
+    path.increment(from, to, channel)
+  })
+}
+
+test "every increment of a short, odd span has the right distribution" {
+  settings = Settings {
+    seed: 0,
+    start: -2,
+    end: 3,
+    channels: [Channel { drift: 0.5, volatility: 2.0 }],
+  }
+
+  from = each(-2..3)
+  for to in from + 1..=3 {
+    expect_normal(increments(settings, from, to), 0.5 * F64(to - from), 4.0 * F64(to - from))
+  }
+}
+
+test "increments are right and independent at every zoom of the widest span" {
+  settings = Settings { seed: 0, start: Int.min_value(), end: Int.max_value() }
+  length = each(1, 1000, 3 << 60)
+  before = increments(settings, 12_345 - length, 12_345)
+  expect_normal(before, 0.0, F64(length))
+  expect_covariance(before, increments(settings, 12_345, 12_345 + length), 0.0)
+}
+
+test "the steps of a single path are normal and independent" {
+  path = RandomPath.new(Settings { seed: 1, end: 5001, channels: [Channel { drift: -1.0 }] })
+  steps = List.filled_by(5001, tick => path.increment(tick, tick + 1))
+  expect_normal(steps, -1.0, 1.0)
+  for lag in [1, 2, 3, 64] {
+    expect_covariance(steps[lag..], steps[..steps.size - lag], 0.0)
+  }
+}
+
+test "channels are independent, and each has its own drift and volatility" {
+  settings = Settings {
+    seed: 0,
+    end: 100,
+    channels: [Channel {}, Channel { drift: 2.0, volatility: 3.0 }],
+  }
+
+  second = increments(settings, 10, 90, 1)
+  expect_normal(second, 160.0, 720.0)
+  expect_covariance(increments(settings, 10, 90, 0), second, 0.0)
+}
