@@ -8,6 +8,7 @@ pub module
 
 import ./src/anchors
 import ./src/bridge { Motion, Point }
+import ./src/correlation
 import ./src/setup
 
 pub type Channel = setup.Channel
@@ -34,14 +35,17 @@ pub type RandomPath {
 
 pub fn RandomPath.new(settings: Settings) -> RandomPath fails SetupError {
   settings.validate()
+  motion = Motion {
+    seed: settings.seed,
+    volatilities: settings.channels.map(channel => channel.volatility),
+    loadings: correlation.loadings(settings.correlation, settings.channels.size),
+  }
+
   RandomPath {
     start: settings.start,
     end: settings.end,
-    motion: Motion {
-      seed: settings.seed,
-      volatilities: settings.channels.map(it => it.volatility),
-    },
-    anchors: anchors.draw(settings),
+    anchors: anchors.draw(settings, motion),
+    motion,
   }
 }
 

@@ -1,5 +1,5 @@
 // The anchors are the points that are drawn when a path is made, and that all splits start from.
-import ./bridge { Point, distance }
+import ./bridge { Motion, Point, distance }
 import ./noise
 import ./setup { Settings, SetupError }
 
@@ -8,7 +8,7 @@ import ./setup { Settings, SetupError }
 const max_magnitude = 1e300
 
 // Returns the points at the ends of the span, in order.
-pub fn draw(settings: Settings) -> List<Point> fails SetupError {
+pub fn draw(settings: Settings, motion: Motion) -> List<Point> fails SetupError {
   channels = settings.channels
   var anchors: List<Point> = [Point { tick: settings.start, values: channels.map(_ => 0.0) }]
   if settings.end > settings.start {
@@ -16,7 +16,7 @@ pub fn draw(settings: Settings) -> List<Point> fails SetupError {
     normals = noise.normals(settings.seed, settings.end, channels.size)
     values = List.filled_by(
       channels.size,
-      i => channels[i].drift * elapsed + channels[i].volatility * elapsed.sqrt() * normals[i],
+      i => channels[i].drift * elapsed + elapsed.sqrt() * motion.channel_move(i, normals),
     )
 
     anchors.push(Point { tick: settings.end, values })

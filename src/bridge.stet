@@ -2,6 +2,7 @@
 //
 // Given its two ends, a piece of Brownian motion is a Brownian bridge, whatever the drift is and
 // whatever happens outside it. So a split needs only the piece's ends and its midpoint's noise.
+import math { dot }
 import ./noise
 
 // Every channel's value at one tick.
@@ -18,7 +19,12 @@ pub fn distance(from: Int, to: Int) -> u64 {
 pub fn middle(from: Int, to: Int) -> Int { from + Int(distance(from, to) / 2) }
 
 // The source of a path's random motion.
-pub data Motion { seed: u64, volatilities: List<F64> }
+pub data Motion { seed: u64, volatilities: List<F64>, loadings: List<List<F64>> }
+
+// Returns how far a channel moves, apart from its drift, when the factors move by these amounts.
+pub fn Motion.channel_move(self, channel: Size, factor_moves: [F64]) -> F64 {
+  @volatilities[channel] * dot(@loadings[channel], factor_moves)
+}
 
 // Returns the point in the middle of a piece that has at least one tick inside it.
 pub fn Motion.split(self, left: Point, right: Point) -> Point {
@@ -31,7 +37,7 @@ pub fn Motion.split(self, left: Point, right: Point) -> Point {
   normals = noise.normals(@seed, tick, @volatilities.size)
   values = List.filled_by(@volatilities.size, channel => {
     expected = left.values[channel] + share * (right.values[channel] - left.values[channel])
-    expected + deviation * @volatilities[channel] * normals[channel]
+    expected + deviation * @channel_move(channel, normals)
   })
 
   Point { tick, values }

@@ -52,3 +52,28 @@ test "channels are independent, and each has its own drift and volatility" {
   expect_normal(second, 160.0, 720.0)
   expect_covariance(increments(settings, 10, 90, 0), second, 0.0)
 }
+
+test "channels have their correlations at every zoom" {
+  matrix: List<List<F64>> = [[1.0, 0.8, -0.5], [0.8, 1.0, 0.0], [-0.5, 0.0, 1.0]]
+  channels: List<Channel> = [Channel {}, Channel { volatility: 2.0 }, Channel { volatility: 3.0 }]
+  settings = Settings { seed: 0, end: 1000, channels, correlation: matrix }
+  (from, to) = each((0, 1000), (100, 400), (777, 778))
+  moves = List.filled_by(3, channel => increments(settings, from, to, channel))
+  for i in 0..3 {
+    for j in 0..=i {
+      scale = channels[i].volatility * channels[j].volatility * F64(to - from)
+      expect_covariance(moves[i], moves[j], matrix[i][j] * scale)
+    }
+  }
+}
+
+test "perfectly opposed channels mirror each other" (seed: u64, tick: u16) {
+  path = RandomPath.new(Settings {
+    seed,
+    end: 65_535,
+    channels: [Channel {}, Channel {}],
+    correlation: [[1.0, -1.0], [-1.0, 1.0]],
+  })
+
+  expect path.value(tick, 0) == -path.value(tick, 1)
+}

@@ -1,0 +1,62 @@
+// Expresses correlated channels as mixes of independent Brownian motions, which are called factors.
+import ./setup { SetupError }
+
+// A correlation matrix that was computed from data is off by rounding, so its entries may miss
+// symmetry, a diagonal of ones and consistency by this much.
+const entry_tolerance = 1e-9
+
+// If the other channels explain all but this share of a channel's variance, they determine it.
+pub const negligible_variance = 1e-12
+
+// Returns each channel's weight on each factor. The dot product of two channels' rows is their
+// correlation. There are as many factors as channels, and one that isn't needed has no weight.
+pub fn loadings(correlation: List<List<F64>>?, size: Size) -> List<List<F64>> fails SetupError {
+  matrix = correlation else return identity(size)
+  validate(matrix, size)
+  cholesky(matrix) else fail :impossible_correlations
+}
+
+pub fn identity(size: Size) -> List<List<F64>> {
+  List.filled_by(size, row => List.filled_by(size, column => if row == column { 1.0 } else { 0.0 }))
+}
+
+fn validate(matrix: [List<F64>], size: Size) fails SetupError {
+  if matrix.size != size or matrix.any(row => row.size != size) { fail :correlation_shape }
+  for row in 0..size {
+    for column in 0..size {
+      entry = matrix[row][column]
+      expected = if row == column { 1.0 } else { matrix[column][row] }
+      if not (entry.abs() <= 1.0 + entry_tolerance and entry.is_near(expected, entry_tolerance)) {
+        fail :bad_correlation(row, column)
+      }
+    }
+  }
+}
+
+// Returns none if the matrix isn't positive semidefinite. Each factor is taken from the channel
+// that has the most variance left, which keeps this accurate on a singular matrix.
+fn cholesky(matrix: [List<F64>]) -> List<List<F64>>? {
+  size = matrix.size
+  var unexplained = copy matrix, weights = List.filled(size, List.filled(size, 0.0))
+  for factor in 0..size {
+    var pivot = 0
+    for row in 1..size {
+      if unexplained[row][row] > unexplained[pivot][pivot] { pivot = row }
+    }
+
+    variance = unexplained[pivot][pivot]
+    if variance <= negligible_variance { break }
+    for row in 0..size {
+      weights[row][factor] = unexplained[row][pivot] / variance.sqrt()
+    }
+
+    for row in 0..size {
+      for column in 0..size {
+        unexplained[row][column] -= weights[row][factor] * weights[column][factor]
+      }
+    }
+  }
+
+  is_explained = unexplained.all(row => row.all(entry => entry.abs() <= entry_tolerance))
+  if is_explained { weights } else { none }
+}

@@ -1,0 +1,33 @@
+import math { dot }
+
+// The cosines between any vectors are a correlation matrix. With more than three, it's singular.
+test "the loadings of any possible matrix give that matrix back" (vectors: List<[i8; 3]>) {
+  rows = vectors.filter(v => v != [0, 0, 0]).map(v => v.map(x => F64(x)))
+  matrix = rows.map(a => rows.map(b => dot(a, b) / dot(a, a).sqrt() / dot(b, b).sqrt()))
+  weights = loadings(matrix, rows.size)
+  for i, a in weights {
+    for j, b in weights { expect dot(a, b).is_near(matrix[i][j], 1e-11) }
+  }
+}
+
+test "a matrix of zero correlations is the same as no matrix" {
+  expect loadings(identity(3), 3) == loadings(none, 3)
+}
+
+test "a matrix of the wrong shape is refused" {
+  expect loadings(identity(3), 2) fails :correlation_shape
+  expect loadings([[1.0, 0.0], [0.0]], 2) fails :correlation_shape
+}
+
+test "an entry that no correlation matrix has is refused" {
+  entry = each(1.01, -1.01, F64.nan(), F64.infinity())
+  expect loadings([[1.0, entry], [entry, 1.0]], 2) fails :bad_correlation(0, 1)
+  expect loadings([[1.0, 0.5], [0.4, 1.0]], 2) fails :bad_correlation(0, 1)
+  expect loadings([[1.0, 0.5], [0.5, 0.9]], 2) fails :bad_correlation(1, 1)
+}
+
+test "correlations that contradict each other are refused" {
+  (ab, ac, bc) = each((0.9, 0.9, -0.9), (1.0, 1.0, 0.5), (1.0, 0.0, 0.1), (-0.5, -0.5, -0.501))
+  matrix: List<List<F64>> = [[1.0, ab, ac], [ab, 1.0, bc], [ac, bc, 1.0]]
+  expect loadings(matrix, 3) fails :impossible_correlations
+}
