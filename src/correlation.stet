@@ -1,4 +1,5 @@
 // Expresses correlated channels as mixes of independent Brownian motions, which are called factors.
+import ./gaussian { unit_vector }
 import ./setup { SetupError }
 
 // A correlation matrix that was computed from data is off by rounding, so its entries may miss
@@ -6,7 +7,7 @@ import ./setup { SetupError }
 const entry_tolerance = 1e-9
 
 // If the other channels explain all but this share of a channel's variance, they determine it.
-pub const negligible_variance = 1e-12
+const negligible_variance = 1e-12
 
 // Returns each channel's weight on each factor. The dot product of two channels' rows is their
 // correlation. There are as many factors as channels, and one that isn't needed has no weight.
@@ -16,9 +17,7 @@ pub fn loadings(correlation: List<List<F64>>?, size: Size) -> List<List<F64>> fa
   cholesky(matrix) else fail :impossible_correlations
 }
 
-pub fn identity(size: Size) -> List<List<F64>> {
-  List.filled_by(size, row => List.filled_by(size, column => if row == column { 1.0 } else { 0.0 }))
-}
+fn identity(size: Size) -> List<List<F64>> { List.filled_by(size, row => unit_vector(size, row)) }
 
 fn validate(matrix: [List<F64>], size: Size) fails SetupError {
   if matrix.size != size or matrix.any(row => row.size != size) { fail :correlation_shape }
