@@ -1,0 +1,52 @@
+import math { dot }
+import ../tests/statistics { expect_covariance, expect_normal }
+
+fn free(tick: Int) -> Stop { Stop { tick, constraints: [] } }
+
+fn fixed(tick: Int, take direction: List<F64>, value: F64) -> Stop {
+  Stop { tick, constraints: [Constraint { direction, value }] }
+}
+
+// Returns one factor at one stop, for many seeds.
+fn across_seeds(stops: [Stop], position: Size, factor: Size) -> List<F64> {
+  List.filled_by(2000, seed => draw(u64(seed), 2, 0, stops)[position][factor])
+}
+
+expect draw(1, 2, 0, []).is_empty()
+
+test "without constraints, the factors are independent Brownian motions" {
+  stops = [free(3), free(10)]
+  early = across_seeds(stops, 0, 0)
+  expect_normal(early, 0.0, 3.0)
+  expect_covariance(early, across_seeds(stops, 1, 0), 3.0)
+  expect_covariance(early, across_seeds(stops, 1, 1), 0.0)
+}
+
+test "a constraint makes a bridge before it, and a fresh start after it" {
+  stops = [free(2), fixed(10, [1.0, 0.0], 5.0), free(14)]
+  expect_normal(across_seeds(stops, 0, 0), 1.0, 1.6)
+  expect_normal(across_seeds(stops, 2, 0), 5.0, 4.0)
+  expect_normal(across_seeds(stops, 1, 1), 0.0, 10.0)
+}
+
+test "every constraint holds" (seed: u64, steps: List<(u32, i8, i8)>) {
+  var stops = List<Stop>(), tick = 0
+  for (gap, angle, value) in steps {
+    tick += 1 + Int(gap)
+    stops.push(fixed(tick, [F64(angle).cos(), F64(angle).sin()], F64(value)))
+  }
+
+  for position, factors in draw(seed, 2, 0, stops) {
+    constraint = stops[position].constraints[0]
+    expect dot(constraint.direction, factors).is_near(constraint.value, 1e-6)
+  }
+}
+
+test "stops that are one tick apart keep their detail after a huge gap" {
+  far = 1 << 62
+  stops = [fixed(far, [0.6, 0.8], 0.0), fixed(far + 1, [1.0, 0.0], 0.0)]
+
+  // The first factor was within one tick's motion of zero, and the second balances it.
+  expect_normal(across_seeds(stops, 0, 0), 0.0, 1.0)
+  expect_normal(across_seeds(stops, 1, 1), 0.0, 1.0 + 0.75 * 0.75)
+}
