@@ -12,6 +12,7 @@ import ./src/correlation
 import ./src/setup
 
 pub type Channel = setup.Channel
+pub type Pin = setup.Pin
 pub type Settings = setup.Settings
 pub type SetupError = setup.SetupError
 

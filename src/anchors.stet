@@ -1,37 +1,62 @@
 // The anchors are the points that are drawn when a path is made, and that all splits start from.
-import ./bridge { Motion, Point, distance }
-import ./noise
-import ./setup { Settings, SetupError }
+// There's one at each end of the span and at each tick that has a pin.
+import ./bridge { Motion, Point }
+import ./factors { Stop }
+import ./pins { Trend }
+import ./setup { Pin, Settings, SetupError, max_magnitude }
 
-// An F64 reaches 1.8e308. The rest is room for the path to wander between its anchors, which is at
-// most a few dozen standard deviations, and for the difference of two values.
-const max_magnitude = 1e300
-
-// Returns the points at the ends of the span, in order.
+// Returns the anchors in order. The settings must have been validated.
 pub fn draw(settings: Settings, motion: Motion) -> List<Point> fails SetupError {
-  channels = settings.channels
-  var anchors: List<Point> = [Point { tick: settings.start, values: channels.map(_ => 0.0) }]
-  if settings.end > settings.start {
-    elapsed = F64(distance(settings.start, settings.end))
-    normals = noise.normals(settings.seed, settings.end, channels.size)
-    values = List.filled_by(
-      channels.size,
-      i => channels[i].drift * elapsed + elapsed.sqrt() * motion.channel_move(i, normals),
-    )
+  pins.check_agreement(settings.pins)
+  ticks = anchor_ticks(settings)
+  rows = draw_values(settings, motion, ticks)
+  var anchors = List.filled_by(ticks.size, i => Point { tick: ticks[i], values: rows[i] })
 
-    anchors.push(Point { tick: settings.end, values })
+  // The values that were drawn meet the pins only to within rounding.
+  for pin in settings.pins {
+    position = anchors.partition_point(anchor => anchor.tick < pin.tick)
+    anchors[position].values[pin.channel] = pin.value
   }
 
-  check_magnitudes(settings, anchors)
   anchors
 }
 
-fn check_magnitudes(settings: Settings, anchors: [Point]) fails SetupError {
-  length = F64(distance(settings.start, settings.end))
-  for position, channel in settings.channels {
-    fits = channel.volatility * length.sqrt() <= max_magnitude
-      and anchors.all(anchor => anchor.values[position].abs() <= max_magnitude)
+fn anchor_ticks(settings: Settings) -> List<Int> {
+  var ticks = settings.pins.map(pin => pin.tick)
+  ticks.push(settings.start)
+  ticks.push(settings.end)
+  ticks.sort()
+  ticks.dedup()
+  ticks
+}
 
-    if not fits { fail :too_large(position) }
+// Returns every channel's value at each of the ticks, the first of which is the start.
+fn draw_values(settings: Settings, motion: Motion, ticks: [Int]) -> List<List<F64>>
+    fails SetupError {
+  count = settings.channels.size
+  trend = Trend.new(settings)
+
+  // Sorting by channel too keeps the order of the user's list from affecting the rounding.
+  sorted = settings.pins.sorted_by(pin => (pin.tick, pin.channel))
+  stops = ticks[1..].map(tick => Stop {
+    tick,
+    constraints: pins.constraints(pins_at(sorted, tick), trend, motion),
+  })
+
+  var rows: List<List<F64>> = [trend.origins]
+  for i, moves in factors.draw(settings.seed, count, settings.start, stops) {
+    rows.push(List.filled_by(count, channel => {
+      value = trend.value(stops[i].tick, channel) + motion.channel_move(channel, moves)
+      if not (value.abs() <= max_magnitude) { fail SetupError.too_large(channel) }
+      value
+    }))
   }
+
+  rows
+}
+
+fn pins_at(sorted: [Pin], tick: Int) -> [Pin] {
+  sorted[
+    sorted.partition_point(pin => pin.tick < tick)..sorted.partition_point(pin => pin.tick <= tick)
+  ]
 }

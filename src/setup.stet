@@ -1,8 +1,16 @@
 // What a user says about a path, and the reasons that it can be refused.
+import ./bridge { distance }
+
+// An F64 reaches 1.8e308. The rest is room for the path to wander between its anchors, which is at
+// most a few dozen standard deviations, and for the difference of two values.
+pub const max_magnitude = 1e300
 
 // Over n ticks, a channel moves by drift * n on average, with a standard deviation of
 // volatility * sqrt(n).
 pub data Channel { drift: F64 = 0.0, volatility: F64 = 1.0 }
+
+// A value that one channel must have at one tick.
+pub data Pin { tick: Int, channel: Int = 0, value: F64 }
 
 // The path has a value at every tick from start to end, including both.
 pub data Settings {
@@ -12,6 +20,8 @@ pub data Settings {
   channels: List<Channel> = [Channel {}],
   // This has a row and a column for each channel. Without it, the channels are independent.
   correlation: List<List<F64>>? = none,
+  // These may be in any order. A channel starts at zero unless it's pinned at the start.
+  pins: List<Pin> = [],
 }
 
 // Each Int is a channel's position.
@@ -23,6 +33,11 @@ pub type SetupError =
   | correlation_shape
   | bad_correlation(Int, Int)
   | impossible_correlations
+  | pin_outside_span(Pin)
+  | pin_on_missing_channel(Pin)
+  | bad_pin_value(Pin)
+  | conflicting_pins(Pin, Pin)
+  | unreachable_pin(Pin)
   | too_large(Int)
 
 pub SetupError is Shown {
@@ -36,17 +51,37 @@ pub SetupError is Shown {
       :bad_correlation(row, column) =>
         "correlation [{row}][{column}] must be from -1 to 1, symmetric, and 1 on the diagonal"
       :impossible_correlations => "the correlation matrix isn't positive semidefinite"
+      :pin_outside_span(pin) => "{describe(pin)} is outside the span"
+      :pin_on_missing_channel(pin) => "{describe(pin)} names a channel that the path doesn't have"
+      :bad_pin_value(pin) => "{describe(pin)} isn't a finite number"
+      :conflicting_pins(first, second) => "{describe(first)} conflicts with one to {second.value}"
+      :unreachable_pin(pin) =>
+        "{describe(pin)} conflicts with the value that the drift and the other pins force there"
       :too_large(channel) => "channel {channel}'s values would come too close to overflowing"
     }
   }
+}
+
+fn describe(pin: Pin) -> Text {
+  "the pin of channel {pin.channel} to {pin.value} at tick {pin.tick}"
 }
 
 // Refuses the mistakes that show without working anything out.
 pub fn Settings.validate(self) fails SetupError {
   if @end < @start { fail :backward_span }
   if @channels.is_empty() { fail :no_channels }
+  length = F64(distance(@start, @end))
   for position, channel in @channels {
     if not channel.drift.is_finite() { fail :bad_drift(position) }
     if not (0.0 <= channel.volatility < F64.infinity()) { fail :bad_volatility(position) }
+    movement = channel.drift.abs() * length + channel.volatility * length.sqrt()
+    if movement > max_magnitude { fail :too_large(position) }
+  }
+
+  for pin in @pins {
+    if not (@start <= pin.tick <= @end) { fail :pin_outside_span(pin) }
+    if not (0 <= pin.channel < @channels.size) { fail :pin_on_missing_channel(pin) }
+    if not pin.value.is_finite() { fail :bad_pin_value(pin) }
+    if pin.value.abs() > max_magnitude { fail :too_large(pin.channel) }
   }
 }

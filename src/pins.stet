@@ -1,0 +1,93 @@
+// Finds conflicts among pins, and turns pins into constraints on the factors.
+import math { dot }
+import ./bridge { Motion, distance }
+import ./factors { Constraint }
+import ./gaussian { add_scaled }
+import ./setup { Pin, Settings, SetupError, max_magnitude }
+
+// A channel is determined if other pins leave less than this share of its standard deviation. That
+// much can be left by rounding in the loadings.
+const negligible_deviation = 1e-9
+
+// A pin on a determined channel may miss by this share of the numbers that determine it, so that
+// rounding alone doesn't get it refused.
+const relative_tolerance = 1e-12
+
+// Each channel's average course before any later pin is considered: its starting value plus drift.
+pub data Trend { start: Int, origins: List<F64>, drifts: List<F64> }
+
+// A channel starts at zero unless it's pinned at the first tick.
+pub fn Trend.new(settings: Settings) -> Trend {
+  var origins = List.filled(settings.channels.size, 0.0)
+  for pin in settings.pins {
+    if pin.tick == settings.start { origins[pin.channel] = pin.value }
+  }
+
+  Trend { start: settings.start, origins, drifts: settings.channels.map(channel => channel.drift) }
+}
+
+pub fn Trend.elapsed(self, tick: Int) -> F64 { F64(distance(@start, tick)) }
+
+pub fn Trend.value(self, tick: Int, channel: Size) -> F64 {
+  @origins[channel] + @drifts[channel] * @elapsed(tick)
+}
+
+// Refuses two pins that give one channel different values at one tick.
+pub fn check_agreement(pins: [Pin]) fails SetupError {
+  var seen = Map<(Int, Int), Pin>()
+  for pin in pins {
+    if seen.get((pin.tick, pin.channel)) is some(earlier) and earlier.value != pin.value {
+      fail :conflicting_pins(earlier, pin)
+    }
+
+    seen[(pin.tick, pin.channel)] = pin
+  }
+}
+
+// Returns orthogonal constraints for the pins of one tick after the start, by the Gram-Schmidt
+// process. A channel that has no volatility, or that moves in lockstep with the channels already
+// pinned, adds no constraint, and its pin is refused if it's anywhere else.
+//
+// Pins at different ticks never conflict, since the factors can go anywhere within one tick.
+pub fn constraints(pins: [Pin], trend: Trend, motion: Motion) -> List<Constraint> fails SetupError {
+  var found = List<Constraint>(), tolerances = List<F64>()
+  for pin in pins {
+    volatility = motion.volatilities[pin.channel]
+    offset = pin.value - trend.value(pin.tick, pin.channel)
+    if volatility == 0.0 {
+      if offset.abs() > tolerance(pin, trend, volatility) { fail :unreachable_pin(pin) }
+      continue
+    }
+
+    var direction = copy motion.loadings[pin.channel], value = offset / volatility
+    var allowed_miss = tolerance(pin, trend, volatility) / volatility
+    if not (value.abs() + allowed_miss <= max_magnitude) { fail :too_large(pin.channel) }
+    for i, earlier in found {
+      overlap = dot(direction, earlier.direction)
+      add_scaled(edit direction, earlier.direction, -overlap)
+      value -= overlap * earlier.value
+      allowed_miss += overlap.abs() * tolerances[i]
+    }
+
+    deviation = dot(direction, direction).sqrt()
+    if deviation > negligible_deviation {
+      found.push(Constraint {
+        direction: direction.map(x => x / deviation),
+        value: value / deviation,
+      })
+
+      tolerances.push(allowed_miss / deviation)
+    } else if value.abs() > allowed_miss {
+      fail :unreachable_pin(pin)
+    }
+  }
+
+  found
+}
+
+// Returns how far rounding could move a pin from the value that it was meant to have.
+fn tolerance(pin: Pin, trend: Trend, volatility: F64) -> F64 {
+  elapsed = trend.elapsed(pin.tick)
+  movement = trend.drifts[pin.channel].abs() * elapsed + volatility * elapsed.sqrt()
+  relative_tolerance * (pin.value.abs() + trend.origins[pin.channel].abs() + movement)
+}

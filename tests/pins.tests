@@ -1,0 +1,117 @@
+// The path passes through its pins, and pins that can't all hold are refused.
+import brownian { Channel, Pin, RandomPath, Settings }
+
+// The first two channels move in lockstep, the third is partly correlated with them, and the fourth
+// has no volatility.
+fn entangled(take pins: List<Pin>, seed: u64 = 1) -> Settings {
+  Settings {
+    seed,
+    end: 1000,
+    channels: [
+      Channel {},
+      Channel { drift: 0.5, volatility: 3.0 },
+      Channel { volatility: 0.1 },
+      Channel { drift: 0.1, volatility: 0.0 },
+    ],
+    correlation: [
+      [1.0, -1.0, 0.6, 0.0],
+      [-1.0, 1.0, -0.6, 0.0],
+      [0.6, -0.6, 1.0, 0.0],
+      [0.0, 0.0, 0.0, 1.0],
+    ],
+    pins,
+  }
+}
+
+type Small = Int where 0 <= it <= 2
+
+test "pins on free channels are refused exactly when two disagree" (
+  seed: u64,
+  picks: List<(Small, Small, Small)>,
+) {
+  pins = picks.map(((tick, channel, value)) => Pin {
+    tick: tick * 500,
+    channel,
+    value: F64(value) / 3.0,
+  })
+
+  correlation: List<List<F64>> = [[1.0, 0.9, 0.1], [0.9, 1.0, 0.2], [0.1, 0.2, 1.0]]
+  settings = Settings { seed, end: 1000, channels: List.filled(3, Channel {}), correlation, pins }
+  if pins.any(
+    a => pins.any(b => a.tick == b.tick and a.channel == b.channel and a.value != b.value)
+  ) {
+    expect RandomPath.new(settings) fails :conflicting_pins(_, _)
+    return
+  }
+
+  path = RandomPath.new(settings)
+  for pin in pins { expect path.value(pin.tick, pin.channel) == pin.value }
+}
+
+test "values that were read from one path can pin another" (seed: u64, places: List<(u8, u8)>) {
+  source = RandomPath.new(entangled([], seed))
+  pins = places.map(((tick, pick)) => {
+    (at, channel) = (Int(tick) % 8 * 141, Int(pick) % 4)
+    Pin { tick: at, channel, value: source.value(at, channel) }
+  })
+
+  path = RandomPath.new(entangled(pins))
+  for pin in pins { expect path.value(pin.tick, pin.channel) == pin.value }
+
+  // The order of the pins doesn't matter.
+  expect RandomPath.new(entangled(pins.reversed())).values(333) == path.values(333)
+}
+
+test "a channel with no volatility can only be pinned on its line" {
+  start = Pin { tick: 0, channel: 3, value: 2.0 }
+  _ = RandomPath.new(entangled([start, Pin { tick: 3, channel: 3, value: 2.3 }]))
+  stray = Pin { tick: 3, channel: 3, value: 2.300000001 }
+  expect RandomPath.new(entangled([start, stray])) fails :unreachable_pin(pin) and pin == stray
+}
+
+test "channels in lockstep can only be pinned in step" {
+  leader = Pin { tick: 10, channel: 0, value: 2.0 }
+  expect RandomPath.new(entangled([leader])).value(10, 1).is_near(-1.0, 1e-12)
+  _ = RandomPath.new(entangled([leader, Pin { tick: 10, channel: 1, value: -1.0 }]))
+  stray = Pin { tick: 10, channel: 1, value: -1.000000001 }
+  expect RandomPath.new(entangled([leader, stray])) fails :unreachable_pin(_)
+
+  // One tick is enough to get anywhere, and each channel follows the other's pin.
+  path = RandomPath.new(entangled([leader, Pin { tick: 11, channel: 1, value: 35.5 }]))
+  expect path.value(10, 1).is_near(-1.0, 1e-12) and path.value(11, 0).is_near(-10.0, 1e-12)
+}
+
+test "a channel that's a mix of two pinned ones can only be pinned to that mix" {
+  correlation: List<List<F64>> = [[1.0, 0.0, 0.6], [0.0, 1.0, 0.8], [0.6, 0.8, 1.0]]
+  settings = Settings { seed: 1, end: 9, channels: List.filled(3, Channel {}), correlation }
+  parts: List<Pin> = [
+    Pin { tick: 5, channel: 0, value: 1.0 },
+    Pin { tick: 5, channel: 1, value: 2.0 },
+  ]
+  _ = RandomPath.new(Settings {
+    ..settings,
+    pins: parts + [Pin { tick: 5, channel: 2, value: 2.2 }],
+  })
+
+  stray = Pin { tick: 5, channel: 2, value: 2.2001 }
+  expect RandomPath.new(Settings { ..settings, pins: parts + [stray] }) fails :unreachable_pin(_)
+}
+
+test "a malformed pin is refused" {
+  expect RandomPath.new(entangled([
+    Pin { tick: each(-1, 1001), value: 0.0 },
+  ])) fails :pin_outside_span(_)
+  expect RandomPath.new(entangled([
+    Pin { tick: 1, channel: each(-1, 4), value: 0.0 },
+  ])) fails :pin_on_missing_channel(_)
+  expect RandomPath.new(entangled([
+    Pin { tick: 1, value: each(F64.nan(), F64.infinity()) },
+  ])) fails :bad_pin_value(_)
+  expect RandomPath.new(entangled([Pin { tick: 0, value: 1e301 }])) fails :too_large(0)
+}
+
+test "a refusal says which pins conflict" {
+  pins: List<Pin> = [Pin { tick: 5, value: 1.5 }, Pin { tick: 5, value: 2.5 }]
+  expect RandomPath.new(entangled(pins)) fails error
+    and "{error}" == "the pin of channel 0 to 1.5 at tick 5 conflicts with one to 2.5"
+}
