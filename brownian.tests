@@ -3,17 +3,17 @@ fn one_channel(drift: F64, volatility: F64) -> Settings {
 }
 
 test "a path starts at zero, even if its span is a single tick" {
-  path = RandomPath.new(Settings { seed: 1, start: -5, end: each(-5, -4, 100) })
+  var path = RandomPath.new(Settings { seed: 1, start: -5, end: each(-5, -4, 100) })
   expect path.value(-5) == 0.0
 }
 
 test "a channel with no volatility follows its drift" {
-  path = RandomPath.new(one_channel(0.25, 0.0))
+  var path = RandomPath.new(one_channel(0.25, 0.0))
   for tick in 0..=100 { expect path.value(tick).is_near(0.25 * F64(tick), 1e-13) }
 }
 
 test "an increment is the difference of two values, in either direction" {
-  path = RandomPath.new(Settings { seed: 1, end: 100, channels: [Channel {}, Channel {}] })
+  var path = RandomPath.new(Settings { seed: 1, end: 100, channels: [Channel {}, Channel {}] })
   (from, to) = each((3, 70), (70, 3), (9, 9))
   expected: List<F64> = [0, 1].map(channel => path.value(to, channel) - path.value(from, channel))
   expect path.increments(from, to) == expected
@@ -32,7 +32,7 @@ test "bad settings are refused" {
 }
 
 test "bad queries are refused" {
-  path = RandomPath.new(Settings { seed: 1, end: 100 })
+  var path = RandomPath.new(Settings { seed: 1, end: 100 })
   expect path.values(-1) fails :outside_span(-1)
   expect path.value(101) fails :outside_span(101)
   expect path.increments(0, 101) fails :outside_span(101)

@@ -57,7 +57,7 @@ test "pins on some channels give every tick of every channel its conditional dis
   }
 
   samples = List.filled_by(3000, seed => {
-    path = RandomPath.new(Settings { ..settings, seed: u64(seed) })
+    var path = RandomPath.new(Settings { ..settings, seed: u64(seed) })
     List.filled_by(9, i => path.values(i + 1)).flat_map(values => values)
   })
 

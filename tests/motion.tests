@@ -5,7 +5,7 @@ import ./statistics { expect_covariance, expect_normal }
 // Returns one increment of the paths of many seeds.
 fn increments(settings: Settings, from: Int, to: Int, channel: Int = 0) -> List<F64> {
   List.filled_by(2000, seed => {
-    path = RandomPath.new(Settings { ..settings, seed: u64(seed) })
+    var path = RandomPath.new(Settings { ..settings, seed: u64(seed) })
     path.increment(from, to, channel)
   })
 }
@@ -33,7 +33,7 @@ test "increments are right and independent at every zoom of the widest span" {
 }
 
 test "the steps of a single path are normal and independent" {
-  path = RandomPath.new(Settings { seed: 1, end: 5001, channels: [Channel { drift: -1.0 }] })
+  var path = RandomPath.new(Settings { seed: 1, end: 5001, channels: [Channel { drift: -1.0 }] })
   steps = List.filled_by(5001, tick => path.increment(tick, tick + 1))
   expect_normal(steps, -1.0, 1.0)
   for lag in [1, 2, 3, 64] {
@@ -68,7 +68,7 @@ test "channels have their correlations at every zoom" {
 }
 
 test "perfectly opposed channels mirror each other" (seed: u64, tick: u16) {
-  path = RandomPath.new(Settings {
+  var path = RandomPath.new(Settings {
     seed,
     end: 65_535,
     channels: [Channel {}, Channel {}],

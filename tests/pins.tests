@@ -44,22 +44,23 @@ test "pins on free channels are refused exactly when two disagree" (
     return
   }
 
-  path = RandomPath.new(settings)
+  var path = RandomPath.new(settings)
   for pin in pins { expect path.value(pin.tick, pin.channel) == pin.value }
 }
 
 test "values that were read from one path can pin another" (seed: u64, places: List<(u8, u8)>) {
-  source = RandomPath.new(entangled([], seed))
+  var source = RandomPath.new(entangled([], seed))
   pins = places.map(((tick, pick)) => {
     (at, channel) = (Int(tick) % 8 * 141, Int(pick) % 4)
     Pin { tick: at, channel, value: source.value(at, channel) }
   })
 
-  path = RandomPath.new(entangled(pins))
+  var path = RandomPath.new(entangled(pins))
   for pin in pins { expect path.value(pin.tick, pin.channel) == pin.value }
 
   // The order of the pins doesn't matter.
-  expect RandomPath.new(entangled(pins.reversed())).values(333) == path.values(333)
+  var reordered = RandomPath.new(entangled(pins.reversed()))
+  expect reordered.values(333) == path.values(333)
 }
 
 test "a channel with no volatility can only be pinned on its line" {
@@ -71,13 +72,14 @@ test "a channel with no volatility can only be pinned on its line" {
 
 test "channels in lockstep can only be pinned in step" {
   leader = Pin { tick: 10, channel: 0, value: 2.0 }
-  expect RandomPath.new(entangled([leader])).value(10, 1).is_near(-1.0, 1e-12)
+  var led = RandomPath.new(entangled([leader]))
+  expect led.value(10, 1).is_near(-1.0, 1e-12)
   _ = RandomPath.new(entangled([leader, Pin { tick: 10, channel: 1, value: -1.0 }]))
   stray = Pin { tick: 10, channel: 1, value: -1.000000001 }
   expect RandomPath.new(entangled([leader, stray])) fails :unreachable_pin(_)
 
   // One tick is enough to get anywhere, and each channel follows the other's pin.
-  path = RandomPath.new(entangled([leader, Pin { tick: 11, channel: 1, value: 35.5 }]))
+  var path = RandomPath.new(entangled([leader, Pin { tick: 11, channel: 1, value: 35.5 }]))
   expect path.value(10, 1).is_near(-1.0, 1e-12) and path.value(11, 0).is_near(-10.0, 1e-12)
 }
 

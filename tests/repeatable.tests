@@ -1,0 +1,65 @@
+// Answers don't depend on earlier queries or on the cache, and a query does little work.
+import brownian { Channel, Pin, RandomPath, Settings }
+
+fn pinned_pair(seed: u64, cache_size: Size) -> RandomPath {
+  RandomPath.new(Settings {
+    seed,
+    start: -128,
+    end: 127,
+    channels: [Channel { drift: 0.1 }, Channel { volatility: 2.0 }],
+    correlation: [[1.0, 0.5], [0.5, 1.0]],
+    pins: [Pin { tick: 5, value: 1.0 }, Pin { tick: 77, channel: 1, value: -3.0 }],
+    cache_size,
+  })
+}
+
+fn bits(values: [F64]) -> List<u64> { values.map(value => value.bits()) }
+
+type Step = values(i8) | increments(i8, i8) | forget
+
+test "each answer has the bits that a new path with no cache gives" (
+  seed: u64,
+  cache_size: u8,
+  steps: List<Step>,
+) {
+  var path = pinned_pair(seed, cache_size)
+  for step in steps {
+    var fresh = pinned_pair(seed, 0)
+    match step {
+      :values(tick) => expect bits(path.values(tick)) == bits(fresh.values(tick))
+      :increments(from, to) =>
+        expect bits(path.increments(from, to)) == bits(fresh.increments(from, to))
+      :forget => path.forget()
+    }
+  }
+}
+
+test "a query makes at most one split for each bit of the span" (a: Int, b: Int, c: Int) {
+  [start, tick, end] = [a, b, c].sorted() else panic("there are three")
+  var path = RandomPath.new(Settings { seed: 1, start, end, cache_size: 0 })
+  expect path.splits() == 0
+  expect path.value(tick).is_finite()
+  expect path.splits() <= u64(i128(end) - start).bit_width()
+}
+
+test "a retry costs nothing until the cache forgets" {
+  var path = RandomPath.new(Settings { seed: 1, end: 1 << 40 })
+  first = path.value(12_345)
+  expect path.splits() == 40
+  expect path.value(12_345) == first and path.splits() == 40
+  path.forget()
+  expect path.value(12_345) == first and path.splits() == 80
+}
+
+test "a sweep takes about one split for each tick, however long the span is" {
+  var path = RandomPath.new(Settings { seed: 1, end: 1 << 60 })
+  for tick in 0..5000 { _ = path.increment(tick, tick + 1) }
+  expect path.splits() < 7500
+}
+
+// If this fails, everyone who saved a seed would get a different path from it.
+test "a seed keeps its path from one version to the next" {
+  var path = pinned_pair(2027, 16)
+  expect path.values(-1) == [-0.7311789823564305, -8.141895256353976]
+  expect path.values(100) == [16.33476762757433, -5.235844846405827]
+}
