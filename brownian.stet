@@ -9,6 +9,7 @@ pub module
 import ./src/anchors
 import ./src/bridge { Motion }
 import ./src/correlation
+import ./src/crossing { Barrier }
 import ./src/setup
 import ./src/tree { Tree }
 
@@ -17,13 +18,14 @@ pub type Pin = setup.Pin
 pub type Settings = setup.Settings
 pub type SetupError = setup.SetupError
 
-pub type QueryError = outside_span(Int) | no_such_channel(Int)
+pub type QueryError = outside_span(Int) | no_such_channel(Int) | nan_threshold
 
 pub QueryError is Shown {
   fn text(self) -> Text {
     match self {
       :outside_span(tick) => "tick {tick} is outside the path's span"
       :no_such_channel(channel) => "the path has no channel {channel}"
+      :nan_threshold => "the threshold isn't a number"
     }
   }
 }
@@ -56,13 +58,13 @@ pub fn RandomPath.forget(edit self) { @tree.forget() }
 
 // Returns every channel's value at a tick.
 pub fn RandomPath.values(edit self, tick: Int) -> List<F64> fails QueryError {
-  if not (@start <= tick <= @end) { fail :outside_span(tick) }
+  @check_tick(tick)
   @tree.find(tick).values
 }
 
 // Returns one channel's value at a tick.
 pub fn RandomPath.value(edit self, tick: Int, channel: Int = 0) -> F64 fails QueryError {
-  if not (0 <= channel < @channel_count()) { fail :no_such_channel(channel) }
+  @check_channel(channel)
   @values(tick)[channel]
 }
 
@@ -78,4 +80,34 @@ pub fn RandomPath.increment(edit self, from: Int, to: Int, channel: Int = 0) -> 
     fails QueryError {
   before = @value(from, channel)
   @value(to, channel) - before
+}
+
+// Returns the chance that a channel touched the threshold, from above or below, at any moment from
+// one tick to the other. It's conditioned on the values at those two ticks and at the pinned ticks
+// between them, so ask about shorter intervals for a sharper answer. Either tick may be the
+// earlier.
+pub fn RandomPath.crossing_chance(
+  edit self,
+  from: Int,
+  to: Int,
+  threshold: F64,
+  channel: Int = 0,
+) -> F64 fails QueryError {
+  @check_channel(channel)
+  @check_tick(from)
+  @check_tick(to)
+  if threshold.is_nan() { fail :nan_threshold }
+
+  first = @tree.find(min(from, to))
+  last = @tree.find(max(from, to))
+  barrier = Barrier { channel, threshold, volatility: @tree.motion.volatilities[channel] }
+  barrier.chance(first, last, @tree.anchors)
+}
+
+fn RandomPath.check_tick(self, tick: Int) fails QueryError {
+  if not (@start <= tick <= @end) { fail :outside_span(tick) }
+}
+
+fn RandomPath.check_channel(self, channel: Int) fails QueryError {
+  if not (0 <= channel < @channel_count()) { fail :no_such_channel(channel) }
 }

@@ -38,4 +38,8 @@ test "bad queries are refused" {
   expect path.increments(0, 101) fails :outside_span(101)
   expect path.value(5, 1) fails :no_such_channel(1)
   expect path.increment(5, 6, -1) fails :no_such_channel(-1)
+  expect path.crossing_chance(-1, 5, 0.0) fails :outside_span(-1)
+  expect path.crossing_chance(5, 101, 0.0) fails :outside_span(101)
+  expect path.crossing_chance(5, 6, 0.0, 1) fails :no_such_channel(1)
+  expect path.crossing_chance(5, 6, F64.nan()) fails :nan_threshold
 }

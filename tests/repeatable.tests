@@ -15,7 +15,7 @@ fn pinned_pair(seed: u64, cache_size: Size) -> RandomPath {
 
 fn bits(values: [F64]) -> List<u64> { values.map(value => value.bits()) }
 
-type Step = values(i8) | increments(i8, i8) | forget
+type Step = values(i8) | increments(i8, i8) | crossing(i8, i8) | forget
 
 test "each answer has the bits that a new path with no cache gives" (
   seed: u64,
@@ -29,6 +29,8 @@ test "each answer has the bits that a new path with no cache gives" (
       :values(tick) => expect bits(path.values(tick)) == bits(fresh.values(tick))
       :increments(from, to) =>
         expect bits(path.increments(from, to)) == bits(fresh.increments(from, to))
+      :crossing(from, to) => expect path.crossing_chance(from, to, 2.0).bits()
+        == fresh.crossing_chance(from, to, 2.0).bits()
       :forget => path.forget()
     }
   }
