@@ -6,10 +6,8 @@
 
 pub module
 
-import ./src/anchors
-import ./src/bridge { Motion }
-import ./src/correlation
 import ./src/crossing { Barrier }
+import ./src/outline { Outline }
 import ./src/setup
 import ./src/tree { Tree }
 
@@ -32,23 +30,16 @@ pub QueryError is Shown {
 
 pub type RandomPath { pub readonly start: Int, pub readonly end: Int, tree: Tree }
 
-pub fn RandomPath.new(settings: Settings) -> RandomPath fails SetupError {
-  settings.validate()
-  motion = Motion {
-    seed: settings.seed,
-    volatilities: settings.channels.map(channel => channel.volatility),
-    loadings: correlation.loadings(settings.correlation, settings.channels.size),
-  }
-
-  points = anchors.draw(settings, motion)
+// The cache holds at most `cache_size` points. It only affects speed, and 0 turns it off.
+pub fn RandomPath.new(settings: Settings, cache_size: Size = 1024) -> RandomPath fails SetupError {
   RandomPath {
     start: settings.start,
     end: settings.end,
-    tree: Tree.new(motion, points, settings.cache_size),
+    tree: Tree.new(Outline.new(settings), cache_size),
   }
 }
 
-pub fn RandomPath.channel_count(self) -> Size { @tree.motion.volatilities.size }
+pub fn RandomPath.channel_count(self) -> Size { @tree.outline.motion.volatilities.size }
 
 // Returns how many midpoints the queries so far have had to work out. Use it to tune `cache_size`.
 pub fn RandomPath.splits(self) -> Int { @tree.splits }
@@ -100,8 +91,8 @@ pub fn RandomPath.crossing_chance(
 
   first = @tree.find(min(from, to))
   last = @tree.find(max(from, to))
-  barrier = Barrier { channel, threshold, volatility: @tree.motion.volatilities[channel] }
-  barrier.chance(first, last, @tree.anchors)
+  barrier = Barrier { channel, threshold, volatility: @tree.outline.motion.volatilities[channel] }
+  barrier.chance(first, last, @tree.outline.anchors)
 }
 
 fn RandomPath.check_tick(self, tick: Int) fails QueryError {

@@ -22,8 +22,6 @@ pub data Settings {
   correlation: List<List<F64>>? = none,
   // These may be in any order. A channel starts at zero unless it's pinned at the start.
   pins: List<Pin> = [],
-  // The cache holds at most this many points. It only affects speed, and 0 turns it off.
-  cache_size: Size = 1024,
 }
 
 // Each Int is a channel's position.

@@ -2,15 +2,16 @@
 import brownian { Channel, Pin, RandomPath, Settings }
 
 fn pinned_pair(seed: u64, cache_size: Size) -> RandomPath {
-  RandomPath.new(Settings {
+  settings = Settings {
     seed,
     start: -128,
     end: 127,
     channels: [Channel { drift: 0.1 }, Channel { volatility: 2.0 }],
     correlation: [[1.0, 0.5], [0.5, 1.0]],
     pins: [Pin { tick: 5, value: 1.0 }, Pin { tick: 77, channel: 1, value: -3.0 }],
-    cache_size,
-  })
+  }
+
+  RandomPath.new(settings, cache_size)
 }
 
 fn bits(values: [F64]) -> List<u64> { values.map(value => value.bits()) }
@@ -38,7 +39,7 @@ test "each answer has the bits that a new path with no cache gives" (
 
 test "a query makes at most one split for each bit of the span" (a: Int, b: Int, c: Int) {
   [start, tick, end] = [a, b, c].sorted() else panic("there are three")
-  var path = RandomPath.new(Settings { seed: 1, start, end, cache_size: 0 })
+  var path = RandomPath.new(Settings { seed: 1, start, end }, cache_size: 0)
   expect path.splits() == 0
   expect path.value(tick).is_finite()
   expect path.splits() <= u64(i128(end) - start).bit_width()

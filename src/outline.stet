@@ -1,13 +1,27 @@
-// The anchors are the points that are drawn when a path is made, and that all splits start from.
-// There's one at each end of the span and at each tick that has a pin.
+// The part of a path that's drawn when it's made, and that fixes its value at every tick.
 import ./bridge { Motion, Point }
+import ./correlation
 import ./factors { Stop }
 import ./pins { Trend }
 import ./setup { Pin, Settings, SetupError, max_magnitude }
 
-// Returns the anchors in order. The settings must have been validated.
-pub fn draw(settings: Settings, motion: Motion) -> List<Point> fails SetupError {
+// The anchors are the points that all splits start from. There's one at each end of the span and at
+// each tick that has a pin.
+pub type Outline { pub readonly motion: Motion, pub readonly anchors: List<Point> }
+
+pub fn Outline.new(settings: Settings) -> Outline fails SetupError {
+  settings.validate()
   pins.check_agreement(settings.pins)
+  motion = Motion {
+    seed: settings.seed,
+    volatilities: settings.channels.map(channel => channel.volatility),
+    loadings: correlation.loadings(settings.correlation, settings.channels.size),
+  }
+
+  Outline { anchors: draw_anchors(settings, motion), motion }
+}
+
+fn draw_anchors(settings: Settings, motion: Motion) -> List<Point> fails SetupError {
   ticks = anchor_ticks(settings)
   rows = draw_values(settings, motion, ticks)
   var anchors = List.filled_by(ticks.size, i => Point { tick: ticks[i], values: rows[i] })
