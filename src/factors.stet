@@ -15,6 +15,8 @@ pub data Stop { tick: Int, constraints: List<Constraint> }
 
 // Returns the factors at each stop. They're zero at `start`, and the stops follow it in order.
 pub fn draw(seed: u64, count: Size, start: Int, stops: [Stop]) -> List<List<F64>> {
+  claim result.size == stops.size
+
   var filtered = filter(count, start, stops), drawn = List<List<F64>>()
   while filtered.pop() is some(from_earlier_pins) {
     position = filtered.size
@@ -34,6 +36,8 @@ pub fn draw(seed: u64, count: Size, start: Int, stops: [Stop]) -> List<List<F64>
 
 // Returns the distribution at each stop, given the constraints up to and including that stop.
 fn filter(count: Size, start: Int, stops: [Stop]) -> List<Gaussian> {
+  claim result.size == stops.size
+
   var filtered = List<Gaussian>(), belief = Gaussian.zero(count), tick = start
   for stop in stops {
     belief = with_later(belief, distance(tick, stop.tick)).marginal(count)

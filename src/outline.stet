@@ -8,8 +8,19 @@ import ./setup { Pin, Settings, SetupError, max_magnitude }
 // The anchors are the points that all splits start from. There's one at each end of the span and at
 // each tick that has a pin.
 pub type Outline { pub readonly motion: Motion, pub readonly anchors: List<Point> }
+  claim @anchors.size >= 1 and is_rising(@anchors)
+  claim every anchor in @anchors { anchor.values.size == @motion.volatilities.size }
 
 pub fn Outline.new(settings: Settings) -> Outline fails SetupError {
+  claim if succeeds {
+    result.start() == settings.start and result.end() == settings.end
+  }
+
+  claim if succeeds { result.motion.volatilities.size == settings.channels.size }
+  claim if succeeds {
+    every pin in settings.pins { is_met(pin, result.anchors) }
+  }
+
   settings.validate()
   pins.check_agreement(settings.pins)
   motion = Motion {
@@ -21,13 +32,38 @@ pub fn Outline.new(settings: Settings) -> Outline fails SetupError {
   Outline { anchors: draw_anchors(settings, motion), motion }
 }
 
+pub fn Outline.start(self) -> Int { @anchors[0].tick }
+pub fn Outline.end(self) -> Int { @anchors[@anchors.size - 1].tick }
+
 fn draw_anchors(settings: Settings, motion: Motion) -> List<Point> fails SetupError {
+  proved require settings.is_in_range() and pins.agree(settings.pins)
+
+  claim if succeeds { result.size >= 1 and is_rising(result) }
+  claim if succeeds {
+    result[0].tick == settings.start and result[result.size - 1].tick == settings.end
+  }
+
+  claim if succeeds {
+    every anchor in result { anchor.values.size == settings.channels.size }
+  }
+
+  claim if succeeds {
+    every pin in settings.pins { is_met(pin, result) }
+  }
+
   ticks = anchor_ticks(settings)
   rows = draw_values(settings, motion, ticks)
   var anchors = List.filled_by(ticks.size, i => Point { tick: ticks[i], values: rows[i] })
 
   // The values that were drawn meet the pins only to within rounding.
-  for pin in settings.pins {
+  for done, pin in settings.pins {
+    invariant anchors.size == ticks.size
+    invariant every i, anchor in anchors {
+      anchor.tick == ticks[i] and anchor.values.size == settings.channels.size
+    }
+
+    invariant every earlier in settings.pins[..done] { is_met(earlier, anchors) }
+
     position = anchors.partition_point(anchor => anchor.tick < pin.tick)
     anchors[position].values[pin.channel] = pin.value
   }
@@ -36,6 +72,15 @@ fn draw_anchors(settings: Settings, motion: Motion) -> List<Point> fails SetupEr
 }
 
 fn anchor_ticks(settings: Settings) -> List<Int> {
+  proved require settings.is_in_range()
+
+  claim result.size >= 1 and result[0] == settings.start and result[result.size - 1] == settings.end
+  claim every j in 0..result.size {
+    every i in 0..j { result[i] < result[j] }
+  }
+
+  claim every pin in settings.pins { result.has(pin.tick) }
+
   var ticks = settings.pins.map(pin => pin.tick)
   ticks.push(settings.start)
   ticks.push(settings.end)
@@ -47,6 +92,10 @@ fn anchor_ticks(settings: Settings) -> List<Int> {
 // Returns every channel's value at each of the ticks, the first of which is the start.
 fn draw_values(settings: Settings, motion: Motion, ticks: [Int]) -> List<List<F64>>
     fails SetupError {
+  claim if succeeds {
+    result.size == ticks.size and every row in result { row.size == settings.channels.size }
+  }
+
   count = settings.channels.size
   trend = Trend.new(settings)
 
@@ -73,4 +122,19 @@ fn pins_at(sorted: [Pin], tick: Int) -> [Pin] {
   sorted[
     sorted.partition_point(pin => pin.tick < tick)..sorted.partition_point(pin => pin.tick <= tick)
   ]
+}
+
+pub spec fn is_rising(anchors: [Point]) -> Bool {
+  every j in 0..anchors.size {
+    every i in 0..j { anchors[i].tick < anchors[j].tick }
+  }
+}
+
+// There's an anchor at the pin's tick, and it has the pin's value.
+pub spec fn is_met(pin: Pin, anchors: [Point]) -> Bool {
+  (any anchor in anchors { anchor.tick == pin.tick }) and every anchor in anchors {
+    if anchor.tick == pin.tick {
+      0 <= pin.channel < anchor.values.size and anchor.values[pin.channel] == pin.value
+    }
+  }
 }

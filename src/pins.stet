@@ -18,6 +18,8 @@ pub data Trend { start: Int, origins: List<F64>, drifts: List<F64> }
 
 // A channel starts at zero unless it's pinned at the first tick.
 pub fn Trend.new(settings: Settings) -> Trend {
+  claim result.origins.size == settings.channels.size
+
   var origins = List.filled(settings.channels.size, 0.0)
   for pin in settings.pins {
     if pin.tick == settings.start { origins[pin.channel] = pin.value }
@@ -32,10 +34,30 @@ pub fn Trend.value(self, tick: Int, channel: Size) -> F64 {
   @origins[channel] + @drifts[channel] * @elapsed(tick)
 }
 
+pub spec fn agree(pins: [Pin]) -> Bool {
+  every a in pins {
+    every b in pins {
+      if a.tick == b.tick and a.channel == b.channel { a.value == b.value }
+    }
+  }
+}
+
 // Refuses two pins that give one channel different values at one tick.
 pub fn check_agreement(pins: [Pin]) fails SetupError {
+  proved require every pin in pins { pin.value.is_finite() }
+
+  claim succeeds == agree(pins)
+
   var seen = Map<(Int, Int), Pin>()
-  for pin in pins {
+  for done, pin in pins {
+    invariant every place, kept in seen {
+      place == (kept.tick, kept.channel) and any other in pins { identical(other, kept) }
+    }
+
+    invariant every other in pins[..done] {
+      seen.get((other.tick, other.channel)) is some(kept) and kept.value == other.value
+    }
+
     if seen.get((pin.tick, pin.channel)) is some(earlier) and earlier.value != pin.value {
       fail :conflicting_pins(earlier, pin)
     }

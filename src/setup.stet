@@ -68,6 +68,8 @@ fn describe(pin: Pin) -> Text {
 
 // Refuses the mistakes that show without working anything out.
 pub fn Settings.validate(self) fails SetupError {
+  claim if succeeds { @is_in_range() }
+
   if @end < @start { fail :backward_span }
   if @channels.is_empty() { fail :no_channels }
   length = F64(distance(@start, @end))
@@ -83,5 +85,11 @@ pub fn Settings.validate(self) fails SetupError {
     if not (0 <= pin.channel < @channels.size) { fail :pin_on_missing_channel(pin) }
     if not pin.value.is_finite() { fail :bad_pin_value(pin) }
     if pin.value.abs() > max_magnitude { fail :too_large(pin.channel) }
+  }
+}
+
+pub spec fn Settings.is_in_range(self) -> Bool {
+  @start <= @end and every pin in @pins {
+    @start <= pin.tick <= @end and 0 <= pin.channel < @channels.size and pin.value.is_finite()
   }
 }
