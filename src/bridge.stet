@@ -20,6 +20,8 @@ pub fn middle(from: Int, to: Int) -> Int { from + Int(distance(from, to) / 2) }
 
 // The source of a path's random motion.
 pub data Motion { seed: u64, volatilities: List<F64>, loadings: List<List<F64>> }
+  where loadings.size == volatilities.size
+    and every row in loadings { row.size == volatilities.size }
 
 // Returns how far a channel moves, apart from its drift, when the factors move by these amounts.
 pub fn Motion.channel_move(self, channel: Size, factor_moves: [F64]) -> F64 {
@@ -28,6 +30,13 @@ pub fn Motion.channel_move(self, channel: Size, factor_moves: [F64]) -> F64 {
 
 // Returns the point in the middle of a piece that has at least one tick inside it.
 pub fn Motion.split(self, left: Point, right: Point) -> Point {
+  require left.tick < right.tick
+  require left.values.size == @volatilities.size, right.values.size == @volatilities.size
+
+  claim never panics
+  claim terminates
+  claim result.tick == middle(left.tick, right.tick) and result.values.size == @volatilities.size
+
   tick = middle(left.tick, right.tick)
 
   // The share is a little under a half if the piece's length is odd.
@@ -41,4 +50,21 @@ pub fn Motion.split(self, left: Point, right: Point) -> Point {
   })
 
   Point { tick, values }
+}
+
+// Defines the point at a tick inside a piece, by plain recursion with no cache.
+pub spec fn Motion.point_between(self, left: Point, right: Point, tick: Int) -> Point {
+  require left.values.size == @volatilities.size, right.values.size == @volatilities.size
+  decreases max(right.tick - left.tick, 0)
+
+  claim result.values.size == @volatilities.size
+
+  if tick >= right.tick { return right }
+  if tick <= left.tick { return left }
+  point = @split(left, right)
+  if tick <= point.tick {
+    @point_between(left, point, tick)
+  } else {
+    @point_between(point, right, tick)
+  }
 }

@@ -138,3 +138,13 @@ pub spec fn is_met(pin: Pin, anchors: [Point]) -> Bool {
     }
   }
 }
+
+// Defines the path's point at a tick. It depends on nothing but the outline.
+pub spec fn Outline.point_at(self, tick: Int) -> Point {
+  next = @anchors.find_where(anchor => anchor.tick >= tick) else return @anchors[@anchors.size - 1]
+  if next == 0 {
+    @anchors[0]
+  } else {
+    @motion.point_between(@anchors[next - 1], @anchors[next], tick)
+  }
+}
