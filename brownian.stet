@@ -8,6 +8,7 @@ pub module
 
 import ./src/crossing { Barrier }
 import ./src/outline { Outline }
+import ./src/pins
 import ./src/setup
 import ./src/tree { Tree }
 
@@ -29,9 +30,30 @@ pub QueryError is Shown {
 }
 
 pub type RandomPath { pub readonly start: Int, pub readonly end: Int, tree: Tree }
+  claim @start == @tree.outline.start() and @end == @tree.outline.end()
+  // No query changes the path, and nor does forgetting.
+  claim every pub method { @is_same_path(old self) }
 
 // The cache holds at most `cache_size` points. It only affects speed, and 0 turns it off.
 pub fn RandomPath.new(settings: Settings, cache_size: Size = 1024) -> RandomPath fails SetupError {
+  claim if succeeds { result.is_path_of(settings) }
+  claim if succeeds {
+    result.start == settings.start and result.end == settings.end
+  }
+
+  claim if succeeds { result.channel_count() == settings.channels.size }
+  claim if succeeds {
+    every pin in settings.pins {
+      result.covers(pin.tick)
+        and result.has_channel(pin.channel)
+        and result.values_at(pin.tick)[pin.channel] == pin.value
+    }
+  }
+
+  // Two pins that disagree are always refused, and no others are blamed for that.
+  claim if not pins.agree(settings.pins) { fails }
+  claim if fails :conflicting_pins(_, _) { not pins.agree(settings.pins) }
+
   RandomPath {
     start: settings.start,
     end: settings.end,
@@ -49,18 +71,31 @@ pub fn RandomPath.forget(edit self) { @tree.forget() }
 
 // Returns every channel's value at a tick.
 pub fn RandomPath.values(edit self, tick: Int) -> List<F64> fails QueryError {
+  claim succeeds == @covers(tick)
+  claim if succeeds { identical(result, @values_at(tick)) }
+
   @check_tick(tick)
   @tree.find(tick).values
 }
 
 // Returns one channel's value at a tick.
 pub fn RandomPath.value(edit self, tick: Int, channel: Int = 0) -> F64 fails QueryError {
+  claim succeeds == (@covers(tick) and @has_channel(channel))
+  claim if succeeds { identical(result, @values_at(tick)[channel]) }
+
   @check_channel(channel)
   @values(tick)[channel]
 }
 
 // Returns each channel's value at `to`, less its value at `from`. Either tick may be the earlier.
 pub fn RandomPath.increments(edit self, from: Int, to: Int) -> List<F64> fails QueryError {
+  claim succeeds == (@covers(from) and @covers(to))
+  claim if succeeds {
+    result.size == @channel_count() and every channel, increment in result {
+      identical(increment, @values_at(to)[channel] - @values_at(from)[channel])
+    }
+  }
+
   before = @values(from)
   after = @values(to)
   List.filled_by(before.size, channel => after[channel] - before[channel])
@@ -69,6 +104,11 @@ pub fn RandomPath.increments(edit self, from: Int, to: Int) -> List<F64> fails Q
 // Returns one channel's value at `to`, less its value at `from`.
 pub fn RandomPath.increment(edit self, from: Int, to: Int, channel: Int = 0) -> F64
     fails QueryError {
+  claim succeeds == (@covers(from) and @covers(to) and @has_channel(channel))
+  claim if succeeds {
+    identical(result, @values_at(to)[channel] - @values_at(from)[channel])
+  }
+
   before = @value(from, channel)
   @value(to, channel) - before
 }
@@ -84,6 +124,9 @@ pub fn RandomPath.crossing_chance(
   threshold: F64,
   channel: Int = 0,
 ) -> F64 fails QueryError {
+  claim succeeds
+    == (@covers(from) and @covers(to) and @has_channel(channel) and not threshold.is_nan())
+
   @check_channel(channel)
   @check_tick(from)
   @check_tick(to)
@@ -101,4 +144,20 @@ fn RandomPath.check_tick(self, tick: Int) fails QueryError {
 
 fn RandomPath.check_channel(self, channel: Int) fails QueryError {
   if not (0 <= channel < @channel_count()) { fail :no_such_channel(channel) }
+}
+
+// The claims above are written in terms of these definitions, which are never compiled.
+
+pub spec fn RandomPath.covers(self, tick: Int) -> Bool { @start <= tick <= @end }
+pub spec fn RandomPath.has_channel(self, channel: Int) -> Bool { 0 <= channel < @channel_count() }
+
+// The path's values at a tick. They come from its outline, and owe nothing to its cache.
+pub spec fn RandomPath.values_at(self, tick: Int) -> [F64] { @tree.outline.point_at(tick).values }
+
+pub spec fn RandomPath.is_same_path(self, other: RandomPath) -> Bool {
+  identical(@tree.outline, other.tree.outline)
+}
+
+pub spec fn RandomPath.is_path_of(self, settings: Settings) -> Bool {
+  Outline.new(settings) returns outline and identical(@tree.outline, outline)
 }

@@ -21,6 +21,8 @@ pub fn Outline.new(settings: Settings) -> Outline fails SetupError {
     every pin in settings.pins { is_met(pin, result.anchors) }
   }
 
+  claim if fails :conflicting_pins(_, _) { not pins.agree(settings.pins) }
+
   settings.validate()
   pins.check_agreement(settings.pins)
   motion = Motion {
@@ -38,6 +40,7 @@ pub fn Outline.end(self) -> Int { @anchors[@anchors.size - 1].tick }
 fn draw_anchors(settings: Settings, motion: Motion) -> List<Point> fails SetupError {
   proved require settings.is_in_range() and pins.agree(settings.pins)
 
+  claim never fails :conflicting_pins(_, _)
   claim if succeeds { result.size >= 1 and is_rising(result) }
   claim if succeeds {
     result[0].tick == settings.start and result[result.size - 1].tick == settings.end
@@ -92,6 +95,7 @@ fn anchor_ticks(settings: Settings) -> List<Int> {
 // Returns every channel's value at each of the ticks, the first of which is the start.
 fn draw_values(settings: Settings, motion: Motion, ticks: [Int]) -> List<List<F64>>
     fails SetupError {
+  claim never fails :conflicting_pins(_, _)
   claim if succeeds {
     result.size == ticks.size and every row in result { row.size == settings.channels.size }
   }

@@ -72,6 +72,8 @@ pub fn check_agreement(pins: [Pin]) fails SetupError {
 //
 // Pins at different ticks never conflict, since the factors can go anywhere within one tick.
 pub fn constraints(pins: [Pin], trend: Trend, motion: Motion) -> List<Constraint> fails SetupError {
+  claim never fails :conflicting_pins(_, _)
+
   var found = List<Constraint>(), tolerances = List<F64>()
   for pin in pins {
     volatility = motion.volatilities[pin.channel]

@@ -1,0 +1,82 @@
+// The package's rules about several calls. This file is only here for its proofs, and the package's
+// users can't import it.
+import ./brownian { RandomPath, Settings }
+
+pub type Call =
+  | values(Int)
+  | value(Int, Int)
+  | increments(Int, Int)
+  | increment(Int, Int, Int)
+  | crossing_chance(Int, Int, F64, Int)
+  | forget
+
+// Everything that decides what a path's cache holds.
+pub data History { cache_size: Size, calls: List<Call> }
+
+// Two paths with the same settings give the same bits at a tick, whatever each has been through.
+pub fn values_ignore_history(
+  settings: Settings,
+  a: History,
+  b: History,
+  tick: Int,
+) -> ProofOnly<Bool> {
+  claim if succeeds { result }
+
+  var one = path_after(settings, a), other = path_after(settings, b)
+  (first, second) = (one.values(tick), other.values(tick))
+  proof_only(identical(first, second))
+}
+
+// The same is true of a crossing chance.
+pub fn chances_ignore_history(
+  settings: Settings,
+  a: History,
+  b: History,
+  from: Int,
+  to: Int,
+  threshold: F64,
+  channel: Int,
+) -> ProofOnly<Bool> {
+  claim if succeeds { result }
+
+  var one = path_after(settings, a), other = path_after(settings, b)
+  first = one.crossing_chance(from, to, threshold, channel)
+  second = other.crossing_chance(from, to, threshold, channel)
+  proof_only(identical(first, second))
+}
+
+// If a path is accepted, asking for a pinned value succeeds and gives exactly that value.
+pub fn pin_is_met(settings: Settings, history: History, position: Size) -> Bool {
+  require position < settings.pins.size
+
+  claim if succeeds { result }
+
+  var path = path_after(settings, history)
+  pin = settings.pins[position]
+  value = path.value(pin.tick, pin.channel) catch _ { return false }
+  value == pin.value
+}
+
+fn path_after(settings: Settings, history: History) -> RandomPath {
+  var path = RandomPath.new(settings, history.cache_size)
+  spec original = path
+  for call in history.calls {
+    invariant path.is_same_path(original)
+
+    make_call(edit path, call) catch _ {}  // A refused query is part of a history too.
+  }
+
+  path
+}
+
+fn make_call(edit path: RandomPath, call: Call) {
+  match call {
+    :values(tick) => _ = path.values(tick)
+    :value(tick, channel) => _ = path.value(tick, channel)
+    :increments(from, to) => _ = path.increments(from, to)
+    :increment(from, to, channel) => _ = path.increment(from, to, channel)
+    :crossing_chance(from, to, threshold, channel) =>
+      _ = path.crossing_chance(from, to, threshold, channel)
+    :forget => path.forget()
+  }
+}
