@@ -6,11 +6,12 @@
 
 pub module
 
+import cost
 import ./src/crossing { Barrier }
 import ./src/outline { Outline }
 import ./src/pins
 import ./src/setup
-import ./src/tree { Tree }
+import ./src/tree { Tree, depth, search_cost }
 
 pub type Channel = setup.Channel
 pub type Pin = setup.Pin
@@ -73,6 +74,8 @@ pub fn RandomPath.forget(edit self) { @tree.forget() }
 pub fn RandomPath.values(edit self, tick: Int) -> List<F64> fails QueryError {
   claim succeeds == @covers(tick)
   claim if succeeds { identical(result, @values_at(tick)) }
+  claim @splits() - (old self).splits() <= depth(@tree.outline)
+  claim cost.steps() <= @query_cost()
 
   @check_tick(tick)
   @tree.find(tick).values
@@ -82,6 +85,7 @@ pub fn RandomPath.values(edit self, tick: Int) -> List<F64> fails QueryError {
 pub fn RandomPath.value(edit self, tick: Int, channel: Int = 0) -> F64 fails QueryError {
   claim succeeds == (@covers(tick) and @has_channel(channel))
   claim if succeeds { identical(result, @values_at(tick)[channel]) }
+  claim cost.steps() <= @query_cost()
 
   @check_channel(channel)
   @values(tick)[channel]
@@ -96,6 +100,8 @@ pub fn RandomPath.increments(edit self, from: Int, to: Int) -> List<F64> fails Q
     }
   }
 
+  claim cost.steps() <= 3 * @query_cost()
+
   before = @values(from)
   after = @values(to)
   List.filled_by(before.size, channel => after[channel] - before[channel])
@@ -108,6 +114,8 @@ pub fn RandomPath.increment(edit self, from: Int, to: Int, channel: Int = 0) -> 
   claim if succeeds {
     identical(result, @values_at(to)[channel] - @values_at(from)[channel])
   }
+
+  claim cost.steps() <= 2 * @query_cost()
 
   before = @value(from, channel)
   @value(to, channel) - before
@@ -126,6 +134,8 @@ pub fn RandomPath.crossing_chance(
 ) -> F64 fails QueryError {
   claim succeeds
     == (@covers(from) and @covers(to) and @has_channel(channel) and not threshold.is_nan())
+  claim cost.steps()
+    <= 3 * @query_cost() + 50 * @tree.outline.anchors_between(min(from, to), max(from, to)).size
 
   @check_channel(channel)
   @check_tick(from)
@@ -135,7 +145,7 @@ pub fn RandomPath.crossing_chance(
   first = @tree.find(min(from, to))
   last = @tree.find(max(from, to))
   barrier = Barrier { channel, threshold, volatility: @tree.outline.motion.volatilities[channel] }
-  barrier.chance(first, last, @tree.outline.anchors)
+  barrier.chance(first, @tree.outline.anchors_between(min(from, to), max(from, to)), last)
 }
 
 fn RandomPath.check_tick(self, tick: Int) fails QueryError {
@@ -161,3 +171,6 @@ pub spec fn RandomPath.is_same_path(self, other: RandomPath) -> Bool {
 pub spec fn RandomPath.is_path_of(self, settings: Settings) -> Bool {
   Outline.new(settings) returns outline and identical(@tree.outline, outline)
 }
+
+// This is a constant, times the square of the channel count, times the logarithm of the span.
+pub spec fn RandomPath.query_cost(self) -> Int { 2 * search_cost(@tree.outline) }

@@ -2,6 +2,7 @@
 //
 // Given its two ends, a piece of Brownian motion is a Brownian bridge, whatever the drift is and
 // whatever happens outside it. So a split needs only the piece's ends and its midpoint's noise.
+import cost
 import math { dot }
 import ./noise
 
@@ -34,7 +35,7 @@ pub fn Motion.split(self, left: Point, right: Point) -> Point {
   require left.values.size == @volatilities.size, right.values.size == @volatilities.size
 
   claim never panics
-  claim terminates
+  claim cost.steps() <= @split_cost()
   claim result.tick == middle(left.tick, right.tick) and result.values.size == @volatilities.size
 
   tick = middle(left.tick, right.tick)
@@ -67,4 +68,9 @@ pub spec fn Motion.point_between(self, left: Point, right: Point, tick: Int) -> 
   } else {
     @point_between(point, right, tick)
   }
+}
+
+// A limit on the steps of one split, which depends only on the number of channels.
+pub spec fn Motion.split_cost(self) -> Int {
+  50 * (@volatilities.size + 1) * (@volatilities.size + 1)
 }

@@ -1,20 +1,22 @@
 // The chance that a channel touched a threshold between two known points.
+import cost
 import ./bridge { Point, distance }
 
 // A threshold on one channel, with that channel's volatility.
 pub data Barrier { channel: Size, threshold: F64, volatility: F64 }
 
-// Returns the chance of a touch from `first` to `last`, given those two and the anchors in between.
+// Returns the chance of a touch from `first` to `last`, given those two and the points in between.
 // The path is an independent bridge from each of those points to the next.
-pub fn Barrier.chance(self, first: Point, last: Point, anchors: [Point]) -> F64 {
-  var chance = 0.0, previous = copy first
-  for anchor in anchors[anchors.partition_point(anchor => anchor.tick <= first.tick)..] {
-    if anchor.tick >= last.tick { break }
-    chance = either(chance, @bridge_chance(previous, anchor))
-    previous = anchor
+pub fn Barrier.chance(self, first: Point, between: [Point], last: Point) -> F64 {
+  claim cost.steps() <= 50 * (between.size + 1)
+
+  if between.is_empty() { return @bridge_chance(first, last) }
+  var chance = @bridge_chance(first, between[0])
+  for i in 1..between.size {
+    chance = either(chance, @bridge_chance(between[i - 1], between[i]))
   }
 
-  either(chance, @bridge_chance(previous, last))
+  either(chance, @bridge_chance(between[between.size - 1], last))
 }
 
 // By the reflection principle, a bridge whose ends are a and b standard deviations to the same side

@@ -37,6 +37,14 @@ pub fn Outline.new(settings: Settings) -> Outline fails SetupError {
 pub fn Outline.start(self) -> Int { @anchors[0].tick }
 pub fn Outline.end(self) -> Int { @anchors[@anchors.size - 1].tick }
 
+// Returns the anchors that are strictly between two ticks.
+pub fn Outline.anchors_between(self, from: Int, to: Int) -> [Point] {
+  claim every anchor in result { from < anchor.tick < to }
+
+  later = @anchors[@anchors.partition_point(anchor => anchor.tick <= from)..]
+  later[..later.partition_point(anchor => anchor.tick < to)]
+}
+
 fn draw_anchors(settings: Settings, motion: Motion) -> List<Point> fails SetupError {
   proved require settings.is_in_range() and pins.agree(settings.pins)
 
@@ -145,6 +153,8 @@ pub spec fn is_met(pin: Pin, anchors: [Point]) -> Bool {
 
 // Defines the path's point at a tick. It depends on nothing but the outline.
 pub spec fn Outline.point_at(self, tick: Int) -> Point {
+  claim result.values.size == @motion.volatilities.size
+
   next = @anchors.find_where(anchor => anchor.tick >= tick) else return @anchors[@anchors.size - 1]
   if next == 0 {
     @anchors[0]

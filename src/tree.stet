@@ -1,4 +1,5 @@
 // Finds the path's value at a tick, by splitting only the pieces that hold that tick.
+import cost
 import ./bridge { Point, middle }
 import ./cache { Cache }
 import ./outline { Outline }
@@ -25,6 +26,8 @@ pub fn Tree.find(edit self, tick: Int) -> Point {
 
   claim identical(@outline, old @outline)
   claim identical(result, @outline.point_at(tick))
+  claim @splits - old @splits <= depth(@outline)
+  claim cost.steps() <= search_cost(@outline)
 
   if @cache.get(tick) is some(point) { return point }
 
@@ -32,30 +35,72 @@ pub fn Tree.find(edit self, tick: Int) -> Point {
   if @outline.anchors[next].tick == tick { return @outline.anchors[next] }
 
   var left = @outline.anchors[next - 1], right = @outline.anchors[next]
+  spec var levels = 0
+  proof halvings_grow(right.tick - left.tick, @outline.end() - @outline.start())
   loop {
-    invariant left.tick < tick < right.tick
-    invariant left.values.size == @outline.motion.volatilities.size
-    invariant right.values.size == @outline.motion.volatilities.size
-    invariant every slot in @cache.slots {
-      if slot is some(kept) { identical(kept, @outline.point_at(kept.tick)) }
-    }
+    decreases right.tick - left.tick
+    invariant identical(@outline, old @outline)
+    invariant left.tick < tick < right.tick and is_piece(@outline, left, right)
+    invariant @splits - old @splits <= levels
+    invariant levels + halvings(right.tick - left.tick) <= depth(@outline)
+    invariant cost.steps() <= (levels + 1) * level_cost(@outline)
 
-    invariant every inside: Int {
-      if left.tick < inside < right.tick {
-        identical(@outline.point_at(inside), @outline.motion.point_between(left, right, inside))
-      }
-    }
-
-    point = if @cache.get(middle(left.tick, right.tick)) is some(known) {
-      copy known
-    } else {
-      fresh = @outline.motion.split(left, right)
-      @cache.put(fresh)
-      @splits += 1
-      fresh
-    }
-
+    point = @midpoint(left, right)
+    spec levels += 1
+    proof halvings_grow(point.tick - left.tick, right.tick - point.tick)
     if point.tick == tick { return point }
     if tick < point.tick { right = point } else { left = point }
   }
+}
+
+// Splits a piece, unless the cache has its midpoint.
+fn Tree.midpoint(edit self, left: Point, right: Point) -> Point {
+  proved require left.tick + 1 < right.tick and is_piece(@outline, left, right)
+
+  claim identical(@outline, old @outline)
+  claim identical(result, @outline.motion.split(left, right))
+  claim @splits <= old @splits + 1
+  claim cost.steps() <= 2 * @outline.motion.split_cost()
+
+  if @cache.get(middle(left.tick, right.tick)) is some(point) { return point }
+  point = @outline.motion.split(left, right)
+  @cache.put(point)
+  @splits += 1
+  point
+}
+
+// Splitting between these two points gives the path's own points.
+spec fn is_piece(outline: Outline, left: Point, right: Point) -> Bool {
+  left.values.size == outline.motion.volatilities.size
+    and right.values.size == outline.motion.volatilities.size
+    and every tick: Int {
+      if left.tick < tick < right.tick {
+        identical(outline.point_at(tick), outline.motion.point_between(left, right, tick))
+      }
+    }
+}
+
+// A limit on the steps that it takes to find one point.
+pub spec fn search_cost(outline: Outline) -> Int { (depth(outline) + 1) * level_cost(outline) }
+
+spec fn level_cost(outline: Outline) -> Int { 3 * outline.motion.split_cost() }
+
+pub spec fn depth(outline: Outline) -> Int { halvings(outline.end() - outline.start()) }
+
+// The base-2 logarithm of a length, rounded up.
+spec fn halvings(length: Int) -> Int {
+  decreases max(length, 0)
+
+  claim result >= 0
+
+  if length <= 1 { 0 } else { 1 + halvings((length + 1) / 2) }
+}
+
+proof fn halvings_grow(shorter: Int, longer: Int) {
+  require shorter <= longer
+  decreases max(shorter, 0)
+
+  claim halvings(shorter) <= halvings(longer)
+
+  if shorter > 1 { halvings_grow((shorter + 1) / 2, (longer + 1) / 2) }
 }
