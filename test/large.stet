@@ -1,0 +1,44 @@
+// Runs every kind of query on the widest span, with many pins and channels.
+import brownian { Channel, Pin, RandomPath, Settings }
+
+const channel_count = 4
+const pin_count = 50_000
+
+data Wrong { what: Text }
+
+fn main() {
+  // The pins are out of order, and spread over nearly the whole span.
+  pins = List.filled_by(pin_count, i => Pin {
+    tick: (i * 7919 % pin_count - pin_count / 2) * (1 << 48),
+    channel: i % channel_count,
+    value: F64(i),
+  })
+
+  var path = RandomPath.new(Settings {
+    seed: 1,
+    start: Int.min_value(),
+    end: Int.max_value(),
+    channels: List.filled(channel_count, Channel {}),
+    correlation: List.filled_by(channel_count, i => List.filled_by(channel_count, j => if i == j {
+      1.0
+    } else {
+      0.5
+    })),
+    pins,
+  })
+
+  first = path.increments(path.start + 1, path.end - 1)
+  for pin in pins {
+    if path.value(pin.tick, pin.channel) != pin.value { fail Wrong { what: "missed {pin}" } }
+    if path.increment(pin.tick, pin.tick + 1, pin.channel).abs() > 9.0 {
+      fail Wrong { what: "jumped after {pin}" }
+    }
+  }
+
+  if path.splits() > 64 * (pin_count + 2) { fail Wrong { what: "too many splits" } }
+  if path.increments(path.start + 1, path.end - 1) != first {
+    fail Wrong { what: "an answer changed" }
+  }
+
+  if path.crossing_chance(path.start, path.end, 1e15) != 0.0 { fail Wrong { what: "crossed 1e15" } }
+}
