@@ -1,5 +1,6 @@
 // The path passes through its pins, and pins that can't all hold are refused.
 import brownian { Channel, Pin, RandomPath, Settings }
+import math { dot }
 
 // The first two channels move in lockstep, the third is partly correlated with them, and the fourth
 // has no volatility.
@@ -116,4 +117,27 @@ test "a refusal says which pins conflict" {
   pins: List<Pin> = [Pin { tick: 5, value: 1.5 }, Pin { tick: 5, value: 2.5 }]
   expect RandomPath.new(entangled(pins)) fails error
     and "{error}" == "the pin of channel 0 to 1.5 at tick 5 conflicts with one to 2.5"
+}
+
+// The cosines between vectors in three dimensions make singular matrices of every kind.
+test "pins that a path already meets are accepted, whatever the correlations" (
+  seed: u64,
+  vectors: [[i8; 3]; 5],
+  ticks: List<u32>,
+) {
+  rows = vectors.filter(v => v != [0, 0, 0]).map(v => v.map(x => F64(x))) + [[1.0, 0.0, 0.0]]
+  settings = Settings {
+    seed,
+    end: 1 << 32,
+    channels: rows.map(row => Channel { drift: row[1] / 1000.0, volatility: row[0].abs() / 7.0 }),
+    correlation: rows.map(a => rows.map(b => dot(a, b) / dot(a, a).sqrt() / dot(b, b).sqrt())),
+  }
+
+  var source = RandomPath.new(settings), pins = List<Pin>()
+  for tick in ticks.first_items(8) {
+    for channel, value in source.values(tick) { pins.push(Pin { tick, channel, value }) }
+  }
+
+  var path = RandomPath.new(Settings { ..settings, pins })
+  for pin in pins { expect path.value(pin.tick, pin.channel) == pin.value }
 }
