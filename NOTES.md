@@ -12,3 +12,13 @@
 5. The motion is Brownian at every zoom, with the drift, volatility and correlations that I gave, conditioned on my pins.
 6. A crossing chance is an honest probability: it's from 0 to 1, it's 1 when the path is known to have crossed, and over many seeds it averages to how often paths do cross.
 7. Bad input is refused with a reason, and I never get a NaN or an infinity.
+
+## Other rules
+- Two pins on the same channel and tick must be exactly equal. A repeated pin is accepted.
+- A pin on a channel whose value is already forced, by a zero volatility or a perfect correlation, may miss by 1e-12 of the numbers involved. The path then takes the pin's value at that tick.
+- The order of the pins doesn't affect the path.
+- A correlation matrix may miss symmetry, its diagonal of ones or positive semidefiniteness by about 1e-9. A channel counts as perfectly correlated with others if they explain all but 1e-12 of its variance.
+- Settings are refused as `too_large` if a pin, a drawn value or a channel's movement over the span exceeds 1e300, or if a pin is that many volatilities from its channel's course.
+- A span may be a single tick. The two ticks of a query may be equal, or in either order.
+- Reaching a threshold exactly counts as crossing it. An infinite threshold is never crossed.
+- A seed's path should stay the same from one version of the package to the next.
