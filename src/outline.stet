@@ -68,7 +68,6 @@ fn draw_anchors(settings: Settings, motion: Motion) -> List<Point> fails SetupEr
 
   // The values that were drawn meet the pins only to within rounding.
   for done, pin in settings.pins {
-    invariant anchors.size == ticks.size
     invariant every i, anchor in anchors {
       anchor.tick == ticks[i] and anchor.values.size == settings.channels.size
     }

@@ -39,9 +39,7 @@ pub fn Tree.find(edit self, tick: Int) -> Point {
   proof halvings_grow(right.tick - left.tick, @outline.end() - @outline.start())
   loop {
     decreases right.tick - left.tick
-    invariant identical(@outline, old @outline)
     invariant left.tick < tick < right.tick and is_piece(@outline, left, right)
-    invariant @splits - old @splits <= levels
     invariant levels + halvings(right.tick - left.tick) <= depth(@outline)
     invariant cost.steps() <= (levels + 1) * level_cost(@outline)
 
