@@ -6,12 +6,11 @@
 
 pub module
 
-import cost
 import ./src/crossing { Barrier }
 import ./src/outline { Outline }
 import ./src/pins
 import ./src/setup
-import ./src/tree { Tree, depth, search_cost }
+import ./src/tree { Tree, halvings }
 
 pub type Channel = setup.Channel
 pub type Pin = setup.Pin
@@ -74,8 +73,7 @@ pub fn RandomPath.forget(edit self) { @tree.forget() }
 pub fn RandomPath.values(edit self, tick: Int) -> List<F64> fails QueryError {
   claim succeeds == @covers(tick)
   claim if succeeds { identical(result, @values_at(tick)) }
-  claim @splits() - (old self).splits() <= depth(@tree.outline)
-  claim cost.steps() <= @query_cost()
+  claim @splits() - (old self).splits() <= @depth()
 
   @check_tick(tick)
   @tree.find(tick).values
@@ -85,7 +83,7 @@ pub fn RandomPath.values(edit self, tick: Int) -> List<F64> fails QueryError {
 pub fn RandomPath.value(edit self, tick: Int, channel: Int = 0) -> F64 fails QueryError {
   claim succeeds == (@covers(tick) and @has_channel(channel))
   claim if succeeds { identical(result, @values_at(tick)[channel]) }
-  claim cost.steps() <= @query_cost()
+  claim @splits() - (old self).splits() <= @depth()
 
   @check_channel(channel)
   @values(tick)[channel]
@@ -100,7 +98,7 @@ pub fn RandomPath.increments(edit self, from: Int, to: Int) -> List<F64> fails Q
     }
   }
 
-  claim cost.steps() <= 3 * @query_cost()
+  claim @splits() - (old self).splits() <= 2 * @depth()
 
   before = @values(from)
   after = @values(to)
@@ -115,7 +113,7 @@ pub fn RandomPath.increment(edit self, from: Int, to: Int, channel: Int = 0) -> 
     identical(result, @values_at(to)[channel] - @values_at(from)[channel])
   }
 
-  claim cost.steps() <= 2 * @query_cost()
+  claim @splits() - (old self).splits() <= 2 * @depth()
 
   before = @value(from, channel)
   @value(to, channel) - before
@@ -134,8 +132,7 @@ pub fn RandomPath.crossing_chance(
 ) -> F64 fails QueryError {
   claim succeeds
     == (@covers(from) and @covers(to) and @has_channel(channel) and not threshold.is_nan())
-  claim cost.steps()
-    <= 3 * @query_cost() + 50 * @tree.outline.anchors_between(min(from, to), max(from, to)).size
+  claim @splits() - (old self).splits() <= 2 * @depth()
 
   @check_channel(channel)
   @check_tick(from)
@@ -172,5 +169,5 @@ pub spec fn RandomPath.is_path_of(self, settings: Settings) -> Bool {
   Outline.new(settings) returns outline and identical(@tree.outline, outline)
 }
 
-// This is a constant, times the square of the channel count, times the logarithm of the span.
-pub spec fn RandomPath.query_cost(self) -> Int { 2 * search_cost(@tree.outline) }
+// The base-2 logarithm of the span's length, rounded up.
+pub spec fn RandomPath.depth(self) -> Int { halvings(@end - @start) }

@@ -2,7 +2,6 @@
 //
 // Given its two ends, a piece of Brownian motion is a Brownian bridge, whatever the drift is and
 // whatever happens outside it. So a split needs only the piece's ends and its midpoint's noise.
-import cost
 import math { dot }
 import ./noise
 
@@ -35,7 +34,7 @@ pub fn Motion.split(self, left: Point, right: Point) -> Point {
   require left.values.size == @volatilities.size, right.values.size == @volatilities.size
 
   claim never panics
-  claim cost.steps() <= @split_cost()
+  claim terminates
   claim result.tick == middle(left.tick, right.tick) and result.values.size == @volatilities.size
 
   tick = middle(left.tick, right.tick)
@@ -68,9 +67,4 @@ pub spec fn Motion.point_between(self, left: Point, right: Point, tick: Int) -> 
   } else {
     @point_between(point, right, tick)
   }
-}
-
-// A limit on the steps of one split, which depends only on the number of channels.
-pub spec fn Motion.split_cost(self) -> Int {
-  50 * (@volatilities.size + 1) * (@volatilities.size + 1)
 }

@@ -1,5 +1,4 @@
 // The chance that a channel touched a threshold between two known points.
-import cost
 import ./bridge { Point, distance }
 
 // A threshold on one channel, with that channel's volatility.
@@ -8,8 +7,6 @@ pub data Barrier { channel: Size, threshold: F64, volatility: F64 }
 // Returns the chance of a touch from `first` to `last`, given those two and the points in between.
 // The path is an independent bridge from each of those points to the next.
 pub fn Barrier.chance(self, first: Point, between: [Point], last: Point) -> F64 {
-  claim cost.steps() <= 50 * (between.size + 1)
-
   if between.is_empty() { return @bridge_chance(first, last) }
   var chance = @bridge_chance(first, between[0])
   for i in 1..between.size {

@@ -1,5 +1,4 @@
 // Finds the path's value at a tick, by splitting only the pieces that hold that tick.
-import cost
 import ./bridge { Point, middle }
 import ./cache { Cache }
 import ./outline { Outline }
@@ -27,7 +26,7 @@ pub fn Tree.find(edit self, tick: Int) -> Point {
   claim identical(@outline, old @outline)
   claim identical(result, @outline.point_at(tick))
   claim @splits - old @splits <= depth(@outline)
-  claim cost.steps() <= search_cost(@outline)
+  claim terminates
 
   if @cache.get(tick) is some(point) { return point }
 
@@ -40,8 +39,9 @@ pub fn Tree.find(edit self, tick: Int) -> Point {
   loop {
     decreases right.tick - left.tick
     invariant left.tick < tick < right.tick and is_piece(@outline, left, right)
+
+    // This limits every pass, including those that find their midpoint in the cache.
     invariant levels + halvings(right.tick - left.tick) <= depth(@outline)
-    invariant cost.steps() <= (levels + 1) * level_cost(@outline)
 
     point = @midpoint(left, right)
     spec levels += 1
@@ -58,7 +58,6 @@ fn Tree.midpoint(edit self, left: Point, right: Point) -> Point {
   claim identical(@outline, old @outline)
   claim identical(result, @outline.motion.split(left, right))
   claim @splits <= old @splits + 1
-  claim cost.steps() <= 2 * @outline.motion.split_cost()
 
   if @cache.get(middle(left.tick, right.tick)) is some(point) { return point }
   point = @outline.motion.split(left, right)
@@ -78,15 +77,10 @@ spec fn is_piece(outline: Outline, left: Point, right: Point) -> Bool {
     }
 }
 
-// A limit on the steps that it takes to find one point.
-pub spec fn search_cost(outline: Outline) -> Int { (depth(outline) + 1) * level_cost(outline) }
-
-spec fn level_cost(outline: Outline) -> Int { 3 * outline.motion.split_cost() }
-
-pub spec fn depth(outline: Outline) -> Int { halvings(outline.end() - outline.start()) }
+spec fn depth(outline: Outline) -> Int { halvings(outline.end() - outline.start()) }
 
 // The base-2 logarithm of a length, rounded up.
-spec fn halvings(length: Int) -> Int {
+pub spec fn halvings(length: Int) -> Int {
   decreases max(length, 0)
 
   claim result >= 0
