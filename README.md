@@ -62,8 +62,9 @@ With one channel and 2^40 ticks, a random tick takes about 4 µs, and each incre
 - An increment is exactly the difference of the two values, as F64s subtract.
 - A query is refused only for the three reasons above.
 - A query makes at most log2(span) splits, rounded up, for each of the one or two ticks that it names. The proof is about the count that `splits()` returns, and not about time. That the count misses no split is only tested. A crossing chance also looks at each pinned tick in its interval.
+- No call panics or runs forever, whatever the settings and the queries are, unless memory runs out.
 
-These cover the calls that return or fail. That no call panics is only tested. proved.stet has the rules about several calls.
+proved.stet has the rules about several calls.
 
 ## What's only tested
 

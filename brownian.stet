@@ -6,6 +6,10 @@
 
 pub module
 
+// These cover every call, including `new` on any settings at all.
+must not panic
+must terminate
+
 import ./src/crossing { Barrier }
 import ./src/outline { Outline }
 import ./src/pins
@@ -30,7 +34,7 @@ pub QueryError is Shown {
 }
 
 pub type RandomPath { pub readonly start: Int, pub readonly end: Int, tree: Tree }
-  claim @start == @tree.outline.start() and @end == @tree.outline.end()
+  where start == tree.outline.start() and end == tree.outline.end()
   // No query changes the path, and nor does forgetting.
   claim every pub method { @is_same_path(old self) }
 
@@ -54,11 +58,8 @@ pub fn RandomPath.new(settings: Settings, cache_size: Size = 1024) -> RandomPath
   claim if not pins.agree(settings.pins) { fails }
   claim if fails :conflicting_pins(_, _) { not pins.agree(settings.pins) }
 
-  RandomPath {
-    start: settings.start,
-    end: settings.end,
-    tree: Tree.new(Outline.new(settings), cache_size),
-  }
+  tree = Tree.new(Outline.new(settings), cache_size)
+  RandomPath { start: tree.outline.start(), end: tree.outline.end(), tree }
 }
 
 pub fn RandomPath.channel_count(self) -> Size { @tree.outline.motion.volatilities.size }
@@ -73,6 +74,7 @@ pub fn RandomPath.forget(edit self) { @tree.forget() }
 pub fn RandomPath.values(edit self, tick: Int) -> List<F64> fails QueryError {
   claim succeeds == @covers(tick)
   claim if succeeds { identical(result, @values_at(tick)) }
+  claim if succeeds { result.size == @channel_count() }
   claim @splits() - (old self).splits() <= @depth()
 
   @check_tick(tick)

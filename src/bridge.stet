@@ -8,15 +8,23 @@ import ./noise
 // Every channel's value at one tick.
 pub data Point { tick: Int, values: List<F64> }
 
-// A span may cover every Int, so a distance needs all 64 bits.
+// A span may cover every Int, so a distance needs all 64 bits. The wraps cancel out.
 pub fn distance(from: Int, to: Int) -> u64 {
-  require from <= to
+  proved require from <= to
 
-  u64(i128(to) - i128(from))
+  claim result == to - from
+
+  u64.wrap(to) -% u64.wrap(from)
 }
 
 // Rounds down.
-pub fn middle(from: Int, to: Int) -> Int { from + Int(distance(from, to) / 2) }
+pub fn middle(from: Int, to: Int) -> Int {
+  require from <= to
+
+  claim if from + 1 < to { from < result < to }
+
+  from + Int(distance(from, to) / 2)
+}
 
 // The source of a path's random motion.
 pub data Motion { seed: u64, volatilities: List<F64>, loadings: List<List<F64>> }
@@ -25,6 +33,8 @@ pub data Motion { seed: u64, volatilities: List<F64>, loadings: List<List<F64>> 
 
 // Returns how far a channel moves, apart from its drift, when the factors move by these amounts.
 pub fn Motion.channel_move(self, channel: Size, factor_moves: [F64]) -> F64 {
+  require channel < @volatilities.size, factor_moves.size == @volatilities.size
+
   @volatilities[channel] * dot(@loadings[channel], factor_moves)
 }
 

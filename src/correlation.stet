@@ -12,6 +12,8 @@ const negligible_variance = 1e-12
 // Returns each channel's weight on each factor. The dot product of two channels' rows is their
 // correlation. There are as many factors as channels, and one that isn't needed has no weight.
 pub fn loadings(correlation: List<List<F64>>?, size: Size) -> List<List<F64>> fails SetupError {
+  claim if succeeds { is_square(result, size) }
+
   matrix = correlation else return identity(size)
   validate(matrix, size)
   cholesky(matrix) else fail :impossible_correlations
@@ -19,8 +21,14 @@ pub fn loadings(correlation: List<List<F64>>?, size: Size) -> List<List<F64>> fa
 
 fn identity(size: Size) -> List<List<F64>> { List.filled_by(size, row => unit_vector(size, row)) }
 
+fn is_square(matrix: [List<F64>], size: Size) -> Bool {
+  matrix.size == size and matrix.all(row => row.size == size)
+}
+
 fn validate(matrix: [List<F64>], size: Size) fails SetupError {
-  if matrix.size != size or matrix.any(row => row.size != size) { fail :correlation_shape }
+  claim if succeeds { is_square(matrix, size) }
+
+  if not is_square(matrix, size) { fail :correlation_shape }
   for row in 0..size {
     for column in 0..size {
       entry = matrix[row][column]
@@ -35,6 +43,10 @@ fn validate(matrix: [List<F64>], size: Size) fails SetupError {
 // Returns none if the matrix isn't positive semidefinite. Each factor is taken from the channel
 // that has the most variance left, which keeps this accurate on a singular matrix.
 fn cholesky(matrix: [List<F64>]) -> List<List<F64>>? {
+  require is_square(matrix, matrix.size)
+
+  claim if result is some(rows) { is_square(rows, matrix.size) }
+
   size = matrix.size
   var unexplained = copy matrix, weights = List.filled(size, List.filled(size, 0.0))
   for factor in 0..size {

@@ -1,5 +1,6 @@
 // The chance that a channel touched a threshold between two known points.
 import ./bridge { Point, distance }
+import ./outline { is_rising }
 
 // A threshold on one channel, with that channel's volatility.
 pub data Barrier { channel: Size, threshold: F64, volatility: F64 }
@@ -7,6 +8,11 @@ pub data Barrier { channel: Size, threshold: F64, volatility: F64 }
 // Returns the chance of a touch from `first` to `last`, given those two and the points in between.
 // The path is an independent bridge from each of those points to the next.
 pub fn Barrier.chance(self, first: Point, between: [Point], last: Point) -> F64 {
+  proved require is_rising(between) and first.tick <= last.tick
+  proved require every point in between { first.tick <= point.tick <= last.tick }
+  require between.all(point => @channel < point.values.size)
+  require @channel < first.values.size, @channel < last.values.size
+
   if between.is_empty() { return @bridge_chance(first, last) }
   var chance = @bridge_chance(first, between[0])
   for i in 1..between.size {
@@ -19,6 +25,9 @@ pub fn Barrier.chance(self, first: Point, between: [Point], last: Point) -> F64 
 // By the reflection principle, a bridge whose ends are a and b standard deviations to the same side
 // of the threshold touches it with a chance of exp(-2ab).
 fn Barrier.bridge_chance(self, left: Point, right: Point) -> F64 {
+  proved require left.tick <= right.tick
+  require @channel < left.values.size, @channel < right.values.size
+
   (from, to) = (left.values[@channel], right.values[@channel])
   if from <= @threshold <= to or to <= @threshold <= from { return 1.0 }
 

@@ -8,8 +8,8 @@ import ./setup { Pin, Settings, SetupError, max_magnitude }
 // The anchors are the points that all splits start from. There's one at each end of the span and at
 // each tick that has a pin.
 pub type Outline { pub readonly motion: Motion, pub readonly anchors: List<Point> }
-  claim @anchors.size >= 1 and is_rising(@anchors)
-  claim every anchor in @anchors { anchor.values.size == @motion.volatilities.size }
+  where anchors.size >= 1 and anchors.all(anchor => anchor.values.size == motion.volatilities.size)
+  claim is_rising(@anchors)
 
 pub fn Outline.new(settings: Settings) -> Outline fails SetupError {
   claim if succeeds {
@@ -25,6 +25,8 @@ pub fn Outline.new(settings: Settings) -> Outline fails SetupError {
 
   settings.validate()
   pins.check_agreement(settings.pins)
+
+  // allow(slow-guard): testing each row's size costs less than building the rows.
   motion = Motion {
     seed: settings.seed,
     volatilities: settings.channels.map(channel => channel.volatility),
@@ -40,12 +42,14 @@ pub fn Outline.end(self) -> Int { @anchors[@anchors.size - 1].tick }
 // Returns the anchors that are strictly between two ticks.
 pub fn Outline.anchors_between(self, from: Int, to: Int) -> [Point] {
   claim every anchor in result { from < anchor.tick < to }
+  claim result.all(anchor => anchor.values.size == @motion.volatilities.size)
 
   later = @anchors[@anchors.partition_point(anchor => anchor.tick <= from)..]
   later[..later.partition_point(anchor => anchor.tick < to)]
 }
 
 fn draw_anchors(settings: Settings, motion: Motion) -> List<Point> fails SetupError {
+  require motion.volatilities.size == settings.channels.size
   proved require settings.is_in_range() and pins.agree(settings.pins)
 
   claim never fails :conflicting_pins(_, _)
@@ -102,6 +106,12 @@ fn anchor_ticks(settings: Settings) -> List<Int> {
 // Returns every channel's value at each of the ticks, the first of which is the start.
 fn draw_values(settings: Settings, motion: Motion, ticks: [Int]) -> List<List<F64>>
     fails SetupError {
+  require motion.volatilities.size == settings.channels.size, ticks.size >= 1
+  proved require settings.is_in_range() and ticks[0] == settings.start
+  proved require every j in 0..ticks.size {
+    every i in 0..j { ticks[i] < ticks[j] }
+  }
+
   claim never fails :conflicting_pins(_, _)
   claim if succeeds {
     result.size == ticks.size and every row in result { row.size == settings.channels.size }
@@ -130,9 +140,8 @@ fn draw_values(settings: Settings, motion: Motion, ticks: [Int]) -> List<List<F6
 }
 
 fn pins_at(sorted: [Pin], tick: Int) -> [Pin] {
-  sorted[
-    sorted.partition_point(pin => pin.tick < tick)..sorted.partition_point(pin => pin.tick <= tick)
-  ]
+  later = sorted[sorted.partition_point(pin => pin.tick < tick)..]
+  later[..later.partition_point(pin => pin.tick <= tick)]
 }
 
 pub spec fn is_rising(anchors: [Point]) -> Bool {

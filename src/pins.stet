@@ -15,10 +15,13 @@ const relative_tolerance = 1e-12
 
 // Each channel's average course before any later pin is considered: its starting value plus drift.
 pub data Trend { start: Int, origins: List<F64>, drifts: List<F64> }
+  where origins.size == drifts.size
 
 // A channel starts at zero unless it's pinned at the first tick.
 pub fn Trend.new(settings: Settings) -> Trend {
-  claim result.origins.size == settings.channels.size
+  proved require settings.is_in_range()
+
+  claim result.start == settings.start and result.origins.size == settings.channels.size
 
   var origins = List.filled(settings.channels.size, 0.0)
   for pin in settings.pins {
@@ -28,9 +31,16 @@ pub fn Trend.new(settings: Settings) -> Trend {
   Trend { start: settings.start, origins, drifts: settings.channels.map(channel => channel.drift) }
 }
 
-pub fn Trend.elapsed(self, tick: Int) -> F64 { F64(distance(@start, tick)) }
+pub fn Trend.elapsed(self, tick: Int) -> F64 {
+  proved require @start <= tick
+
+  F64(distance(@start, tick))
+}
 
 pub fn Trend.value(self, tick: Int, channel: Size) -> F64 {
+  require channel < @origins.size
+  proved require @start <= tick
+
   @origins[channel] + @drifts[channel] * @elapsed(tick)
 }
 
@@ -72,6 +82,15 @@ pub fn check_agreement(pins: [Pin]) fails SetupError {
 //
 // Pins at different ticks never conflict, since the factors can go anywhere within one tick.
 pub fn constraints(pins: [Pin], trend: Trend, motion: Motion) -> List<Constraint> fails SetupError {
+  require trend.origins.size == motion.volatilities.size
+  proved require every pin in pins {
+    trend.start <= pin.tick and 0 <= pin.channel < trend.origins.size
+  }
+
+  claim if succeeds {
+    result.all(constraint => constraint.direction.size == trend.origins.size)
+  }
+
   claim never fails :conflicting_pins(_, _)
 
   var found = List<Constraint>(), tolerances = List<F64>()
@@ -111,6 +130,9 @@ pub fn constraints(pins: [Pin], trend: Trend, motion: Motion) -> List<Constraint
 
 // Returns how far rounding could move a pin from the value that it was meant to have.
 fn tolerance(pin: Pin, trend: Trend, volatility: F64) -> F64 {
+  require 0 <= pin.channel < trend.origins.size
+  proved require trend.start <= pin.tick
+
   elapsed = trend.elapsed(pin.tick)
   movement = trend.drifts[pin.channel].abs() * elapsed + volatility * elapsed.sqrt()
   relative_tolerance * (pin.value.abs() + trend.origins[pin.channel].abs() + movement)

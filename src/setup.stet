@@ -89,7 +89,7 @@ pub fn Settings.validate(self) fails SetupError {
 }
 
 pub spec fn Settings.is_in_range(self) -> Bool {
-  @start <= @end and every pin in @pins {
+  @start <= @end and @channels.size >= 1 and every pin in @pins {
     @start <= pin.tick <= @end and 0 <= pin.channel < @channels.size and pin.value.is_finite()
   }
 }

@@ -5,7 +5,8 @@ import ./outline { Outline }
 
 pub type Tree {
   pub readonly outline: Outline,
-  // This counts the midpoints that have been worked out, rather than found in the cache.
+  // This counts the midpoints that have been worked out, rather than found in the cache. It stops
+  // at the largest Int, so that a statistic can't make a query panic.
   pub readonly splits: Int,
   cache: Cache,
 }
@@ -26,6 +27,8 @@ pub fn Tree.find(edit self, tick: Int) -> Point {
   claim identical(@outline, old @outline)
   claim identical(result, @outline.point_at(tick))
   claim @splits - old @splits <= depth(@outline)
+  claim result.tick == tick
+  claim result.values.size == @outline.motion.volatilities.size
   claim terminates
 
   if @cache.get(tick) is some(point) { return point }
@@ -38,7 +41,10 @@ pub fn Tree.find(edit self, tick: Int) -> Point {
   proof halvings_grow(right.tick - left.tick, @outline.end() - @outline.start())
   loop {
     decreases right.tick - left.tick
-    invariant left.tick < tick < right.tick and is_piece(@outline, left, right)
+    invariant left.tick < tick < right.tick
+    invariant left.values.size == @outline.motion.volatilities.size
+    invariant right.values.size == @outline.motion.volatilities.size
+    invariant is_piece(@outline, left, right)
 
     // This limits every pass, including those that find their midpoint in the cache.
     invariant levels + halvings(right.tick - left.tick) <= depth(@outline)
@@ -53,16 +59,21 @@ pub fn Tree.find(edit self, tick: Int) -> Point {
 
 // Splits a piece, unless the cache has its midpoint.
 fn Tree.midpoint(edit self, left: Point, right: Point) -> Point {
-  proved require left.tick + 1 < right.tick and is_piece(@outline, left, right)
+  require left.tick + 1 < right.tick
+  require left.values.size == @outline.motion.volatilities.size
+  require right.values.size == @outline.motion.volatilities.size
+  proved require is_piece(@outline, left, right)
 
   claim identical(@outline, old @outline)
   claim identical(result, @outline.motion.split(left, right))
+  claim result.values.size == @outline.motion.volatilities.size
+  claim left.tick < result.tick < right.tick
   claim @splits <= old @splits + 1
 
   if @cache.get(middle(left.tick, right.tick)) is some(point) { return point }
   point = @outline.motion.split(left, right)
   @cache.put(point)
-  @splits += 1
+  if @splits < Int.max_value() { @splits += 1 }
   point
 }
 
