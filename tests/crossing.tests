@@ -25,6 +25,65 @@ test "only the pins between the two ticks count" {
   expect path.crossing_chance(1, 5, 2.0).is_near(1.0 - (1.0 - (-2.0).exp()).powi(2), 1e-15)
 }
 
+// The textbook chance for points in order: the path misses only if every bridge misses.
+fn textbook_chance(points: [(Int, F64)], threshold: F64, volatility: F64) -> F64 {
+  var missed = 1.0
+  for i in 1..points.size {
+    ((s, a), (t, b)) = (points[i - 1], points[i])
+    variance = volatility * volatility * F64(t - s)
+    missed *= 1.0 - min((-2.0 * (threshold - a) * (threshold - b) / variance).exp(), 1.0)
+  }
+
+  1.0 - missed
+}
+
+test "every bridge between the pins adds its own chance" {
+  // Each bridge has a different length and height, so that none can stand in for another.
+  points = [(0, 0.0), (3, 1.0), (4, 1.5), (9, -2.0), (16, 0.5), (18, -0.25)]
+  var path = through(points)
+  first = each(0..5)
+  for last in first + 1..6 {
+    chance = path.crossing_chance(points[first].0, points[last].0, 2.5)
+    expect chance.is_near(textbook_chance(points[first..last + 1], 2.5, 1.0), 1e-15)
+  }
+}
+
+test "any interval has the textbook chance, whichever channel its pins are on" (
+  seed: u64,
+  picks: List<(u8, i8)>,
+  from: u8,
+  to: u8,
+) {
+  values = Map.of(picks.first_items(12), pick => pick)
+  pins = values.map((tick, value) => Pin { tick, channel: Int(tick) % 2, value: F64(value) / 16.0 })
+  var path = RandomPath.new(Settings {
+    seed,
+    end: 255,
+    channels: [Channel { volatility: 0.5 }, Channel { drift: 0.01, volatility: 2.0 }],
+    correlation: [[1.0, 0.6], [0.6, 1.0]],
+    pins,
+  })
+
+  (low, high) = (min(from, to), max(from, to))
+  var ticks = (values.keys() + [from, to]).filter(tick => low <= tick <= high).sorted()
+  ticks.dedup()
+  for channel, volatility in [0.5, 2.0] {
+    points = ticks.map(tick => (Int(tick), path.value(tick, channel)))
+    for threshold in [-20.1, -9.1, 0.1, 9.1, 20.1] {
+      chance = path.crossing_chance(from, to, threshold, channel)
+      expect chance.is_near(textbook_chance(points, threshold, volatility), 1e-12)
+    }
+  }
+}
+
+test "any one of many pins can show a touch" {
+  (high, side) = (each(1..6), each(1.0, -1.0))
+  points = List.filled_by(7, i => (i, if i == high { side } else { 0.0 }))
+  var path = through(points, 0.001)
+  expect path.crossing_chance(0, 6, side * each(0.5, 1.0)) == 1.0
+  expect path.crossing_chance(0, 6, side * 2.0) == 0.0
+}
+
 test "a tiny chance isn't rounded to zero" {
   var path = through([(1, 0.0), (2, 0.0)])
   expect (path.crossing_chance(0, 2, 10.0) / (-200.0).exp()).is_near(2.0, 1e-12)
@@ -65,7 +124,11 @@ test "over many seeds, it averages to the first-passage law, whole or in pieces"
 }
 
 test "it predicts how often the path itself reaches the threshold" {
-  points = [(0, 0.0), (150, 12.0), (400, -5.0)]
+  points: List<(Int, F64)> = each(
+    [(0, 0.0), (150, 12.0), (400, -5.0)],
+    [(0, 0.0), (40, 9.0), (130, 10.0), (220, 8.0), (310, 10.0), (400, -5.0)],
+  )
+
   reached = List.filled_by(1000, seed => {
     var path = through(points, seed: u64(seed))
     for tick in 0..=400 {
