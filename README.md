@@ -60,6 +60,8 @@ With one channel and 2^40 ticks, a random tick takes about 4 µs, and each incre
 - If a path is accepted, its value at each pin is exactly the pin's.
 - Two pins that give one channel different values at one tick are always refused, and `conflicting_pins` is only reported when there are two such pins.
 - An increment is exactly the difference of the two values, as F64s subtract.
+- A crossing chance is exactly 1 if the values at its two ticks and at the pinned ticks between them include one at or below the threshold and one at or above it.
+- A crossing chance is never below 0 or above 1. This holds because the code clamps it, since the prover can't follow `exp`. That it's never a NaN is only tested.
 - A query is refused only for the three reasons above.
 - A query makes at most log2(span) splits, rounded up, for each of the one or two ticks that it names. The proof is about the count that `splits()` returns, and not about time. That the count misses no split is only tested. A crossing chance also looks at each pinned tick in its interval.
 - No call panics or runs forever, whatever the settings and the queries are, unless memory runs out.
@@ -69,6 +71,6 @@ proved.stet has the rules about several calls.
 ## What's only tested
 
 - The distribution: drift, volatility, correlation and independent increments at every zoom, and pinned paths against textbook Gaussian conditioning.
-- Crossing chances: that they're from 0 to 1, and match the bridge formula, the first-passage law and how often paths really cross.
+- Crossing chances: that they match the bridge formula across any number of pins, the first-passage law and how often paths really cross.
 - That possible pins are accepted, and that those which a zero volatility or a perfect correlation rules out are refused.
 - That other bad settings are refused, and that no answer is a NaN or an infinity.

@@ -49,6 +49,7 @@ pub fn RandomPath.new(settings: Settings, cache_size: Size = 1024) -> RandomPath
   claim if succeeds {
     every pin in settings.pins {
       result.covers(pin.tick)
+        and result.is_anchored(pin.tick)
         and result.has_channel(pin.channel)
         and result.values_at(pin.tick)[pin.channel] == pin.value
     }
@@ -134,6 +135,23 @@ pub fn RandomPath.crossing_chance(
 ) -> F64 fails QueryError {
   claim succeeds
     == (@covers(from) and @covers(to) and @has_channel(channel) and not threshold.is_nan())
+
+  // It's never outside 0 to 1. That it's never a NaN either is only tested.
+  claim if succeeds { not (result < 0.0 or result > 1.0) }
+  tested claim if succeeds { 0.0 <= result <= 1.0 }
+
+  // A crossing is certain if the path is known on both sides of the threshold, or on it.
+  claim every low: Int {
+    every high: Int {
+      if succeeds
+          and @is_known(low, from, to)
+          and @is_known(high, from, to)
+          and @values_at(low)[channel] <= threshold <= @values_at(high)[channel] {
+        result == 1.0
+      }
+    }
+  }
+
   claim @splits() - (old self).splits() <= 2 * @depth()
 
   @check_channel(channel)
@@ -162,6 +180,16 @@ pub spec fn RandomPath.has_channel(self, channel: Int) -> Bool { 0 <= channel < 
 
 // The path's values at a tick. They come from its outline, and owe nothing to its cache.
 pub spec fn RandomPath.values_at(self, tick: Int) -> [F64] { @tree.outline.point_at(tick).values }
+
+// A crossing chance takes these ticks' values as given: its own two, and the pinned ones between.
+pub spec fn RandomPath.is_known(self, tick: Int, from: Int, to: Int) -> Bool {
+  tick == from or tick == to or (min(from, to) < tick < max(from, to) and @is_anchored(tick))
+}
+
+// The path has a pin at this tick, on any channel, or its span ends there.
+pub spec fn RandomPath.is_anchored(self, tick: Int) -> Bool {
+  any anchor in @tree.outline.anchors { anchor.tick == tick }
+}
 
 pub spec fn RandomPath.is_same_path(self, other: RandomPath) -> Bool {
   identical(@tree.outline, other.tree.outline)

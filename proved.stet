@@ -57,6 +57,27 @@ pub fn pin_is_met(settings: Settings, history: History, position: Size) -> Bool 
   value == pin.value
 }
 
+// A crossing is certain if the threshold is from one end's value to that of a pin between the ends.
+pub fn pin_shows_crossing(
+  settings: Settings,
+  history: History,
+  position: Size,
+  from: Int,
+  to: Int,
+  threshold: F64,
+) -> Bool {
+  require position < settings.pins.size
+
+  claim if succeeds { result }
+
+  var path = path_after(settings, history)
+  pin = settings.pins[position]
+  first = path.value(from, pin.channel)
+  is_shown = min(from, to) <= pin.tick <= max(from, to)
+    and (first <= threshold <= pin.value or pin.value <= threshold <= first)
+  not is_shown or path.crossing_chance(from, to, threshold, pin.channel) == 1.0
+}
+
 fn path_after(settings: Settings, history: History) -> RandomPath {
   var path = RandomPath.new(settings, history.cache_size)
   spec original = path

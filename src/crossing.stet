@@ -13,13 +13,33 @@ pub fn Barrier.chance(self, first: Point, between: [Point], last: Point) -> F64 
   require between.all(point => @channel < point.values.size)
   require @channel < first.values.size, @channel < last.values.size
 
-  if between.is_empty() { return @bridge_chance(first, last) }
-  var chance = @bridge_chance(first, between[0])
-  for i in 1..between.size {
-    chance = either(chance, @bridge_chance(between[i - 1], between[i]))
+  claim not (result < 0.0 or result > 1.0)
+  claim if @is_straddled([first] + between + [last]) { result == 1.0 }
+
+  (from, to) = (first.values[@channel], last.values[@channel])
+  reaches_up = from >= @threshold
+    or to >= @threshold
+    or between.any(point => point.values[@channel] >= @threshold)
+  reaches_down = from <= @threshold
+    or to <= @threshold
+    or between.any(point => point.values[@channel] <= @threshold)
+  if reaches_up and reaches_down { return 1.0 }
+
+  var chance = @bridge_chance(first, between.first() else last)
+  for i, point in between {
+    chance = either(chance, @bridge_chance(point, between.get(i + 1) else last))
   }
 
-  either(chance, @bridge_chance(between[between.size - 1], last))
+  // The prover can't follow exp, so this clamp is what proves the range. It lets a NaN through.
+  chance.clamp(0.0, 1.0)
+}
+
+// One of the points is at or below the threshold, and one is at or above it.
+spec fn Barrier.is_straddled(self, points: [Point]) -> Bool {
+  require every point in points { @channel < point.values.size }
+
+  points.any(point => point.values[@channel] <= @threshold)
+    and points.any(point => point.values[@channel] >= @threshold)
 }
 
 // By the reflection principle, a bridge whose ends are a and b standard deviations to the same side
@@ -29,8 +49,6 @@ fn Barrier.bridge_chance(self, left: Point, right: Point) -> F64 {
   require @channel < left.values.size, @channel < right.values.size
 
   (from, to) = (left.values[@channel], right.values[@channel])
-  if from <= @threshold <= to or to <= @threshold <= from { return 1.0 }
-
   deviation = @volatility * F64(distance(left.tick, right.tick)).sqrt()
   if deviation == 0.0 { return 0.0 }
   (-2.0 * ((@threshold - from) / deviation) * ((@threshold - to) / deviation)).exp()

@@ -42,6 +42,12 @@ pub fn Outline.end(self) -> Int { @anchors[@anchors.size - 1].tick }
 // Returns the anchors that are strictly between two ticks.
 pub fn Outline.anchors_between(self, from: Int, to: Int) -> [Point] {
   claim every anchor in result { from < anchor.tick < to }
+  claim every anchor in @anchors {
+    if from < anchor.tick < to {
+      any kept in result { identical(kept, anchor) }
+    }
+  }
+
   claim result.all(anchor => anchor.values.size == @motion.volatilities.size)
 
   later = @anchors[@anchors.partition_point(anchor => anchor.tick <= from)..]
