@@ -1,0 +1,135 @@
+// Each limit in NOTES.md is tried from just inside and just outside. The numbers are written out
+// here, so that a change to one of the package's constants is noticed.
+import brownian { Channel, Pin, RandomPath, Settings }
+
+const inside = 0.99
+const outside = 1.01
+
+fn single(channel: Channel, take pins: List<Pin> = []) -> Settings {
+  Settings { seed: 1, end: 100, channels: [channel], pins }
+}
+
+fn correlated(take matrix: List<List<F64>>, take pins: List<Pin> = []) -> Settings {
+  Settings {
+    seed: 1,
+    end: 100,
+    channels: List.filled(matrix.size, Channel {}),
+    correlation: matrix,
+    pins,
+  }
+}
+
+// Pins the first channels at tick 100.
+fn ending_at(values: [F64]) -> List<Pin> {
+  List.filled_by(values.size, channel => Pin { tick: 100, channel, value: values[channel] })
+}
+
+test "a pin with no volatility may miss by 1e-12 of itself, the start and the drift" {
+  (origin, drift) = each((0.0, 0.5), (-8.0, 0.0), (-50.0, 0.5), (3e9, -1e7))
+  channel = Channel { drift, volatility: 0.0 }
+  start: List<Pin> = [Pin { tick: 0, value: origin }]
+  forced = origin + 100.0 * drift
+  limit = each(1e-12, -1e-12) * (forced.abs() + origin.abs() + 100.0 * drift.abs())
+
+  var path = RandomPath.new(single(channel, start + ending_at([forced + inside * limit])))
+  expect path.value(100) == forced + inside * limit
+  too_far = single(channel, start + ending_at([forced + outside * limit]))
+  expect RandomPath.new(too_far) fails :unreachable_pin(_)
+}
+
+test "a pin on a channel that never moves can't miss at all" {
+  still = Channel { volatility: 0.0 }
+  expect RandomPath.new(single(still, ending_at([0.0]))) succeeds
+  expect RandomPath.new(single(still, ending_at([5e-324]))) fails :unreachable_pin(_)
+}
+
+test "pins in lockstep may miss by 1e-12 of both channels' numbers" {
+  (sign, leader, drift) = (each(1.0, -1.0), each(0.0, 500.0), each(0.0, 7.0))
+  settings = Settings {
+    ..correlated([[1.0, sign], [sign, 1.0]]),
+    channels: [Channel { drift }, Channel { volatility: 3.0 }],
+  }
+
+  // The standard deviations at tick 100 are 10 and 30, and the leader's numbers count three times.
+  forced = sign * 3.0 * (leader - 100.0 * drift)
+  limit = each(1e-12, -1e-12) * (3.0 * (leader + 100.0 * drift + 10.0) + forced.abs() + 30.0)
+  near = Settings { ..settings, pins: ending_at([leader, forced + inside * limit]) }
+  expect RandomPath.new(near) succeeds
+  too_far = Settings { ..settings, pins: ending_at([leader, forced + outside * limit]) }
+  expect RandomPath.new(too_far) fails :unreachable_pin(_)
+}
+
+test "a pin on a mix of channels may miss by 1e-12 of each one's share" {
+  mix: List<List<F64>> = [[1.0, 0.0, 0.6], [0.0, 1.0, 0.8], [0.6, 0.8, 1.0]]
+  limit = each(1e-12, -1e-12) * (0.6 * (40.0 + 10.0) + 0.8 * (20.0 + 10.0) + 8.0 + 10.0)
+  expect RandomPath.new(correlated(mix, ending_at([40.0, -20.0, 8.0 + inside * limit]))) succeeds
+  too_far = correlated(mix, ending_at([40.0, -20.0, 8.0 + outside * limit]))
+  expect RandomPath.new(too_far) fails :unreachable_pin(_)
+}
+
+// Two channels that explain all but this share of each other's variance.
+fn nearly_locked(unexplained: F64, take pins: List<Pin> = []) -> Settings {
+  rho = (1.0 - unexplained).sqrt()
+  correlated([[1.0, rho], [rho, 1.0]], pins)
+}
+
+test "channels are in lockstep if they explain all but 1e-12 of the variance" {
+  apart = ending_at([0.0, 1.0])
+  expect RandomPath.new(nearly_locked(inside * 1e-12, apart)) fails :unreachable_pin(_)
+  expect RandomPath.new(nearly_locked(outside * 1e-12, apart)) succeeds
+
+  var locked = RandomPath.new(nearly_locked(inside * 1e-12))
+  var loose = RandomPath.new(nearly_locked(outside * 1e-12))
+  expect locked.value(50, 0).is_near(locked.value(50, 1), 1e-10)
+  expect not loose.value(50, 0).is_near(loose.value(50, 1), 1e-7)
+}
+
+// The third channel is a mix of the first two, with this little of a fourth that has no pin.
+fn nearly_mixed(share: F64) -> Settings {
+  correlated(
+    [[1.0, 0.0, 0.6, 0.0], [0.0, 1.0, 0.8, 0.0], [0.6, 0.8, 1.0, share], [0.0, 0.0, share, 1.0]],
+    ending_at([0.0, 0.0, 1e-8]),
+  )
+}
+
+test "an unpinned channel can't rescue a pin that it moves by under 1e-9 of a deviation" {
+  expect RandomPath.new(nearly_mixed(inside * 1e-9)) fails :unreachable_pin(_)
+  var path = RandomPath.new(nearly_mixed(outside * 1e-9))
+  expect path.value(100, 3).is_near(10.0 / outside, 1e-9)
+}
+
+test "a matrix may miss symmetry or its diagonal of ones by 1e-9" {
+  miss = each(1e-9, -1e-9)
+  expect RandomPath.new(correlated([[1.0, 0.5], [0.5 + inside * miss, 1.0]])) succeeds
+  lopsided = correlated([[1.0, 0.5], [0.5 + outside * miss, 1.0]])
+  expect RandomPath.new(lopsided) fails :bad_correlation(0, 1)
+  expect RandomPath.new(correlated([[1.0 + inside * miss]])) succeeds
+  expect RandomPath.new(correlated([[1.0 + outside * miss]])) fails :bad_correlation(0, 0)
+}
+
+// The first channel explains 1 + excess of the second's variance, which is impossible.
+fn overexplained(excess: F64) -> Settings { nearly_locked(-excess) }
+
+test "a matrix may miss positive semidefiniteness by 1e-9" {
+  expect RandomPath.new(overexplained(inside * 1e-9)) succeeds
+  expect RandomPath.new(overexplained(outside * 1e-9)) fails :impossible_correlations
+}
+
+// Each of these takes one of the numbers that NOTES.md limits to 1e300, and none of the others.
+fn reaching(size: F64) -> List<Settings> {
+  half = size / 2.0
+  [
+    single(Channel { volatility: 2.0 }, [Pin { tick: 0, value: size }]),
+    single(Channel { drift: -size / 100.0 }, [Pin { tick: 0, value: half }]),
+    single(Channel { volatility: size.abs() / 10.0 }, ending_at([0.0])),
+    single(Channel { drift: half / 100.0 }, [Pin { tick: 0, value: half }]),
+    single(Channel { volatility: 1e-10 }, ending_at([size * 1e-10])),
+  ]
+}
+
+test "a pin, a movement, a drawn value or a pin's distance in volatilities may reach 1e300" {
+  (which, limit) = (each(0..5), each(1e300, -1e300))
+  var path = RandomPath.new(reaching(inside * limit)[which])
+  for tick in 0..=100 { expect path.increment(0, tick).is_finite() }
+  expect RandomPath.new(reaching(outside * limit)[which]) fails :too_large(0)
+}
