@@ -93,39 +93,95 @@ pub fn constraints(pins: [Pin], trend: Trend, motion: Motion) -> List<Constraint
 
   claim never fails :conflicting_pins(_, _)
 
-  var found = List<Constraint>(), tolerances = List<F64>()
+  var found = List<Constraint>(), demands = List<Demand>()
   for pin in pins {
     volatility = motion.volatilities[pin.channel]
-    offset = pin.value - trend.value(pin.tick, pin.channel)
     if volatility == 0.0 {
+      offset = pin.value - trend.value(pin.tick, pin.channel)
       if offset.abs() > tolerance(pin, trend, volatility) { fail :unreachable_pin(pin) }
       continue
     }
 
-    var direction = copy motion.loadings[pin.channel], value = offset / volatility
-    var allowed_miss = tolerance(pin, trend, volatility) / volatility
-    if not (value.abs() + allowed_miss <= max_magnitude) { fail :too_large(pin.channel) }
+    var direction = copy motion.loadings[pin.channel], demand = Demand.of(pin, trend, volatility)
+    if not (demand.offset.abs() + demand.tolerance <= max_magnitude) {
+      fail :too_large(pin.channel)
+    }
+
     for i, earlier in found {
       overlap = dot(direction, earlier.direction)
       add_scaled(edit direction, earlier.direction, -overlap)
-      value -= overlap * earlier.value
-      allowed_miss += overlap.abs() * tolerances[i]
+      demand = demand.less(demands[i], overlap)
     }
 
     deviation = dot(direction, direction).sqrt()
     if deviation > negligible_deviation {
       found.push(Constraint {
         direction: direction.map(x => x / deviation),
-        value: value / deviation,
+        value: demand.offset / deviation,
       })
 
-      tolerances.push(allowed_miss / deviation)
-    } else if value.abs() > allowed_miss {
+      demands.push(demand.divided_by(deviation))
+    } else if not demand.is_negligible() {
       fail :unreachable_pin(pin)
     }
   }
 
   found
+}
+
+// How far the factors have to move to meet a pin, in units of its channel's volatility.
+type Demand {
+  // The distance from the channel's trend, and how much of that could be rounding.
+  offset: F64,
+  tolerance: F64,
+  // The offset is the rise from the starting value, less the drift so far. These are kept apart
+  // too, since a long drift would round away the difference between two pins.
+  rise: F64,
+  drift: F64,
+  rise_tolerance: F64,
+}
+
+fn Demand.of(pin: Pin, trend: Trend, volatility: F64) -> Demand {
+  require 0 <= pin.channel < trend.origins.size
+  proved require trend.start <= pin.tick
+
+  (origin, elapsed) = (trend.origins[pin.channel], trend.elapsed(pin.tick))
+  magnitude = pin.value.abs() + origin.abs() + volatility * elapsed.sqrt()
+  Demand {
+    offset: (pin.value - trend.value(pin.tick, pin.channel)) / volatility,
+    tolerance: tolerance(pin, trend, volatility) / volatility,
+    rise: (pin.value - origin) / volatility,
+    drift: trend.drifts[pin.channel] * elapsed / volatility,
+    rise_tolerance: relative_tolerance * magnitude / volatility,
+  }
+}
+
+// Returns what's still to be met, if this channel follows another's demand with this weight.
+fn Demand.less(self, other: Demand, weight: F64) -> Demand {
+  Demand {
+    offset: @offset - weight * other.offset,
+    tolerance: @tolerance + weight.abs() * other.tolerance,
+    rise: @rise - weight * other.rise,
+    drift: @drift - weight * other.drift,
+    rise_tolerance: @rise_tolerance + weight.abs() * other.rise_tolerance,
+  }
+}
+
+fn Demand.divided_by(self, deviation: F64) -> Demand {
+  Demand {
+    offset: @offset / deviation,
+    tolerance: @tolerance / deviation,
+    rise: @rise / deviation,
+    drift: @drift / deviation,
+    rise_tolerance: @rise_tolerance / deviation,
+  }
+}
+
+// Says whether rounding could explain the whole demand. Drift that has cancelled out explains
+// nothing, so the rise must also be within reach of the drift that's left. That's doubled to leave
+// room for its own rounding. If it has overflowed, the offset alone decides.
+fn Demand.is_negligible(self) -> Bool {
+  not (@offset.abs() > @tolerance or @rise.abs() > @rise_tolerance + 2.0 * @drift.abs())
 }
 
 // Returns how far rounding could move a pin from the value that it was meant to have.

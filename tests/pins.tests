@@ -141,3 +141,49 @@ test "pins that a path already meets are accepted, whatever the correlations" (
   var path = RandomPath.new(Settings { ..settings, pins })
   for pin in pins { expect path.value(pin.tick, pin.channel) == pin.value }
 }
+
+// Two channels in lockstep, whose drifts cancel, with a pin on each.
+fn drifting_pair(tick: Int, sign: F64, first: F64, second: F64) -> Settings {
+  Settings {
+    seed: 1,
+    end: 2 * tick,
+    channels: [Channel { drift: 1.0 }, Channel { drift: sign }],
+    correlation: [[1.0, sign], [sign, 1.0]],
+    pins: [Pin { tick, channel: 0, value: first }, Pin { tick, channel: 1, value: sign * second }],
+  }
+}
+
+test "a drift that two channels share doesn't hide a conflict between their pins" {
+  (tick, sign) = (1 << each(30, 50, 61), each(1.0, -1.0))
+  expect RandomPath.new(drifting_pair(tick, sign, 0.0, each(100.0, 0.01))) fails :unreachable_pin(_)
+  value = each(0.0, 0.1, F64(tick))
+  expect RandomPath.new(drifting_pair(tick, sign, value, value)) succeeds
+}
+
+test "nor does a drift that cancels out of a mix, or cancels only to within rounding" {
+  tick = 1 << 50
+  mixed = Settings {
+    seed: 1,
+    end: tick,
+    channels: [
+      Channel { drift: 0.1 },
+      Channel { drift: 0.1 },
+      Channel { drift: 0.42, volatility: 3.0 },
+    ],
+    correlation: [[1.0, 0.0, 0.6], [0.0, 1.0, 0.8], [0.6, 0.8, 1.0]],
+    pins: [Pin { tick, channel: 0, value: 1.0 }, Pin { tick, channel: 1, value: 2.0 }],
+  }
+
+  forced = Pin { tick, channel: 2, value: 6.6 }
+  expect RandomPath.new(Settings { ..mixed, pins: mixed.pins + [forced] }) succeeds
+  stray = Pin { ..forced, value: 7.6 }
+  expect RandomPath.new(Settings { ..mixed, pins: mixed.pins + [stray] }) fails :unreachable_pin(_)
+}
+
+test "drifts that nearly cancel still part two channels in lockstep" {
+  tick = 1 << 50
+  extra = 1.0 / F64(1 << each(10, 30, 45))
+  channels: List<Channel> = [Channel { drift: 1.0 }, Channel { drift: 1.0 + extra }]
+  parted = drifting_pair(tick, 1.0, 0.0, extra * F64(tick))
+  expect RandomPath.new(Settings { ..parted, channels }) succeeds
+}
