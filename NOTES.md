@@ -16,6 +16,7 @@
 ## Other rules
 - Two pins on the same channel and tick must be exactly equal. A repeated pin is accepted.
 - A pin on a channel whose value is already forced, by a zero volatility or a perfect correlation, may miss by 1e-12 of the numbers involved: the pins, the starting values, and the drift and standard deviation since the start. The path then takes the pin's value at that tick.
+- A pin that correlations force may also miss by up to 1e-14 of how far each pin that forces it is from its own channel's course, since the correlations are rounded too.
 - Drift that cancels out between correlated channels excuses no miss. So if a path was pinned thousands of standard deviations against such a drift, the values that it gives those channels may be too roughly rounded to pin another path.
 - The order of the pins doesn't affect the path.
 - A correlation matrix may miss symmetry, its diagonal of ones or positive semidefiniteness by about 1e-9. A channel counts as perfectly correlated with others if they explain all but 1e-12 of its variance. Its pin is forced if the other pins at that tick leave under 1e-9 of its standard deviation.

@@ -13,6 +13,9 @@ const negligible_deviation = 1e-9
 // rounding alone doesn't get it refused.
 const relative_tolerance = 1e-12
 
+// Rounding in the loadings can change how closely one channel follows another by this much.
+const weight_tolerance = 1e-14
+
 // Each channel's average course before any later pin is considered: its starting value plus drift.
 pub data Trend { start: Int, origins: List<F64>, drifts: List<F64> }
   where origins.size == drifts.size
@@ -158,12 +161,16 @@ fn Demand.of(pin: Pin, trend: Trend, volatility: F64) -> Demand {
 
 // Returns what's still to be met, if this channel follows another's demand with this weight.
 fn Demand.less(self, other: Demand, weight: F64) -> Demand {
+  // A weight that should be zero is often a speck of rounding, so all of a tiny one is in doubt.
+  doubt = min(2.0 * weight.abs(), weight_tolerance)
   Demand {
     offset: @offset - weight * other.offset,
-    tolerance: @tolerance + weight.abs() * other.tolerance,
+    tolerance: @tolerance + weight.abs() * other.tolerance + doubt * other.offset.abs(),
     rise: @rise - weight * other.rise,
     drift: @drift - weight * other.drift,
-    rise_tolerance: @rise_tolerance + weight.abs() * other.rise_tolerance,
+    rise_tolerance: @rise_tolerance
+      + weight.abs() * other.rise_tolerance
+      + doubt * other.rise.abs(),
   }
 }
 

@@ -187,3 +187,46 @@ test "drifts that nearly cancel still part two channels in lockstep" {
   parted = drifting_pair(tick, 1.0, 0.0, extra * F64(tick))
   expect RandomPath.new(Settings { ..parted, channels }) succeeds
 }
+
+// The channels are mixes of three factors, and are pinned to where those factors' values put them.
+fn held_back(
+  vectors: [[i8; 3]],
+  factor_drifts: [i8; 3],
+  factor_values: [i32; 3],
+  tick: Int,
+) -> Settings {
+  rows = vectors.filter(v => v != [0, 0, 0]).map(v => v.map(x => F64(x))) + [[1.0, 0.0, 0.0]]
+  (drifts, values) = (factor_drifts.map(x => F64(x)), factor_values.map(x => F64(x)))
+  Settings {
+    seed: 1,
+    end: tick,
+    channels: rows.map(row => Channel {
+      drift: dot(row, drifts),
+      volatility: dot(row, row).sqrt(),
+    }),
+    correlation: rows.map(a => rows.map(b => dot(a, b) / dot(a, a).sqrt() / dot(b, b).sqrt())),
+    pins: List.filled_by(rows.size, i => Pin { tick, channel: i, value: dot(rows[i], values) }),
+  }
+}
+
+test "possible pins that undo a long drift are accepted, whatever the correlations" (
+  vectors: [[i8; 3]; 5],
+  drifts: [i8; 3],
+  values: [i32; 3],
+  ticks: u64,
+) {
+  expect RandomPath.new(held_back(vectors, drifts, values, 1 + Int(ticks / 4))) succeeds
+}
+
+test "a distant pin on another channel doesn't get two pins in lockstep refused" {
+  // In each case, the first and third channels are exactly opposed, and both are pinned to 0.
+  far = held_back(
+    [[0, -2, 0], [-1, 0, 1], [0, 18, 0], [-2, 2, 2], [-2, -2, -2]],
+    [-2, -1, -1],
+    [1 << 30, 0, 0],
+    9,
+  )
+  expect RandomPath.new(far) succeeds
+  drifting = held_back([[-1, -1, -1], [40, 25, 0], [9, 9, 9]], [122, -126, 4], [0, 0, 0], 8126)
+  expect RandomPath.new(drifting) succeeds
+}
