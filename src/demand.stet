@@ -1,0 +1,81 @@
+// Measures how far a pin is from its channel's course, and how much of that could be rounding.
+
+// A pin on a determined channel may miss by this share of the numbers that determine it, so that
+// rounding alone doesn't get it refused.
+const relative_tolerance = 1e-12
+
+// Rounding in the loadings can change how closely one channel follows another by this much.
+const weight_tolerance = 1e-14
+
+// A pin's value, with its channel's starting value and settings, and the ticks since the start.
+pub data Target { value: F64, origin: F64, drift: F64, volatility: F64, elapsed: F64 }
+
+// Says whether a channel that only drifts would miss the pin, by more than rounding explains.
+pub fn Target.is_off_line(self) -> Bool { @offset().abs() > @tolerance() }
+
+fn Target.offset(self) -> F64 { @value - (@origin + @drift * @elapsed) }
+fn Target.deviation(self) -> F64 { @volatility * @elapsed.sqrt() }
+
+// Returns how far rounding could move a pin from the value that it was meant to have.
+fn Target.tolerance(self) -> F64 {
+  movement = @drift.abs() * @elapsed + @deviation()
+  relative_tolerance * (@value.abs() + @origin.abs() + movement)
+}
+
+// How far the factors have to move to meet a pin, in units of its channel's volatility.
+pub type Demand {
+  // The distance from the channel's trend, and how much of that could be rounding.
+  pub readonly offset: F64,
+  tolerance: F64,
+  // The offset is the rise from the starting value, less the drift so far. These are kept apart
+  // too, since a long drift would round away the difference between two pins.
+  rise: F64,
+  drift: F64,
+  rise_tolerance: F64,
+}
+
+pub fn Demand.of(target: Target) -> Demand {
+  volatility = target.volatility
+  magnitude = target.value.abs() + target.origin.abs() + target.deviation()
+  Demand {
+    offset: target.offset() / volatility,
+    tolerance: target.tolerance() / volatility,
+    rise: (target.value - target.origin) / volatility,
+    drift: target.drift * target.elapsed / volatility,
+    rise_tolerance: relative_tolerance * magnitude / volatility,
+  }
+}
+
+pub fn Demand.is_within(self, limit: F64) -> Bool { @offset.abs() + @tolerance <= limit }
+
+// Returns what's still to be met, if this channel follows another's demand with this weight.
+pub fn Demand.less(self, other: Demand, weight: F64) -> Demand {
+  // A weight that should be zero is often a speck of rounding, so all of a tiny one is in doubt.
+  doubt = min(2.0 * weight.abs(), weight_tolerance)
+  Demand {
+    offset: @offset - weight * other.offset,
+    tolerance: @tolerance + weight.abs() * other.tolerance + doubt * other.offset.abs(),
+    rise: @rise - weight * other.rise,
+    drift: @drift - weight * other.drift,
+    rise_tolerance: @rise_tolerance
+      + weight.abs() * other.rise_tolerance
+      + doubt * other.rise.abs(),
+  }
+}
+
+pub fn Demand.divided_by(self, deviation: F64) -> Demand {
+  Demand {
+    offset: @offset / deviation,
+    tolerance: @tolerance / deviation,
+    rise: @rise / deviation,
+    drift: @drift / deviation,
+    rise_tolerance: @rise_tolerance / deviation,
+  }
+}
+
+// Says whether rounding could explain the whole demand. Drift that has cancelled out explains
+// nothing, so the rise must also be within reach of the drift that's left. That's doubled to leave
+// room for its own rounding. If it has overflowed, the offset alone decides.
+pub fn Demand.is_negligible(self) -> Bool {
+  not (@offset.abs() > @tolerance or @rise.abs() > @rise_tolerance + 2.0 * @drift.abs())
+}
