@@ -1,6 +1,9 @@
 // The package's rules about several calls. This file is only here for its proofs, and the package's
 // users can't import it.
-import ./brownian { RandomPath, Settings }
+import ./brownian { Pin, RandomPath, Settings }
+import ./src/demand { Target }
+import ./src/harm
+import ./src/pins { Trend }
 
 pub type Call =
   | values(Int)
@@ -100,4 +103,44 @@ fn make_call(edit path: RandomPath, call: Call) {
       _ = path.crossing_chance(from, to, threshold, channel)
     :forget => path.forget()
   }
+}
+
+// No accepted pin takes a channel with no volatility off its line.
+pub proof fn stray_pin_is_refused(settings: Settings, position: Size) {
+  require settings.is_in_range() and position < settings.pins.size
+
+  spec pin = settings.pins[position]
+  spec target = Trend.new(settings).target(pin)
+
+  claim describes(target, pin, settings)
+  claim if RandomPath.new(settings) returns _ { not harm.leaves_line(target) }
+
+  if harm.leaves_line(target) { harm.leaving_is_noticed(target) }
+}
+
+// No two accepted pins pull perfectly correlated channels apart, whatever else is pinned.
+pub proof fn parted_pins_are_refused(settings: Settings, first: Size, second: Size, sign: F64) {
+  require settings.is_in_range() and first < settings.pins.size and second < settings.pins.size
+
+  spec (a, b) = (settings.pins[first], settings.pins[second])
+  spec (leader, follower) = (Trend.new(settings).target(a), Trend.new(settings).target(b))
+
+  require a.tick == b.tick and a.channel < b.channel
+  require identical(settings.correlation_of(b.channel, a.channel), some(sign))
+
+  claim describes(leader, a, settings) and describes(follower, b, settings)
+  claim if RandomPath.new(settings) returns _ { not harm.break_step(leader, follower, sign) }
+
+  if harm.break_step(leader, follower, sign) { harm.breaking_is_noticed(leader, follower, sign) }
+}
+
+// The numbers that a pin is judged by are the user's own.
+spec fn describes(target: Target, pin: Pin, settings: Settings) -> Bool {
+  settings.channels.get(pin.channel) is some(channel)
+    and target.value == pin.value
+    and settings.starts_at(pin.channel, target.origin)
+    and identical(target.drift, channel.drift)
+    and identical(target.volatility, channel.volatility)
+    and pin.tick >= settings.start
+    and identical(target.elapsed, F64(u64(pin.tick - settings.start)))
 }

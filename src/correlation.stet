@@ -13,6 +13,7 @@ const negligible_variance = 1e-12
 // correlation. There are as many factors as channels, and one that isn't needed has no weight.
 pub fn loadings(correlation: List<List<F64>>?, size: Size) -> List<List<F64>> fails SetupError {
   claim if succeeds { is_square(result, size) }
+  claim if succeeds and correlation is some(rows) { is_square(rows, size) }
 
   matrix = correlation else return identity(size)
   validate(matrix, size)
@@ -21,7 +22,7 @@ pub fn loadings(correlation: List<List<F64>>?, size: Size) -> List<List<F64>> fa
 
 fn identity(size: Size) -> List<List<F64>> { List.filled_by(size, row => unit_vector(size, row)) }
 
-fn is_square(matrix: [List<F64>], size: Size) -> Bool {
+pub fn is_square(matrix: [List<F64>], size: Size) -> Bool {
   matrix.size == size and matrix.all(row => row.size == size)
 }
 

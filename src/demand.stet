@@ -13,19 +13,19 @@ pub data Target { value: F64, origin: F64, drift: F64, volatility: F64, elapsed:
 // Says whether a channel that only drifts would miss the pin, by more than rounding explains.
 pub fn Target.is_off_line(self) -> Bool { @offset().abs() > @tolerance() }
 
-fn Target.offset(self) -> F64 { @value - (@origin + @drift * @elapsed) }
-fn Target.deviation(self) -> F64 { @volatility * @elapsed.sqrt() }
+pub fn Target.offset(self) -> F64 { @value - (@origin + @drift * @elapsed) }
+pub fn Target.deviation(self) -> F64 { @volatility * @elapsed.sqrt() }
 
 // Returns how far rounding could move a pin from the value that it was meant to have.
-fn Target.tolerance(self) -> F64 {
+pub fn Target.tolerance(self) -> F64 {
   movement = @drift.abs() * @elapsed + @deviation()
   relative_tolerance * (@value.abs() + @origin.abs() + movement)
 }
 
 // How far the factors have to move to meet a pin, in units of its channel's volatility.
-pub type Demand {
+pub data Demand {
   // The distance from the channel's trend, and how much of that could be rounding.
-  pub readonly offset: F64,
+  offset: F64,
   tolerance: F64,
   // The offset is the rise from the starting value, less the drift so far. These are kept apart
   // too, since a long drift would round away the difference between two pins.
@@ -78,4 +78,12 @@ pub fn Demand.divided_by(self, deviation: F64) -> Demand {
 // room for its own rounding. If it has overflowed, the offset alone decides.
 pub fn Demand.is_negligible(self) -> Bool {
   not (@offset.abs() > @tolerance or @rise.abs() > @rise_tolerance + 2.0 * @drift.abs())
+}
+
+// Says whether two pins at one tick conflict, if their channels' correlation is `sign`, 1 or -1.
+// A channel with no volatility follows no other.
+pub fn pull_apart(leader: Target, follower: Target, sign: F64) -> Bool {
+  leader.volatility != 0.0
+    and follower.volatility != 0.0
+    and not Demand.of(follower).less(Demand.of(leader), sign).is_negligible()
 }

@@ -1,5 +1,6 @@
 // The part of a path that's drawn when it's made, and that fixes its value at every tick.
 import ./bridge { Motion, Point }
+import ./conflicts
 import ./correlation
 import ./factors { Stop }
 import ./pins { Trend }
@@ -21,6 +22,9 @@ pub fn Outline.new(settings: Settings) -> Outline fails SetupError {
     every pin in settings.pins { is_met(pin, result.anchors) }
   }
 
+  claim if succeeds { settings.is_in_range() and pins.agree(settings.pins) }
+  claim if succeeds { conflicts.are_each_in_reach(settings, Trend.new(settings)) }
+  claim if succeeds { conflicts.are_in_step(settings, Trend.new(settings)) }
   claim if fails :conflicting_pins(_, _) { not pins.agree(settings.pins) }
 
   settings.validate()
@@ -33,7 +37,10 @@ pub fn Outline.new(settings: Settings) -> Outline fails SetupError {
     loadings: correlation.loadings(settings.correlation, settings.channels.size),
   }
 
-  Outline { anchors: draw_anchors(settings, motion), motion }
+  trend = Trend.new(settings)
+  conflicts.check_each(settings, trend)
+  conflicts.check_lockstep(settings, trend)
+  Outline { anchors: draw_anchors(settings, trend, motion), motion }
 }
 
 pub fn Outline.start(self) -> Int { @anchors[0].tick }
@@ -54,7 +61,9 @@ pub fn Outline.anchors_between(self, from: Int, to: Int) -> [Point] {
   later[..later.partition_point(anchor => anchor.tick < to)]
 }
 
-fn draw_anchors(settings: Settings, motion: Motion) -> List<Point> fails SetupError {
+fn draw_anchors(settings: Settings, trend: Trend, motion: Motion) -> List<Point> fails SetupError {
+  require trend.origins.size == settings.channels.size
+  proved require trend.start == settings.start
   require motion.volatilities.size == settings.channels.size
   proved require settings.is_in_range() and pins.agree(settings.pins)
 
@@ -73,7 +82,7 @@ fn draw_anchors(settings: Settings, motion: Motion) -> List<Point> fails SetupEr
   }
 
   ticks = anchor_ticks(settings)
-  rows = draw_values(settings, motion, ticks)
+  rows = draw_values(settings, trend, motion, ticks)
   var anchors = List.filled_by(ticks.size, i => Point { tick: ticks[i], values: rows[i] })
 
   // The values that were drawn meet the pins only to within rounding.
@@ -110,8 +119,10 @@ fn anchor_ticks(settings: Settings) -> List<Int> {
 }
 
 // Returns every channel's value at each of the ticks, the first of which is the start.
-fn draw_values(settings: Settings, motion: Motion, ticks: [Int]) -> List<List<F64>>
+fn draw_values(settings: Settings, trend: Trend, motion: Motion, ticks: [Int]) -> List<List<F64>>
     fails SetupError {
+  require trend.origins.size == settings.channels.size
+  proved require trend.start == settings.start
   require motion.volatilities.size == settings.channels.size, ticks.size >= 1
   proved require settings.is_in_range() and ticks[0] == settings.start
   proved require every j in 0..ticks.size {
@@ -124,7 +135,6 @@ fn draw_values(settings: Settings, motion: Motion, ticks: [Int]) -> List<List<F6
   }
 
   count = settings.channels.size
-  trend = Trend.new(settings)
 
   // Sorting by channel too keeps the order of the user's list from affecting the rounding.
   sorted = settings.pins.sorted_by(pin => (pin.tick, pin.channel))

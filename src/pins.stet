@@ -4,7 +4,7 @@ import ./bridge { Motion, distance }
 import ./demand { Demand, Target }
 import ./factors { Constraint }
 import ./gaussian { add_scaled }
-import ./setup { Channel, Pin, Settings, SetupError, max_magnitude }
+import ./setup { Channel, Pin, Settings, SetupError }
 
 // A channel is determined if other pins leave less than this share of its standard deviation. That
 // much can be left by rounding in the loadings.
@@ -19,13 +19,24 @@ pub fn Trend.new(settings: Settings) -> Trend {
   proved require settings.is_in_range()
 
   claim result.start == settings.start and result.origins.size == settings.channels.size
+  claim result.is_of(settings)
 
   var origins = List.filled(settings.channels.size, 0.0)
-  for pin in settings.pins {
+  for done, pin in settings.pins {
+    invariant every channel, origin in origins {
+      Settings { ..settings, pins: settings.pins[..done] }.starts_at(channel, origin)
+    }
+
     if pin.tick == settings.start { origins[pin.channel] = pin.value }
   }
 
   Trend { start: settings.start, origins, channels: settings.channels }
+}
+
+pub spec fn Trend.is_of(self, settings: Settings) -> Bool {
+  @start == settings.start
+    and identical(@channels, settings.channels)
+    and every channel, origin in @origins { settings.starts_at(channel, origin) }
 }
 
 pub fn Trend.elapsed(self, tick: Int) -> F64 {
@@ -47,7 +58,8 @@ pub fn Trend.target(self, pin: Pin) -> Target {
 
   channel = @channels[pin.channel]
   Target {
-    value: pin.value,
+    // A repeated pin may be 0.0 in one place and -0.0 in another, and must get the same verdict.
+    value: if pin.value == 0.0 { 0.0 } else { pin.value },
     origin: @origins[pin.channel],
     drift: channel.drift,
     volatility: channel.volatility,
@@ -88,8 +100,8 @@ pub fn check_agreement(pins: [Pin]) fails SetupError {
 }
 
 // Returns orthogonal constraints for the pins of one tick after the start, by the Gram-Schmidt
-// process. A channel that has no volatility, or that moves in lockstep with the channels already
-// pinned, adds no constraint, and its pin is refused if it's anywhere else.
+// process. A channel that has no volatility adds no constraint. Nor does one that the channels
+// already pinned determine, and its pin is refused if it's anywhere else.
 //
 // Pins at different ticks never conflict, since the factors can go anywhere within one tick.
 pub fn constraints(pins: [Pin], trend: Trend, motion: Motion) -> List<Constraint> fails SetupError {
@@ -107,14 +119,9 @@ pub fn constraints(pins: [Pin], trend: Trend, motion: Motion) -> List<Constraint
   var found = List<Constraint>(), demands = List<Demand>()
   for pin in pins {
     target = trend.target(pin)
-    if target.volatility == 0.0 {
-      if target.is_off_line() { fail :unreachable_pin(pin) }
-      continue
-    }
+    if target.volatility == 0.0 { continue }
 
     var direction = copy motion.loadings[pin.channel], demand = Demand.of(target)
-    if not demand.is_within(max_magnitude) { fail :too_large(pin.channel) }
-
     for i, earlier in found {
       overlap = dot(direction, earlier.direction)
       add_scaled(edit direction, earlier.direction, -overlap)

@@ -93,3 +93,18 @@ pub spec fn Settings.is_in_range(self) -> Bool {
     @start <= pin.tick <= @end and 0 <= pin.channel < @channels.size and pin.value.is_finite()
   }
 }
+
+// A channel starts at the value of its pin at the first tick, or else at zero.
+pub spec fn Settings.starts_at(self, channel: Int, origin: F64) -> Bool {
+  if any pin in @pins { pin.tick == @start and pin.channel == channel } {
+    any pin in @pins {
+      pin.tick == @start and pin.channel == channel and pin.value == origin
+    }
+  } else {
+    origin == 0.0
+  }
+}
+
+pub spec fn Settings.correlation_of(self, row: Int, column: Int) -> F64? {
+  (try (try @correlation).get(row)).get(column)
+}

@@ -69,14 +69,26 @@ test "a pin on a mix of channels may miss by 1e-12 of each one's share, and 1e-1
 }
 
 test "a distant pin with a tiny weight excuses 1e-14 of itself, or twice its pull if that's less" {
-  weight = each(1e-6, 1e-15, 0.0)
-  rest = (1.0 - weight * weight).sqrt()
-  mix: List<List<F64>> = [[1.0, 0.0, rest], [0.0, 1.0, weight], [rest, weight, 1.0]]
+  weight = each(1e-7, 1e-15, 0.0)
+  mix: List<List<F64>> = [
+    [1.0, 0.0, 0.0, 0.6],
+    [0.0, 1.0, 0.0, 0.8],
+    [0.0, 0.0, 1.0, weight],
+    [0.6, 0.8, weight, 1.0],
+  ]
+
   forced = weight * 1e15
-  limit = 1e15 * min(1e-14, 2.0 * weight) + 1e-12 * (2.0 * forced + 20.0)
-  expect RandomPath.new(correlated(mix, ending_at([0.0, 1e15, forced + inside * limit]))) succeeds
-  too_far = correlated(mix, ending_at([0.0, 1e15, forced + outside * limit]))
+  limit = 1e15 * min(1e-14, 2.0 * weight) + 1e-12 * (2.0 * forced + 24.0)
+  near = correlated(mix, ending_at([0.0, 0.0, 1e15, forced + inside * limit]))
+  expect RandomPath.new(near) succeeds
+  too_far = correlated(mix, ending_at([0.0, 0.0, 1e15, forced + outside * limit]))
   expect RandomPath.new(too_far) fails :unreachable_pin(_)
+}
+
+test "it excuses nothing between two channels whose correlation is exactly 1" {
+  twins: List<List<F64>> = [[1.0, 0.0, 1.0], [0.0, 1.0, 1e-15], [1.0, 1e-15, 1.0]]
+  expect RandomPath.new(correlated(twins, ending_at([0.0, 1e15, 0.0]))) succeeds
+  expect RandomPath.new(correlated(twins, ending_at([0.0, 1e15, 1e-9]))) fails :unreachable_pin(_)
 }
 
 // Two channels that explain all but this share of each other's variance.
