@@ -10,11 +10,13 @@ pub module
 must not panic
 must terminate
 
+import ./src/bridge { Motion }
 import ./src/crossing { Barrier }
+import ./src/halving { halvings }
 import ./src/outline { Outline }
 import ./src/pins
 import ./src/setup
-import ./src/tree { Tree, halvings }
+import ./src/tree { Tree }
 
 pub type Channel = setup.Channel
 pub type Pin = setup.Pin
@@ -77,6 +79,7 @@ pub fn RandomPath.values(edit self, tick: Int) -> List<F64> fails QueryError {
   claim if succeeds { identical(result, @values_at(tick)) }
   claim if succeeds { result.size == @channel_count() }
   claim @splits() - (old self).splits() <= @depth()
+  claim Motion.split.calls.size <= @depth() and Outline.anchor.calls.size <= @depth() + 3
 
   @check_tick(tick)
   @tree.find(tick).values
@@ -87,6 +90,7 @@ pub fn RandomPath.value(edit self, tick: Int, channel: Int = 0) -> F64 fails Que
   claim succeeds == (@covers(tick) and @has_channel(channel))
   claim if succeeds { identical(result, @values_at(tick)[channel]) }
   claim @splits() - (old self).splits() <= @depth()
+  claim Motion.split.calls.size <= @depth() and Outline.anchor.calls.size <= @depth() + 3
 
   @check_channel(channel)
   @values(tick)[channel]
@@ -102,6 +106,7 @@ pub fn RandomPath.increments(edit self, from: Int, to: Int) -> List<F64> fails Q
   }
 
   claim @splits() - (old self).splits() <= 2 * @depth()
+  claim Motion.split.calls.size <= 2 * @depth() and Outline.anchor.calls.size <= 2 * @depth() + 6
 
   before = @values(from)
   after = @values(to)
@@ -117,6 +122,7 @@ pub fn RandomPath.increment(edit self, from: Int, to: Int, channel: Int = 0) -> 
   }
 
   claim @splits() - (old self).splits() <= 2 * @depth()
+  claim Motion.split.calls.size <= 2 * @depth() and Outline.anchor.calls.size <= 2 * @depth() + 6
 
   before = @value(from, channel)
   @value(to, channel) - before
@@ -153,6 +159,7 @@ pub fn RandomPath.crossing_chance(
   }
 
   claim @splits() - (old self).splits() <= 2 * @depth()
+  claim Motion.split.calls.size <= 2 * @depth() and Outline.anchor.calls.size <= 4 * @depth() + 8
 
   @check_channel(channel)
   @check_tick(from)
@@ -187,9 +194,7 @@ pub spec fn RandomPath.is_known(self, tick: Int, from: Int, to: Int) -> Bool {
 }
 
 // The path has a pin at this tick, on any channel, or its span ends there.
-pub spec fn RandomPath.is_anchored(self, tick: Int) -> Bool {
-  any anchor in @tree.outline.anchors { anchor.tick == tick }
-}
+pub spec fn RandomPath.is_anchored(self, tick: Int) -> Bool { @tree.outline.is_anchored(tick) }
 
 pub spec fn RandomPath.is_same_path(self, other: RandomPath) -> Bool {
   identical(@tree.outline, other.tree.outline)

@@ -3,12 +3,14 @@ import ./bridge { Motion, Point }
 import ./conflicts
 import ./correlation
 import ./factors { Stop }
+import ./halving { halvings, halvings_grow }
 import ./pins { Trend }
 import ./setup { Pin, Settings, SetupError, max_magnitude }
 
 // The anchors are the points that all splits start from. There's one at each end of the span and at
-// each tick that has a pin.
-pub type Outline { pub readonly motion: Motion, pub readonly anchors: List<Point> }
+// each tick that has a pin. They're private so that a query has to read them through `anchor`,
+// whose calls its claims count.
+pub type Outline { pub readonly motion: Motion, anchors: List<Point> }
   where anchors.size >= 1 and anchors.all(anchor => anchor.values.size == motion.volatilities.size)
   claim is_rising(@anchors)
 
@@ -46,8 +48,41 @@ pub fn Outline.new(settings: Settings) -> Outline fails SetupError {
 pub fn Outline.start(self) -> Int { @anchors[0].tick }
 pub fn Outline.end(self) -> Int { @anchors[@anchors.size - 1].tick }
 
+pub fn Outline.anchor(self, position: Size) -> read Point {
+  require position < @anchors.size
+
+  @anchors[position]
+}
+
+// Returns the position of the first anchor that's at or after a tick, by binary search.
+pub fn Outline.first_anchor_from(self, tick: Int) -> Size {
+  proved require tick <= @end()
+
+  claim result < @anchors.size
+  claim every position, anchor in @anchors { (anchor.tick < tick) == (position < result) }
+  claim Outline.anchor.calls.size <= @depth() + 1
+
+  proof search_is_shallow(self)
+  var low = 0, high = @anchors.size - 1
+  while low < high {
+    decreases high - low
+    invariant 0 <= low <= high < @anchors.size
+    invariant (low == 0 or @anchors[low - 1].tick < tick) and tick <= @anchors[high].tick
+    invariant Outline.anchor.calls.size + halvings(high - low + 1) <= halvings(@anchors.size)
+
+    probe = low + (high - low) / 2
+    proof halvings_grow(high - probe, probe - low + 1)
+    if @anchor(probe).tick < tick { low = probe + 1 } else { high = probe }
+  }
+
+  low
+}
+
 // Returns the anchors that are strictly between two ticks.
 pub fn Outline.anchors_between(self, from: Int, to: Int) -> [Point] {
+  proved require from <= to <= @end()
+
+  claim Outline.anchor.calls.size <= 2 * @depth() + 2
   claim every anchor in result { from < anchor.tick < to }
   claim every anchor in @anchors {
     if from < anchor.tick < to {
@@ -57,8 +92,8 @@ pub fn Outline.anchors_between(self, from: Int, to: Int) -> [Point] {
 
   claim result.all(anchor => anchor.values.size == @motion.volatilities.size)
 
-  later = @anchors[@anchors.partition_point(anchor => anchor.tick <= from)..]
-  later[..later.partition_point(anchor => anchor.tick < to)]
+  if from >= to { return @anchors[..0] }
+  @anchors[@first_anchor_from(from + 1)..@first_anchor_from(to)]
 }
 
 fn draw_anchors(settings: Settings, trend: Trend, motion: Motion) -> List<Point> fails SetupError {
@@ -158,6 +193,24 @@ fn draw_values(settings: Settings, trend: Trend, motion: Motion, ticks: [Int]) -
 fn pins_at(sorted: [Pin], tick: Int) -> [Pin] {
   later = sorted[sorted.partition_point(pin => pin.tick < tick)..]
   later[..later.partition_point(pin => pin.tick <= tick)]
+}
+
+// The base-2 logarithm of the span's length, rounded up.
+pub spec fn Outline.depth(self) -> Int { halvings(@end() - @start()) }
+
+pub spec fn Outline.is_anchored(self, tick: Int) -> Bool {
+  any anchor in @anchors { anchor.tick == tick }
+}
+
+// There's at most one anchor for each tick.
+proof fn search_is_shallow(outline: Outline) {
+  claim halvings(outline.anchors.size) <= outline.depth() + 1
+
+  prove every i in 0..outline.anchors.size { outline.start() + i <= outline.anchors[i].tick }
+
+  spec length = outline.end() - outline.start()
+  halvings_grow(outline.anchors.size, length + 1)
+  if length >= 1 { halvings_grow((length + 2) / 2, length) }
 }
 
 pub spec fn is_rising(anchors: [Point]) -> Bool {

@@ -1,6 +1,7 @@
 // Finds the path's value at a tick, by splitting only the pieces that hold that tick.
-import ./bridge { Point, middle }
+import ./bridge { Motion, Point, middle }
 import ./cache { Cache }
+import ./halving { halvings, halvings_grow }
 import ./outline { Outline }
 
 pub type Tree {
@@ -26,17 +27,20 @@ pub fn Tree.find(edit self, tick: Int) -> Point {
 
   claim identical(@outline, old @outline)
   claim identical(result, @outline.point_at(tick))
-  claim @splits - old @splits <= depth(@outline)
+  claim @splits - old @splits <= @outline.depth()
+  claim Motion.split.calls.size <= @outline.depth()
+  claim Outline.anchor.calls.size <= @outline.depth() + 3
   claim result.tick == tick
   claim result.values.size == @outline.motion.volatilities.size
   claim terminates
 
   if @cache.get(tick) is some(point) { return point }
 
-  next = @outline.anchors.partition_point(anchor => anchor.tick < tick)
-  if @outline.anchors[next].tick == tick { return @outline.anchors[next] }
+  next = @outline.first_anchor_from(tick)
+  var right = copy @outline.anchor(next)
+  if right.tick == tick { return right }
 
-  var left = @outline.anchors[next - 1], right = @outline.anchors[next]
+  var left = copy @outline.anchor(next - 1)
   spec var levels = 0
   proof halvings_grow(right.tick - left.tick, @outline.end() - @outline.start())
   loop {
@@ -47,7 +51,9 @@ pub fn Tree.find(edit self, tick: Int) -> Point {
     invariant is_piece(@outline, left, right)
 
     // This limits every pass, including those that find their midpoint in the cache.
-    invariant levels + halvings(right.tick - left.tick) <= depth(@outline)
+    invariant levels + halvings(right.tick - left.tick) <= @outline.depth()
+
+    invariant Motion.split.calls.size <= levels
 
     point = @midpoint(left, right)
     spec levels += 1
@@ -69,6 +75,7 @@ fn Tree.midpoint(edit self, left: Point, right: Point) -> Point {
   claim result.values.size == @outline.motion.volatilities.size
   claim left.tick < result.tick < right.tick
   claim @splits <= old @splits + 1
+  claim Motion.split.calls.size <= 1
 
   if @cache.get(middle(left.tick, right.tick)) is some(point) { return point }
   point = @outline.motion.split(left, right)
@@ -86,24 +93,4 @@ spec fn is_piece(outline: Outline, left: Point, right: Point) -> Bool {
         identical(outline.point_at(tick), outline.motion.point_between(left, right, tick))
       }
     }
-}
-
-spec fn depth(outline: Outline) -> Int { halvings(outline.end() - outline.start()) }
-
-// The base-2 logarithm of a length, rounded up.
-pub spec fn halvings(length: Int) -> Int {
-  decreases max(length, 0)
-
-  claim result >= 0
-
-  if length <= 1 { 0 } else { 1 + halvings((length + 1) / 2) }
-}
-
-proof fn halvings_grow(shorter: Int, longer: Int) {
-  require shorter <= longer
-  decreases max(shorter, 0)
-
-  claim halvings(shorter) <= halvings(longer)
-
-  if shorter > 1 { halvings_grow((shorter + 1) / 2, (longer + 1) / 2) }
 }
