@@ -11,9 +11,10 @@ must not panic
 must terminate
 
 import ./src/bridge { Motion }
+import ./src/correlation
 import ./src/crossing { Barrier }
 import ./src/halving { halvings }
-import ./src/outline { Outline }
+import ./src/outline { Outline, check_drawn }
 import ./src/pins
 import ./src/setup
 import ./src/tree { Tree }
@@ -60,6 +61,14 @@ pub fn RandomPath.new(settings: Settings, cache_size: Size = 1024) -> RandomPath
   // Two pins that disagree are always refused, and no others are blamed for that.
   claim if not pins.agree(settings.pins) { fails }
   claim if fails :conflicting_pins(_, _) { not pins.agree(settings.pins) }
+
+  claim if succeeds { settings.has_sound_channels() }
+
+  // Ordinary settings are accepted, unless the matrix is refused or a drawn value is beyond 1e300.
+  // That no value is drawn so large from them is only tested.
+  claim if fails and settings.is_ordinary() and pins.agree(settings.pins) {
+    check_drawn failed _ or (settings.correlation is not none and correlation.loadings failed _)
+  }
 
   tree = Tree.new(Outline.new(settings), cache_size)
   RandomPath { start: tree.outline.start(), end: tree.outline.end(), tree }

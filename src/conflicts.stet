@@ -2,6 +2,7 @@
 // user's own numbers, so rounding in the loadings doesn't blur them, and they can be proved.
 import ./correlation { is_square }
 import ./demand { Demand, Target, pull_apart }
+import ./harm
 import ./pins { Trend }
 import ./setup { Pin, Settings, SetupError, max_magnitude }
 
@@ -11,10 +12,19 @@ pub fn check_each(settings: Settings, trend: Trend) fails SetupError {
   proved require settings.is_in_range() and trend.is_of(settings)
 
   claim succeeds == are_each_in_reach(settings, trend)
+  claim if settings.is_ordinary() { succeeds }
 
   for pin in settings.pins {
     if pin.tick == settings.start { continue }
     target = trend.target(pin)
+    prove if settings.is_ordinary() { 1.0 <= target.elapsed <= 2e19 }
+    prove settings.starts_at(pin.channel, target.origin)
+    prove if settings.is_ordinary() { target.origin.abs() <= 1e20 }
+    prove if settings.is_ordinary() { harm.is_moderate(target) and target.volatility > 0.0 }
+    prove if settings.is_ordinary() { Demand.of(target).is_within(max_magnitude) } by {
+      harm.moderate_pin_is_in_reach(target)
+    }
+
     if target.volatility == 0.0 {
       if target.is_off_line() { fail :unreachable_pin(pin) }
     } else if not Demand.of(target).is_within(max_magnitude) {
@@ -45,7 +55,7 @@ pub fn check_lockstep(settings: Settings, trend: Trend) fails SetupError {
   proved require if settings.correlation is some(rows) { is_square(rows, settings.channels.size) }
 
   claim if succeeds { are_in_step(settings, trend) }
-  claim if fails { settings.correlation is not none }
+  claim if settings.is_ordinary() { succeeds }
 
   matrix = settings.correlation else return
   if not has_lockstep(matrix) { return }
@@ -56,6 +66,10 @@ pub fn check_lockstep(settings: Settings, trend: Trend) fails SetupError {
       values.get((earlier.tick, earlier.channel)) is some(value) and value == earlier.value
     }
 
+    invariant every place, _ in values {
+      any earlier in settings.pins { place == (earlier.tick, earlier.channel) }
+    }
+
     values[(pin.tick, pin.channel)] = pin.value
   }
 
@@ -64,6 +78,7 @@ pub fn check_lockstep(settings: Settings, trend: Trend) fails SetupError {
       every leader in settings.pins { keep_step(leader, earlier, settings, trend) }
     }
 
+    if follower.tick == settings.start { continue }
     for channel in 0..follower.channel {
       invariant every leader in settings.pins {
         if leader.channel < channel { keep_step(leader, follower, settings, trend) }
@@ -108,6 +123,7 @@ spec fn keep_step(leader: Pin, follower: Pin, settings: Settings, trend: Trend) 
     and 0 <= leader.channel
     and follower.channel < trend.origins.size
 
+  if follower.tick == settings.start { return true }
   if leader.tick != follower.tick or leader.channel >= follower.channel { return true }
   sign = settings.correlation_of(follower.channel, leader.channel) else return true
   sign.abs() != 1.0 or not pull_apart(trend.target(leader), trend.target(follower), sign)

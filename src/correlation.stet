@@ -12,6 +12,7 @@ const negligible_variance = 1e-12
 // Returns each channel's weight on each factor. The dot product of two channels' rows is their
 // correlation. There are as many factors as channels, and one that isn't needed has no weight.
 pub fn loadings(correlation: List<List<F64>>?, size: Size) -> List<List<F64>> fails SetupError {
+  claim if correlation is none { succeeds }
   claim if succeeds { is_square(result, size) }
   claim if succeeds and correlation is some(rows) { is_square(rows, size) }
 

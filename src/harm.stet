@@ -113,6 +113,24 @@ pub proof fn breaking_is_noticed(a: Target, b: Target, sign: F64) {
   }
 }
 
+pub proof fn moderate_pin_is_in_reach(pin: Target) {
+  require is_moderate(pin) and pin.volatility > 0.0
+
+  claim Demand.of(pin).is_within(1e300)
+
+  demand_is_in_scale(pin)
+  spec demand = Demand.of(pin)
+  sum_is_small(demand.offset, demand.tolerance, scale_with_drift(pin))
+}
+
+proof fn sum_is_small(amount: F64, tolerance: F64, size: F64) {
+  require is_in_scale(amount, tolerance, size)
+
+  claim amount.abs() + tolerance <= 1e56
+
+  prove amount.abs() <= 2e55 and tolerance <= 1e44
+}
+
 proof fn demand_is_in_scale(pin: Target) {
   require is_moderate(pin) and pin.volatility > 0.0
 

@@ -28,6 +28,9 @@ pub fn Outline.new(settings: Settings) -> Outline fails SetupError {
   claim if succeeds { conflicts.are_each_in_reach(settings, Trend.new(settings)) }
   claim if succeeds { conflicts.are_in_step(settings, Trend.new(settings)) }
   claim if fails :conflicting_pins(_, _) { not pins.agree(settings.pins) }
+  claim if fails and settings.is_ordinary() and pins.agree(settings.pins) {
+    check_drawn failed _ or (settings.correlation is not none and correlation.loadings failed _)
+  }
 
   settings.validate()
   pins.check_agreement(settings.pins)
@@ -103,6 +106,7 @@ fn draw_anchors(settings: Settings, trend: Trend, motion: Motion) -> List<Point>
   proved require settings.is_in_range() and pins.agree(settings.pins)
 
   claim never fails :conflicting_pins(_, _)
+  claim if fails and settings.is_ordinary() { check_drawn failed _ }
   claim if succeeds { result.size >= 1 and is_rising(result) }
   claim if succeeds {
     result[0].tick == settings.start and result[result.size - 1].tick == settings.end
@@ -165,6 +169,7 @@ fn draw_values(settings: Settings, trend: Trend, motion: Motion, ticks: [Int]) -
   }
 
   claim never fails :conflicting_pins(_, _)
+  claim if fails and settings.is_ordinary() { check_drawn failed _ }
   claim if succeeds {
     result.size == ticks.size and every row in result { row.size == settings.channels.size }
   }
@@ -175,14 +180,19 @@ fn draw_values(settings: Settings, trend: Trend, motion: Motion, ticks: [Int]) -
   sorted = settings.pins.sorted_by(pin => (pin.tick, pin.channel))
   stops = ticks[1..].map(tick => Stop {
     tick,
-    constraints: pins.constraints(pins_at(sorted, tick), trend, motion),
+    constraints: pins.constraints(
+      pins_at(sorted, tick),
+      trend,
+      motion,
+      settings.correlation is not none,
+    ),
   })
 
   var rows: List<List<F64>> = [trend.origins]
   for i, moves in factors.draw(settings.seed, count, settings.start, stops) {
     rows.push(List.filled_by(count, channel => {
       value = trend.value(stops[i].tick, channel) + motion.channel_move(channel, moves)
-      if not (value.abs() <= max_magnitude) { fail SetupError.too_large(channel) }
+      check_drawn(value, channel)
       value
     }))
   }
@@ -190,7 +200,22 @@ fn draw_values(settings: Settings, trend: Trend, motion: Motion, ticks: [Int]) -
   rows
 }
 
+pub fn check_drawn(value: F64, channel: Size) fails SetupError {
+  claim succeeds == (value.abs() <= 1e300)
+  claim if fails { fails :too_large(_) }
+
+  if not (value.abs() <= max_magnitude) { fail :too_large(channel) }
+}
+
 fn pins_at(sorted: [Pin], tick: Int) -> [Pin] {
+  claim every pin in result {
+    any other in sorted { identical(other, pin) }
+  }
+
+  claim if sorted.map(pin => pin.tick).is_sorted() {
+    every pin in result { pin.tick == tick }
+  }
+
   later = sorted[sorted.partition_point(pin => pin.tick < tick)..]
   later[..later.partition_point(pin => pin.tick <= tick)]
 }

@@ -104,7 +104,12 @@ pub fn check_agreement(pins: [Pin]) fails SetupError {
 // already pinned determine, and its pin is refused if it's anywhere else.
 //
 // Pins at different ticks never conflict, since the factors can go anywhere within one tick.
-pub fn constraints(pins: [Pin], trend: Trend, motion: Motion) -> List<Constraint> fails SetupError {
+pub fn constraints(
+  pins: [Pin],
+  trend: Trend,
+  motion: Motion,
+  are_correlated: Bool,
+) -> List<Constraint> fails SetupError {
   require trend.origins.size == motion.volatilities.size
   proved require every pin in pins {
     trend.start <= pin.tick and 0 <= pin.channel < trend.origins.size
@@ -115,7 +120,12 @@ pub fn constraints(pins: [Pin], trend: Trend, motion: Motion) -> List<Constraint
   }
 
   claim never fails :conflicting_pins(_, _)
+  claim if fails {
+    are_correlated and pins.any(pin => pin.channel != pins[0].channel)
+  }
 
+  // Only a pin on another channel can force this one, and only through a correlation.
+  can_conflict = are_correlated and pins.any(pin => pin.channel != pins[0].channel)
   var found = List<Constraint>(), demands = List<Demand>()
   for pin in pins {
     target = trend.target(pin)
@@ -136,7 +146,7 @@ pub fn constraints(pins: [Pin], trend: Trend, motion: Motion) -> List<Constraint
       })
 
       demands.push(demand.divided_by(deviation))
-    } else if not demand.is_negligible() {
+    } else if can_conflict and not demand.is_negligible() {
       fail :unreachable_pin(pin)
     }
   }

@@ -68,7 +68,8 @@ fn describe(pin: Pin) -> Text {
 
 // Refuses the mistakes that show without working anything out.
 pub fn Settings.validate(self) fails SetupError {
-  claim if succeeds { @is_in_range() }
+  claim if succeeds { @is_in_range() and @has_sound_channels() }
+  claim if @is_ordinary() { succeeds }
 
   if @end < @start { fail :backward_span }
   if @channels.is_empty() { fail :no_channels }
@@ -76,8 +77,7 @@ pub fn Settings.validate(self) fails SetupError {
   for position, channel in @channels {
     if not channel.drift.is_finite() { fail :bad_drift(position) }
     if not (0.0 <= channel.volatility < F64.infinity()) { fail :bad_volatility(position) }
-    movement = channel.drift.abs() * length + channel.volatility * length.sqrt()
-    if movement > max_magnitude { fail :too_large(position) }
+    if channel.movement(length) > max_magnitude { fail :too_large(position) }
   }
 
   for pin in @pins {
@@ -88,10 +88,52 @@ pub fn Settings.validate(self) fails SetupError {
   }
 }
 
+// Returns the drift over this many ticks, plus one standard deviation.
+fn Channel.movement(self, length: F64) -> F64 {
+  claim if @drift.abs() <= 1e20 and 0.0 <= @volatility <= 1e20 and 0.0 <= length <= 2e19 {
+    result <= 1e45
+  }
+
+  @drift.abs() * length + @volatility * length.sqrt()
+}
+
 pub spec fn Settings.is_in_range(self) -> Bool {
   @start <= @end and @channels.size >= 1 and every pin in @pins {
     @start <= pin.tick <= @end and 0 <= pin.channel < @channels.size and pin.value.is_finite()
   }
+}
+
+pub spec fn Settings.has_sound_channels(self) -> Bool {
+  every channel in @channels {
+    channel.drift.is_finite() and channel.volatility.is_finite() and channel.volatility >= 0.0
+  }
+}
+
+// The numbers are moderate, and no pin after the start is on a channel that something else could
+// force. The limits are only there because the prover needs ranges.
+pub spec fn Settings.is_ordinary(self) -> Bool {
+  @is_in_range()
+    and @has_float_distances()
+    and @channels.all(channel => channel.drift.abs() <= 1e20 and 0.0 <= channel.volatility <= 1e20)
+    and @pins.all(pin => pin.value.abs() <= 1e20)
+    and every pin in @pins {
+      pin.tick == @start or (@channels[pin.channel].volatility >= 1e-15 and @is_free(pin))
+    }
+}
+
+// This is true of any settings, but the prover can't follow the conversion of a u64 to a float.
+pub spec fn Settings.has_float_distances(self) -> Bool {
+  require @is_in_range()
+
+  0.0 <= F64(distance(@start, @end)) <= 2e19 and every pin in @pins {
+    pin.tick == @start or 1.0 <= F64(distance(@start, pin.tick)) <= 2e19
+  }
+}
+
+// The channels are independent, or no other one is pinned at this tick.
+pub spec fn Settings.is_free(self, pin: Pin) -> Bool {
+  @correlation is none
+    or every other in @pins { other.tick != pin.tick or other.channel == pin.channel }
 }
 
 // A channel starts at the value of its pin at the first tick, or else at zero.

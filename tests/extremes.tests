@@ -61,3 +61,40 @@ test "an extreme threshold or volatility still gives a chance from 0 to 1" {
     expect 0.0 <= path.crossing_chance(0, 3, threshold) <= 1.0
   }
 }
+
+const moderate: List<F64> = [1e-15, 1e-9, 0.3, 1.0, 1e9, 1e20]
+
+fn moderate_size(pick: u8) -> F64 { moderate[Int(pick) % moderate.size] }
+fn moderate_number(pick: u8) -> F64 { F64(Int(pick) / 86 - 1) * moderate_size(pick) }
+
+// The proof of this stops at the values that are drawn, and at the matrix.
+test "moderate settings are accepted if no channel is forced" (
+  seed: u64,
+  ticks: [Int; 5],
+  numbers: [(u8, u8); 3],
+  correlation_pick: u8,
+  pin_picks: [(u8, u8)],
+) {
+  sorted = ticks.sorted()
+  rho = [0.0, 0.5, -0.49, 0.999999][Int(correlation_pick) % 4]
+  values = Map.of(pin_picks, ((place, value)) => ((sorted[Int(place) % 5], Int(place) % 3), value))
+  pins =
+    values.map(((tick, channel), value) => Pin { tick, channel, value: moderate_number(value) })
+  var path = RandomPath.new(Settings {
+    seed,
+    start: sorted[0],
+    end: sorted[4],
+    channels: numbers.map(((drift, volatility)) => Channel {
+      drift: moderate_number(drift),
+      volatility: moderate_size(volatility),
+    }),
+    correlation: if rho == 0.0 {
+      none
+    } else {
+      [[1.0, rho, rho], [rho, 1.0, rho], [rho, rho, 1.0]]
+    },
+    pins,
+  })
+
+  for tick in ticks { expect path.values(tick).all(value => value.abs() <= 1e100) }
+}
