@@ -13,6 +13,7 @@ pub fn check_each(settings: Settings, trend: Trend) fails SetupError {
 
   claim succeeds == are_each_in_reach(settings, trend)
   claim if settings.is_ordinary() { succeeds }
+  claim never fails :conflicting_pins(_, _)
 
   for pin in settings.pins {
     if pin.tick == settings.start { continue }
@@ -56,6 +57,7 @@ pub fn check_lockstep(settings: Settings, trend: Trend) fails SetupError {
 
   claim if succeeds { are_in_step(settings, trend) }
   claim if settings.is_ordinary() { succeeds }
+  claim never fails :conflicting_pins(_, _)
 
   matrix = settings.correlation else return
   if not has_lockstep(matrix) { return }

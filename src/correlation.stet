@@ -13,6 +13,7 @@ const negligible_variance = 1e-12
 // correlation. There are as many factors as channels, and one that isn't needed has no weight.
 pub fn loadings(correlation: List<List<F64>>?, size: Size) -> List<List<F64>> fails SetupError {
   claim if correlation is none { succeeds }
+  claim never fails :conflicting_pins(_, _)
   claim if succeeds { is_square(result, size) }
   claim if succeeds and correlation is some(rows) { is_square(rows, size) }
 

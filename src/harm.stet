@@ -118,6 +118,7 @@ pub proof fn moderate_pin_is_in_reach(pin: Target) {
 
   claim Demand.of(pin).is_within(1e300)
 
+  // Both parts of the demand are limited by the pin's scale, which is far below 1e300.
   demand_is_in_scale(pin)
   spec demand = Demand.of(pin)
   sum_is_small(demand.offset, demand.tolerance, scale_with_drift(pin))
@@ -127,8 +128,6 @@ proof fn sum_is_small(amount: F64, tolerance: F64, size: F64) {
   require is_in_scale(amount, tolerance, size)
 
   claim amount.abs() + tolerance <= 1e56
-
-  prove amount.abs() <= 2e55 and tolerance <= 1e44
 }
 
 proof fn demand_is_in_scale(pin: Target) {
@@ -139,9 +138,6 @@ proof fn demand_is_in_scale(pin: Target) {
   claim is_in_scale(demand.offset, demand.tolerance, scale_with_drift(pin))
   claim is_in_scale(demand.rise, demand.rise_tolerance, scale(pin))
   claim demand.drift.abs() <= 1e55
-
-  prove 1e-15 <= pin.volatility <= 1e20
-  prove 1.0 <= pin.elapsed.sqrt() <= 5e9
 }
 
 spec fn is_in_scale(amount: F64, tolerance: F64, size: F64) -> Bool {
@@ -153,6 +149,4 @@ proof fn tolerances_add(one: F64, other: F64, amount: F64, size: F64, other_size
   require 1.0 <= other_size <= 1e55 and 0.0 <= other <= 1.01e-12 * other_size
 
   claim 0.0 <= other + 1.0 * one + 1e-14 * amount.abs() <= 2e-12 * (size + other_size)
-
-  prove amount.abs() <= 2e55 and one <= 1e44 and other <= 1e44
 }

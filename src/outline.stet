@@ -69,7 +69,8 @@ pub fn Outline.first_anchor_from(self, tick: Int) -> Size {
   var low = 0, high = @anchors.size - 1
   while low < high {
     decreases high - low
-    invariant 0 <= low <= high < @anchors.size
+
+    // The answer is from low to high.
     invariant (low == 0 or @anchors[low - 1].tick < tick) and tick <= @anchors[high].tick
     invariant Outline.anchor.calls.size + halvings(high - low + 1) <= halvings(@anchors.size)
 

@@ -70,6 +70,7 @@ fn describe(pin: Pin) -> Text {
 pub fn Settings.validate(self) fails SetupError {
   claim if succeeds { @is_in_range() and @has_sound_channels() }
   claim if @is_ordinary() { succeeds }
+  claim never fails :conflicting_pins(_, _)
 
   if @end < @start { fail :backward_span }
   if @channels.is_empty() { fail :no_channels }
