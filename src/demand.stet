@@ -32,6 +32,9 @@ pub data Demand {
   rise: F64,
   drift: F64,
   rise_tolerance: F64,
+  // The total size of the weights on the pins that this was made from. It's large if their channels
+  // are nearly in lockstep, and magnifies the rounding in their correlations.
+  gain: F64,
 }
 
 pub fn Demand.of(target: Target) -> Demand {
@@ -43,6 +46,7 @@ pub fn Demand.of(target: Target) -> Demand {
     rise: (target.value - target.origin) / volatility,
     drift: target.drift * target.elapsed / volatility,
     rise_tolerance: relative_tolerance * magnitude / volatility,
+    gain: 1.0,
   }
 }
 
@@ -50,8 +54,7 @@ pub fn Demand.is_within(self, limit: F64) -> Bool { @offset.abs() + @tolerance <
 
 // Returns what's still to be met, if this channel follows another's demand with this weight.
 pub fn Demand.less(self, other: Demand, weight: F64) -> Demand {
-  // A weight that should be zero is often a speck of rounding, so all of a tiny one is in doubt.
-  doubt = min(2.0 * weight.abs(), weight_tolerance)
+  doubt = doubt_in(weight, @gain * other.gain)
   Demand {
     offset: @offset - weight * other.offset,
     tolerance: @tolerance + weight.abs() * other.tolerance + doubt * other.offset.abs(),
@@ -60,7 +63,16 @@ pub fn Demand.less(self, other: Demand, weight: F64) -> Demand {
     rise_tolerance: @rise_tolerance
       + weight.abs() * other.rise_tolerance
       + doubt * other.rise.abs(),
+    gain: @gain + weight.abs() * other.gain,
   }
+}
+
+// Returns how far rounding could have moved a weight. One that should be zero is often a speck of
+// rounding, so all of a tiny one is in doubt.
+pub fn doubt_in(weight: F64, gain: F64) -> F64 {
+  claim if weight.abs() == 1.0 and gain == 1.0 { 0.0 <= result <= 2e-14 }
+
+  min(2.0 * weight.abs(), weight_tolerance * gain)
 }
 
 pub fn Demand.divided_by(self, deviation: F64) -> Demand {
@@ -70,6 +82,7 @@ pub fn Demand.divided_by(self, deviation: F64) -> Demand {
     rise: @rise / deviation,
     drift: @drift / deviation,
     rise_tolerance: @rise_tolerance / deviation,
+    gain: @gain / deviation,
   }
 }
 

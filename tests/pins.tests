@@ -1,4 +1,5 @@
 // The path passes through its pins, and pins that can't all hold are refused.
+import arrays
 import brownian { Channel, Pin, RandomPath, Settings }
 import math { dot }
 
@@ -229,4 +230,31 @@ test "a distant pin on another channel doesn't get two pins in lockstep refused"
   expect RandomPath.new(far) succeeds
   drifting = held_back([[-1, -1, -1], [40, 25, 0], [9, 9, 9]], [122, -126, 4], [0, 0, 0], 8126)
   expect RandomPath.new(drifting) succeeds
+}
+
+test "nor does it get a mix of two nearly parallel channels refused" {
+  vectors: List<[i8; 3]> = [[-17, -18, -18], [-1, -1, -1], [0, 2, 1]]
+  expect RandomPath.new(held_back(vectors, [0, 0, 0], [0, 184_988_764, -184_818_868], 1)) succeeds
+}
+
+type Step = i8 where -9 <= it <= 9
+
+test "a pin that strays from a mix of three others is refused, whatever the correlations" (
+  vectors: [[Step; 3]; 3],
+  drifts: [Step; 3],
+  values: [i8; 3],
+  ticks: u32,
+) {
+  // The first three channels only force the fourth if their vectors aren't in one plane.
+  [a, b, c] = arrays.map(vectors, v => arrays.map(v, x => Int(x)))
+  volume = a[0] * (b[1] * c[2] - b[2] * c[1])
+    - a[1] * (b[0] * c[2] - b[2] * c[0])
+    + a[2] * (b[0] * c[1] - b[1] * c[0])
+  if volume == 0 { return }
+
+  rows = vectors.map(v => arrays.map(v, x => i8(x)))
+  var settings =
+    held_back(rows, arrays.map(drifts, x => i8(x)), arrays.map(values, x => i32(x)), 1 + Int(ticks))
+  settings.pins[3].value += 0.1
+  expect RandomPath.new(settings) fails :unreachable_pin(_)
 }

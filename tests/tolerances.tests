@@ -61,8 +61,10 @@ test "pins in lockstep may miss by 1e-12 of both channels' numbers" {
 
 test "a pin on a mix of channels may miss by 1e-12 of each one's share, and 1e-14 of each pin" {
   mix: List<List<F64>> = [[1.0, 0.0, 0.6], [0.0, 1.0, 0.8], [0.6, 0.8, 1.0]]
+
+  // The second pin's 1e-14 is magnified by the weights before it, which are 1 and 0.6.
   shares = 0.6 * (40.0 + 10.0) + 0.8 * (20.0 + 10.0) + 8.0 + 10.0
-  limit = each(1.0, -1.0) * (1e-12 * shares + 1e-14 * (40.0 + 20.0))
+  limit = each(1.0, -1.0) * (1e-12 * shares + 1e-14 * (40.0 + 1.6 * 20.0))
   expect RandomPath.new(correlated(mix, ending_at([40.0, -20.0, 8.0 + inside * limit]))) succeeds
   too_far = correlated(mix, ending_at([40.0, -20.0, 8.0 + outside * limit]))
   expect RandomPath.new(too_far) fails :unreachable_pin(_)
@@ -78,7 +80,9 @@ test "a distant pin with a tiny weight excuses 1e-14 of itself, or twice its pul
   ]
 
   forced = weight * 1e15
-  limit = 1e15 * min(1e-14, 2.0 * weight) + 1e-12 * (2.0 * forced + 24.0)
+
+  // The 1e-14 is magnified by the weights before it, which are 1, 0.6 and 0.8.
+  limit = 1e15 * min(2.4e-14, 2.0 * weight) + 1e-12 * (2.0 * forced + 24.0)
   near = correlated(mix, ending_at([0.0, 0.0, 1e15, forced + inside * limit]))
   expect RandomPath.new(near) succeeds
   too_far = correlated(mix, ending_at([0.0, 0.0, 1e15, forced + outside * limit]))
