@@ -3,6 +3,7 @@
 ## Open questions
 - **What is a crossing chance conditioned on?** SPEC.md doesn't say. Here it's the chance that the continuous path touched the threshold, given its values at the two ticks and at every pinned tick between them. It doesn't look at the other ticks in between, so a caller who wants a sharper answer asks about shorter intervals.
 - **May a crossing chance take longer when there are pins between its two ticks?** Here it does, by one term for each pinned tick, since leaving one out would give a wrong chance. The span still only adds its logarithm.
+- **How close must a forced pin be?** SPEC.md says only that conflicting pins are refused, but an exact test would refuse pins that differ by rounding. The tolerances are under "Other rules". They grow with a drift that doesn't cancel, so two perfectly correlated channels with drifts of 1 and 2 may miss by about 4,500 at tick 2^50.
 
 ## Rules that always hold
 1. I get exactly the same value at a tick, whatever I asked before and whatever the cache has forgotten.
@@ -11,12 +12,12 @@
 4. A query's work grows only with the logarithm of the span.
 5. The motion is Brownian at every zoom, with the drift, volatility and correlations that I gave, conditioned on my pins.
 6. A crossing chance is an honest probability: it's from 0 to 1, it's 1 when the path is known to have crossed, and over many seeds it averages to how often paths do cross.
-7. Bad input is refused with a reason, and I never get a NaN or an infinity.
+7. Bad input is refused with a reason, and I never get a NaN, an infinity or a panic.
 
 ## Other rules
 - Two pins on the same channel and tick must be exactly equal. A repeated pin is accepted.
 - A pin on a channel whose value is already forced, by a zero volatility or a perfect correlation, may miss by 1e-12 of the numbers involved: the pins, the starting values, and the drift and standard deviation since the start. The path then takes the pin's value at that tick.
-- A pin that correlations force may also miss by up to 1e-14 of how far each pin that forces it is from its own channel's course, since the correlations are rounded too.
+- A pin that correlations force may also miss by a few times 1e-14 of how far each pin that forces it is from its own channel's course, since the correlations are rounded too, and by more if those channels are nearly in lockstep. Pins on other channels excuse nothing between two channels whose correlation is exactly 1 or -1.
 - Drift that cancels out between correlated channels excuses no miss. So if a path was pinned thousands of standard deviations against such a drift, the values that it gives those channels may be too roughly rounded to pin another path.
 - The order of the pins doesn't affect the path.
 - A correlation matrix may miss symmetry, its diagonal of ones or positive semidefiniteness by about 1e-9. A channel counts as perfectly correlated with others if they explain all but 1e-12 of its variance. Its pin is forced if the other pins at that tick leave under 1e-9 of its standard deviation.

@@ -50,27 +50,44 @@ The path is conditioned on its pins, so a pin also pulls on the channels that ar
 | `splits()` | Counts the midpoints that have been worked out, which helps to choose `cache_size`. |
 | `start`, `end`, `channel_count()` | Describe the path. |
 
-A query fails with a `QueryError` for a tick outside the span, a channel that doesn't exist or a NaN threshold. Queries update the cache, so keep the path in a `var`, and give each task its own copy. Values are F64s, so an increment is only precise to about 16 digits of the values at its ends.
+A query fails with a `QueryError` for a tick outside the span, a channel that doesn't exist or a NaN threshold. Queries update the cache, so keep the path in a `var`, and give each task its own copy. Values are F64s, so an increment is only precise to about 16 digits of the values at its ends. Likewise, a value is only precise to about 16 digits of its channel's drift since the start, even if a correlated channel's pin has cancelled that drift.
 
 With one channel and 2^40 ticks, a random tick takes about 4 µs, and each increment of a sweep about 0.5 µs. A million pins take about 3 s to set up. The package is meant for several channels rather than thousands: a split's work grows with the square of their number, and each pinned tick's setup with the cube.
 
 ## What's proved
 
+**Values**
 - Two paths with the same settings give the same values, increments and crossing chances, bit for bit, whatever each was asked before, whatever its cache's size, and whenever it forgot.
 - If a path is accepted, its value at each pin is exactly the pin's.
-- Two pins that give one channel different values at one tick are always refused, and `conflicting_pins` is only reported when there are two such pins.
 - An increment is exactly the difference of the two values, as F64s subtract.
-- A crossing chance is exactly 1 if the values at its two ticks and at the pinned ticks between them include one at or below the threshold and one at or above it.
-- A crossing chance is never below 0 or above 1. This holds because the code clamps it, since the prover can't follow `exp`. That it's never a NaN is only tested.
-- A query is refused only for the three reasons above.
-- A query makes at most log2(span) splits, rounded up, for each of the one or two ticks that it names. The proof is about the count that `splits()` returns, and not about time. That the count misses no split is only tested. A crossing chance also looks at each pinned tick in its interval.
-- No call panics or runs forever, whatever the settings and the queries are, unless memory runs out.
 
-proved.stet has the rules about several calls.
+**Crossing chances**
+- A chance is exactly 1 if the values at its two ticks and at the pinned ticks between them include one at or below the threshold and one at or above it.
+- A chance is never below 0 or above 1. This holds because the code clamps it, since the prover can't follow `exp`. That it's never a NaN is only tested.
+
+**Refusing and accepting**
+
+"Moderate" means that pins, drifts and volatilities are at most 1e20 in size, and that a pinned channel's volatility is 0 or at least 1e-15. The proofs that need this also take for granted that a count of ticks converts to an F64 from 0 to 2e19, which is at least 1 unless the count is 0.
+- Two pins that give one channel different values at one tick are always refused, and `conflicting_pins` is only reported when there are two such pins.
+- A moderate pin is refused if it takes a channel with no volatility off its line, by more than 2e-12 of the numbers involved plus 1e-30.
+- Two moderate pins are refused if they pull apart channels whose correlation is exactly 1 or -1, by more than 2e-12 of the numbers involved. If the drifts cancel exactly, they don't count among those numbers. The proof goes by the entry below the matrix's diagonal.
+- A backward span, no channels, a pin outside the span or the channels, a negative volatility, and a pin, drift or volatility that isn't finite are all refused.
+- Moderate settings with none of those faults and no two pins that disagree are accepted, if each pin after the start is on a channel that has volatility, and either there's no matrix or no other channel is pinned at that tick. The proof leaves two exceptions: the matrix may be refused, and so may a drawn value beyond 1e300. That neither happens wrongly is only tested.
+- A query is refused for the three reasons above, and for no other.
+
+**Work and safety**
+- With d as log2(span), rounded up, a query makes at most d splits and looks up at most d + 4 pinned ticks or ends of the span, for each of the one or two ticks that it names. A crossing chance may look up twice as many, and then goes through each pinned tick in its interval. The proof counts those two kinds of step, and says nothing about time.
+- No call panics or runs forever, whatever the settings and the queries are, unless memory runs out. Your own `stet prove` or release repeats part of this proof.
+
+proved.stet has the rules about several calls, and src/harm.stet says exactly which misses are refused.
 
 ## What's only tested
 
 - The distribution: drift, volatility, correlation and independent increments at every zoom, and pinned paths against textbook Gaussian conditioning.
-- Crossing chances: that they match the bridge formula across any number of pins, the first-passage law and how often paths really cross.
-- That possible pins are accepted, and that those which a zero volatility or a perfect correlation rules out are refused.
-- That other bad settings are refused, and that no answer is a NaN or an infinity.
+- The values of crossing chances: they match the bridge formula across many pins, the first-passage law and how often paths really cross.
+- That pins are refused when they conflict through a mix of several channels, or through a correlation that's only nearly perfect.
+- That possible pins are accepted on channels with no volatility, and on correlated channels at the same tick.
+- That possible matrices are accepted, and impossible ones refused.
+- Each tolerance and size limit in NOTES.md, from 1% inside and 1% outside.
+- That a query's real time hardly grows with the pins, the span or the cache, and that `splits()` misses no split.
+- That no answer is a NaN or an infinity.
