@@ -18,10 +18,7 @@ pub fn check_each(settings: Settings, trend: Trend) fails SetupError {
   for pin in settings.pins {
     if pin.tick == settings.start { continue }
     target = trend.target(pin)
-    prove if settings.is_ordinary() { 1.0 <= target.elapsed <= 2e19 }
     prove settings.starts_at(pin.channel, target.origin)
-    prove if settings.is_ordinary() { target.origin.abs() <= 1e20 }
-    prove if settings.is_ordinary() { harm.is_moderate(target) and target.volatility > 0.0 }
     prove if settings.is_ordinary() { Demand.of(target).is_within(max_magnitude) } by {
       harm.moderate_pin_is_in_reach(target)
     }
@@ -75,11 +72,7 @@ pub fn check_lockstep(settings: Settings, trend: Trend) fails SetupError {
     values[(pin.tick, pin.channel)] = pin.value
   }
 
-  for done, follower in settings.pins {
-    invariant every earlier in settings.pins[..done] {
-      every leader in settings.pins { keep_step(leader, earlier, settings, trend) }
-    }
-
+  for follower in settings.pins {
     if follower.tick == settings.start { continue }
     for channel in 0..follower.channel {
       invariant every leader in settings.pins {

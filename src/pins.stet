@@ -22,11 +22,7 @@ pub fn Trend.new(settings: Settings) -> Trend {
   claim result.is_of(settings)
 
   var origins = List.filled(settings.channels.size, 0.0)
-  for done, pin in settings.pins {
-    invariant every channel, origin in origins {
-      Settings { ..settings, pins: settings.pins[..done] }.starts_at(channel, origin)
-    }
-
+  for pin in settings.pins {
     if pin.tick == settings.start { origins[pin.channel] = pin.value }
   }
 

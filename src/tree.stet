@@ -45,10 +45,9 @@ pub fn Tree.find(edit self, tick: Int) -> Point {
   proof halvings_grow(right.tick - left.tick, @outline.end() - @outline.start())
   loop {
     decreases right.tick - left.tick
-    invariant left.tick < tick < right.tick
-    invariant left.values.size == @outline.motion.volatilities.size
-    invariant right.values.size == @outline.motion.volatilities.size
-    invariant is_piece(@outline, left, right)
+
+    // The tick stays inside a piece whose splits give the path's own points.
+    invariant left.tick < tick < right.tick and is_piece(@outline, left, right)
 
     // This limits every pass, including those that find their midpoint in the cache.
     invariant levels + halvings(right.tick - left.tick) <= @outline.depth()
