@@ -76,7 +76,7 @@ With one channel and 2^40 ticks, a random tick takes about 4 µs, and each incre
 - A query is refused for the three reasons above, and for no other.
 
 **Work and safety**
-- With d as log2(span), rounded up, a query makes at most d splits and looks up at most d + 4 pinned ticks or ends of the span, for each of the one or two ticks that it names. A crossing chance may look up twice as many, and then goes through each pinned tick in its interval. The proof counts those two kinds of step, and says nothing about time.
+- With d as log2(span), rounded up, a query makes at most d splits and looks up at most d + 3 pinned ticks or ends of the span, for each of the one or two ticks that it names. A crossing chance may look up twice as many, and then goes through each pinned tick in its interval. The proof counts those two kinds of step, and says nothing about time.
 - No call panics or runs forever, whatever the settings and the queries are, unless memory runs out. Your own `stet prove` or release repeats part of this proof.
 
 proved.stet has the rules about several calls, and src/harm.stet says exactly which misses are refused.
