@@ -1,5 +1,4 @@
 // The path passes through its pins, and pins that can't all hold are refused.
-import arrays
 import brownian { Channel, Pin, RandomPath, Settings }
 import math { dot }
 
@@ -237,24 +236,24 @@ test "nor does it get a mix of two nearly parallel channels refused" {
   expect RandomPath.new(held_back(vectors, [0, 0, 0], [0, 184_988_764, -184_818_868], 1)) succeeds
 }
 
-type Step = i8 where -9 <= it <= 9
-
 test "a pin that strays from a mix of three others is refused, whatever the correlations" (
-  vectors: [[Step; 3]; 3],
-  drifts: [Step; 3],
+  picks: [[i8; 3]; 3],
+  drifts: [i8; 3],
   values: [i8; 3],
   ticks: u32,
 ) {
   // The first three channels only force the fourth if their vectors aren't in one plane.
-  [a, b, c] = arrays.map(vectors, v => arrays.map(v, x => Int(x)))
+  vectors = picks.map(pick => last_digits(pick))
+  [a, b, c] = vectors.map(v => v.map(x => Int(x))) else panic("there are three")
   volume = a[0] * (b[1] * c[2] - b[2] * c[1])
     - a[1] * (b[0] * c[2] - b[2] * c[0])
     + a[2] * (b[0] * c[1] - b[1] * c[0])
   if volume == 0 { return }
 
-  rows = vectors.map(v => arrays.map(v, x => i8(x)))
-  var settings =
-    held_back(rows, arrays.map(drifts, x => i8(x)), arrays.map(values, x => i32(x)), 1 + Int(ticks))
+  wide_values = [i32(values[0]), i32(values[1]), i32(values[2])]
+  var settings = held_back(vectors, last_digits(drifts), wide_values, 1 + Int(ticks))
   settings.pins[3].value += 0.1
   expect RandomPath.new(settings) fails :unreachable_pin(_)
 }
+
+fn last_digits(numbers: [i8; 3]) -> [i8; 3] { [numbers[0] % 10, numbers[1] % 10, numbers[2] % 10] }
