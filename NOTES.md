@@ -17,7 +17,7 @@
 ## Other rules
 - Two pins on the same channel and tick must be exactly equal. A repeated pin is accepted.
 - A pin on a channel whose value is already forced, by a zero volatility or a perfect correlation, may miss by 1e-12 of the numbers involved: the pins, the starting values, and the drift and standard deviation since the start. The path then takes the pin's value at that tick.
-- A pin that correlations force may also miss by a few times 1e-14 of how far each pin that forces it is from its own channel's course, since the correlations are rounded too, and by more if those channels are nearly in lockstep. Pins on other channels excuse nothing between two channels whose correlation is exactly 1 or -1.
+- A pin that correlations force may also miss by a few times 1e-14 of how far each pin that forces it is from its own channel's course, since the correlations are rounded too, and by more if those channels are nearly in lockstep, up to 1e-9 of the random motion that the pins call for. Pins on other channels excuse nothing between two channels whose correlation is exactly 1 or -1.
 - Drift that cancels out between correlated channels excuses only a miss the size of its own rounding, and none if it cancels exactly. So if a path was pinned thousands of standard deviations against such a drift, the values that it gives those channels may be too roughly rounded to pin another path.
 - The order of the pins doesn't affect the path.
 - A correlation matrix may miss symmetry, its diagonal of ones or positive semidefiniteness by about 1e-9. A channel counts as perfectly correlated with others if they explain all but 1e-12 of its variance. Its pin is forced if the other pins at that tick leave under 1e-9 of its standard deviation.

@@ -7,6 +7,9 @@ const relative_tolerance = 1e-12
 // Rounding in the loadings can change how closely one channel follows another by this much.
 const weight_tolerance = 1e-14
 
+// Channels that are nearly in lockstep magnify that, but with no limit it could excuse any pin.
+const max_doubt = 1e-9
+
 // A pin's value, with its channel's starting value and settings, and the ticks since the start.
 pub data Target { value: F64, origin: F64, drift: F64, volatility: F64, elapsed: F64 }
 
@@ -32,9 +35,6 @@ pub data Demand {
   rise: F64,
   drift: F64,
   rise_tolerance: F64,
-  // The total size of the weights on the pins that this was made from. It's large if their channels
-  // are nearly in lockstep, and magnifies the rounding in their correlations.
-  gain: F64,
 }
 
 pub fn Demand.of(target: Target) -> Demand {
@@ -46,15 +46,15 @@ pub fn Demand.of(target: Target) -> Demand {
     rise: (target.value - target.origin) / volatility,
     drift: target.drift * target.elapsed / volatility,
     rise_tolerance: relative_tolerance * magnitude / volatility,
-    gain: 1.0,
   }
 }
 
 pub fn Demand.is_within(self, limit: F64) -> Bool { @offset.abs() + @tolerance <= limit }
 
 // Returns what's still to be met, if this channel follows another's demand with this weight.
-pub fn Demand.less(self, other: Demand, weight: F64) -> Demand {
-  doubt = doubt_in(weight, @gain * other.gain)
+// The gain says how much the rounding in the loadings has been magnified in that weight.
+pub fn Demand.less(self, other: Demand, weight: F64, gain: F64 = 1.0) -> Demand {
+  doubt = doubt_in(weight, gain)
   Demand {
     offset: @offset - weight * other.offset,
     tolerance: @tolerance + weight.abs() * other.tolerance + doubt * other.offset.abs(),
@@ -63,7 +63,6 @@ pub fn Demand.less(self, other: Demand, weight: F64) -> Demand {
     rise_tolerance: @rise_tolerance
       + weight.abs() * other.rise_tolerance
       + doubt * other.rise.abs(),
-    gain: @gain + weight.abs() * other.gain,
   }
 }
 
@@ -72,17 +71,17 @@ pub fn Demand.less(self, other: Demand, weight: F64) -> Demand {
 pub fn doubt_in(weight: F64, gain: F64) -> F64 {
   claim if weight.abs() == 1.0 and gain == 1.0 { 0.0 <= result <= 2e-14 }
 
-  min(2.0 * weight.abs(), weight_tolerance * gain)
+  min(2.0 * weight.abs(), min(weight_tolerance * gain, max_doubt))
 }
 
+// Leaves out the tolerances, which Unmet.is_negligible adds once it knows each pin's share.
 pub fn Demand.divided_by(self, deviation: F64) -> Demand {
   Demand {
     offset: @offset / deviation,
-    tolerance: @tolerance / deviation,
+    tolerance: 0.0,
     rise: @rise / deviation,
     drift: @drift / deviation,
-    rise_tolerance: @rise_tolerance / deviation,
-    gain: @gain / deviation,
+    rise_tolerance: 0.0,
   }
 }
 

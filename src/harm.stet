@@ -92,7 +92,7 @@ pub proof fn breaking_is_noticed(a: Target, b: Target, sign: F64) {
   demand_is_in_scale(b)
   spec (one, other) = (Demand.of(a), Demand.of(b))
   spec left = other.less(one, sign)
-  spec doubt = doubt_in(sign, other.gain * one.gain)
+  spec doubt = doubt_in(sign, 1.0)
   tolerances_add(
     one.tolerance,
     other.tolerance,

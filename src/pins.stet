@@ -1,14 +1,9 @@
 // Finds conflicts among pins, and turns pins into constraints on the factors.
-import math { dot }
 import ./bridge { Motion, distance }
 import ./demand { Demand, Target }
 import ./factors { Constraint }
-import ./gaussian { add_scaled }
 import ./setup { Channel, Pin, Settings, SetupError }
-
-// A channel is determined if other pins leave less than this share of its standard deviation. That
-// much can be left by rounding in the loadings.
-const negligible_deviation = 1e-9
+import ./unmet { Unmet, next_free }
 
 // Each channel's average course before any later pin is considered: its starting value plus drift.
 pub data Trend { start: Int, origins: List<F64>, channels: List<Channel> }
@@ -96,8 +91,8 @@ pub fn check_agreement(pins: [Pin]) fails SetupError {
 }
 
 // Returns orthogonal constraints for the pins of one tick after the start, by the Gram-Schmidt
-// process. A channel that has no volatility adds no constraint. Nor does one that the channels
-// already pinned determine, and its pin is refused if it's anywhere else.
+// process. A channel that has no volatility adds no constraint. Nor does one that the other
+// pinned channels determine, and its pin is refused if it's anywhere else.
 //
 // Pins at different ticks never conflict, since the factors can go anywhere within one tick.
 pub fn constraints(
@@ -122,29 +117,29 @@ pub fn constraints(
 
   // Only a pin on another channel can force this one, and only through a correlation.
   can_conflict = are_correlated and pins.any(pin => pin.channel != pins[0].channel)
-  var found = List<Constraint>(), demands = List<Demand>()
+  var waiting = List<Unmet>(), met = List<Demand>(), found = List<Constraint>()
   for pin in pins {
     target = trend.target(pin)
     if target.volatility == 0.0 { continue }
+    waiting.push(Unmet { pin, direction: motion.loadings[pin.channel], demand: Demand.of(target) })
+  }
 
-    var direction = copy motion.loadings[pin.channel], demand = Demand.of(target)
-    for i, earlier in found {
-      overlap = dot(direction, earlier.direction)
-      add_scaled(edit direction, earlier.direction, -overlap)
-      demand = demand.less(demands[i], overlap)
+  while next_free(waiting) is some(position) {
+    decreases waiting.size
+    invariant found.all(constraint => constraint.direction.size == trend.origins.size)
+    invariant every unmet in waiting {
+      unmet.direction.size == trend.origins.size and unmet.shares.size == met.size
     }
 
-    deviation = dot(direction, direction).sqrt()
-    if deviation > negligible_deviation {
-      found.push(Constraint {
-        direction: direction.map(x => x / deviation),
-        value: demand.offset / deviation,
-      })
+    chosen = waiting.remove(position)
+    unit = chosen.normalized()
+    waiting = waiting.map(other => other.less(unit))
+    met.push(chosen.demand)
+    found.push(Constraint { direction: unit.direction, value: unit.demand.offset })
+  }
 
-      demands.push(demand.divided_by(deviation))
-    } else if can_conflict and not demand.is_negligible() {
-      fail :unreachable_pin(pin)
-    }
+  for forced in waiting {
+    if can_conflict and not forced.is_negligible(met) { fail :unreachable_pin(forced.pin) }
   }
 
   found

@@ -89,7 +89,24 @@ test "a distant pin with a tiny weight excuses 1e-14 of itself, or twice its pul
   expect RandomPath.new(too_far) fails :unreachable_pin(_)
 }
 
-test "it excuses nothing between two channels whose correlation is exactly 1" {
+test "channels nearly in lockstep magnify that to at most 1e-9 of the motion that's called for" {
+  // The second and third channels lean away from the first, and the pins move the fourth by 1000.
+  lean = 1e-6
+  (near, across) = (1.0 - lean * lean / 2.0, 1.0 - 2.0 * lean * lean)
+  fan: List<List<F64>> = [
+    [1.0, near, near, 0.0],
+    [near, 1.0, across, lean],
+    [near, across, 1.0, -lean],
+    [0.0, lean, -lean, 1.0],
+  ]
+
+  limit = each(1e-9, -1e-9) * 1000.0
+  expect RandomPath.new(correlated(fan, ending_at([0.0, 0.001, inside * limit - 0.001]))) succeeds
+  too_far = correlated(fan, ending_at([0.0, 0.001, outside * limit - 0.001]))
+  expect RandomPath.new(too_far) fails :unreachable_pin(_)
+}
+
+test "a distant pin excuses nothing between two channels whose correlation is exactly 1" {
   twins: List<List<F64>> = [[1.0, 0.0, 1.0], [0.0, 1.0, 1e-15], [1.0, 1e-15, 1.0]]
   expect RandomPath.new(correlated(twins, ending_at([0.0, 1e15, 0.0]))) succeeds
   expect RandomPath.new(correlated(twins, ending_at([0.0, 1e15, 1e-9]))) fails :unreachable_pin(_)

@@ -1,0 +1,79 @@
+// The steps of the Gram-Schmidt process, which meets the pins of one tick one at a time.
+import math { dot }
+import ./demand { Demand }
+import ./gaussian { add_scaled }
+import ./setup { Pin }
+
+// A channel is determined if other pins leave less than this share of its standard deviation. That
+// much can be left by rounding in the loadings.
+const negligible_deviation = 1e-9
+
+// A pin waits if another has this many times as much deviation left. Otherwise pins keep their
+// order, which decides the last digits of a seed's path.
+const much_freer = 4.0
+
+// What's left of a pin, after those that have been met.
+pub data Unmet {
+  pin: Pin,
+  direction: List<F64>,
+  demand: Demand,
+  // It's the pin itself, plus these multiples of the pins that have been met.
+  shares: List<F64> = [],
+}
+
+// Chooses the pin to meet next, or none if the rest are forced. One that's nearly forced goes late,
+// since dividing by its deviation would magnify the rounding in all that follow it.
+pub fn next_free(waiting: [Unmet]) -> Size? {
+  claim if result is some(position) { position < waiting.size }
+
+  deviations = waiting.map(unmet => unmet.deviation())
+  largest = try deviations.max()
+  deviations.find_where(left => left > negligible_deviation and much_freer * left >= largest)
+}
+
+// Returns the share of its channel's standard deviation that's left.
+fn Unmet.deviation(self) -> F64 { dot(@direction, @direction).sqrt() }
+
+// Scales the direction to a length of 1, and counts the pin among those that have been met.
+pub fn Unmet.normalized(self) -> Unmet {
+  claim result.direction.size == @direction.size and result.shares.size == @shares.size + 1
+
+  deviation = @deviation()
+  Unmet {
+    pin: @pin,
+    direction: @direction.map(x => x / deviation),
+    demand: @demand.divided_by(deviation),
+    shares: (@shares + [1.0]).map(share => share / deviation),
+  }
+}
+
+// Returns what's left once a normalized pin has been met too.
+pub fn Unmet.less(self, unit: Unmet) -> Unmet {
+  require unit.direction.size == @direction.size, unit.shares.size == @shares.size + 1
+
+  claim result.direction.size == @direction.size and result.shares.size == unit.shares.size
+
+  overlap = dot(@direction, unit.direction)
+  var direction = copy @direction, shares = @shares + [0.0]
+  add_scaled(edit direction, unit.direction, -overlap)
+  add_scaled(edit shares, unit.shares, -overlap)
+  gain = (1.0 + @total_share()) * unit.total_share()
+  Unmet { pin: @pin, direction, demand: @demand.less(unit.demand, overlap, gain), shares }
+}
+
+// This is large if the channels that have been met are nearly in lockstep.
+fn Unmet.total_share(self) -> F64 { @shares.sum(share => share.abs()) }
+
+// Says whether rounding explains what's left. Each pin that was met excuses its final share of its
+// own tolerance. Adding those up step by step would also count the shares that cancel.
+pub fn Unmet.is_negligible(self, met: [Demand]) -> Bool {
+  require met.size == @shares.size
+
+  var demand = @demand
+  for i, share in @shares {
+    demand.tolerance += share.abs() * met[i].tolerance
+    demand.rise_tolerance += share.abs() * met[i].rise_tolerance
+  }
+
+  demand.is_negligible()
+}
