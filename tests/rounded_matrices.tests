@@ -1,5 +1,7 @@
 // A correlation matrix that's off by rounding still means what it was meant to.
 import brownian { Channel, Pin, RandomPath, Settings }
+import math { dot }
+import random
 
 // Pins the first channels at tick 50.
 fn correlated(take matrix: List<List<F64>>, values: [F64]) -> Settings {
@@ -21,4 +23,46 @@ test "a little extra on the diagonal doesn't part identical channels" {
   matrix: List<List<F64>> = [[1.0 + 1e-10, 1.0], [1.0, 1.0 + 1e-10]]
   var path = RandomPath.new(correlated(matrix, []))
   expect RandomPath.new(correlated(matrix, path.values(50))) succeeds
+}
+
+// The cosines between any vectors are a correlation matrix. With more than three, it's singular.
+fn cosines(vectors: [[i8; 3]]) -> List<List<F64>> {
+  rows = vectors.map(v => v.map(x => F64(x) + 0.5))
+  rows.map(a => rows.map(b => dot(a, b) / dot(a, a).sqrt() / dot(b, b).sqrt()))
+}
+
+// Moves each entry by up to `limit`.
+fn blurred(matrix: [List<F64>], limit: F64, seed: u64) -> List<List<F64>> {
+  var rng = random.new(seed)
+  matrix.map(row => row.map(entry => entry + limit * (2.0 * rng.float() - 1.0)))
+}
+
+test "channels with a correlation of 1 or -1 move as one, however the rest is rounded" (
+  seed: u64,
+  vectors: [[i8; 3]; 3],
+  picks: [(u8, Bool); 5],
+  overshoots: Bool,
+) {
+  // Each channel is one of three motions, or its opposite.
+  motions = cosines(vectors)
+  channels = picks.map(((pick, is_opposed)) => (Int(pick) % 3, if is_opposed { -1.0 } else { 1.0 }))
+  exact = channels.map(a => channels.map(b => a.1 * b.1 * motions[a.0][b.0]))
+  var matrix = blurred(exact, 1e-11, seed)
+  for i, a in channels {
+    for j, b in channels[..i] {
+      if a.0 == b.0 {
+        matrix[i][j] = a.1 * b.1 * (if overshoots { 1.0 + 1e-11 } else { 1.0 })
+      }
+    }
+  }
+
+  var path = RandomPath.new(correlated(matrix, []))
+  values = path.values(50)
+  for i, a in channels {
+    for j, b in channels[..i] {
+      if a.0 == b.0 { expect a.1 * values[i] == b.1 * values[j] }
+    }
+  }
+
+  expect RandomPath.new(correlated(matrix, values)) succeeds
 }
