@@ -21,6 +21,7 @@
 - Drift that cancels out between correlated channels excuses only a miss the size of its own rounding, and none if it cancels exactly. So if a path was pinned thousands of standard deviations against such a drift, the values that it gives those channels may be too roughly rounded to pin another path.
 - The order of the pins doesn't affect the path.
 - A correlation matrix may miss symmetry, its diagonal of ones or positive semidefiniteness by about 1e-9. A channel counts as perfectly correlated with others if they explain all but 1e-12 of its variance. Its pin is forced if the other pins at that tick leave under 1e-9 of its standard deviation.
+- Two channels share one random motion if their entry below the matrix's diagonal is 1 or -1, or a little beyond, however the other entries are rounded.
 - Settings are refused as `too_large` if a pin, a drawn value or a channel's movement over the span exceeds 1e300, or if a pin is that many volatilities from its channel's course.
 - A span may be a single tick. The two ticks of a query may be equal, or in either order.
 - Reaching a threshold exactly counts as crossing it. An infinite threshold is never crossed.

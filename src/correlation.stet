@@ -19,8 +19,35 @@ pub fn loadings(correlation: List<List<F64>>?, size: Size) -> List<List<F64>> fa
 
   matrix = correlation else return identity(size)
   validate(matrix, size)
-  cholesky(matrix) else fail :impossible_correlations
+  var weights = cholesky(matrix) else fail :impossible_correlations
+
+  // Channels in lockstep share their weights, or rounding elsewhere in the matrix would part them.
+  for row in 0..size {
+    for column in 0..row {
+      entry = matrix[row][column]
+      if entry.abs() >= 1.0 { tie(edit weights, row, column, entry.clamp(-1.0, 1.0)) }
+    }
+  }
+
+  weights
 }
+
+// Gives a channel its leader's weights, times a sign. Any channel that it's tied to comes along.
+fn tie(edit weights: [List<F64>], follower: Size, leader: Size, sign: F64) {
+  require follower < weights.size, leader < weights.size
+  proved require is_square(weights, weights.size)
+
+  claim is_square(weights, weights.size)
+
+  (before, after) = (copy weights[follower], scaled(weights[leader], sign))
+  if before == after { return }
+  opposed = scaled(before, -1.0)
+  for edit row in weights {
+    if row == before { row = after } else if row == opposed { row = scaled(after, -1.0) }
+  }
+}
+
+fn scaled(row: [F64], scale: F64) -> List<F64> { row.map(entry => entry * scale) }
 
 fn identity(size: Size) -> List<List<F64>> { List.filled_by(size, row => unit_vector(size, row)) }
 
