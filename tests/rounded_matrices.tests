@@ -66,3 +66,17 @@ test "channels with a correlation of 1 or -1 move as one, however the rest is ro
 
   expect RandomPath.new(correlated(matrix, values)) succeeds
 }
+
+test "a nearly singular matrix may be a little lopsided" {
+  expect RandomPath.new(correlated([[1.0, 1.0 - 5e-10], [1.0 - 1e-11, 1.0]], [])) succeeds
+}
+
+test "a singular matrix may be off by 1e-11" {
+  exact = cosines([[-1, -1, -1], [0, 0, 1], [-1, -1, -2], [0, 0, 0], [0, 0, 0]])
+  var matrix = blurred(exact, 1e-11, 9019073134066137122)
+  for (i, j) in [(2, 1), (3, 0), (4, 0), (4, 3)] {
+    matrix[i][j] = exact[i][j].round() * (1.0 + 1e-11)
+  }
+
+  expect RandomPath.new(correlated(matrix, [])) succeeds
+}
