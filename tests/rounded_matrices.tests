@@ -2,6 +2,7 @@
 import brownian { Channel, Pin, RandomPath, Settings }
 import math { dot }
 import random
+import ../src/correlation { loadings }
 
 // Pins the first channels at tick 50.
 fn correlated(take matrix: List<List<F64>>, values: [F64]) -> Settings {
@@ -79,4 +80,18 @@ test "a singular matrix may be off by 1e-11" {
   }
 
   expect RandomPath.new(correlated(matrix, [])) succeeds
+}
+
+test "any possible matrix is accepted with ten decimals right, and keeps its correlations" (
+  seed: u64,
+  vectors: [[i8; 3]; 5],
+) {
+  exact = cosines(vectors)
+  matrix = blurred(exact, 1e-10, seed)
+  expect RandomPath.new(correlated(matrix, [])) succeeds
+
+  weights = loadings(matrix, matrix.size)
+  for i, a in weights {
+    for j, b in weights { expect dot(a, b).is_near(exact[i][j], 1e-7) }
+  }
 }
