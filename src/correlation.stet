@@ -19,7 +19,7 @@ pub fn loadings(correlation: List<List<F64>>?, size: Size) -> List<List<F64>> fa
 
   matrix = correlation else return identity(size)
   validate(matrix, size)
-  var weights = cholesky(matrix) else fail :impossible_correlations
+  var weights = factorize(matrix) else fail :impossible_correlations
 
   // Channels in lockstep share their weights, or rounding elsewhere in the matrix would part them.
   for row in 0..size {
@@ -70,12 +70,46 @@ fn validate(matrix: [List<F64>], size: Size) fails SetupError {
   }
 }
 
-// Returns none if the matrix isn't positive semidefinite. Each factor is taken from the channel
-// that has the most variance left, which keeps this accurate on a singular matrix.
-fn cholesky(matrix: [List<F64>]) -> List<List<F64>>? {
+// Returns none if the matrix isn't positive semidefinite, or nearly so.
+fn factorize(matrix: [List<F64>]) -> List<List<F64>>? {
   require is_square(matrix, matrix.size)
 
   claim if result is some(rows) { is_square(rows, matrix.size) }
+
+  as_given = cholesky(matrix, negligible_variance)
+  if as_given.is_within(entry_tolerance) { return as_given.weights }
+
+  // That may have made a factor out of mere rounding, which magnifies the rest of it. So ask
+  // whether a little more variance would make the matrix possible, and if so, leave such factors
+  // out.
+  padded = symmetric(matrix, diagonal: 1.0 + entry_tolerance / 2.0)
+  if not cholesky(padded, negligible_variance).is_within(negligible_variance) { return none }
+  cholesky(symmetric(matrix, diagonal: 1.0), entry_tolerance).weights
+}
+
+fn symmetric(matrix: [List<F64>], diagonal: F64) -> List<List<F64>> {
+  require is_square(matrix, matrix.size)
+
+  claim is_square(result, matrix.size)
+
+  List.filled_by(matrix.size, row => List.filled_by(matrix.size, column => {
+    if row == column { diagonal } else { (matrix[row][column] + matrix[column][row]) / 2.0 }
+  }))
+}
+
+// Each channel's weights, and the part of the matrix that they leave out.
+type Factoring { weights: List<List<F64>>, unexplained: List<List<F64>> }
+
+fn Factoring.is_within(self, limit: F64) -> Bool {
+  @unexplained.all(row => row.all(entry => entry.abs() <= limit))
+}
+
+// Takes each factor from the channel that has the most variance left, which keeps this accurate on
+// a singular matrix, until none has more than `negligible`.
+fn cholesky(matrix: [List<F64>], negligible: F64) -> Factoring {
+  require is_square(matrix, matrix.size)
+
+  claim is_square(result.weights, matrix.size)
 
   size = matrix.size
   var unexplained = copy matrix, weights = List.filled(size, List.filled(size, 0.0))
@@ -86,7 +120,7 @@ fn cholesky(matrix: [List<F64>]) -> List<List<F64>>? {
     }
 
     variance = unexplained[pivot][pivot]
-    if variance <= negligible_variance { break }
+    if variance <= negligible { break }
     for row in 0..size {
       weights[row][factor] = unexplained[row][pivot] / variance.sqrt()
     }
@@ -98,6 +132,5 @@ fn cholesky(matrix: [List<F64>]) -> List<List<F64>>? {
     }
   }
 
-  is_explained = unexplained.all(row => row.all(entry => entry.abs() <= entry_tolerance))
-  if is_explained { weights } else { none }
+  Factoring { weights, unexplained }
 }
