@@ -95,3 +95,14 @@ test "any possible matrix is accepted with ten decimals right, and keeps its cor
     for j, b in weights { expect dot(a, b).is_near(exact[i][j], 1e-7) }
   }
 }
+
+test "a channel that rounding leaves a trace of its own motion can be pinned to its own value" {
+  signs = [-1.0, 1.0, -1.0, -1.0, -1.0]
+  var matrix = blurred(signs.map(a => signs.map(b => a * b)), 1e-11, 9903904356861232808)
+  for (i, j) in [(1, 0), (3, 2), (4, 0), (4, 1)] {
+    matrix[i][j] = signs[i] * signs[j] * (1.0 + 1e-11)
+  }
+
+  var path = RandomPath.new(correlated(matrix, []))
+  expect RandomPath.new(correlated(matrix, path.values(50))) succeeds
+}
