@@ -143,6 +143,14 @@ test "an unpinned channel can't rescue a pin that it moves by under 1e-9 of a de
   expect path.value(100, 3).is_near(10.0 / outside, 1e-9)
 }
 
+test "a path's own values can pin it, however little the other pins leave of a channel" (
+  seed: u64,
+) {
+  settings = Settings { ..nearly_mixed((0.1).powi(each(6..17))), seed, pins: [] }
+  var source = RandomPath.new(settings)
+  expect RandomPath.new(Settings { ..settings, pins: ending_at(source.values(100)[..3]) }) succeeds
+}
+
 test "a matrix may miss symmetry or its diagonal of ones by 1e-9" {
   miss = each(1e-9, -1e-9)
   expect RandomPath.new(correlated([[1.0, 0.5], [0.5 + inside * miss, 1.0]])) succeeds
