@@ -20,7 +20,7 @@
 - A pin that correlations force may also miss by a few times 1e-14 of how far each pin that forces it is from its own channel's course, since the correlations are rounded too, and by more if those channels are nearly in lockstep, up to 1e-9 of the random motion that the pins call for. Pins on other channels excuse nothing between two channels whose correlation is exactly 1 or -1.
 - Drift that cancels out between correlated channels excuses only a miss the size of its own rounding, and none if it cancels exactly. So if a path was pinned thousands of standard deviations against such a drift, the values that it gives those channels may be too roughly rounded to pin another path.
 - The order of the pins doesn't affect the path.
-- A correlation matrix may miss symmetry, its diagonal of ones or positive semidefiniteness by about 1e-9. A channel counts as perfectly correlated with others if they explain all but 1e-12 of its variance, or all but 1e-9 in a matrix that's too roughly rounded to factor more finely. Its pin is forced if the other pins at that tick leave under 1e-9 of its standard deviation.
+- A correlation matrix may miss symmetry, its diagonal of ones or positive semidefiniteness by about 1e-9. A channel counts as perfectly correlated with others if they explain all but 1e-12 of its variance, or all but 1e-9 in a matrix that's too roughly rounded to factor more finely. Its pin is forced if the other pins at that tick leave under 1e-9 of its standard deviation, and may then also miss by ten times what they leave.
 - Two channels share one random motion if their entry below the matrix's diagonal is 1 or -1, or a little beyond, however the other entries are rounded.
 - Settings are refused as `too_large` if a pin, a drawn value or a channel's movement over the span exceeds 1e300, or if a pin is that many volatilities from its channel's course.
 - A span may be a single tick. The two ticks of a query may be equal, or in either order.

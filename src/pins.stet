@@ -139,7 +139,9 @@ pub fn constraints(
   }
 
   for forced in waiting {
-    if can_conflict and not forced.is_negligible(met) { fail :unreachable_pin(forced.pin) }
+    if can_conflict and not forced.is_negligible(met, trend.elapsed(pins[0].tick)) {
+      fail :unreachable_pin(forced.pin)
+    }
   }
 
   found

@@ -8,6 +8,9 @@ import ./setup { Pin }
 // much can be left by rounding in the loadings.
 const negligible_deviation = 1e-9
 
+// A normal number is practically never this many standard deviations from its mean.
+const max_deviations = 10.0
+
 // A pin waits if another has this many times as much deviation left. Otherwise pins keep their
 // order, which decides the last digits of a seed's path.
 const much_freer = 4.0
@@ -64,12 +67,17 @@ pub fn Unmet.less(self, unit: Unmet) -> Unmet {
 // This is large if the channels that have been met are nearly in lockstep.
 fn Unmet.total_share(self) -> F64 { @shares.sum(share => share.abs()) }
 
-// Says whether rounding explains what's left. Each pin that was met excuses its final share of its
-// own tolerance. Adding those up step by step would also count the shares that cancel.
-pub fn Unmet.is_negligible(self, met: [Demand]) -> Bool {
+// Says whether a forced pin is close enough, `elapsed` ticks after the start.
+pub fn Unmet.is_negligible(self, met: [Demand], elapsed: F64) -> Bool {
   require met.size == @shares.size
 
+  // The channel may still have a trace of its own motion.
   var demand = @demand
+  reach = max_deviations * @deviation() * elapsed.sqrt()
+  demand.tolerance += reach
+  demand.rise_tolerance += reach
+
+  // Adding these up as each pin was met would also count the shares that cancel.
   for i, share in @shares {
     demand.tolerance += share.abs() * met[i].tolerance
     demand.rise_tolerance += share.abs() * met[i].rise_tolerance

@@ -130,17 +130,24 @@ test "channels are in lockstep if they explain all but 1e-12 of the variance" {
 }
 
 // The third channel is a mix of the first two, with this little of a fourth that has no pin.
-fn nearly_mixed(share: F64) -> Settings {
+fn nearly_mixed(share: F64, miss: F64 = 1e-8) -> Settings {
   correlated(
     [[1.0, 0.0, 0.6, 0.0], [0.0, 1.0, 0.8, 0.0], [0.6, 0.8, 1.0, share], [0.0, 0.0, share, 1.0]],
-    ending_at([0.0, 0.0, 1e-8]),
+    ending_at([0.0, 0.0, miss]),
   )
 }
 
 test "an unpinned channel can't rescue a pin that it moves by under 1e-9 of a deviation" {
-  expect RandomPath.new(nearly_mixed(inside * 1e-9)) fails :unreachable_pin(_)
+  expect RandomPath.new(nearly_mixed(inside * 1e-9, 1e-6)) fails :unreachable_pin(_)
+  expect RandomPath.new(nearly_mixed(outside * 1e-9, 1e-6)) succeeds
   var path = RandomPath.new(nearly_mixed(outside * 1e-9))
   expect path.value(100, 3).is_near(10.0 / outside, 1e-9)
+}
+
+test "such a pin may miss by ten of the standard deviations that its channel has left" {
+  limit = each(10.0, -10.0) * 5e-9
+  expect RandomPath.new(nearly_mixed(5e-10, inside * limit)) succeeds
+  expect RandomPath.new(nearly_mixed(5e-10, outside * limit)) fails :unreachable_pin(_)
 }
 
 test "a path's own values can pin it, however little the other pins leave of a channel" (
