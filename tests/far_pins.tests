@@ -38,3 +38,69 @@ test "a channel with no volatility keeps drifting after a distant pin" {
 
   expect path.value(100) == 100.0
 }
+
+// Returns a number of either sign, from 1 to 1e30 in size.
+fn any_size(pick: u8) -> F64 {
+  (if pick < 128 { 1.0 } else { -1.0 }) * (10.0).powi(Int(pick) % 31)
+}
+
+fn long_ago(pick: u8) -> Int { -1000 - (1 << (Int(pick) % 63)) }
+
+test "once every channel is pinned, the path goes on as if it had started there" (
+  seed: u64,
+  age: u8,
+  history: [(u8, u8)],
+  correlation_pick: u8,
+  drifts: [i8; 2],
+) {
+  rho = [0.0, 0.6, -0.99][Int(correlation_pick) % 3]
+  short = Settings {
+    seed,
+    end: 20,
+    channels: drifts.map(drift => Channel { drift: F64(drift) / 7.0, volatility: 0.3 }),
+    correlation: [[1.0, rho], [rho, 1.0]],
+    pins: [
+      Pin { tick: 0, channel: 0, value: 0.1 },
+      Pin { tick: 0, channel: 1, value: -2.0 },
+      Pin { tick: 7, channel: 1, value: 1.0 },
+    ],
+  }
+
+  start = long_ago(age)
+  earlier = Map.of(history, ((place, size)) => (Int(place) % 8, size)).map((place, size) => Pin {
+    tick: start / (1 + place / 2),
+    channel: place % 2,
+    value: any_size(size),
+  })
+
+  var fresh = RandomPath.new(short)
+  var path = RandomPath.new(Settings { ..short, start, pins: earlier + short.pins })
+  for tick in 0..=20 {
+    for channel in 0..2 {
+      expect path.value(tick, channel).is_near(fresh.value(tick, channel), 1e-3)
+    }
+  }
+}
+
+test "an independent channel is a bridge between its own pins, wherever others are pinned" (
+  seed: u64,
+  age: u8,
+  drift: u8,
+  others: [(i8, u8)],
+) {
+  pins = Map
+    .of(others, pick => pick)
+    .map((tick, size) => Pin { tick, channel: 1, value: any_size(size) })
+  still = Settings {
+    seed,
+    start: long_ago(age),
+    end: 200,
+    channels: [Channel {}, Channel {}],
+    pins: pins + [Pin { tick: 0, value: 0.1 }, Pin { tick: 200, value: 5.0 }],
+  }
+
+  // A bridge doesn't depend on the drift.
+  channels: List<Channel> = [Channel { drift: any_size(drift) }, Channel {}]
+  var plain = RandomPath.new(still), path = RandomPath.new(Settings { ..still, channels })
+  for tick in -200..200 by 13 { expect path.value(tick).is_near(plain.value(tick), 1e-3) }
+}
