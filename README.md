@@ -50,7 +50,9 @@ The path is conditioned on its pins, so a pin also pulls on the channels that ar
 | `splits()` | Counts the midpoints that have been worked out, which helps to choose `cache_size`. |
 | `start`, `end`, `channel_count()` | Describe the path. |
 
-A query fails with a `QueryError` for a tick outside the span, a channel that doesn't exist or a NaN threshold. Queries update the cache, so keep the path in a `var`, and give each task its own copy. Values are F64s, so an increment is only precise to about 16 digits of the values at its ends. Likewise, a value is only precise to about 16 digits of its channel's drift since the start, even if a correlated channel's pin has cancelled that drift.
+A query fails with a `QueryError` for a tick outside the span, a channel that doesn't exist or a NaN threshold. Queries update the cache, so keep the path in a `var`, and give each task its own copy.
+
+Values are F64s, so an increment is only precise to about 16 digits of the values at its ends. A pin may cancel a drift or an earlier value of any size, as long as all the correlated channels are pinned at that tick. If only some are, those channels' values, including the pinned ones' at other ticks, are only precise to about 16 digits of what was cancelled. That starts to show at about 1e14 volatilities.
 
 With one channel and 2^40 ticks, a random tick takes about 4 µs, and each increment of a sweep about 0.5 µs. A million pins take about 3 s to set up. The package is meant for several channels rather than thousands: a split's work grows with the square of their number, and each pinned tick's setup with the cube.
 

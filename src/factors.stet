@@ -11,7 +11,12 @@ import ./noise
 pub data Constraint { direction: List<F64>, value: F64 }
 
 // The directions of one stop's constraints are orthogonal, and have a length of 1.
-pub data Stop { tick: Int, constraints: List<Constraint> }
+pub data Stop {
+  tick: Int,
+  constraints: List<Constraint>,
+  // The constraints so far leave every factor a mean of zero here.
+  is_centered: Bool = false,
+}
 
 // Returns the factors at each stop. They're zero at `start`, and the stops follow it in order.
 pub fn draw(seed: u64, count: Size, start: Int, stops: [Stop]) -> List<List<F64>> {
@@ -51,6 +56,9 @@ fn filter(count: Size, start: Int, stops: [Stop]) -> List<Gaussian> {
   for stop in stops {
     belief = with_later(belief, distance(tick, stop.tick)).marginal(count)
     for constraint in stop.constraints { belief.observe(constraint.direction, constraint.value) }
+
+    // Otherwise a huge mean at an earlier stop would leave its rounding behind.
+    if stop.is_centered { belief.mean = List.filled(count, 0.0) }
     filtered.push(belief)
     tick = stop.tick
   }

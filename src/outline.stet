@@ -2,6 +2,7 @@
 import ./bridge { Motion, Point }
 import ./conflicts
 import ./correlation
+import ./course { Course }
 import ./factors { Stop }
 import ./halving { halvings, halvings_grow }
 import ./pins { Trend }
@@ -103,6 +104,10 @@ pub fn Outline.anchors_between(self, from: Int, to: Int) -> [Point] {
 fn draw_anchors(settings: Settings, trend: Trend, motion: Motion) -> List<Point> fails SetupError {
   require trend.origins.size == settings.channels.size
   proved require trend.start == settings.start
+  proved require if settings.correlation is some(matrix) {
+    correlation.is_square(matrix, settings.channels.size)
+  }
+
   require motion.volatilities.size == settings.channels.size
   proved require settings.is_in_range() and pins.agree(settings.pins)
 
@@ -163,6 +168,10 @@ fn draw_values(settings: Settings, trend: Trend, motion: Motion, ticks: [Int]) -
     fails SetupError {
   require trend.origins.size == settings.channels.size
   proved require trend.start == settings.start
+  proved require if settings.correlation is some(matrix) {
+    correlation.is_square(matrix, settings.channels.size)
+  }
+
   require motion.volatilities.size == settings.channels.size, ticks.size >= 1
   proved require settings.is_in_range() and ticks[0] == settings.start
   proved require every j in 0..ticks.size {
@@ -176,6 +185,7 @@ fn draw_values(settings: Settings, trend: Trend, motion: Motion, ticks: [Int]) -
   }
 
   count = settings.channels.size
+  course = Course.new(settings, trend)
 
   // Sorting by channel too keeps the order of the user's list from affecting the rounding.
   sorted = settings.pins.sorted_by(pin => (pin.tick, pin.channel))
@@ -183,16 +193,17 @@ fn draw_values(settings: Settings, trend: Trend, motion: Motion, ticks: [Int]) -
     tick,
     constraints: pins.constraints(
       pins_at(sorted, tick),
-      trend,
+      course,
       motion,
       settings.correlation is not none,
     ),
+    is_centered: course.is_shared_knot(tick),
   })
 
   var rows: List<List<F64>> = [trend.origins]
   for i, moves in factors.draw(settings.seed, count, settings.start, stops) {
     rows.push(List.filled_by(count, channel => {
-      value = trend.value(stops[i].tick, channel) + motion.channel_move(channel, moves)
+      value = course.value(stops[i].tick, channel) + motion.channel_move(channel, moves)
       check_drawn(value, channel)
       value
     }))

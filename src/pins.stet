@@ -1,5 +1,6 @@
 // Finds conflicts among pins, and turns pins into constraints on the factors.
 import ./bridge { Motion, distance }
+import ./course { Course }
 import ./demand { Demand, Target }
 import ./factors { Constraint }
 import ./setup { Channel, Pin, Settings, SetupError }
@@ -97,17 +98,17 @@ pub fn check_agreement(pins: [Pin]) fails SetupError {
 // Pins at different ticks never conflict, since the factors can go anywhere within one tick.
 pub fn constraints(
   pins: [Pin],
-  trend: Trend,
+  course: Course,
   motion: Motion,
   are_correlated: Bool,
 ) -> List<Constraint> fails SetupError {
-  require trend.origins.size == motion.volatilities.size
+  require course.trend.origins.size == motion.volatilities.size
   proved require every pin in pins {
-    trend.start <= pin.tick and 0 <= pin.channel < trend.origins.size
+    course.trend.start <= pin.tick and 0 <= pin.channel < course.trend.origins.size
   }
 
   claim if succeeds {
-    result.all(constraint => constraint.direction.size == trend.origins.size)
+    result.all(constraint => constraint.direction.size == course.trend.origins.size)
   }
 
   claim never fails :conflicting_pins(_, _)
@@ -119,27 +120,32 @@ pub fn constraints(
   can_conflict = are_correlated and pins.any(pin => pin.channel != pins[0].channel)
   var waiting = List<Unmet>(), met = List<Demand>(), found = List<Constraint>()
   for pin in pins {
-    target = trend.target(pin)
+    target = course.trend.target(pin)
     if target.volatility == 0.0 { continue }
-    waiting.push(Unmet { pin, direction: motion.loadings[pin.channel], demand: Demand.of(target) })
+    waiting.push(Unmet {
+      pin,
+      direction: motion.loadings[pin.channel],
+      offset: (target.value - course.value(pin.tick, pin.channel)) / target.volatility,
+      demand: Demand.of(target),
+    })
   }
 
   while next_free(waiting) is some(position) {
     decreases waiting.size
-    invariant found.all(constraint => constraint.direction.size == trend.origins.size)
+    invariant found.all(constraint => constraint.direction.size == course.trend.origins.size)
     invariant every unmet in waiting {
-      unmet.direction.size == trend.origins.size and unmet.shares.size == met.size
+      unmet.direction.size == course.trend.origins.size and unmet.shares.size == met.size
     }
 
     chosen = waiting.remove(position)
     unit = chosen.normalized()
     waiting = waiting.map(other => other.less(unit))
     met.push(chosen.demand)
-    found.push(Constraint { direction: unit.direction, value: unit.demand.offset })
+    found.push(Constraint { direction: unit.direction, value: unit.offset })
   }
 
   for forced in waiting {
-    if can_conflict and not forced.is_negligible(met, trend.elapsed(pins[0].tick)) {
+    if can_conflict and not forced.is_negligible(met, course.trend.elapsed(pins[0].tick)) {
       fail :unreachable_pin(forced.pin)
     }
   }

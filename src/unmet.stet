@@ -19,6 +19,9 @@ const much_freer = 4.0
 pub data Unmet {
   pin: Pin,
   direction: List<F64>,
+  // How far the factors must move from the course, in that direction.
+  offset: F64,
+  // The same from the trend, which shows conflicts that a course through the pins would hide.
   demand: Demand,
   // It's the pin itself, plus these multiples of the pins that have been met.
   shares: List<F64> = [],
@@ -45,6 +48,7 @@ pub fn Unmet.normalized(self) -> Unmet {
   Unmet {
     pin: @pin,
     direction: @direction.map(x => x / deviation),
+    offset: @offset / deviation,
     demand: @demand.divided_by(deviation),
     shares: (@shares + [1.0]).map(share => share / deviation),
   }
@@ -61,7 +65,13 @@ pub fn Unmet.less(self, unit: Unmet) -> Unmet {
   add_scaled(edit direction, unit.direction, -overlap)
   add_scaled(edit shares, unit.shares, -overlap)
   gain = (1.0 + @total_share()) * unit.total_share()
-  Unmet { pin: @pin, direction, demand: @demand.less(unit.demand, overlap, gain), shares }
+  Unmet {
+    pin: @pin,
+    direction,
+    offset: @offset - overlap * unit.offset,
+    demand: @demand.less(unit.demand, overlap, gain),
+    shares,
+  }
 }
 
 // This is large if the channels that have been met are nearly in lockstep.
@@ -83,5 +93,5 @@ pub fn Unmet.is_negligible(self, met: [Demand], elapsed: F64) -> Bool {
     demand.rise_tolerance += share.abs() * met[i].rise_tolerance
   }
 
-  demand.is_negligible()
+  demand.offset.is_finite() and demand.is_negligible()
 }
