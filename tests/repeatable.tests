@@ -54,6 +54,12 @@ test "a retry costs nothing until the cache forgets" {
   expect path.value(12_345) == first and path.splits() == 80
 }
 
+test "a cache may be allowed more points than memory could hold" {
+  var path = RandomPath.new(Settings { seed: 1, end: 1 << 50 }, cache_size: 1 << 50)
+  first = path.value(12_345)
+  expect path.value(12_345) == first and path.splits() == 50
+}
+
 test "a sweep takes about one split for each tick, however long the span is" {
   var path = RandomPath.new(Settings { seed: 1, end: 1 << 60 })
   for tick in 0..5000 { _ = path.increment(tick, tick + 1) }
