@@ -60,6 +60,14 @@ test "a cache may be allowed more points than memory could hold" {
   expect path.value(12_345) == first and path.splits() == 50
 }
 
+test "a cache of any size only affects speed" (size: u8, tick: i8) {
+  cache_size = Int(size) << each(0, 12, 40, 48)
+  var path = pinned_pair(1, cache_size), uncached = pinned_pair(1, 0)
+  expect path.values(tick) == uncached.values(tick)
+  path.forget()
+  expect path.values(tick) == uncached.values(tick)
+}
+
 test "a sweep takes about one split for each tick, however long the span is" {
   var path = RandomPath.new(Settings { seed: 1, end: 1 << 60 })
   for tick in 0..5000 { _ = path.increment(tick, tick + 1) }
