@@ -20,7 +20,7 @@ pub fn Tree.new(take outline: Outline, cache_size: Size) -> Tree {
   Tree { outline, splits: 0, cache: Cache.new(cache_size) }
 }
 
-pub fn Tree.forget(edit self) { @cache = Cache.new(@cache.slots.size) }
+pub fn Tree.forget(edit self) { @cache = Cache.new(@cache.limit) }
 
 pub fn Tree.find(edit self, tick: Int) -> Point {
   require @outline.start() <= tick <= @outline.end()

@@ -68,6 +68,15 @@ test "a cache of any size only affects speed" (size: u8, tick: i8) {
   expect path.values(tick) == uncached.values(tick)
 }
 
+test "a large cache keeps more points than a small one could" {
+  settings = Settings { seed: 1, end: 20_000 }
+  var path = RandomPath.new(settings, cache_size: 1 << 50), small = RandomPath.new(settings)
+  for tick in 0..20_000 { _ = path.value(tick) }
+  before = path.splits()
+  for tick in 0..20_000 { expect path.value(tick) == small.value(tick) }
+  expect path.splits() - before < 10_000
+}
+
 test "a sweep takes about one split for each tick, however long the span is" {
   var path = RandomPath.new(Settings { seed: 1, end: 1 << 60 })
   for tick in 0..5000 { _ = path.increment(tick, tick + 1) }
