@@ -7,7 +7,7 @@ import ./pins { Trend }
 import ./setup { Pin, Settings, SetupError, max_magnitude }
 
 // Refuses a pin that takes a channel with no volatility off its line, or that's so many
-// volatilities from its channel's course that the factors would overflow.
+// volatilities from its channel's trend that the factors would overflow.
 pub fn check_each(settings: Settings, trend: Trend) fails SetupError {
   proved require settings.is_in_range() and trend.is_of(settings)
 

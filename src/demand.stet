@@ -1,4 +1,4 @@
-// Measures how far a pin is from its channel's course, and how much of that could be rounding.
+// Measures how far a pin is from its channel's trend, and how much of that could be rounding.
 
 // A pin on a determined channel may miss by this share of the numbers that determine it, so that
 // rounding alone doesn't get it refused.

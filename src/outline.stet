@@ -1,6 +1,7 @@
 // The part of a path that's drawn when it's made, and that fixes its value at every tick.
 import ./bridge { Motion, Point }
 import ./conflicts
+import ./constraints { constraints }
 import ./correlation
 import ./course { Course }
 import ./factors { Stop }
@@ -191,7 +192,7 @@ fn draw_values(settings: Settings, trend: Trend, motion: Motion, ticks: [Int]) -
   sorted = settings.pins.sorted_by(pin => (pin.tick, pin.channel))
   stops = ticks[1..].map(tick => Stop {
     tick,
-    constraints: pins.constraints(
+    constraints: constraints(
       pins_at(sorted, tick),
       course,
       motion,

@@ -1,10 +1,7 @@
-// Finds conflicts among pins, and turns pins into constraints on the factors.
-import ./bridge { Motion, distance }
-import ./course { Course }
-import ./demand { Demand, Target }
-import ./factors { Constraint }
+// Measures pins against their channels' trends, and finds those that disagree.
+import ./bridge { distance }
+import ./demand { Target }
 import ./setup { Channel, Pin, Settings, SetupError }
-import ./unmet { Unmet, next_free }
 
 // Each channel's average course before any later pin is considered: its starting value plus drift.
 pub data Trend { start: Int, origins: List<F64>, channels: List<Channel> }
@@ -89,66 +86,4 @@ pub fn check_agreement(pins: [Pin]) fails SetupError {
 
     seen[(pin.tick, pin.channel)] = pin
   }
-}
-
-// Returns orthogonal constraints for the pins of one tick after the start, by the Gram-Schmidt
-// process. A channel that has no volatility adds no constraint. Nor does one that the other
-// pinned channels determine, and its pin is refused if it's anywhere else.
-//
-// Pins at different ticks never conflict, since the factors can go anywhere within one tick.
-pub fn constraints(
-  pins: [Pin],
-  course: Course,
-  motion: Motion,
-  are_correlated: Bool,
-) -> List<Constraint> fails SetupError {
-  require course.trend.origins.size == motion.volatilities.size
-  proved require every pin in pins {
-    course.trend.start <= pin.tick and 0 <= pin.channel < course.trend.origins.size
-  }
-
-  claim if succeeds {
-    result.all(constraint => constraint.direction.size == course.trend.origins.size)
-  }
-
-  claim never fails :conflicting_pins(_, _)
-  claim if fails {
-    are_correlated and pins.any(pin => pin.channel != pins[0].channel)
-  }
-
-  // Only a pin on another channel can force this one, and only through a correlation.
-  can_conflict = are_correlated and pins.any(pin => pin.channel != pins[0].channel)
-  var waiting = List<Unmet>(), met = List<Demand>(), found = List<Constraint>()
-  for pin in pins {
-    target = course.trend.target(pin)
-    if target.volatility == 0.0 { continue }
-    waiting.push(Unmet {
-      pin,
-      direction: motion.loadings[pin.channel],
-      offset: (target.value - course.value(pin.tick, pin.channel)) / target.volatility,
-      demand: Demand.of(target),
-    })
-  }
-
-  while next_free(waiting) is some(position) {
-    decreases waiting.size
-    invariant found.all(constraint => constraint.direction.size == course.trend.origins.size)
-    invariant every unmet in waiting {
-      unmet.direction.size == course.trend.origins.size and unmet.shares.size == met.size
-    }
-
-    chosen = waiting.remove(position)
-    unit = chosen.normalized()
-    waiting = waiting.map(other => other.less(unit))
-    met.push(chosen.demand)
-    found.push(Constraint { direction: unit.direction, value: unit.offset })
-  }
-
-  for forced in waiting {
-    if can_conflict and not forced.is_negligible(met, course.trend.elapsed(pins[0].tick)) {
-      fail :unreachable_pin(forced.pin)
-    }
-  }
-
-  found
 }

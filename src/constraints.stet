@@ -1,8 +1,11 @@
-// The steps of the Gram-Schmidt process, which meets the pins of one tick one at a time.
+// Turns the pins of one tick into constraints on the factors.
 import math { dot }
+import ./bridge { Motion }
+import ./course { Course }
 import ./demand { Demand }
+import ./factors { Constraint }
 import ./gaussian { add_scaled }
-import ./setup { Pin }
+import ./setup { Pin, SetupError }
 
 // A channel is determined if other pins leave less than this share of its standard deviation. That
 // much can be left by rounding in the loadings.
@@ -15,8 +18,70 @@ const max_deviations = 10.0
 // order, which decides the last digits of a seed's path.
 const much_freer = 4.0
 
+// Returns orthogonal constraints for the pins of one tick after the start, by the Gram-Schmidt
+// process. A channel that has no volatility adds no constraint. Nor does one that the other
+// pinned channels determine, and its pin is refused if it's anywhere else.
+//
+// Pins at different ticks never conflict, since the factors can go anywhere within one tick.
+pub fn constraints(
+  pins: [Pin],
+  course: Course,
+  motion: Motion,
+  are_correlated: Bool,
+) -> List<Constraint> fails SetupError {
+  require course.trend.origins.size == motion.volatilities.size
+  proved require every pin in pins {
+    course.trend.start <= pin.tick and 0 <= pin.channel < course.trend.origins.size
+  }
+
+  claim if succeeds {
+    result.all(constraint => constraint.direction.size == course.trend.origins.size)
+  }
+
+  claim never fails :conflicting_pins(_, _)
+  claim if fails {
+    are_correlated and pins.any(pin => pin.channel != pins[0].channel)
+  }
+
+  // Only a pin on another channel can force this one, and only through a correlation.
+  can_conflict = are_correlated and pins.any(pin => pin.channel != pins[0].channel)
+  var waiting = List<Unmet>(), met = List<Demand>(), found = List<Constraint>()
+  for pin in pins {
+    target = course.trend.target(pin)
+    if target.volatility == 0.0 { continue }
+    waiting.push(Unmet {
+      pin,
+      direction: motion.loadings[pin.channel],
+      offset: (target.value - course.value(pin.tick, pin.channel)) / target.volatility,
+      demand: Demand.of(target),
+    })
+  }
+
+  while next_free(waiting) is some(position) {
+    decreases waiting.size
+    invariant found.all(constraint => constraint.direction.size == course.trend.origins.size)
+    invariant every unmet in waiting {
+      unmet.direction.size == course.trend.origins.size and unmet.shares.size == met.size
+    }
+
+    chosen = waiting.remove(position)
+    unit = chosen.normalized()
+    waiting = waiting.map(other => other.less(unit))
+    met.push(chosen.demand)
+    found.push(Constraint { direction: unit.direction, value: unit.offset })
+  }
+
+  for forced in waiting {
+    if can_conflict and not forced.is_negligible(met, course.trend.elapsed(pins[0].tick)) {
+      fail :unreachable_pin(forced.pin)
+    }
+  }
+
+  found
+}
+
 // What's left of a pin, after those that have been met.
-pub data Unmet {
+data Unmet {
   pin: Pin,
   direction: List<F64>,
   // How far the factors must move from the course, in that direction.
@@ -29,7 +94,7 @@ pub data Unmet {
 
 // Chooses the pin to meet next, or none if the rest are forced. One that's nearly forced goes late,
 // since dividing by its deviation would magnify the rounding in all that follow it.
-pub fn next_free(waiting: [Unmet]) -> Size? {
+fn next_free(waiting: [Unmet]) -> Size? {
   claim if result is some(position) { position < waiting.size }
 
   deviations = waiting.map(unmet => unmet.deviation())
@@ -41,7 +106,7 @@ pub fn next_free(waiting: [Unmet]) -> Size? {
 fn Unmet.deviation(self) -> F64 { dot(@direction, @direction).sqrt() }
 
 // Scales the direction to a length of 1, and counts the pin among those that have been met.
-pub fn Unmet.normalized(self) -> Unmet {
+fn Unmet.normalized(self) -> Unmet {
   claim result.direction.size == @direction.size and result.shares.size == @shares.size + 1
 
   deviation = @deviation()
@@ -55,7 +120,7 @@ pub fn Unmet.normalized(self) -> Unmet {
 }
 
 // Returns what's left once a normalized pin has been met too.
-pub fn Unmet.less(self, unit: Unmet) -> Unmet {
+fn Unmet.less(self, unit: Unmet) -> Unmet {
   require unit.direction.size == @direction.size, unit.shares.size == @shares.size + 1
 
   claim result.direction.size == @direction.size and result.shares.size == unit.shares.size
@@ -78,7 +143,7 @@ pub fn Unmet.less(self, unit: Unmet) -> Unmet {
 fn Unmet.total_share(self) -> F64 { @shares.sum(share => share.abs()) }
 
 // Says whether a forced pin is close enough, `elapsed` ticks after the start.
-pub fn Unmet.is_negligible(self, met: [Demand], elapsed: F64) -> Bool {
+fn Unmet.is_negligible(self, met: [Demand], elapsed: F64) -> Bool {
   require met.size == @shares.size
 
   // The channel may still have a trace of its own motion.
