@@ -39,6 +39,24 @@ test "a channel with no volatility keeps drifting after a distant pin" {
   expect path.value(100) == 100.0
 }
 
+test "a path keeps its detail just before a pin, even beside a correlated channel that's still" {
+  start = -(1 << 62)
+  settings = Settings {
+    seed: 0,
+    start,
+    end: 0,
+    channels: [Channel {}, Channel { volatility: 0.0 }],
+    correlation: [[1.0, 0.5], [0.5, 1.0]],
+    pins: [
+      Pin { tick: start, value: F64(start) },
+      Pin { tick: -10, channel: 1, value: 0.0 },
+      Pin { tick: 0, value: 0.0 },
+    ],
+  }
+
+  expect_normal(across_seeds(settings, -10), -10.0, 10.0)
+}
+
 // Returns a number of either sign, from 1 to 1e30 in size.
 fn any_size(pick: u8) -> F64 {
   (if pick < 128 { 1.0 } else { -1.0 }) * (10.0).powi(Int(pick) % 31)
