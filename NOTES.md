@@ -4,6 +4,8 @@
 - **What is a crossing chance conditioned on?** SPEC.md doesn't say. Here it's the chance that the continuous path touched the threshold, given its values at the two ticks and at every pinned tick between them. It doesn't look at the other ticks in between, so a caller who wants a sharper answer asks about shorter intervals.
 - **May a crossing chance take longer when there are pins between its two ticks?** Here it does, by one term for each pinned tick, since leaving one out would give a wrong chance. The span still only adds its logarithm.
 - **How close must a forced pin be?** SPEC.md says only that conflicting pins are refused, but an exact test would refuse pins that differ by rounding. The tolerances are under "Other rules". They grow with a drift that doesn't cancel, so two perfectly correlated channels with drifts of 1 and 2 may miss by about 4,500 at tick 2^50.
+- **Is it worth changing saved seeds' last digits to keep detail beside every pin?** A pin that cancels more than about 1e14 volatilities, while a correlated channel is unpinned at its tick, still costs precision, which falls short of rule 5. With two identical channels that drift by 1, pinning one to 0.1 after 2^50 ticks gives the other 0.125, and after 2^62 ticks both stand still for the next hundred. Drawing in a higher precision would mend that, at the price of a slower setup. Refusing such settings is the other choice.
+- **Should a rounded singular matrix be taken at its word?** Here it is. If five channels share three factors and their correlations are given to ten decimals, the rounding decides whether a pin is forced: pins from the true factors are usually refused, and a stray one is sometimes met by a huge move. Treating 1e-9 of a variance as none, and letting pins miss by as much, would settle that, but would change such paths.
 
 ## Rules that always hold
 1. I get exactly the same value at a tick, whatever I asked before and whatever the cache has forgotten.
@@ -25,4 +27,4 @@
 - Settings are refused as `too_large` if a pin, a drawn value or a channel's movement over the span exceeds 1e300, or if a pin is that many volatilities from its channel's course.
 - A span may be a single tick. The two ticks of a query may be equal, or in either order.
 - Reaching a threshold exactly counts as crossing it. An infinite threshold is never crossed.
-- A seed's path should stay the same from one version of the package to the next.
+- A seed's path should stay the same from one version of the package to the next, except where a fix to its accuracy needs a change.

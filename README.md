@@ -60,7 +60,7 @@ With one channel and 2^40 ticks, a random tick takes about 4 µs, and each incre
 
 **Values**
 - Two paths with the same settings give the same values, increments and crossing chances, bit for bit, whatever each was asked before, whatever its cache's size, and whenever it forgot.
-- If a path is accepted, its value at each pin is exactly the pin's.
+- If a path is accepted, its value at each pin is exactly the pin's. This holds because the pins are written over the values that were drawn. That the motion on either side leads there, with no jump, is only tested.
 - An increment is exactly the difference of the two values, as F64s subtract.
 
 **Crossing chances**
@@ -79,6 +79,7 @@ With one channel and 2^40 ticks, a random tick takes about 4 µs, and each incre
 
 **Work and safety**
 - With d as log2(span), rounded up, a query makes at most d splits and looks up at most d + 3 pinned ticks or ends of the span, for each of the one or two ticks that it names. A crossing chance may look up twice as many, and then goes through each pinned tick in its interval. The proof counts those two kinds of step, and says nothing about time.
+- The cache never holds more points than its limit.
 - No call panics or runs forever, whatever the settings and the queries are, unless memory runs out. Your own `stet prove` or release repeats part of this proof.
 
 proved.stet has the rules about several calls, and src/harm.stet says exactly which misses are refused.
@@ -89,7 +90,8 @@ proved.stet has the rules about several calls, and src/harm.stet says exactly wh
 - The values of crossing chances: they match the bridge formula across many pins, the first-passage law and how often paths really cross.
 - That pins are refused when they conflict through a mix of several channels, or through a correlation that's only nearly perfect.
 - That possible pins are accepted on channels with no volatility, and on correlated channels at the same tick.
-- That possible matrices are accepted, and impossible ones refused.
+- That the motion beside a pin keeps its detail, when channels are nearly in lockstep or the pin cancels a huge number.
+- That possible matrices are accepted, even when rounded, and impossible ones refused.
 - Each tolerance and size limit in NOTES.md, from 1% inside and 1% outside.
 - That a query's real time hardly grows with the pins, the span or the cache, and that `splits()` misses no split.
 - That no answer is a NaN or an infinity.
