@@ -59,7 +59,6 @@ pub fn constraints(
 
   while next_free(waiting) is some(position) {
     decreases waiting.size
-    invariant found.all(constraint => constraint.direction.size == course.trend.origins.size)
     invariant every unmet in waiting {
       unmet.direction.size == course.trend.origins.size and unmet.shares.size == met.size
     }

@@ -52,6 +52,7 @@ pub fn Tree.find(edit self, tick: Int) -> Point {
     // This limits every pass, including those that find their midpoint in the cache.
     invariant levels + halvings(right.tick - left.tick) <= @outline.depth()
 
+    // Each pass makes at most one split.
     invariant Motion.split.calls.size <= levels
 
     point = @midpoint(left, right)
