@@ -5,6 +5,7 @@
 - **May a crossing chance take longer when there are pins between its two ticks?** Here it does, by one term for each pinned tick, since leaving one out would give a wrong chance. The span still only adds its logarithm.
 - **How close must a forced pin be?** SPEC.md says only that conflicting pins are refused, but an exact test would refuse pins that differ by rounding. The tolerances are under "Other rules". They grow with a drift that doesn't cancel, so two perfectly correlated channels with drifts of 1 and 2 may miss by about 4,500 at tick 2^50.
 - **Is it worth changing saved seeds' last digits to keep detail beside every pin?** A pin that cancels more than about 1e14 volatilities, while a correlated channel is unpinned at its tick, still costs precision, which falls short of rule 5. With two identical channels that drift by 1, pinning one to 0.1 after 2^50 ticks gives the other 0.125, and after 2^62 ticks both stand still for the next hundred. Drawing in a higher precision would mend that, at the price of a slower setup. Refusing such settings is the other choice.
+- **Must an increment be exactly the difference of two values?** Here it is, so it's only as fine as they are, which falls short of rule 5. With a drift of 1, single steps at tick 2^60 are each 0 or 256. Working increments out separately would keep their detail, but they'd no longer match the values exactly.
 - **Should a rounded singular matrix be taken at its word?** Here it is. If five channels share three factors and their correlations are given to ten decimals, the rounding decides whether a pin is forced: pins from the true factors are usually refused, and a stray one is sometimes met by a huge move. Treating 1e-9 of a variance as none, and letting pins miss by as much, would settle that, but would change such paths.
 
 ## Rules that always hold
