@@ -15,6 +15,7 @@ import ./setup { Pin, Settings, SetupError, max_magnitude }
 pub type Outline { pub readonly motion: Motion, anchors: List<Point> }
   where anchors.size >= 1 and anchors.all(anchor => anchor.values.size == motion.volatilities.size)
   claim is_rising(@anchors)
+  claim @motion.volatilities.all(volatility => volatility.is_finite() and volatility >= 0.0)
 
 pub fn Outline.new(settings: Settings) -> Outline fails SetupError {
   claim if succeeds {
