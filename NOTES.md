@@ -1,26 +1,23 @@
 # Notes
 
 ## Open questions
-- **What is a crossing chance conditioned on?** SPEC.md doesn't say. Here it's the chance that the continuous path touched the threshold, given its values at the two ticks and at every pinned tick between them. It doesn't look at the other ticks in between, so a caller who wants a sharper answer asks about shorter intervals.
-- **May a crossing chance take longer when there are pins between its two ticks?** Here it does, by one term for each pinned tick, since leaving one out would give a wrong chance. The span still only adds its logarithm.
-- **How close must a forced pin be?** SPEC.md says only that conflicting pins are refused, but an exact test would refuse pins that differ by rounding. The tolerances are under "Other rules". They grow with a drift that doesn't cancel, so two perfectly correlated channels with drifts of 1 and 2 may miss by about 4,500 at tick 2^50.
 - **Is it worth changing saved seeds' last digits to keep detail beside every pin?** A pin that cancels more than about 1e14 volatilities, while a correlated channel is unpinned at its tick, still costs precision, which falls short of rule 5. With two identical channels that drift by 1, pinning one to 0.1 after 2^50 ticks gives the other 0.125, and after 2^62 ticks both stand still for the next hundred. Drawing in a higher precision would mend that, at the price of a slower setup. Refusing such settings is the other choice.
-- **Must an increment be exactly the difference of two values?** Here it is, so it's only as fine as they are, which falls short of rule 5. With a drift of 1, single steps at tick 2^60 are each 0 or 256. Working increments out separately would keep their detail, but they'd no longer match the values exactly.
 - **Should a rounded singular matrix be taken at its word?** Here it is. If five channels share three factors and their correlations are given to ten decimals, the rounding decides whether a pin is forced: pins from the true factors are usually refused, and a stray one is sometimes met by a huge move. Treating 1e-9 of a variance as none, and letting pins miss by as much, would settle that, but would change such paths.
 
 ## Rules that always hold
 1. I get exactly the same value at a tick, whatever I asked before and whatever the cache has forgotten.
 2. My path passes exactly through every pin.
 3. Pins that can't all hold are refused, and pins that can are accepted.
-4. A query's work grows only with the logarithm of the span.
-5. The motion is Brownian at every zoom, with the drift, volatility and correlations that I gave, conditioned on my pins.
-6. A crossing chance is an honest probability: it's from 0 to 1, it's 1 when the path is known to have crossed, and over many seeds it averages to how often paths do cross.
+4. A query's work grows only with the logarithm of the span. A crossing chance may take one more step for each pinned tick in its interval.
+5. The motion is Brownian at every zoom, with the drift, volatility and correlations that I gave, conditioned on my pins. An increment is exactly the difference of two values, and so is only as fine as they are.
+6. A crossing chance is an honest probability, conditioned on its two ticks and the pinned ticks between them: it's from 0 to 1, it's 1 when those values show that the path has crossed, and over many seeds it averages to how often paths do cross.
 7. Bad input is refused with a reason, and I never get a NaN, an infinity or a panic.
 
 ## Other rules
 - Two pins on the same channel and tick must be exactly equal. A repeated pin is accepted.
 - A pin on a channel whose value is already forced, by a zero volatility or a perfect correlation, may miss by 1e-12 of the numbers involved: the pins, the starting values, and the drift and standard deviation since the start. The path then takes the pin's value at that tick.
 - A pin that correlations force may also miss by a few times 1e-14 of how far each pin that forces it is from its own channel's course, since the correlations are rounded too, and by more if those channels are nearly in lockstep, up to 1e-9 of the random motion that the pins call for. Pins on other channels excuse nothing between two channels whose correlation is exactly 1 or -1.
+- A forced pin's allowance grows with a drift that doesn't cancel, so two perfectly correlated channels with drifts of 1 and 2 may miss by about 4,500 at tick 2^50.
 - Drift that cancels out between correlated channels excuses only a miss the size of its own rounding, and none if it cancels exactly. So if a path was pinned thousands of standard deviations against such a drift, the values that it gives those channels may be too roughly rounded to pin another path.
 - The order of the pins doesn't affect the path.
 - A correlation matrix may miss symmetry, its diagonal of ones or positive semidefiniteness by about 1e-9. A channel counts as perfectly correlated with others if they explain all but 1e-12 of its variance, or all but 1e-9 in a matrix that's too roughly rounded to factor more finely. Its pin is forced if the other pins at that tick leave under 1e-9 of its standard deviation, and may then also miss by ten times what they leave.
