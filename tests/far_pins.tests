@@ -1,6 +1,6 @@
 // The motion beside a pin keeps its detail, however large the numbers are elsewhere on the path.
 import brownian { Channel, Pin, RandomPath, Settings }
-import ./statistics { expect_normal }
+import ./statistics { expect_normal, mean }
 
 fn across_seeds(settings: Settings, tick: Int) -> List<F64> {
   List.filled_by(1000, seed => {
@@ -121,4 +121,50 @@ test "an independent channel is a bridge between its own pins, wherever others a
   channels: List<Channel> = [Channel { drift: any_size(drift) }, Channel {}]
   var plain = RandomPath.new(still), path = RandomPath.new(Settings { ..still, channels })
   for tick in -200..200 by 13 { expect path.value(tick).is_near(plain.value(tick), 1e-3) }
+}
+
+fn pair(rho: F64, drift: F64, end: Int, take pins: List<Pin>) -> Settings {
+  Settings {
+    seed: 1,
+    end,
+    channels: List.filled(2, Channel { drift }),
+    correlation: [[1.0, rho], [rho, 1.0]],
+    pins,
+  }
+}
+
+// Checks the first channel at the end of the span, which is a hundred ticks after its last pin.
+fn expect_ends_around(settings: Settings, center: F64) {
+  ends = List.filled_by(2000, i => {
+    var path = RandomPath.new(Settings { ..settings, seed: u64(i + 1) })
+    path.value(settings.end)
+  })
+
+  average = mean(ends)
+  expect average.is_near(center, 1.0)
+  expect mean(ends.map(end => (end - average).powi(2))).sqrt().is_near(10.0, 0.7)
+}
+
+test "a channel follows its twin's lone pin after a long drift" {
+  far = 1 << 50
+  var path = RandomPath.new(pair(1.0, 1.0, far + 100, [Pin { tick: far, value: 0.1 }]))
+  for tick in far..=far + 100 {
+    expect path.value(tick, 1).is_near(path.value(tick, 0), 1e-4)
+  }
+}
+
+test "a correlated channel keeps moving after a lone pin that cancels its drift" {
+  far = 1 << 62
+  expect_ends_around(pair(0.5, 1.0, far + 100, [Pin { tick: far, value: 0.1 }]), 100.1)
+}
+
+test "and after two lone pins that are a tick apart" {
+  far = 1 << 62
+  pins: List<Pin> = [Pin { tick: far - 1, channel: 1, value: 0.0 }, Pin { tick: far, value: 0.0 }]
+  expect_ends_around(pair(0.5, 1.0, far + 100, pins), 100.0)
+}
+
+test "and after a lone pin that cancels its starting value" {
+  pins: List<Pin> = [Pin { tick: 0, value: 1e18 }, Pin { tick: 10, value: 0.0 }]
+  expect_ends_around(pair(0.5, 0.0, 110, pins), 0.0)
 }
