@@ -28,7 +28,7 @@ pub fn constraints(
   course: Course,
   motion: Motion,
   are_correlated: Bool,
-) -> List<Constraint> fails SetupError {
+) -> List<Constraint<F64>> fails SetupError {
   require course.trend.origins.size == motion.volatilities.size
   proved require every pin in pins {
     course.trend.start <= pin.tick and 0 <= pin.channel < course.trend.origins.size
@@ -45,7 +45,7 @@ pub fn constraints(
 
   // Only a pin on another channel can force this one, and only through a correlation.
   can_conflict = are_correlated and pins.any(pin => pin.channel != pins[0].channel)
-  var waiting = List<Unmet>(), met = List<Demand>(), found = List<Constraint>()
+  var waiting = List<Unmet>(), met = List<Demand>(), found = List<Constraint<F64>>()
   for pin in pins {
     target = course.trend.target(pin)
     if target.volatility == 0.0 { continue }

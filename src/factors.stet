@@ -6,26 +6,27 @@
 import ./bridge { distance }
 import ./gaussian { Gaussian, unit_vector }
 import ./noise
+import ./real { Real }
 
 // Says that `dot(direction, factors) == value`.
-pub data Constraint { direction: List<F64>, value: F64 }
+pub data Constraint<N: Real> { direction: List<N>, value: N }
 
 // The directions of one stop's constraints are orthogonal, and have a length of 1.
-pub data Stop {
+pub data Stop<N: Real> {
   tick: Int,
-  constraints: List<Constraint>,
+  constraints: List<Constraint<N>>,
   // The constraints so far leave every factor a mean of zero here.
   is_centered: Bool = false,
 }
 
 // Returns the factors at each stop. They're zero at `start`, and the stops follow it in order.
-pub fn draw(seed: u64, count: Size, start: Int, stops: [Stop]) -> List<List<F64>> {
+pub fn draw<N: Real>(seed: u64, count: Size, start: Int, stops: [Stop<N>]) -> List<List<N>> {
   require count >= 1
   proved require are_valid(stops, count, start)
 
   claim result.size == stops.size and result.all(row => row.size == count)
 
-  var filtered = filter(count, start, stops), drawn = List<List<F64>>()
+  var filtered = filter(count, start, stops), drawn = List<List<N>>()
   while filtered.pop() is some(from_earlier_pins) {
     invariant filtered.all(earlier => earlier.mean.size == count)
     invariant drawn.all(row => row.size == count)
@@ -38,7 +39,7 @@ pub fn draw(seed: u64, count: Size, start: Int, stops: [Stop]) -> List<List<F64>
       from_earlier_pins
     }
 
-    drawn.push(belief.sample(noise.normals(seed, tick, belief.width())))
+    drawn.push(belief.sample(noise.normals(seed, tick, belief.width()).map(N.of)))
   }
 
   drawn.reverse()
@@ -46,19 +47,19 @@ pub fn draw(seed: u64, count: Size, start: Int, stops: [Stop]) -> List<List<F64>
 }
 
 // Returns the distribution at each stop, given the constraints up to and including that stop.
-fn filter(count: Size, start: Int, stops: [Stop]) -> List<Gaussian> {
+fn filter<N: Real>(count: Size, start: Int, stops: [Stop<N>]) -> List<Gaussian<N>> {
   require count >= 1
   proved require are_valid(stops, count, start)
 
   claim result.size == stops.size and result.all(belief => belief.mean.size == count)
 
-  var filtered = List<Gaussian>(), belief = Gaussian.zero(count), tick = start
+  var filtered = List<Gaussian<N>>(), belief = Gaussian<N>.zero(count), tick = start
   for stop in stops {
     belief = with_later(belief, distance(tick, stop.tick)).marginal(count)
     for constraint in stop.constraints { belief.observe(constraint.direction, constraint.value) }
 
     // Otherwise a huge mean at an earlier stop would leave its rounding behind.
-    if stop.is_centered { belief.mean = List.filled(count, 0.0) }
+    if stop.is_centered { belief.mean = List.filled(count, N.of(0.0)) }
     filtered.push(belief)
     tick = stop.tick
   }
@@ -67,21 +68,23 @@ fn filter(count: Size, start: Int, stops: [Stop]) -> List<Gaussian> {
 }
 
 // Returns the joint distribution of the factors after `elapsed` more ticks, and the factors now.
-fn with_later(now: Gaussian, elapsed: u64) -> Gaussian {
+fn with_later<N: Real>(now: Gaussian<N>, elapsed: u64) -> Gaussian<N> {
   claim result.mean.size == 2 * now.mean.size
 
   count = now.mean.size
-  deviation = F64(elapsed).sqrt()
-  later_rows =
-    List.filled_by(count, i => now.spread[i] + unit_vector(count, i).map(x => x * deviation))
-  now_rows = now.spread.map(row => row + List.filled(count, 0.0))
+  deviation = N.of_ticks(elapsed).root()
+  later_rows = List.filled_by(
+    count,
+    i => now.spread[i] + unit_vector<N>(count, i).map(x => x.times(deviation)),
+  )
+  now_rows = now.spread.map(row => row + List.filled(count, N.of(0.0)))
 
   // allow(slow-guard): testing each row's size costs less than building the rows.
   Gaussian { mean: now.mean + now.mean, spread: later_rows + now_rows }
 }
 
 // Returns the distribution of the factors now, given their values after `elapsed` more ticks.
-fn given_later(now: Gaussian, elapsed: u64, later: [F64]) -> Gaussian {
+fn given_later<N: Real>(now: Gaussian<N>, elapsed: u64, later: [N]) -> Gaussian<N> {
   require later.size == now.mean.size
 
   claim result.mean.size == now.mean.size
@@ -94,7 +97,7 @@ fn given_later(now: Gaussian, elapsed: u64, later: [F64]) -> Gaussian {
 }
 
 // The stops follow `start` in order, and each constraint has a weight for every factor.
-spec fn are_valid(stops: [Stop], count: Size, start: Int) -> Bool {
+spec fn are_valid<N: Real>(stops: [Stop<N>], count: Size, start: Int) -> Bool {
   every i, stop in stops {
     (if i == 0 { start } else { stops[i - 1].tick }) <= stop.tick
       and stop.constraints.all(constraint => constraint.direction.size == count)

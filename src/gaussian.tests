@@ -1,7 +1,9 @@
-fn Gaussian.covariance(self, i: Size, j: Size) -> F64 { dot(@spread[i], @spread[j]) }
+import math { dot }
+
+fn Gaussian.covariance(self, i: Size, j: Size) -> N { N.dot(@spread[i], @spread[j]) }
 
 // The covariance matrix is [[4, 2, 2], [2, 10, 4], [2, 4, 3]].
-fn example() -> Gaussian {
+fn example() -> Gaussian<F64> {
   Gaussian { mean: [1.0, 2.0, 3.0], spread: [[0.0, 0.0, 2.0], [3.0, 0.0, 1.0], [1.0, 1.0, 1.0]] }
 }
 
