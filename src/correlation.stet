@@ -1,5 +1,6 @@
 // Expresses correlated channels as mixes of independent Brownian motions, which are called factors.
-import ./gaussian { unit_vector }
+import ./gaussian { add_scaled, unit_vector }
+import ./real { Real, Wide }
 import ./setup { SetupError }
 
 // A correlation matrix that was computed from data is off by rounding, so its entries may miss
@@ -19,10 +20,32 @@ pub fn loadings(correlation: List<List<F64>>?, size: Size) -> List<List<F64>> fa
 
   matrix = correlation else return identity(size)
   validate(matrix, size)
-  var weights = factorize(matrix) else fail :impossible_correlations
+  factoring = factorize(matrix) else fail :impossible_correlations
+  tied(factoring.weights, matrix)
+}
 
-  // Channels in lockstep share their weights, or rounding elsewhere in the matrix would part them.
-  for row in 0..size {
+// Returns the same loadings to 32 digits. The factors are taken in the same order, since rounding
+// decides between equal channels, and another order would give a seed another path.
+pub fn wide_loadings(correlation: List<List<F64>>?, size: Size) -> List<List<Wide>>
+    fails SetupError {
+  proved require if correlation is some(rows) { is_square(rows, size) }
+
+  claim if succeeds { is_square(result, size) }
+
+  matrix = correlation else return identity(size)
+  narrow = factorize(matrix) else fail :impossible_correlations
+  var wide = Factoring<Wide>.new(narrow.matrix)
+  for pivot in narrow.pivots { wide.add_factor(pivot) }
+  tied(wide.weights, matrix)
+}
+
+// Channels in lockstep share their weights, or rounding elsewhere in the matrix would part them.
+fn tied<N: Real>(take weights: List<List<N>>, matrix: [List<F64>]) -> List<List<N>> {
+  proved require is_square(weights, matrix.size) and is_square(matrix, matrix.size)
+
+  claim is_square(result, matrix.size)
+
+  for row in 0..matrix.size {
     for column in 0..row {
       entry = matrix[row][column]
       if entry.abs() >= 1.0 { tie(edit weights, row, column, entry.clamp(-1.0, 1.0)) }
@@ -33,7 +56,7 @@ pub fn loadings(correlation: List<List<F64>>?, size: Size) -> List<List<F64>> fa
 }
 
 // Gives a channel its leader's weights, times a sign. Any channel that it's tied to comes along.
-fn tie(edit weights: [List<F64>], follower: Size, leader: Size, sign: F64) {
+fn tie<N: Real>(edit weights: [List<N>], follower: Size, leader: Size, sign: F64) {
   require follower < weights.size, leader < weights.size
   proved require is_square(weights, weights.size)
 
@@ -47,11 +70,13 @@ fn tie(edit weights: [List<F64>], follower: Size, leader: Size, sign: F64) {
   }
 }
 
-fn scaled(row: [F64], scale: F64) -> List<F64> { row.map(entry => entry * scale) }
+fn scaled<N: Real>(row: [N], scale: F64) -> List<N> { row.map(entry => entry.times(N.of(scale))) }
 
-fn identity(size: Size) -> List<List<F64>> { List.filled_by(size, row => unit_vector(size, row)) }
+fn identity<N: Real>(size: Size) -> List<List<N>> {
+  List.filled_by(size, row => unit_vector(size, row))
+}
 
-pub fn is_square(matrix: [List<F64>], size: Size) -> Bool {
+pub fn is_square<N: Real>(matrix: [List<N>], size: Size) -> Bool {
   matrix.size == size and matrix.all(row => row.size == size)
 }
 
@@ -71,20 +96,20 @@ fn validate(matrix: [List<F64>], size: Size) fails SetupError {
 }
 
 // Returns none if the matrix isn't positive semidefinite, or nearly so.
-fn factorize(matrix: [List<F64>]) -> List<List<F64>>? {
+fn factorize(matrix: [List<F64>]) -> Factoring<F64>? {
   require is_square(matrix, matrix.size)
 
-  claim if result is some(rows) { is_square(rows, matrix.size) }
+  claim if result is some(factoring) { factoring.matrix.size == matrix.size }
 
   as_given = cholesky(matrix, negligible_variance)
-  if as_given.is_within(entry_tolerance) { return as_given.weights }
+  if as_given.is_within(entry_tolerance) { return as_given }
 
   // That may have made a factor out of mere rounding, which magnifies the rest of it. So ask
   // whether a little more variance would make the matrix possible, and if so, leave such factors
   // out.
   padded = symmetric(matrix, diagonal: 1.0 + entry_tolerance / 2.0)
   if not cholesky(padded, negligible_variance).is_within(negligible_variance) { return none }
-  cholesky(symmetric(matrix, diagonal: 1.0), entry_tolerance).weights
+  cholesky(symmetric(matrix, diagonal: 1.0), entry_tolerance)
 }
 
 fn symmetric(matrix: [List<F64>], diagonal: F64) -> List<List<F64>> {
@@ -98,39 +123,65 @@ fn symmetric(matrix: [List<F64>], diagonal: F64) -> List<List<F64>> {
 }
 
 // Each channel's weights, and the part of the matrix that they leave out.
-type Factoring { weights: List<List<F64>>, unexplained: List<List<F64>> }
+type Factoring<N: Real> {
+  matrix: List<List<F64>>,
+  // The channel that each factor was taken from.
+  pivots: List<Size>,
+  weights: List<List<N>>,
+  unexplained: List<List<N>>,
+}
+  claim is_square(@matrix, @matrix.size)
+  claim is_square(@weights, @matrix.size) and is_square(@unexplained, @matrix.size)
+  claim @pivots.size <= @matrix.size and every pivot in @pivots { pivot < @matrix.size }
+
+fn Factoring.new(matrix: [List<F64>]) -> Factoring<N> {
+  require is_square(matrix, matrix.size)
+
+  Factoring {
+    matrix,
+    pivots: [],
+    weights: List.filled(matrix.size, List.filled(matrix.size, N.of(0.0))),
+    unexplained: matrix.map(row => row.map(N.of)),
+  }
+}
+
+// Makes a factor of the motion that a channel has left.
+fn Factoring.add_factor(edit self, pivot: Size) {
+  require pivot < @matrix.size, @pivots.size < @matrix.size
+
+  claim @pivots.size == old @pivots.size + 1 and @matrix.size == old @matrix.size
+
+  deviation = @unexplained[pivot][pivot].root()
+  column = @unexplained.map(row => row[pivot].over(deviation))
+  for row, weight in column {
+    @weights[row][@pivots.size] = weight
+    add_scaled(edit @unexplained[row], column, weight.negated())
+  }
+
+  @pivots.push(pivot)
+}
 
 fn Factoring.is_within(self, limit: F64) -> Bool {
-  @unexplained.all(row => row.all(entry => entry.abs() <= limit))
+  @unexplained.all(row => row.all(entry => entry.rounded().abs() <= limit))
 }
 
 // Takes each factor from the channel that has the most variance left, which keeps this accurate on
 // a singular matrix, until none has more than `negligible`.
-fn cholesky(matrix: [List<F64>], negligible: F64) -> Factoring {
+fn cholesky(matrix: [List<F64>], negligible: F64) -> Factoring<F64> {
   require is_square(matrix, matrix.size)
 
-  claim is_square(result.weights, matrix.size)
+  claim result.matrix.size == matrix.size
 
-  size = matrix.size
-  var unexplained = copy matrix, weights = List.filled(size, List.filled(size, 0.0))
-  for factor in 0..size {
+  var factoring = Factoring<F64>.new(matrix)
+  for _ in 0..matrix.size {
     var pivot = 0
-    for row in 1..size {
-      if unexplained[row][row] > unexplained[pivot][pivot] { pivot = row }
+    for row in 1..matrix.size {
+      if factoring.unexplained[row][row] > factoring.unexplained[pivot][pivot] { pivot = row }
     }
 
-    variance = unexplained[pivot][pivot]
-    if variance <= negligible { break }
-    for row in 0..size {
-      weights[row][factor] = unexplained[row][pivot] / variance.sqrt()
-    }
-
-    for row in 0..size {
-      for column in 0..size {
-        unexplained[row][column] -= weights[row][factor] * weights[column][factor]
-      }
-    }
+    if factoring.unexplained[pivot][pivot] <= negligible { break }
+    factoring.add_factor(pivot)
   }
 
-  Factoring { weights, unexplained }
+  factoring
 }

@@ -10,6 +10,25 @@ test "the loadings of any possible matrix give that matrix back" (vectors: List<
   }
 }
 
+test "wide loadings are the same ones, to twice the digits" (vectors: [[i8; 4]; 4], rho: u8) {
+  // Channels that are all alike leave the order of the factors to rounding.
+  rows = vectors.map(v => v.map(x => F64(x) + 0.5))
+  matrix = each(
+    List.filled_by(4, i => List.filled_by(4, j => if i == j { 1.0 } else { F64(rho) / 255.0 })),
+    rows.map(a => rows.map(b => dot(a, b) / (dot(a, a) * dot(b, b)).sqrt())),
+  )
+
+  (narrow, wide) = (loadings(matrix, 4), wide_loadings(matrix, 4))
+  is_full_rank = narrow.any(row => row[3] != 0.0)
+  for i in 0..4 {
+    for j in 0..4 {
+      expect wide[i][j].rounded().is_near(narrow[i][j], 1e-9)
+      error = Wide.dot(wide[i], wide[j]).minus(Wide.of(matrix[i][j])).rounded()
+      expect error.abs() <= if is_full_rank { 1e-30 } else { 1e-9 }
+    }
+  }
+}
+
 test "a matrix of zero correlations is the same as no matrix" {
   expect loadings(identity(3), 3) == loadings(none, 3)
 }
