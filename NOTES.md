@@ -1,7 +1,6 @@
 # Notes
 
 ## Open questions
-- **Is it worth changing saved seeds' last digits to keep detail beside every pin?** A pin that cancels more than about 1e14 volatilities, while a correlated channel is unpinned at its tick, still costs precision, which falls short of rule 5. With two identical channels that drift by 1, pinning one to 0.1 after 2^50 ticks gives the other 0.125, and after 2^62 ticks both stand still for the next hundred. Drawing in a higher precision would mend that, at the price of a slower setup. Refusing such settings is the other choice.
 - **Should a rounded singular matrix be taken at its word?** Here it is. If five channels share three factors and their correlations are given to ten decimals, the rounding decides whether a pin is forced: pins from the true factors are usually refused, and a stray one is sometimes met by a huge move. Treating 1e-9 of a variance as none, and letting pins miss by as much, would settle that, but would change such paths.
 
 ## Rules that always hold
@@ -9,7 +8,7 @@
 2. My path passes exactly through every pin.
 3. Pins that can't all hold are refused, and pins that can are accepted.
 4. A query's work grows only with the logarithm of the span. A crossing chance may take one more step for each pinned tick in its interval.
-5. The motion is Brownian at every zoom, with the drift, volatility and correlations that I gave, conditioned on my pins. An increment is exactly the difference of two values, and so is only as fine as they are.
+5. The motion is Brownian at every zoom, with the drift, volatility and correlations that I gave, conditioned on my pins. That holds beside a pin too, whether or not I pinned the other channels there. An increment is exactly the difference of two values, and so is only as fine as they are.
 6. A crossing chance is an honest probability, conditioned on its two ticks and the pinned ticks between them: it's from 0 to 1, it's 1 when those values show that the path has crossed, and over many seeds it averages to how often paths do cross.
 7. Bad input is refused with a reason, and I never get a NaN, an infinity or a panic.
 

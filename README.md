@@ -52,9 +52,9 @@ The path is conditioned on its pins, so a pin also pulls on the channels that ar
 
 A query fails with a `QueryError` for a tick outside the span, a channel that doesn't exist or a NaN threshold. Queries update the cache, so keep the path in a `var`, and give each task its own copy.
 
-Values are F64s, so an increment is only precise to about 16 digits of the values at its ends. A pin may cancel a drift or an earlier value of any size, as long as all the correlated channels are pinned at that tick. If only some are, those channels' values, including the pinned ones' at other ticks, are only precise to about 16 digits of what was cancelled. That starts to show at about 1e14 volatilities.
+Values are F64s, so an increment is only precise to about 16 digits of the values at its ends. A pin may cancel a drift or an earlier value of up to 1e20 volatilities, whichever channels are pinned at its tick, and the motion beside it keeps its detail. It may cancel one of any size if its channel is independent, or if all the correlated channels are pinned at that tick. If only some are, those channels' values, including the pinned ones' at other ticks, are only precise to about 32 digits of what was cancelled. That starts to show at about 1e28 volatilities, or sooner if channels are nearly in lockstep.
 
-With one channel and 2^40 ticks, a random tick takes about 4 µs, and each increment of a sweep about 0.5 µs. A million pins take about 3 s to set up. The package is meant for several channels rather than thousands: a split's work grows with the square of their number, and each pinned tick's setup with the cube.
+With one channel and 2^40 ticks, a random tick takes about 4 µs, and each increment of a sweep about 0.5 µs. A million pins take about 3 s to set up, or a few times as long if the path has numbers beyond 1e11 volatilities. The package is meant for several channels rather than thousands: a split's work grows with the square of their number, and each pinned tick's setup with the cube.
 
 ## What's proved
 
@@ -90,7 +90,7 @@ proved.stet has the rules about several calls, and src/harm.stet says exactly wh
 - The values of crossing chances: they match the bridge formula across many pins, the first-passage law and how often paths really cross.
 - That pins are refused when they conflict through a mix of several channels, or through a correlation that's only nearly perfect.
 - That possible pins are accepted on channels with no volatility, and on correlated channels at the same tick.
-- That the motion beside a pin keeps its detail, when channels are nearly in lockstep or the pin cancels a huge number.
+- That the motion beside a pin keeps its detail, when channels are nearly in lockstep or the pin cancels a huge number, whichever channels are pinned with it.
 - That possible matrices are accepted, even when rounded, and impossible ones refused.
 - Each tolerance and size limit in NOTES.md, from 1% inside and 1% outside.
 - That a query's real time hardly grows with the pins, the span or the cache, and that `splits()` misses no split.

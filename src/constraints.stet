@@ -1,10 +1,10 @@
 // Turns the pins of one tick into constraints on the factors.
 import math { dot }
 import ./bridge { Motion }
-import ./course { Course }
 import ./demand { Demand }
-import ./factors { Constraint }
+import ./factors { Constraint, Stop }
 import ./gaussian { add_scaled }
+import ./pins { Trend }
 import ./setup { Pin, SetupError }
 
 // A channel is determined if other pins leave less than this share of its standard deviation. That
@@ -18,24 +18,32 @@ const max_deviations = 10.0
 // order, which decides the last digits of a seed's path.
 const much_freer = 4.0
 
-// Returns orthogonal constraints for the pins of one tick after the start, by the Gram-Schmidt
+// What the pins of one tick ask of the factors.
+pub data Pinning {
+  stop: Stop<F64>,
+  // The pin that each of the stop's constraints comes from.
+  met: List<Pin>,
+}
+
+// Makes orthogonal constraints for the pins of one tick after the start, by the Gram-Schmidt
 // process. A channel that has no volatility adds no constraint. Nor does one that the other
 // pinned channels determine, and its pin is refused if it's anywhere else.
 //
 // Pins at different ticks never conflict, since the factors can go anywhere within one tick.
-pub fn constraints(
+pub fn Pinning.new(
+  tick: Int,
   pins: [Pin],
-  course: Course,
+  trend: Trend,
   motion: Motion,
   are_correlated: Bool,
-) -> List<Constraint<F64>> fails SetupError {
-  require course.trend.origins.size == motion.volatilities.size
+) -> Pinning fails SetupError {
+  require trend.origins.size == motion.volatilities.size
   proved require every pin in pins {
-    course.trend.start <= pin.tick and 0 <= pin.channel < course.trend.origins.size
+    trend.start <= pin.tick and 0 <= pin.channel < trend.origins.size
   }
 
   claim if succeeds {
-    result.all(constraint => constraint.direction.size == course.trend.origins.size)
+    result.stop.constraints.all(constraint => constraint.direction.size == trend.origins.size)
   }
 
   claim never fails :conflicting_pins(_, _)
@@ -45,47 +53,40 @@ pub fn constraints(
 
   // Only a pin on another channel can force this one, and only through a correlation.
   can_conflict = are_correlated and pins.any(pin => pin.channel != pins[0].channel)
-  var waiting = List<Unmet>(), met = List<Demand>(), found = List<Constraint<F64>>()
+  var waiting = List<Unmet>(), met = List<Unmet>(), found = List<Constraint<F64>>()
   for pin in pins {
-    target = course.trend.target(pin)
+    target = trend.target(pin)
     if target.volatility == 0.0 { continue }
-    waiting.push(Unmet {
-      pin,
-      direction: motion.loadings[pin.channel],
-      offset: (target.value - course.value(pin.tick, pin.channel)) / target.volatility,
-      demand: Demand.of(target),
-    })
+    waiting.push(Unmet { pin, direction: motion.loadings[pin.channel], demand: Demand.of(target) })
   }
 
   while next_free(waiting) is some(position) {
     decreases waiting.size
     invariant every unmet in waiting {
-      unmet.direction.size == course.trend.origins.size and unmet.shares.size == met.size
+      unmet.direction.size == trend.origins.size and unmet.shares.size == met.size
     }
 
     chosen = waiting.remove(position)
     unit = chosen.normalized()
     waiting = waiting.map(other => other.less(unit))
-    met.push(chosen.demand)
-    found.push(Constraint { direction: unit.direction, value: unit.offset })
+    met.push(chosen)
+    found.push(Constraint { direction: unit.direction, value: unit.demand.offset })
   }
 
   for forced in waiting {
-    if can_conflict and not forced.is_negligible(met, course.trend.elapsed(pins[0].tick)) {
+    if can_conflict and not forced.is_negligible(met, trend.elapsed(pins[0].tick)) {
       fail :unreachable_pin(forced.pin)
     }
   }
 
-  found
+  Pinning { stop: Stop { tick, constraints: found }, met: met.map(unmet => unmet.pin) }
 }
 
 // What's left of a pin, after those that have been met.
 data Unmet {
   pin: Pin,
   direction: List<F64>,
-  // How far the factors must move from the course, in that direction.
-  offset: F64,
-  // The same from the trend, which shows conflicts that a course through the pins would hide.
+  // How far the factors must move in that direction.
   demand: Demand,
   // It's the pin itself, plus these multiples of the pins that have been met.
   shares: List<F64> = [],
@@ -112,7 +113,6 @@ fn Unmet.normalized(self) -> Unmet {
   Unmet {
     pin: @pin,
     direction: @direction.map(x => x / deviation),
-    offset: @offset / deviation,
     demand: @demand.divided_by(deviation),
     shares: (@shares + [1.0]).map(share => share / deviation),
   }
@@ -129,20 +129,14 @@ fn Unmet.less(self, unit: Unmet) -> Unmet {
   add_scaled(edit direction, unit.direction, -overlap)
   add_scaled(edit shares, unit.shares, -overlap)
   gain = (1.0 + @total_share()) * unit.total_share()
-  Unmet {
-    pin: @pin,
-    direction,
-    offset: @offset - overlap * unit.offset,
-    demand: @demand.less(unit.demand, overlap, gain),
-    shares,
-  }
+  Unmet { pin: @pin, direction, demand: @demand.less(unit.demand, overlap, gain), shares }
 }
 
 // This is large if the channels that have been met are nearly in lockstep.
 fn Unmet.total_share(self) -> F64 { @shares.sum(share => share.abs()) }
 
 // Says whether a forced pin is close enough, `elapsed` ticks after the start.
-fn Unmet.is_negligible(self, met: [Demand], elapsed: F64) -> Bool {
+fn Unmet.is_negligible(self, met: [Unmet], elapsed: F64) -> Bool {
   require met.size == @shares.size
 
   // The channel may still have a trace of its own motion.
@@ -153,8 +147,8 @@ fn Unmet.is_negligible(self, met: [Demand], elapsed: F64) -> Bool {
 
   // Adding these up as each pin was met would also count the shares that cancel.
   for i, share in @shares {
-    demand.tolerance += share.abs() * met[i].tolerance
-    demand.rise_tolerance += share.abs() * met[i].rise_tolerance
+    demand.tolerance += share.abs() * met[i].demand.tolerance
+    demand.rise_tolerance += share.abs() * met[i].demand.rise_tolerance
   }
 
   demand.offset.is_finite() and demand.is_negligible()

@@ -1,26 +1,22 @@
-// The lines that the anchors' random motion is measured from. An anchor is only as precise as its
-// distance from them, so a path with large numbers needs lines that go through its pins.
+// The lines that a path with large numbers measures its anchors' random motion from. An anchor is
+// only as precise as its distance from them, so they go through the pins wherever they can.
 //
 // A line may only bend at a knot, which is a pin that leaves no correlated channel unpinned at its
 // tick. The motion between two knots is a bridge, and starts afresh after the last, so bending
 // there changes nothing but the rounding.
 import ./bridge { distance }
 import ./correlation { is_square }
-import ./demand { Target }
 import ./pins { Trend }
+import ./real { Real, Wide }
 import ./setup { Pin, Settings }
-
-// A number that's this many times one tick's motion is rounded by about 1e-5 of that motion. A path
-// with no larger ones goes without knots, which would change the last digits of a seed's values.
-const large = 1e11
 
 pub type Course {
   pub readonly trend: Trend,
   // Each channel's knots, in order.
-  knots: Map<Int, List<Pin>> = Map(),
+  knots: List<List<Pin>>,
   // The ticks at which the correlated channels have knots.
-  shared_ticks: Set<Int> = Set(),
-}
+  shared_ticks: Set<Int>,
+} where knots.size == trend.origins.size
 
 pub fn Course.new(settings: Settings, trend: Trend) -> Course {
   require trend.origins.size == settings.channels.size
@@ -31,26 +27,19 @@ pub fn Course.new(settings: Settings, trend: Trend) -> Course {
 
   claim identical(result.trend, trend)
 
-  if not settings.pins.any(pin => is_large(trend.target(pin))) { return Course { trend } }
-
   correlated = correlated_channels(settings)
   places = Set.of(settings.pins.map(pin => (pin.tick, pin.channel)))
-  var knots = Map<Int, List<Pin>>(), shared_ticks = Set<Int>()
+  var knots = List.filled(settings.channels.size, List<Pin>()), shared_ticks = Set<Int>()
   for pin in settings.pins.sorted_by(pin => pin.tick) {
     if correlated.has(pin.channel) {
       if not correlated.all(channel => places.has((pin.tick, channel))) { continue }
       shared_ticks.add(pin.tick)
     }
 
-    knots.get_or_insert(pin.channel, []).push(pin)
+    knots[pin.channel].push(pin)
   }
 
   Course { trend, knots, shared_ticks }
-}
-
-fn is_large(pin: Target) -> Bool {
-  step = if pin.volatility == 0.0 { pin.drift.abs() } else { pin.volatility }
-  step > 0.0 and pin.value.abs() + pin.origin.abs() + pin.drift.abs() * pin.elapsed > large * step
 }
 
 // Returns the channels that share some of their random motion with another.
@@ -75,25 +64,25 @@ fn correlated_channels(settings: Settings) -> Set<Int> {
 // Says whether the correlated channels are all pinned to their lines at this tick.
 pub fn Course.is_shared_knot(self, tick: Int) -> Bool { @shared_ticks.has(tick) }
 
-pub fn Course.value(self, tick: Int, channel: Size) -> F64 {
+pub fn Course.value(self, tick: Int, channel: Size) -> Wide {
   require channel < @trend.origins.size
-  proved require @trend.start <= tick
 
-  knots = @knots.get(channel) else return @trend.value(tick, channel)
+  knots = @knots[channel]
   next = knots.partition_point(knot => knot.tick <= tick)
   before = knots.get(next - 1)
     else Pin { tick: @trend.start, channel, value: @trend.origins[channel] }
-  since = ticks_between(before.tick, tick)
-  after = knots.get(next) else return before.value + @trend.channels[channel].drift * since
+  (from, since) = (Wide.of(before.value), ticks_between(before.tick, tick))
+  after =
+    knots.get(next) else return from.plus(Wide.of(@trend.channels[channel].drift).times(since))
 
   // The farther knot may be so large that it would round away the nearer one.
-  until = ticks_between(tick, after.tick)
-  rise = after.value - before.value
-  if since <= until {
-    before.value + rise * (since / (since + until))
+  (to, until) = (Wide.of(after.value), ticks_between(tick, after.tick))
+  (rise, length) = (to.minus(from), since.plus(until))
+  if since.rounded() <= until.rounded() {
+    from.plus(rise.times(since.over(length)))
   } else {
-    after.value - rise * (until / (since + until))
+    to.minus(rise.times(until.over(length)))
   }
 }
 
-fn ticks_between(a: Int, b: Int) -> F64 { F64(distance(min(a, b), max(a, b))) }
+fn ticks_between(a: Int, b: Int) -> Wide { Wide.of_ticks(distance(min(a, b), max(a, b))) }

@@ -11,7 +11,7 @@ import ./real { Real }
 // Says that `dot(direction, factors) == value`.
 pub data Constraint<N: Real> { direction: List<N>, value: N }
 
-// The directions of one stop's constraints are orthogonal, and have a length of 1.
+// None of a stop's directions is a mix of its others.
 pub data Stop<N: Real> {
   tick: Int,
   constraints: List<Constraint<N>>,

@@ -1,12 +1,12 @@
 // The part of a path that's drawn when it's made, and that fixes its value at every tick.
 import ./bridge { Motion, Point }
 import ./conflicts
-import ./constraints { constraints }
+import ./constraints { Pinning }
 import ./correlation
-import ./course { Course }
-import ./factors { Stop }
+import ./factors
 import ./halving { halvings, halvings_grow }
 import ./pins { Trend }
+import ./precise
 import ./setup { Pin, Settings, SetupError, max_magnitude }
 
 // The anchors are the points that all splits start from. There's one at each end of the span and at
@@ -186,29 +186,41 @@ fn draw_values(settings: Settings, trend: Trend, motion: Motion, ticks: [Int]) -
     result.size == ticks.size and every row in result { row.size == settings.channels.size }
   }
 
-  count = settings.channels.size
-  course = Course.new(settings, trend)
-
   // Sorting by channel too keeps the order of the user's list from affecting the rounding.
   sorted = settings.pins.sorted_by(pin => (pin.tick, pin.channel))
-  stops = ticks[1..].map(tick => Stop {
-    tick,
-    constraints: constraints(
-      pins_at(sorted, tick),
-      course,
-      motion,
-      settings.correlation is not none,
-    ),
-    is_centered: course.is_shared_knot(tick),
+  pinnings = ticks[1..].map(tick => {
+    Pinning.new(tick, pins_at(sorted, tick), trend, motion, settings.correlation is not none)
   })
 
-  var rows: List<List<F64>> = [trend.origins]
+  rows =
+    draw_plainly(settings, trend, motion, pinnings) else precise.draw(settings, trend, pinnings)
+  for row in rows {
+    for channel, value in row { check_drawn(value, channel) }
+  }
+
+  [trend.origins] + rows
+}
+
+// Draws in F64s, or returns none if they aren't precise enough for this path.
+fn draw_plainly(
+  settings: Settings,
+  trend: Trend,
+  motion: Motion,
+  pinnings: [Pinning],
+) -> List<List<F64>>? {
+  if precise.has_large_pin(settings, trend) { return none }
+
+  count = settings.channels.size
+  stops = pinnings.map(pinning => pinning.stop)
+  var rows = List<List<F64>>()
   for i, moves in factors.draw(settings.seed, count, settings.start, stops) {
-    rows.push(List.filled_by(count, channel => {
-      value = course.value(stops[i].tick, channel) + motion.channel_move(channel, moves)
-      check_drawn(value, channel)
-      value
-    }))
+    tick = stops[i].tick
+    row = List.filled_by(
+      count,
+      channel => trend.value(tick, channel) + motion.channel_move(channel, moves),
+    )
+    if precise.has_large_move(trend, tick, row) { return none }
+    rows.push(row)
   }
 
   rows
