@@ -106,3 +106,31 @@ test "a channel that rounding leaves a trace of its own motion can be pinned to 
   var path = RandomPath.new(correlated(matrix, []))
   expect RandomPath.new(correlated(matrix, path.values(50))) succeeds
 }
+
+fn ending_at(take matrix: List<List<F64>>, values: [F64]) -> Settings {
+  settings = correlated(matrix, values)
+  Settings { ..settings, pins: settings.pins.map(pin => Pin { ..pin, tick: 100 }) }
+}
+
+test "a mix of two channels is forced alike, whichever way its tenth decimal was rounded" {
+  weight = each(0.7071067812, 0.7071067811)
+  mix: List<List<F64>> = [[1.0, 0.0, weight], [0.0, 1.0, weight], [weight, weight, 1.0]]
+  for near in [14.142135623730951, 14.1421356] {
+    expect RandomPath.new(ending_at(mix, [10.0, 10.0, near])) succeeds
+  }
+
+  for far in [14.14214, 15.0] {
+    expect RandomPath.new(ending_at(mix, [10.0, 10.0, far])) fails :unreachable_pin(_)
+  }
+}
+
+fn pair(rho: F64) -> List<List<F64>> { [[1.0, rho], [rho, 1.0]] }
+
+test "a correlation that's 1 to nine decimals can't be pulled apart" {
+  expect RandomPath.new(ending_at(pair(0.9999999999), [0.0, 1.0])) fails :unreachable_pin(_)
+  expect RandomPath.new(ending_at(pair(0.99999999), [0.0, 1.0])) succeeds
+}
+
+test "a correlation of exactly 1 gets no allowance for rounding in the matrix" {
+  expect RandomPath.new(ending_at(pair(1.0), [10.0, 10.000000001])) fails :unreachable_pin(_)
+}
