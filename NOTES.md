@@ -1,12 +1,12 @@
 # Notes
 
 ## Open questions
-- **Should a rounded singular matrix be taken at its word?** Here it is. If five channels share three factors and their correlations are given to ten decimals, the rounding decides whether a pin is forced: pins from the true factors are usually refused, and a stray one is sometimes met by a huge move. Treating 1e-9 of a variance as none, and letting pins miss by as much, would settle that, but would change such paths.
+- **Should drift that cancels out count toward the 1e-8 that a forced pin may miss by?** Pins that hold back a drift do call for that much random motion. Here it still excuses only its own rounding, as it did before the 1e-8 came in. Otherwise a mix of two channels that drift by 0.1 could miss by two million at tick 2^50, where a miss of 1 is refused today.
 
 ## Rules that always hold
 1. I get exactly the same value at a tick, whatever I asked before and whatever the cache has forgotten.
 2. My path passes exactly through every pin.
-3. Pins that can't all hold are refused, and pins that can are accepted.
+3. Pins that can't all hold are refused, and pins that can are accepted. A forced pin is accepted within the limits below and refused beyond them, whichever way my matrix was rounded.
 4. A query's work grows only with the logarithm of the span. A crossing chance may take one more step for each pinned tick in its interval.
 5. The motion is Brownian at every zoom, with the drift, volatility and correlations that I gave, conditioned on my pins. That holds beside a pin too, whether or not I pinned the other channels there. An increment is exactly the difference of two values, and so is only as fine as they are.
 6. A crossing chance is an honest probability, conditioned on its two ticks and the pinned ticks between them: it's from 0 to 1, it's 1 when those values show that the path has crossed, and over many seeds it averages to how often paths do cross.
@@ -15,11 +15,13 @@
 ## Other rules
 - Two pins on the same channel and tick must be exactly equal. A repeated pin is accepted.
 - A pin on a channel whose value is already forced, by a zero volatility or a perfect correlation, may miss by 1e-12 of the numbers involved: the pins, the starting values, and the drift and standard deviation since the start. The path then takes the pin's value at that tick.
-- A pin that correlations force may also miss by a few times 1e-14 of how far each pin that forces it is from its own channel's course, since the correlations are rounded too, and by more if those channels are nearly in lockstep, up to 1e-9 of the random motion that the pins call for. Pins on other channels excuse nothing between two channels whose correlation is exactly 1 or -1.
+- A pin that other pins force through correlations may also miss by 1e-8 of the random motion that those pins call for, since the correlations are rounded too. That's added up over the pins, each for the motion that it calls for beyond those before it, and a pin excuses no more than twice its pull on the forced channel, directly or through the other pinned ones.
+- Between two channels whose correlation is exactly 1 or -1, that 1e-8 is only 1e-14, and pins on other channels excuse nothing.
 - A forced pin's allowance grows with a drift that doesn't cancel, so two perfectly correlated channels with drifts of 1 and 2 may miss by about 4,500 at tick 2^50.
 - Drift that cancels out between correlated channels excuses only a miss the size of its own rounding, and none if it cancels exactly. So if a path was pinned thousands of standard deviations against such a drift, the values that it gives those channels may be too roughly rounded to pin another path.
 - The order of the pins doesn't affect the path.
-- A correlation matrix may miss symmetry, its diagonal of ones or positive semidefiniteness by about 1e-9. A channel counts as perfectly correlated with others if they explain all but 1e-12 of its variance, or all but 1e-9 in a matrix that's too roughly rounded to factor more finely. Its pin is forced if the other pins at that tick leave under 1e-9 of its standard deviation, and may then also miss by ten times what they leave.
+- A correlation matrix may miss symmetry, its diagonal of ones or positive semidefiniteness by about 1e-9.
+- In every matrix, a channel is determined by others if they explain all but 1e-9 of its variance. If those others are pinned at its tick, one of the pins is forced, and may also miss by ten of the standard deviations that they leave it.
 - Two channels share one random motion if their entry below the matrix's diagonal is 1 or -1, or a little beyond, however the other entries are rounded.
 - Settings are refused as `too_large` if a pin, a drawn value or a channel's movement over the span exceeds 1e300, or if a pin is that many volatilities from its channel's course.
 - A span may be a single tick. The two ticks of a query may be equal, or in either order.

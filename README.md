@@ -38,6 +38,8 @@ demo/main.stet is a longer program, which finds the second in a year when a pric
 
 The path is conditioned on its pins, so a pin also pulls on the channels that are correlated with its own. Pins conflict if two give a channel different values at one tick, if one takes a channel with no volatility off its line, or if they pull perfectly correlated channels apart.
 
+A matrix can't show whether a tiny variance is real or is rounding. So a channel is determined by others if they explain all but 1e-9 of its variance, and a real variance under 1e-9 is lost. A pin that other pins force may miss by 1e-8 of the random motion that they call for, or by about 1e-12 if the correlation is exactly 1 or -1. For that to cover the rounding, give a singular matrix to ten decimals, or more if a factor is very weak. NOTES.md has the exact limits.
+
 ## Calls
 
 | Call | What it does |
@@ -88,7 +90,7 @@ proved.stet has the rules about several calls, and src/harm.stet says exactly wh
 
 - The distribution: drift, volatility, correlation and independent increments at every zoom, and pinned paths against textbook Gaussian conditioning.
 - The values of crossing chances: they match the bridge formula across many pins, the first-passage law and how often paths really cross.
-- That pins are refused when they conflict through a mix of several channels, or through a correlation that's only nearly perfect.
+- That pins are refused when they conflict through a mix of several channels, or through a correlation that's only nearly perfect, and that the rounding of a matrix's tenth decimal doesn't change which.
 - That possible pins are accepted on channels with no volatility, and on correlated channels at the same tick.
 - That the motion beside a pin keeps its detail, when channels are nearly in lockstep or the pin cancels a huge number, whichever channels are pinned with it.
 - That possible matrices are accepted, even when rounded, and impossible ones refused.

@@ -1,15 +1,16 @@
 // Turns the pins of one tick into constraints on the factors.
 import math { dot }
 import ./bridge { Motion }
+import ./correlation { is_determined }
 import ./demand { Demand }
 import ./factors { Constraint, Stop }
 import ./gaussian { add_scaled }
 import ./pins { Trend }
 import ./setup { Pin, SetupError }
 
-// A channel is determined if other pins leave less than this share of its standard deviation. That
-// much can be left by rounding in the loadings.
-const negligible_deviation = 1e-9
+// The correlations are rounded, so a forced pin may miss by this share of the random motion that
+// the other pins call for.
+const motion_tolerance = 1e-8
 
 // A normal number is practically never this many standard deviations from its mean.
 const max_deviations = 10.0
@@ -63,7 +64,9 @@ pub fn Pinning.new(
   while next_free(waiting) is some(position) {
     decreases waiting.size
     invariant every unmet in waiting {
-      unmet.direction.size == trend.origins.size and unmet.shares.size == met.size
+      unmet.direction.size == trend.origins.size
+        and unmet.shares.size == met.size
+        and unmet.overlaps.size == met.size
     }
 
     chosen = waiting.remove(position)
@@ -90,6 +93,8 @@ data Unmet {
   demand: Demand,
   // It's the pin itself, plus these multiples of the pins that have been met.
   shares: List<F64> = [],
+  // How far its channel follows each of the constraints that they made.
+  overlaps: List<F64> = [],
 }
 
 // Chooses the pin to meet next, or none if the rest are forced. One that's nearly forced goes late,
@@ -97,10 +102,12 @@ data Unmet {
 fn next_free(waiting: [Unmet]) -> Size? {
   claim if result is some(position) { position < waiting.size }
 
-  deviations = waiting.map(unmet => unmet.deviation())
+  deviations = waiting.map(unmet => if unmet.is_forced() { 0.0 } else { unmet.deviation() })
   largest = try deviations.max()
-  deviations.find_where(left => left > negligible_deviation and much_freer * left >= largest)
+  deviations.find_where(left => left > 0.0 and much_freer * left >= largest)
 }
+
+fn Unmet.is_forced(self) -> Bool { is_determined(dot(@direction, @direction), @shares) }
 
 // Returns the share of its channel's standard deviation that's left.
 fn Unmet.deviation(self) -> F64 { dot(@direction, @direction).sqrt() }
@@ -123,17 +130,33 @@ fn Unmet.less(self, unit: Unmet) -> Unmet {
   require unit.direction.size == @direction.size, unit.shares.size == @shares.size + 1
 
   claim result.direction.size == @direction.size and result.shares.size == unit.shares.size
+  claim result.overlaps.size == @overlaps.size + 1
 
   overlap = dot(@direction, unit.direction)
   var direction = copy @direction, shares = @shares + [0.0]
   add_scaled(edit direction, unit.direction, -overlap)
   add_scaled(edit shares, unit.shares, -overlap)
-  gain = (1.0 + @total_share()) * unit.total_share()
-  Unmet { pin: @pin, direction, demand: @demand.less(unit.demand, overlap, gain), shares }
+  Unmet {
+    pin: @pin,
+    direction,
+    demand: @demand.less(unit.demand, overlap),
+    shares,
+    overlaps: @overlaps + [overlap],
+  }
 }
 
-// This is large if the channels that have been met are nearly in lockstep.
-fn Unmet.total_share(self) -> F64 { @shares.sum(share => share.abs()) }
+// Returns how far one constraint moves this channel, through its own pin and through the later
+// ones that follow it. Those may cancel, but the rounding in them doesn't.
+fn Unmet.pull(self, met: [Unmet], position: Size) -> F64 {
+  require position < met.size == @shares.size
+
+  var pull = (@shares[position] * met[position].deviation()).abs()
+  for later in position + 1..met.size {
+    pull += (@shares[later] * met[later].overlaps[position]).abs()
+  }
+
+  pull
+}
 
 // Says whether a forced pin is close enough, `elapsed` ticks after the start.
 fn Unmet.is_negligible(self, met: [Unmet], elapsed: F64) -> Bool {
@@ -145,10 +168,10 @@ fn Unmet.is_negligible(self, met: [Unmet], elapsed: F64) -> Bool {
   demand.tolerance += reach
   demand.rise_tolerance += reach
 
-  // Adding these up as each pin was met would also count the shares that cancel.
-  for i, share in @shares {
-    demand.tolerance += share.abs() * met[i].demand.tolerance
-    demand.rise_tolerance += share.abs() * met[i].demand.rise_tolerance
+  for i, other in met {
+    // A weight that should be zero is often a speck of rounding, so all of a tiny one is in doubt.
+    doubt = min(2.0 * @pull(met, i), motion_tolerance) / other.deviation()
+    demand = demand.excused_by(other.demand, @shares[i], doubt)
   }
 
   demand.offset.is_finite() and demand.is_negligible()

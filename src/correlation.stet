@@ -7,8 +7,20 @@ import ./setup { SetupError }
 // symmetry, a diagonal of ones and consistency by this much.
 const entry_tolerance = 1e-9
 
-// If the other channels explain all but this share of a channel's variance, they determine it.
-const negligible_variance = 1e-12
+// If the other channels explain all but this share of a channel's variance, they determine it. A
+// matrix can't show whether less than that is real or is rounding.
+const negligible_variance = 1e-9
+
+// A variance this small may be only the rounding of F64s.
+const float_variance = 1e-12
+
+// Says whether a mix of channels has so little variance that one of them is determined by the rest.
+// The mix is one whole channel, and these shares of the others. It's judged in the units of the
+// channel that counts for most, so that their order doesn't decide.
+pub fn is_determined(variance: F64, shares: [F64]) -> Bool {
+  variance <= negligible_variance
+    or shares.any(share => variance <= negligible_variance * share * share)
+}
 
 // Returns each channel's weight on each factor. The dot product of two channels' rows is their
 // correlation. There are as many factors as channels, and one that isn't needed has no weight.
@@ -20,20 +32,23 @@ pub fn loadings(correlation: List<List<F64>>?, size: Size) -> List<List<F64>> fa
 
   matrix = correlation else return identity(size)
   validate(matrix, size)
-  factoring = factorize(matrix) else fail :impossible_correlations
+  factoring = factorize(matrix)
+  if not (factoring.is_within(entry_tolerance) or is_possible(matrix)) {
+    fail :impossible_correlations
+  }
+
   tied(factoring.weights, matrix)
 }
 
 // Returns the same loadings to 32 digits. The factors are taken in the same order, since rounding
 // decides between equal channels, and another order would give a seed another path.
-pub fn wide_loadings(correlation: List<List<F64>>?, size: Size) -> List<List<Wide>>
-    fails SetupError {
+pub fn wide_loadings(correlation: List<List<F64>>?, size: Size) -> List<List<Wide>> {
   proved require if correlation is some(rows) { is_square(rows, size) }
 
-  claim if succeeds { is_square(result, size) }
+  claim is_square(result, size)
 
   matrix = correlation else return identity(size)
-  narrow = factorize(matrix) else fail :impossible_correlations
+  narrow = factorize(matrix)
   var wide = Factoring<Wide>.new(narrow.matrix)
   for pivot in narrow.pivots { wide.add_factor(pivot) }
   tied(wide.weights, matrix)
@@ -95,21 +110,26 @@ fn validate(matrix: [List<F64>], size: Size) fails SetupError {
   }
 }
 
-// Returns none if the matrix isn't positive semidefinite, or nearly so.
-fn factorize(matrix: [List<F64>]) -> Factoring<F64>? {
+// Takes factors until every channel is determined, so that none is made out of mere rounding.
+fn factorize(matrix: [List<F64>]) -> Factoring<F64> {
   require is_square(matrix, matrix.size)
 
-  claim if result is some(factoring) { factoring.matrix.size == matrix.size }
+  claim result.matrix.size == matrix.size
 
-  as_given = cholesky(matrix, negligible_variance)
+  as_given = cholesky(matrix, has_own_motion)
   if as_given.is_within(entry_tolerance) { return as_given }
+  cholesky(symmetric(matrix, diagonal: 1.0), has_own_motion)
+}
 
-  // That may have made a factor out of mere rounding, which magnifies the rest of it. So ask
-  // whether a little more variance would make the matrix possible, and if so, leave such factors
-  // out.
+// Says whether the matrix is positive semidefinite, or nearly so. That takes every factor, however
+// weak. One that's only rounding magnifies the rest of it, so this also asks whether a little more
+// variance would make the matrix possible.
+fn is_possible(matrix: [List<F64>]) -> Bool {
+  require is_square(matrix, matrix.size)
+
   padded = symmetric(matrix, diagonal: 1.0 + entry_tolerance / 2.0)
-  if not cholesky(padded, negligible_variance).is_within(negligible_variance) { return none }
-  cholesky(symmetric(matrix, diagonal: 1.0), entry_tolerance)
+  cholesky(matrix, has_any_variance).is_within(entry_tolerance)
+    or cholesky(padded, has_any_variance).is_within(float_variance)
 }
 
 fn symmetric(matrix: [List<F64>], diagonal: F64) -> List<List<F64>> {
@@ -165,23 +185,50 @@ fn Factoring.is_within(self, limit: F64) -> Bool {
   @unexplained.all(row => row.all(entry => entry.rounded().abs() <= limit))
 }
 
-// Takes each factor from the channel that has the most variance left, which keeps this accurate on
-// a singular matrix, until none has more than `negligible`.
-fn cholesky(matrix: [List<F64>], negligible: F64) -> Factoring<F64> {
+// Takes each factor from the eligible channel that has the most variance left, which keeps this
+// accurate on a singular matrix, until none is eligible.
+fn cholesky(
+  matrix: [List<F64>],
+  is_eligible: pure fn(Factoring<F64>, Size) -> Bool,
+) -> Factoring<F64> {
   require is_square(matrix, matrix.size)
 
   claim result.matrix.size == matrix.size
 
+  channels: List<Size> = List.filled_by(matrix.size, channel => channel)
   var factoring = Factoring<F64>.new(matrix)
   for _ in 0..matrix.size {
-    var pivot = 0
-    for row in 1..matrix.size {
-      if factoring.unexplained[row][row] > factoring.unexplained[pivot][pivot] { pivot = row }
-    }
-
-    if factoring.unexplained[pivot][pivot] <= negligible { break }
+    ranked = channels.sorted_by(channel => -factoring.unexplained[channel][channel])
+    pivot = ranked.first_where(channel => is_eligible(factoring, channel)) else break
     factoring.add_factor(pivot)
   }
 
   factoring
+}
+
+fn has_any_variance(factoring: Factoring<F64>, channel: Size) -> Bool {
+  require channel < factoring.matrix.size
+
+  factoring.unexplained[channel][channel] > float_variance
+}
+
+fn has_own_motion(factoring: Factoring<F64>, channel: Size) -> Bool {
+  require channel < factoring.matrix.size
+
+  has_any_variance(factoring, channel)
+    and not is_determined(factoring.unexplained[channel][channel], pivot_shares(factoring, channel))
+}
+
+// Returns how much of each pivot is in a channel, last first. No pivot has a later one's factor.
+fn pivot_shares(factoring: Factoring<F64>, channel: Size) -> List<F64> {
+  require channel < factoring.matrix.size
+
+  var rest = copy factoring.weights[channel], shares = List<F64>()
+  for factor, pivot in reverse factoring.pivots {
+    share = rest[factor] / factoring.weights[pivot][factor]
+    add_scaled(edit rest, factoring.weights[pivot], -share)
+    shares.push(share)
+  }
+
+  shares
 }

@@ -1,13 +1,26 @@
 import math { dot }
+import ../tests/rank { rank }
 
 // The cosines between any vectors are a correlation matrix. With more than three, it's singular.
-test "the loadings of any possible matrix give that matrix back" (vectors: List<[i8; 3]>) {
+fn expect_matrix_back(vectors: [[i8; 3]]) {
   rows = vectors.filter(v => v != [0, 0, 0]).map(v => v.map(x => F64(x)))
   matrix = rows.map(a => rows.map(b => dot(a, b) / dot(a, a).sqrt() / dot(b, b).sqrt()))
   weights = loadings(matrix, rows.size)
+
+  // A factor may be lost if it's under 1e-9 of one channel, of which another may hold two shares.
+  is_factor_lost = not rows.is_empty() and weights.all(row => row[rank(rows) - 1] == 0.0)
+  limit = if is_factor_lost { 4e-9 } else { 1e-11 }
   for i, a in weights {
-    for j, b in weights { expect dot(a, b).is_near(matrix[i][j], 1e-11) }
+    for j, b in weights { expect dot(a, b).is_near(matrix[i][j], limit) }
   }
+}
+
+test "the loadings of any possible matrix give that matrix back" (vectors: List<[i8; 3]>) {
+  expect_matrix_back(vectors)
+}
+
+test "even one with a factor that's too weak to keep" {
+  expect_matrix_back([[-104, -103, 99], [-104, -103, 100], [1, 1, 1]])
 }
 
 test "wide loadings are the same ones, to twice the digits" (vectors: [[i8; 4]; 4], rho: u8) {
@@ -24,7 +37,7 @@ test "wide loadings are the same ones, to twice the digits" (vectors: [[i8; 4]; 
     for j in 0..4 {
       expect wide[i][j].rounded().is_near(narrow[i][j], 1e-9)
       error = Wide.dot(wide[i], wide[j]).minus(Wide.of(matrix[i][j])).rounded()
-      expect error.abs() <= if is_full_rank { 1e-30 } else { 1e-9 }
+      expect error.abs() <= if is_full_rank { 1e-30 } else { 16e-9 }
     }
   }
 }

@@ -4,11 +4,9 @@
 // rounding alone doesn't get it refused.
 const relative_tolerance = 1e-12
 
-// Rounding in the loadings can change how closely one channel follows another by this much.
-const weight_tolerance = 1e-14
-
-// Channels that are nearly in lockstep magnify that, but with no limit it could excuse any pin.
-const max_doubt = 1e-9
+// A correlation of exactly 1 or -1 isn't rounded, so one pin excuses only this much more of itself
+// in the other.
+pub const lockstep_doubt = 1e-14
 
 // A pin's value, with its channel's starting value and settings, and the ticks since the start.
 pub data Target { value: F64, origin: F64, drift: F64, volatility: F64, elapsed: F64 }
@@ -52,37 +50,28 @@ pub fn Demand.of(target: Target) -> Demand {
 pub fn Demand.is_within(self, limit: F64) -> Bool { @offset.abs() + @tolerance <= limit }
 
 // Returns what's still to be met, if this channel follows another's demand with this weight.
-// The gain says how much the rounding in the loadings has been magnified in that weight.
-pub fn Demand.less(self, other: Demand, weight: F64, gain: F64 = 1.0) -> Demand {
-  doubt = doubt_in(weight, gain)
+pub fn Demand.less(self, other: Demand, weight: F64) -> Demand {
   Demand {
+    ..self,
     offset: @offset - weight * other.offset,
-    tolerance: @tolerance + weight.abs() * other.tolerance + doubt * other.offset.abs(),
     rise: @rise - weight * other.rise,
     drift: @drift - weight * other.drift,
-    rise_tolerance: @rise_tolerance
-      + weight.abs() * other.rise_tolerance
-      + doubt * other.rise.abs(),
   }
 }
 
-// Returns how far rounding could have moved a weight. One that should be zero is often a speck of
-// rounding, so all of a tiny one is in doubt.
-pub fn doubt_in(weight: F64, gain: F64) -> F64 {
-  claim if weight.abs() == 1.0 and gain == 1.0 { 0.0 <= result <= 2e-14 }
-
-  min(2.0 * weight.abs(), min(weight_tolerance * gain, max_doubt))
-}
-
-// Leaves out the tolerances, which Unmet.is_negligible adds once it knows each pin's share.
-pub fn Demand.divided_by(self, deviation: F64) -> Demand {
+// Adds the tolerances of a pin that forces this one with this share, and `doubt` of that pin's own
+// demand.
+pub fn Demand.excused_by(self, other: Demand, share: F64, doubt: F64) -> Demand {
   Demand {
-    offset: @offset / deviation,
-    tolerance: 0.0,
-    rise: @rise / deviation,
-    drift: @drift / deviation,
-    rise_tolerance: 0.0,
+    ..self,
+    tolerance: @tolerance + share.abs() * other.tolerance + doubt * other.offset.abs(),
+    rise_tolerance: @rise_tolerance + share.abs() * other.rise_tolerance + doubt * other.rise.abs(),
   }
+}
+
+// Scales the distances, and leaves the tolerances as they are.
+pub fn Demand.divided_by(self, deviation: F64) -> Demand {
+  Demand { ..self, offset: @offset / deviation, rise: @rise / deviation, drift: @drift / deviation }
 }
 
 // Says whether rounding could explain the whole demand. Drift that has cancelled out explains
@@ -95,7 +84,7 @@ pub fn Demand.is_negligible(self) -> Bool {
 // Says whether two pins at one tick conflict, if their channels' correlation is `sign`, 1 or -1.
 // A channel with no volatility follows no other.
 pub fn pull_apart(leader: Target, follower: Target, sign: F64) -> Bool {
-  leader.volatility != 0.0
-    and follower.volatility != 0.0
-    and not Demand.of(follower).less(Demand.of(leader), sign).is_negligible()
+  if leader.volatility == 0.0 or follower.volatility == 0.0 { return false }
+  lead = Demand.of(leader)
+  not Demand.of(follower).less(lead, sign).excused_by(lead, sign, lockstep_doubt).is_negligible()
 }

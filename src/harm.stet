@@ -1,6 +1,6 @@
 // Pins that no path could meet, described apart from the code that refuses them. Each miss is twice
 // what NOTES.md allows for rounding.
-import ./demand { Demand, Target, doubt_in, pull_apart }
+import ./demand { Demand, Target, lockstep_doubt, pull_apart }
 
 // The prover only follows floats that have a range.
 pub spec fn is_moderate(pin: Target) -> Bool {
@@ -91,26 +91,16 @@ pub proof fn breaking_is_noticed(a: Target, b: Target, sign: F64) {
   demand_is_in_scale(a)
   demand_is_in_scale(b)
   spec (one, other) = (Demand.of(a), Demand.of(b))
-  spec left = other.less(one, sign)
-  spec doubt = doubt_in(sign, 1.0)
+  spec left = other.less(one, sign).excused_by(one, sign, lockstep_doubt)
   tolerances_add(
     one.tolerance,
     other.tolerance,
     one.offset,
     sign,
-    doubt,
     scale_with_drift(a),
     scale_with_drift(b),
   )
-  tolerances_add(
-    one.rise_tolerance,
-    other.rise_tolerance,
-    one.rise,
-    sign,
-    doubt,
-    scale(a),
-    scale(b),
-  )
+  tolerances_add(one.rise_tolerance, other.rise_tolerance, one.rise, sign, scale(a), scale(b))
   prove left.tolerance <= 2e-12 * (scale_with_drift(a) + scale_with_drift(b))
   prove 0.0 <= left.rise_tolerance <= 2e-12 * (scale(a) + scale(b))
   prove if motions_differ(a, b, sign) { left.offset.abs() > left.tolerance }
@@ -151,18 +141,12 @@ spec fn is_in_scale(amount: F64, tolerance: F64, size: F64) -> Bool {
   1.0 <= size <= 1e55 and amount.abs() <= 1.01 * size and 0.0 <= tolerance <= 1.01e-12 * size
 }
 
-proof fn tolerances_add(
-  one: F64,
-  other: F64,
-  amount: F64,
-  sign: F64,
-  doubt: F64,
-  size: F64,
-  other_size: F64,
-) {
-  require sign.abs() == 1.0 and 0.0 <= doubt <= 2e-14
+proof fn tolerances_add(one: F64, other: F64, amount: F64, sign: F64, size: F64, other_size: F64) {
+  require sign.abs() == 1.0
   require is_in_scale(amount, one, size)
   require 1.0 <= other_size <= 1e55 and 0.0 <= other <= 1.01e-12 * other_size
 
-  claim 0.0 <= other + sign.abs() * one + doubt * amount.abs() <= 2e-12 * (size + other_size)
+  claim 0.0
+    <= other + sign.abs() * one + lockstep_doubt * amount.abs()
+    <= 2e-12 * (size + other_size)
 }

@@ -6,7 +6,7 @@ import ./course { Course }
 import ./factors { Constraint, Stop }
 import ./pins { Trend }
 import ./real { Real, Wide }
-import ./setup { Settings, SetupError }
+import ./setup { Settings }
 
 // An F64 that's this many times one tick's motion is rounded by about 1e-5 of that motion. A path
 // with no larger numbers is drawn in F64s, which is faster, and keeps the last digits of its seed.
@@ -40,8 +40,7 @@ pub fn has_large_move(trend: Trend, tick: Int, values: [F64]) -> Bool {
 }
 
 // Returns every channel's value at each pinning's tick.
-pub fn draw(settings: Settings, trend: Trend, pinnings: [Pinning]) -> List<List<F64>>
-    fails SetupError {
+pub fn draw(settings: Settings, trend: Trend, pinnings: [Pinning]) -> List<List<F64>> {
   require trend.origins.size == settings.channels.size
   proved require settings.is_in_range() and trend.start == settings.start
   proved require if settings.correlation is some(matrix) {

@@ -82,9 +82,10 @@ test "however close the channels are, pins are accepted only if one motion meets
     expect path.increments(50, tick).all(step => step.abs() < 20.0)
   }
 
-  // A factor may have a weight of only 1e-7 in the mixes, so it has to stray further to conflict.
+  // A factor may have a weight of only 1e-7 in the mixes, so it has to stray further to move
+  // them by more than 1e-8 of all the motion.
   channel = Int(stray) % values.size
-  values[channel] += if channel < 4 { 1e-5 } else { 1.0 }
+  values[channel] += if channel < 4 { 1e-5 } else { 1000.0 }
   expect RandomPath.new(pinned_to(settings, values)) fails :unreachable_pin(_)
 }
 

@@ -3,6 +3,7 @@
 import brownian { Channel, Pin, RandomPath, Settings }
 import math { dot }
 import random
+import ./rank { rank }
 
 // Each correlation is rounded up or down, as the seed decides. Each channel's volatility is the
 // length of its mix, so its true value is the dot product of its mix and the factors.
@@ -25,17 +26,6 @@ fn rounded_model(mixes: [List<F64>], seed: u64) -> Settings {
 // Pins the first channels to where the factors put them.
 fn true_pins(mixes: [List<F64>], factors: [F64]) -> List<Pin> {
   List.filled_by(mixes.size, i => Pin { tick: 100, channel: i, value: dot(mixes[i], factors) })
-}
-
-// Counts the independent mixes. Their weights are small integers, so this elimination is exact.
-fn rank(mixes: [List<F64>]) -> Int {
-  first = mixes.first() else return 0
-  place = first.find_where(weight => weight != 0.0) else return rank(mixes[1..])
-  1 + rank(
-    mixes[1..].map(
-      mix => List.filled_by(mix.size, i => mix[i] * first[place] - first[i] * mix[place])
-    )
-  )
 }
 
 type Weight = Int where -2 <= it <= 2
@@ -68,6 +58,13 @@ test "pins are accepted exactly when the true factors could meet them" (
   } else {
     expect RandomPath.new(Settings { ..model, pins }) succeeds
   }
+}
+
+test "rounding is excused when the motion is all in an earlier pin that has no pull itself" {
+  // The last channel is a mix of the middle two, and is independent of the first.
+  mixes: List<List<F64>> = [[1.0, 1.0, 1.0], [2.0, 1.0, -1.0], [-2.0, -2.0, 2.0], [0.0, 1.0, -1.0]]
+  model = rounded_model(mixes, u64(each(0..100)))
+  expect RandomPath.new(Settings { ..model, pins: true_pins(mixes, [-2.0, -2.0, -2.0]) }) succeeds
 }
 
 type PartCount = Int where 2 <= it <= 30

@@ -59,19 +59,18 @@ test "pins in lockstep may miss by 1e-12 of both channels' numbers" {
   expect RandomPath.new(too_far) fails :unreachable_pin(_)
 }
 
-test "a pin on a mix of channels may miss by 1e-12 of each one's share, and 1e-14 of each pin" {
+test "a pin on a mix of channels may miss by 1e-12 of each one's share, and 1e-8 of each pin" {
   mix: List<List<F64>> = [[1.0, 0.0, 0.6], [0.0, 1.0, 0.8], [0.6, 0.8, 1.0]]
 
-  // The second pin's 1e-14 is magnified by the weights before it, which are 1 and 0.6.
   shares = 0.6 * (40.0 + 10.0) + 0.8 * (20.0 + 10.0) + 8.0 + 10.0
-  limit = each(1.0, -1.0) * (1e-12 * shares + 1e-14 * (40.0 + 1.6 * 20.0))
+  limit = each(1.0, -1.0) * (1e-12 * shares + 1e-8 * (40.0 + 20.0))
   expect RandomPath.new(correlated(mix, ending_at([40.0, -20.0, 8.0 + inside * limit]))) succeeds
   too_far = correlated(mix, ending_at([40.0, -20.0, 8.0 + outside * limit]))
   expect RandomPath.new(too_far) fails :unreachable_pin(_)
 }
 
-test "a distant pin with a tiny weight excuses 1e-14 of itself, or twice its pull if that's less" {
-  weight = each(1e-7, 1e-15, 0.0)
+test "a distant pin with a tiny weight excuses 1e-8 of itself, or twice its pull if that's less" {
+  weight = each(1e-7, 1e-9, 1e-15, 0.0)
   mix: List<List<F64>> = [
     [1.0, 0.0, 0.0, 0.6],
     [0.0, 1.0, 0.0, 0.8],
@@ -80,18 +79,16 @@ test "a distant pin with a tiny weight excuses 1e-14 of itself, or twice its pul
   ]
 
   forced = weight * 1e15
-
-  // The 1e-14 is magnified by the weights before it, which are 1, 0.6 and 0.8.
-  limit = 1e15 * min(2.4e-14, 2.0 * weight) + 1e-12 * (2.0 * forced + 24.0)
+  limit = 1e15 * min(1e-8, 2.0 * weight) + 1e-12 * (2.0 * forced + 24.0)
   near = correlated(mix, ending_at([0.0, 0.0, 1e15, forced + inside * limit]))
   expect RandomPath.new(near) succeeds
   too_far = correlated(mix, ending_at([0.0, 0.0, 1e15, forced + outside * limit]))
   expect RandomPath.new(too_far) fails :unreachable_pin(_)
 }
 
-test "channels nearly in lockstep magnify that to at most 1e-9 of the motion that's called for" {
+test "that's 1e-8 of the motion that's called for, which channels nearly in lockstep magnify" {
   // The second and third channels lean away from the first, and the pins move the fourth by 1000.
-  lean = 1e-6
+  lean = 1e-4
   (near, across) = (1.0 - lean * lean / 2.0, 1.0 - 2.0 * lean * lean)
   fan: List<List<F64>> = [
     [1.0, near, near, 0.0],
@@ -100,9 +97,18 @@ test "channels nearly in lockstep magnify that to at most 1e-9 of the motion tha
     [0.0, lean, -lean, 1.0],
   ]
 
-  limit = each(1e-9, -1e-9) * 1000.0
-  expect RandomPath.new(correlated(fan, ending_at([0.0, 0.001, inside * limit - 0.001]))) succeeds
-  too_far = correlated(fan, ending_at([0.0, 0.001, outside * limit - 0.001]))
+  limit = each(1e-8, -1e-8) * 1000.0
+  expect RandomPath.new(correlated(fan, ending_at([0.0, 0.1, inside * limit - 0.1]))) succeeds
+  too_far = correlated(fan, ending_at([0.0, 0.1, outside * limit - 0.1]))
+  expect RandomPath.new(too_far) fails :unreachable_pin(_)
+}
+
+test "motion that two pins call for together counts once" {
+  // The third channel is the sum of the first two, and the second is where the first would put it.
+  sum: List<List<F64>> = [[1.0, -0.5, 0.5], [-0.5, 1.0, 0.5], [0.5, 0.5, 1.0]]
+  limit = each(1e-8, -1e-8) * 40.0
+  expect RandomPath.new(correlated(sum, ending_at([40.0, -20.0, 20.0 + inside * limit]))) succeeds
+  too_far = correlated(sum, ending_at([40.0, -20.0, 20.0 + outside * limit]))
   expect RandomPath.new(too_far) fails :unreachable_pin(_)
 }
 
@@ -118,42 +124,60 @@ fn nearly_locked(unexplained: F64, take pins: List<Pin> = []) -> Settings {
   correlated([[1.0, rho], [rho, 1.0]], pins)
 }
 
-test "channels are in lockstep if they explain all but 1e-12 of the variance" {
+test "channels are in lockstep if they explain all but 1e-9 of the variance" {
   apart = ending_at([0.0, 1.0])
-  expect RandomPath.new(nearly_locked(inside * 1e-12, apart)) fails :unreachable_pin(_)
-  expect RandomPath.new(nearly_locked(outside * 1e-12, apart)) succeeds
+  expect RandomPath.new(nearly_locked(inside * 1e-9, apart)) fails :unreachable_pin(_)
+  expect RandomPath.new(nearly_locked(outside * 1e-9, apart)) succeeds
 
-  var locked = RandomPath.new(nearly_locked(inside * 1e-12))
-  var loose = RandomPath.new(nearly_locked(outside * 1e-12))
-  expect locked.value(50, 0).is_near(locked.value(50, 1), 1e-10)
-  expect not loose.value(50, 0).is_near(loose.value(50, 1), 1e-7)
+  var locked = RandomPath.new(nearly_locked(inside * 1e-9))
+  var loose = RandomPath.new(nearly_locked(outside * 1e-9))
+  expect locked.value(50, 0).is_near(locked.value(50, 1), 1e-8)
+  expect not loose.value(50, 0).is_near(loose.value(50, 1), 1e-6)
+}
+
+test "so is a mix of two channels, whether it comes before them or after" {
+  (edge, place) = (each(inside, outside), each(0..3))
+  weight = ((1.0 - edge * 1e-9) / 2.0).sqrt()
+  mix = List.filled_by(3, i => List.filled_by(3, j => {
+    if i == j { 1.0 } else if i == place or j == place { weight } else { 0.0 }
+  }))
+
+  settings = correlated(mix, ending_at([0.0, 0.0, 1.0]))
+  if edge == inside {
+    expect RandomPath.new(settings) fails :unreachable_pin(_)
+  } else {
+    expect RandomPath.new(settings) succeeds
+  }
 }
 
 // The third channel is a mix of the first two, with this little of a fourth that has no pin.
 fn nearly_mixed(share: F64, miss: F64 = 1e-8) -> Settings {
+  rest = (1.0 - share * share).sqrt()
+  (a, b) = (0.6 * rest, 0.8 * rest)
   correlated(
-    [[1.0, 0.0, 0.6, 0.0], [0.0, 1.0, 0.8, 0.0], [0.6, 0.8, 1.0, share], [0.0, 0.0, share, 1.0]],
+    [[1.0, 0.0, a, 0.0], [0.0, 1.0, b, 0.0], [a, b, 1.0, share], [0.0, 0.0, share, 1.0]],
     ending_at([0.0, 0.0, miss]),
   )
 }
 
-test "an unpinned channel can't rescue a pin that it moves by under 1e-9 of a deviation" {
-  expect RandomPath.new(nearly_mixed(inside * 1e-9, 1e-6)) fails :unreachable_pin(_)
-  expect RandomPath.new(nearly_mixed(outside * 1e-9, 1e-6)) succeeds
-  var path = RandomPath.new(nearly_mixed(outside * 1e-9))
-  expect path.value(100, 3).is_near(10.0 / outside, 1e-9)
+test "an unpinned channel can't rescue a pin if it's under 1e-9 of that channel's variance" {
+  (weak, real) = ((inside * 1e-9).sqrt(), (outside * 1e-9).sqrt())
+  expect RandomPath.new(nearly_mixed(weak, 0.01)) fails :unreachable_pin(_)
+  var path = RandomPath.new(nearly_mixed(real, 0.01))
+  expect path.value(100, 3).is_near(0.01 / real, 1e-9)
 }
 
 test "such a pin may miss by ten of the standard deviations that its channel has left" {
-  limit = each(10.0, -10.0) * 5e-9
-  expect RandomPath.new(nearly_mixed(5e-10, inside * limit)) succeeds
-  expect RandomPath.new(nearly_mixed(5e-10, outside * limit)) fails :unreachable_pin(_)
+  share = each(5e-10, 3e-5)
+  limit = each(10.0, -10.0) * share * 10.0
+  expect RandomPath.new(nearly_mixed(share, inside * limit)) succeeds
+  expect RandomPath.new(nearly_mixed(share, outside * limit)) fails :unreachable_pin(_)
 }
 
 test "a path's own values can pin it, however little the other pins leave of a channel" (
   seed: u64,
 ) {
-  settings = Settings { ..nearly_mixed((0.1).powi(each(6..17))), seed, pins: [] }
+  settings = Settings { ..nearly_mixed((0.1).powi(each(3..17))), seed, pins: [] }
   var source = RandomPath.new(settings)
   expect RandomPath.new(Settings { ..settings, pins: ending_at(source.values(100)[..3]) }) succeeds
 }
@@ -173,6 +197,17 @@ fn overexplained(excess: F64) -> Settings { nearly_locked(-excess) }
 test "a matrix may miss positive semidefiniteness by 1e-9" {
   expect RandomPath.new(overexplained(inside * 1e-9)) succeeds
   expect RandomPath.new(overexplained(outside * 1e-9)) fails :impossible_correlations
+}
+
+test "that's judged with every factor, including those too weak to be kept" {
+  // The first channel leaves the others variances of 9e-10, and a covariance of 1.2e-9.
+  rho = (1.0 - 9e-10).sqrt()
+  between = rho * rho + 1.2e-9
+  expect RandomPath.new(correlated([
+    [1.0, rho, rho],
+    [rho, 1.0, between],
+    [rho, between, 1.0],
+  ])) succeeds
 }
 
 // Each of these takes one of the numbers that NOTES.md limits to 1e300, and none of the others.
