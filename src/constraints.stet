@@ -24,11 +24,16 @@ pub data Pinning {
   stop: Stop<F64>,
   // The pin that each of the stop's constraints comes from.
   met: List<Pin>,
+  forced: List<Forced>,
 }
 
+// A pin that others force. The mix is of it and them, each with its share, and the factors leave
+// that mix of their channels almost still.
+pub data Forced { channel: Int, mix: List<(Pin, F64)> }
+
 // Makes orthogonal constraints for the pins of one tick after the start, by the Gram-Schmidt
-// process. A channel that has no volatility adds no constraint. Nor does one that the other
-// pinned channels determine, and its pin is refused if it's anywhere else.
+// process. The pins are sorted by channel. A channel that has no volatility adds no constraint. Nor
+// does one that the other pinned channels determine, and its pin is refused if it's anywhere else.
 //
 // Pins at different ticks never conflict, since the factors can go anywhere within one tick.
 pub fn Pinning.new(
@@ -44,7 +49,7 @@ pub fn Pinning.new(
   }
 
   claim if succeeds {
-    result.stop.constraints.all(constraint => constraint.direction.size == trend.origins.size)
+    result.stop.tick == tick and result.is_on(trend.origins.size)
   }
 
   claim never fails :conflicting_pins(_, _)
@@ -57,7 +62,8 @@ pub fn Pinning.new(
   var waiting = List<Unmet>(), met = List<Unmet>(), found = List<Constraint<F64>>()
   for pin in pins {
     target = trend.target(pin)
-    if target.volatility == 0.0 { continue }
+    is_repeat = waiting.last() is some(last) and last.pin.channel == pin.channel
+    if target.volatility == 0.0 or is_repeat { continue }
     waiting.push(Unmet { pin, direction: motion.loadings[pin.channel], demand: Demand.of(target) })
   }
 
@@ -82,7 +88,31 @@ pub fn Pinning.new(
     }
   }
 
-  Pinning { stop: Stop { tick, constraints: found }, met: met.map(unmet => unmet.pin) }
+  Pinning {
+    stop: Stop { tick, constraints: found },
+    met: met.map(unmet => unmet.pin),
+    forced: waiting.map(unmet => unmet.forced_by(met)),
+  }
+}
+
+// Every pin and direction is for a path with this many channels.
+pub spec fn Pinning.is_on(self, count: Size) -> Bool {
+  @stop.constraints.all(constraint => constraint.direction.size == count)
+    and @met.all(pin => 0 <= pin.channel < count)
+    and @forced.all(forced => forced.is_on(count))
+}
+
+pub spec fn Forced.is_on(self, count: Size) -> Bool {
+  @mix.all(((pin, _)) => 0 <= pin.channel < count)
+}
+
+// The pinnings follow `start` in order, and are for a path with this many channels.
+pub spec fn are_in_order(pinnings: [Pinning], count: Size, start: Int) -> Bool {
+  every i, pinning in pinnings {
+    start <= pinning.stop.tick
+      and (i == 0 or pinnings[i - 1].stop.tick <= pinning.stop.tick)
+      and pinning.is_on(count)
+  }
 }
 
 // What's left of a pin, after those that have been met.
@@ -143,6 +173,14 @@ fn Unmet.less(self, unit: Unmet) -> Unmet {
     shares,
     overlaps: @overlaps + [overlap],
   }
+}
+
+fn Unmet.forced_by(self, met: [Unmet]) -> Forced {
+  require met.size == @shares.size
+
+  var mix = List.filled_by(met.size, i => (met[i].pin, @shares[i]))
+  mix.push((@pin, 1.0))
+  Forced { channel: @pin.channel, mix }
 }
 
 // Returns how far one constraint moves this channel, through its own pin and through the later

@@ -15,12 +15,13 @@ pub data Constraint<N: Real> { direction: List<N>, value: N }
 pub data Stop<N: Real> {
   tick: Int,
   constraints: List<Constraint<N>>,
-  // The constraints so far leave every factor a mean of zero here.
+  // This stop's constraints override all that the earlier ones said about the factors' means.
   is_centered: Bool = false,
 }
 
-// Returns the factors at each stop. They're zero at `start`, and the stops follow it in order.
-pub fn draw<N: Real>(seed: u64, count: Size, start: Int, stops: [Stop<N>]) -> List<List<N>> {
+// Returns the factors at each stop. They're zero at `start`, and the stops follow it in order. With
+// no seed, it returns their means.
+pub fn draw<N: Real>(seed: u64?, count: Size, start: Int, stops: [Stop<N>]) -> List<List<N>> {
   require count >= 1
   proved require are_valid(stops, count, start)
 
@@ -39,7 +40,13 @@ pub fn draw<N: Real>(seed: u64, count: Size, start: Int, stops: [Stop<N>]) -> Li
       from_earlier_pins
     }
 
-    drawn.push(belief.sample(noise.normals(seed, tick, belief.width()).map(N.of)))
+    drawn.push(
+      if seed is some(key) {
+        belief.sample(noise.normals(key, tick, belief.width()).map(N.of))
+      } else {
+        belief.mean
+      }
+    )
   }
 
   drawn.reverse()
@@ -56,10 +63,10 @@ fn filter<N: Real>(count: Size, start: Int, stops: [Stop<N>]) -> List<Gaussian<N
   var filtered = List<Gaussian<N>>(), belief = Gaussian<N>.zero(count), tick = start
   for stop in stops {
     belief = with_later(belief, distance(tick, stop.tick)).marginal(count)
-    for constraint in stop.constraints { belief.observe(constraint.direction, constraint.value) }
 
     // Otherwise a huge mean at an earlier stop would leave its rounding behind.
     if stop.is_centered { belief.mean = List.filled(count, N.of(0.0)) }
+    for constraint in stop.constraints { belief.observe(constraint.direction, constraint.value) }
     filtered.push(belief)
     tick = stop.tick
   }

@@ -1,13 +1,14 @@
 // The part of a path that's drawn when it's made, and that fixes its value at every tick.
 import ./bridge { Motion, Point }
 import ./conflicts
-import ./constraints { Pinning }
+import ./constraints { Pinning, are_in_order }
 import ./correlation
 import ./factors
 import ./halving { halvings, halvings_grow }
 import ./pins { Trend }
 import ./precise
 import ./setup { Pin, Settings, SetupError, max_magnitude }
+import ./slack
 
 // The anchors are the points that all splits start from. There's one at each end of the span and at
 // each tick that has a pin. They're private so that a query has to read them through `anchor`,
@@ -201,13 +202,22 @@ fn draw_values(settings: Settings, trend: Trend, motion: Motion, ticks: [Int]) -
   [trend.origins] + rows
 }
 
-// Draws in F64s, or returns none if they aren't precise enough for this path.
+// Draws in F64s, or returns none if they aren't precise enough or a forced pin needs slack.
 fn draw_plainly(
   settings: Settings,
   trend: Trend,
   motion: Motion,
   pinnings: [Pinning],
 ) -> List<List<F64>>? {
+  require trend.origins.size == settings.channels.size
+  require motion.volatilities.size == settings.channels.size
+  proved require settings.is_in_range() and trend.start == settings.start
+  proved require are_in_order(pinnings, settings.channels.size, settings.start)
+
+  claim if result is some(rows) {
+    rows.size == pinnings.size and rows.all(row => row.size == settings.channels.size)
+  }
+
   if precise.has_large_pin(settings, trend) { return none }
 
   count = settings.channels.size
@@ -223,6 +233,7 @@ fn draw_plainly(
     rows.push(row)
   }
 
+  if slack.is_needed(pinnings, rows, settings.channels) { return none }
   rows
 }
 

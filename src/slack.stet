@@ -1,0 +1,83 @@
+// A forced pin may miss the value that the factors give its channel, and beside large numbers that
+// can be many ticks' motion. So its channel gets some slack, which is a slow bend that takes it
+// through the pin and carries on from there, with no jump.
+import ./constraints { Forced, Pinning, are_in_order }
+import ./course { Course }
+import ./factors { Constraint, Stop }
+import ./real { Real, Wide }
+import ./setup { Channel }
+
+// A miss of up to this share of one tick's motion is left as it is.
+const unnoticeable = 1e-4
+
+// Says whether the rows that were drawn at the pinnings' ticks would make a forced channel jump.
+pub fn is_needed<N: Real>(pinnings: [Pinning], rows: [List<N>], channels: [Channel]) -> Bool {
+  require rows.size == pinnings.size
+  proved require rows.all(row => row.size == channels.size)
+  proved require pinnings.all(pinning => pinning.is_on(channels.size))
+
+  for i, pinning in pinnings {
+    for forced in pinning.forced {
+      if miss(forced, rows[i], channels).rounded().abs() > unnoticeable { return true }
+    }
+  }
+
+  false
+}
+
+// Returns each channel's slack at each pinning's tick, in volatilities, that would take up what the
+// rows miss by. It's the smoothest that will do, which is the mean of a Brownian motion that's
+// constrained to. Channels whose pins are never forced get none.
+pub fn to_take_up(
+  pinnings: [Pinning],
+  rows: [List<Wide>],
+  channels: [Channel],
+  course: Course,
+) -> List<List<Wide>> {
+  require channels.size >= 1, rows.size == pinnings.size
+  proved require rows.all(row => row.size == channels.size)
+  proved require are_in_order(pinnings, channels.size, course.trend.start)
+
+  claim result.size == pinnings.size and result.all(row => row.size == channels.size)
+
+  loose = Set.of(pinnings.flat_map(pinning => pinning.forced.map(forced => forced.channel)))
+  stops = List.filled_by(pinnings.size, i => Stop {
+    tick: pinnings[i].stop.tick,
+    constraints: pinnings[i].forced.map(forced => Constraint {
+      direction: direction(forced, loose, channels.size),
+      value: miss(forced, rows[i], channels),
+    }),
+    is_centered: course.is_shared_knot(pinnings[i].stop.tick),
+  })
+
+  factors.draw(none, channels.size, course.trend.start, stops)
+}
+
+// Returns how far a forced pin is from its channel's value, in volatilities. The pins that force it
+// count too, so that rounding which they share isn't taken for a miss.
+fn miss<N: Real>(forced: Forced, values: [N], channels: [Channel]) -> N {
+  require values.size == channels.size
+  proved require forced.is_on(channels.size)
+
+  var total = N.of(0.0)
+  for (pin, share) in forced.mix {
+    gap = N.of(pin.value).minus(values[pin.channel]).over(N.of(channels[pin.channel].volatility))
+    total = total.plus(gap.times(N.of(share)))
+  }
+
+  total
+}
+
+// Returns how much of a forced pin's miss each channel's slack takes up.
+fn direction(forced: Forced, loose: Set<Int>, count: Size) -> List<Wide> {
+  proved require forced.is_on(count)
+
+  claim result.size == count
+
+  var shares = List.filled(count, Wide.of(0.0))
+  for (pin, share) in forced.mix {
+    if loose.has(pin.channel) { shares[pin.channel] = Wide.of(share) }
+  }
+
+  shares
+}
