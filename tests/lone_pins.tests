@@ -75,13 +75,18 @@ test "pins on any channels leave no trace of a drift or a starting value that th
     }
   }
 
+  // A path keeps its F64s until a pin cancels 1e11 volatilities, and they're coarser by then.
+  is_wide =
+    pins.any(pin => (pulls[pin.channel] * F64(age)).abs() > 1e11 * volatilities[pin.channel])
+  limit = if is_wide { 1e-4 } else { 1e-3 }
+
   var plain = RandomPath.new(small), path = RandomPath.new(large)
   for channel, pull in pulls {
     // The plain path is drawn in F64s, which blur where a channel has wandered to since the start.
-    expect path.value(0, channel).is_near(plain.value(0, channel), 1e-4 + 1e-13 * F64(age))
+    expect path.value(0, channel).is_near(plain.value(0, channel), limit + 1e-13 * F64(age))
     for tick in -20..=20 {
       expected = plain.increment(0, tick, channel) + line(pull, tick, is_drift)
-      expect path.increment(0, tick, channel).is_near(expected, 1e-4 + 1e-14 * expected.abs())
+      expect path.increment(0, tick, channel).is_near(expected, limit + 1e-14 * expected.abs())
     }
   }
 }
