@@ -3,7 +3,7 @@ import math { dot }
 import ./bridge { Motion }
 import ./correlation { is_determined }
 import ./demand { Demand }
-import ./factors { Constraint, Stop }
+import ./factors { Constraint }
 import ./gaussian { add_scaled }
 import ./pins { Trend }
 import ./setup { Pin, SetupError }
@@ -19,13 +19,8 @@ const max_deviations = 10.0
 // order, which decides the last digits of a seed's path.
 const much_freer = 4.0
 
-// What the pins of one tick ask of the factors.
-pub data Pinning {
-  stop: Stop<F64>,
-  // The pin that each of the stop's constraints comes from.
-  met: List<Pin>,
-  forced: List<Forced>,
-}
+// The pins of one tick: those that the factors must meet, in order, and those that they force.
+pub data Pinning { tick: Int, met: List<Pin>, forced: List<Forced> }
 
 // A pin that others force. The mix is of it and them, each with its share, and the factors leave
 // that mix of their channels almost still.
@@ -36,21 +31,24 @@ pub data Forced { channel: Int, mix: List<(Pin, F64)> }
 // does one that the other pinned channels determine, and its pin is refused if it's anywhere else.
 //
 // Pins at different ticks never conflict, since the factors can go anywhere within one tick.
-pub fn Pinning.new(
+pub fn constraints(
   tick: Int,
   pins: [Pin],
   trend: Trend,
   motion: Motion,
   are_correlated: Bool,
-) -> Pinning fails SetupError {
+) -> (List<Constraint<F64>>, Pinning) fails SetupError {
   require trend.origins.size == motion.volatilities.size
+  proved require trend.start <= tick
   proved require every pin in pins {
     trend.start <= pin.tick and 0 <= pin.channel < trend.origins.size
   }
 
   claim if succeeds {
-    result.stop.tick == tick and result.is_on(trend.origins.size)
+    result.0.all(constraint => constraint.direction.size == trend.origins.size)
   }
+
+  claim if succeeds { result.1.tick == tick and result.1.is_on(trend.origins.size) }
 
   claim never fails :conflicting_pins(_, _)
   claim if fails {
@@ -82,24 +80,19 @@ pub fn Pinning.new(
     found.push(Constraint { direction: unit.direction, value: unit.demand.offset })
   }
 
-  for forced in waiting {
-    if can_conflict and not forced.is_negligible(met, trend.elapsed(pins[0].tick)) {
-      fail :unreachable_pin(forced.pin)
+  for unmet in waiting {
+    if can_conflict and not unmet.is_negligible(met, trend.elapsed(tick)) {
+      fail :unreachable_pin(unmet.pin)
     }
   }
 
-  Pinning {
-    stop: Stop { tick, constraints: found },
-    met: met.map(unmet => unmet.pin),
-    forced: waiting.map(unmet => unmet.forced_by(met)),
-  }
+  forced = waiting.map(unmet => unmet.forced_by(met))
+  (found, Pinning { tick, met: met.map(unmet => unmet.pin), forced })
 }
 
-// Every pin and direction is for a path with this many channels.
+// Every pin is for a path with this many channels.
 pub spec fn Pinning.is_on(self, count: Size) -> Bool {
-  @stop.constraints.all(constraint => constraint.direction.size == count)
-    and @met.all(pin => 0 <= pin.channel < count)
-    and @forced.all(forced => forced.is_on(count))
+  @met.all(pin => 0 <= pin.channel < count) and @forced.all(forced => forced.is_on(count))
 }
 
 pub spec fn Forced.is_on(self, count: Size) -> Bool {
@@ -109,8 +102,8 @@ pub spec fn Forced.is_on(self, count: Size) -> Bool {
 // The pinnings follow `start` in order, and are for a path with this many channels.
 pub spec fn are_in_order(pinnings: [Pinning], count: Size, start: Int) -> Bool {
   every i, pinning in pinnings {
-    start <= pinning.stop.tick
-      and (i == 0 or pinnings[i - 1].stop.tick <= pinning.stop.tick)
+    start <= pinning.tick
+      and (i == 0 or pinnings[i - 1].tick <= pinning.tick)
       and pinning.is_on(count)
   }
 }

@@ -104,7 +104,7 @@ fn given_later<N: Real>(now: Gaussian<N>, elapsed: u64, later: [N]) -> Gaussian<
 }
 
 // The stops follow `start` in order, and each constraint has a weight for every factor.
-spec fn are_valid<N: Real>(stops: [Stop<N>], count: Size, start: Int) -> Bool {
+pub spec fn are_valid<N: Real>(stops: [Stop<N>], count: Size, start: Int) -> Bool {
   every i, stop in stops {
     (if i == 0 { start } else { stops[i - 1].tick }) <= stop.tick
       and stop.constraints.all(constraint => constraint.direction.size == count)

@@ -1,9 +1,9 @@
 // The part of a path that's drawn when it's made, and that fixes its value at every tick.
 import ./bridge { Motion, Point }
 import ./conflicts
-import ./constraints { Pinning, are_in_order }
+import ./constraints { Pinning, constraints }
 import ./correlation
-import ./factors
+import ./factors { Stop }
 import ./halving { halvings, halvings_grow }
 import ./pins { Trend }
 import ./precise
@@ -189,12 +189,22 @@ fn draw_values(settings: Settings, trend: Trend, motion: Motion, ticks: [Int]) -
 
   // Sorting by channel too keeps the order of the user's list from affecting the rounding.
   sorted = settings.pins.sorted_by(pin => (pin.tick, pin.channel))
-  pinnings = ticks[1..].map(tick => {
-    Pinning.new(tick, pins_at(sorted, tick), trend, motion, settings.correlation is not none)
-  })
+  var stops = List<Stop<F64>>(), pinnings = List<Pinning>()
+  for tick in ticks[1..] {
+    (found, pinning) =
+      constraints(tick, pins_at(sorted, tick), trend, motion, settings.correlation is not none)
+    stops.push(Stop { tick, constraints: found })
+    pinnings.push(pinning)
+  }
 
-  rows =
-    draw_plainly(settings, trend, motion, pinnings) else precise.draw(settings, trend, pinnings)
+  // Most paths are drawn once, in F64s.
+  rows = if draw_plainly(settings, trend, motion, stops) is some(plain)
+      and not slack.is_needed(pinnings, plain, settings.channels) {
+    plain
+  } else {
+    precise.draw(settings, trend, pinnings)
+  }
+
   for row in rows {
     for channel, value in row { check_drawn(value, channel) }
   }
@@ -202,26 +212,25 @@ fn draw_values(settings: Settings, trend: Trend, motion: Motion, ticks: [Int]) -
   [trend.origins] + rows
 }
 
-// Draws in F64s, or returns none if they aren't precise enough or a forced pin needs slack.
+// Draws in F64s, or returns none if the path's numbers are too large for them.
 fn draw_plainly(
   settings: Settings,
   trend: Trend,
   motion: Motion,
-  pinnings: [Pinning],
+  stops: [Stop<F64>],
 ) -> List<List<F64>>? {
   require trend.origins.size == settings.channels.size
   require motion.volatilities.size == settings.channels.size
   proved require settings.is_in_range() and trend.start == settings.start
-  proved require are_in_order(pinnings, settings.channels.size, settings.start)
+  proved require factors.are_valid(stops, settings.channels.size, settings.start)
 
   claim if result is some(rows) {
-    rows.size == pinnings.size and rows.all(row => row.size == settings.channels.size)
+    rows.size == stops.size and rows.all(row => row.size == settings.channels.size)
   }
 
   if precise.has_large_pin(settings, trend) { return none }
 
   count = settings.channels.size
-  stops = pinnings.map(pinning => pinning.stop)
   var rows = List<List<F64>>()
   for i, moves in factors.draw(settings.seed, count, settings.start, stops) {
     tick = stops[i].tick
@@ -233,7 +242,6 @@ fn draw_plainly(
     rows.push(row)
   }
 
-  if slack.is_needed(pinnings, rows, settings.channels) { return none }
   rows
 }
 

@@ -92,7 +92,7 @@ fn draw_with(
   count = settings.channels.size
   volatilities = settings.channels.map(channel => Wide.of(channel.volatility))
   stops = List.filled_by(pinnings.size, i => {
-    tick = pinnings[i].stop.tick
+    tick = pinnings[i].tick
     constraints = pinnings[i].met.map(pin => {
       gap = Wide.of(pin.value).minus(course.value(tick, pin.channel))
       value = gap.over(volatilities[pin.channel]).minus(slacks[i][pin.channel])

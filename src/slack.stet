@@ -42,12 +42,12 @@ pub fn to_take_up(
 
   loose = Set.of(pinnings.flat_map(pinning => pinning.forced.map(forced => forced.channel)))
   stops = List.filled_by(pinnings.size, i => Stop {
-    tick: pinnings[i].stop.tick,
+    tick: pinnings[i].tick,
     constraints: pinnings[i].forced.map(forced => Constraint {
       direction: direction(forced, loose, channels.size),
       value: miss(forced, rows[i], channels),
     }),
-    is_centered: course.is_shared_knot(pinnings[i].stop.tick),
+    is_centered: course.is_shared_knot(pinnings[i].tick),
   })
 
   factors.draw(none, channels.size, course.trend.start, stops)
