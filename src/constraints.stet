@@ -71,6 +71,11 @@ pub fn constraints(
       unmet.direction.size == trend.origins.size
         and unmet.shares.size == met.size
         and unmet.overlaps.size == met.size
+        and 0 <= unmet.pin.channel < trend.origins.size
+    }
+
+    invariant every i, unmet in met {
+      unmet.overlaps.size == i and 0 <= unmet.pin.channel < trend.origins.size
     }
 
     chosen = waiting.remove(position)
@@ -153,7 +158,7 @@ fn Unmet.less(self, unit: Unmet) -> Unmet {
   require unit.direction.size == @direction.size, unit.shares.size == @shares.size + 1
 
   claim result.direction.size == @direction.size and result.shares.size == unit.shares.size
-  claim result.overlaps.size == @overlaps.size + 1
+  claim result.overlaps.size == @overlaps.size + 1 and identical(result.pin, @pin)
 
   overlap = dot(@direction, unit.direction)
   var direction = copy @direction, shares = @shares + [0.0]
@@ -171,6 +176,10 @@ fn Unmet.less(self, unit: Unmet) -> Unmet {
 fn Unmet.forced_by(self, met: [Unmet]) -> Forced {
   require met.size == @shares.size
 
+  claim every (pin, _) in result.mix {
+    identical(pin, @pin) or any other in met { identical(pin, other.pin) }
+  }
+
   var mix = List.filled_by(met.size, i => (met[i].pin, @shares[i]))
   mix.push((@pin, 1.0))
   Forced { channel: @pin.channel, mix }
@@ -180,6 +189,7 @@ fn Unmet.forced_by(self, met: [Unmet]) -> Forced {
 // ones that follow it. Those may cancel, but the rounding in them doesn't.
 fn Unmet.pull(self, met: [Unmet], position: Size) -> F64 {
   require position < met.size == @shares.size
+  proved require every i, other in met { other.overlaps.size == i }
 
   var pull = (@shares[position] * met[position].deviation()).abs()
   for later in position + 1..met.size {
@@ -192,6 +202,7 @@ fn Unmet.pull(self, met: [Unmet], position: Size) -> F64 {
 // Says whether a forced pin is close enough, `elapsed` ticks after the start.
 fn Unmet.is_negligible(self, met: [Unmet], elapsed: F64) -> Bool {
   require met.size == @shares.size
+  proved require every i, other in met { other.overlaps.size == i }
 
   // The channel may still have a trace of its own motion.
   var demand = @demand

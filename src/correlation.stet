@@ -112,7 +112,7 @@ fn validate(matrix: [List<F64>], size: Size) fails SetupError {
 
 // Takes factors until every channel is determined, so that none is made out of mere rounding.
 fn factorize(matrix: [List<F64>]) -> Factoring<F64> {
-  require is_square(matrix, matrix.size)
+  proved require is_square(matrix, matrix.size)
 
   claim result.matrix.size == matrix.size
 
@@ -125,7 +125,7 @@ fn factorize(matrix: [List<F64>]) -> Factoring<F64> {
 // weak. One that's only rounding magnifies the rest of it, so this also asks whether a little more
 // variance would make the matrix possible.
 fn is_possible(matrix: [List<F64>]) -> Bool {
-  require is_square(matrix, matrix.size)
+  proved require is_square(matrix, matrix.size)
 
   padded = symmetric(matrix, diagonal: 1.0 + entry_tolerance / 2.0)
   cholesky(matrix, has_any_variance).is_within(entry_tolerance)
@@ -133,7 +133,7 @@ fn is_possible(matrix: [List<F64>]) -> Bool {
 }
 
 fn symmetric(matrix: [List<F64>], diagonal: F64) -> List<List<F64>> {
-  require is_square(matrix, matrix.size)
+  proved require is_square(matrix, matrix.size)
 
   claim is_square(result, matrix.size)
 
@@ -155,7 +155,7 @@ type Factoring<N: Real> {
   claim @pivots.size <= @matrix.size and every pivot in @pivots { pivot < @matrix.size }
 
 fn Factoring.new(matrix: [List<F64>]) -> Factoring<N> {
-  require is_square(matrix, matrix.size)
+  proved require is_square(matrix, matrix.size)
 
   Factoring {
     matrix,
@@ -191,15 +191,15 @@ fn cholesky(
   matrix: [List<F64>],
   is_eligible: pure fn(Factoring<F64>, Size) -> Bool,
 ) -> Factoring<F64> {
-  require is_square(matrix, matrix.size)
+  proved require is_square(matrix, matrix.size)
 
   claim result.matrix.size == matrix.size
 
-  channels: List<Size> = List.filled_by(matrix.size, channel => channel)
   var factoring = Factoring<F64>.new(matrix)
   for _ in 0..matrix.size {
-    ranked = channels.sorted_by(channel => -factoring.unexplained[channel][channel])
-    pivot = ranked.first_where(channel => is_eligible(factoring, channel)) else break
+    left = List.filled_by(matrix.size, i => (i, factoring.unexplained[i][i]))
+    ranked = left.sorted_by(((_, variance)) => -variance)
+    (pivot, _) = ranked.first_where(((channel, _)) => is_eligible(factoring, channel)) else break
     factoring.add_factor(pivot)
   }
 

@@ -21,7 +21,7 @@ pub data Stop<N: Real> {
 
 // Returns the factors at each stop. They're zero at `start`, and the stops follow it in order. With
 // no seed, it returns their means.
-pub fn draw<N: Real>(seed: u64?, count: Size, start: Int, stops: [Stop<N>]) -> List<List<N>> {
+internal fn draw<N: Real>(seed: u64?, count: Size, start: Int, stops: [Stop<N>]) -> List<List<N>> {
   require count >= 1
   proved require are_valid(stops, count, start)
 

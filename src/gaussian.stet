@@ -8,10 +8,10 @@ pub data Gaussian<N: Real> { mean: List<N>, spread: List<List<N>> }
   where 1 <= mean.size == spread.size and spread.all(row => row.size == spread[0].size)
 
 // Returns how many standard normal numbers the variables are made from.
-pub fn Gaussian.width(self) -> Size { @spread[0].size }
+internal fn Gaussian.width(self) -> Size { @spread[0].size }
 
 // Returns variables that are all known to be zero.
-pub fn Gaussian.zero(size: Size) -> Gaussian<N> {
+internal fn Gaussian.zero(size: Size) -> Gaussian<N> {
   require size >= 1
 
   claim result.mean.size == size
@@ -23,7 +23,7 @@ pub fn Gaussian.zero(size: Size) -> Gaussian<N> {
 }
 
 // Returns the variables' values, given a standard normal number for each column of the spread.
-pub fn Gaussian.sample(self, normals: [N]) -> List<N> {
+internal fn Gaussian.sample(self, normals: [N]) -> List<N> {
   require normals.size == @width()
 
   claim result.size == @mean.size
@@ -32,7 +32,7 @@ pub fn Gaussian.sample(self, normals: [N]) -> List<N> {
 }
 
 // Conditions on a weighted sum of the variables having this value. The sum must still be uncertain.
-pub fn Gaussian.observe(edit self, weights: [N], value: N) {
+internal fn Gaussian.observe(edit self, weights: [N], value: N) {
   require weights.size == @mean.size
 
   claim @mean.size == old @mean.size
@@ -43,7 +43,7 @@ pub fn Gaussian.observe(edit self, weights: [N], value: N) {
 }
 
 // Returns the distribution of the first `count` variables, with a square spread.
-pub fn Gaussian.marginal(take self, count: Size) -> Gaussian<N> {
+internal fn Gaussian.marginal(take self, count: Size) -> Gaussian<N> {
   require 1 <= count <= @mean.size
 
   claim result.mean.size == count

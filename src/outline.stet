@@ -49,6 +49,8 @@ pub fn Outline.new(settings: Settings) -> Outline fails SetupError {
   trend = Trend.new(settings)
   conflicts.check_each(settings, trend)
   conflicts.check_lockstep(settings, trend)
+
+  // allow(slow-guard): testing each anchor's size costs less than drawing the anchors.
   Outline { anchors: draw_anchors(settings, trend, motion), motion }
 }
 

@@ -11,7 +11,7 @@ import ./setup { Channel }
 const unnoticeable = 1e-4
 
 // Says whether the rows that were drawn at the pinnings' ticks would make a forced channel jump.
-pub fn is_needed<N: Real>(pinnings: [Pinning], rows: [List<N>], channels: [Channel]) -> Bool {
+internal fn is_needed<N: Real>(pinnings: [Pinning], rows: [List<N>], channels: [Channel]) -> Bool {
   require rows.size == pinnings.size
   proved require rows.all(row => row.size == channels.size)
   proved require pinnings.all(pinning => pinning.is_on(channels.size))
