@@ -7,6 +7,13 @@ const pin_count = 50_000
 data Wrong { what: Text }
 
 fn main() {
+  try_queries(drift: 0.0)
+
+  // Over this span, that's large enough for the anchors to be drawn in wide numbers.
+  try_queries(drift: 1e-4)
+}
+
+fn try_queries(drift: F64) {
   // The pins are out of order, and spread over nearly the whole span.
   pins = List.filled_by(pin_count, i => Pin {
     tick: (i * 7919 % pin_count - pin_count / 2) * (1 << 48),
@@ -18,7 +25,7 @@ fn main() {
     seed: 1,
     start: Int.min_value(),
     end: Int.max_value(),
-    channels: List.filled(channel_count, Channel {}),
+    channels: List.filled(channel_count, Channel { drift }),
     correlation: List.filled_by(channel_count, i => List.filled_by(channel_count, j => if i == j {
       1.0
     } else {

@@ -168,3 +168,23 @@ test "and after a lone pin that cancels its starting value" {
   pins: List<Pin> = [Pin { tick: 0, value: 1e18 }, Pin { tick: 10, value: 0.0 }]
   expect_ends_around(pair(0.5, 0.0, 110, pins), 0.0)
 }
+
+test "and after smaller pins that throw an unpinned channel far away" (seed: u64) {
+  // The last two channels are nearly in lockstep, and their difference moves the first.
+  lean = 1e-4
+  (near, across) = ((1.0 - lean * lean).sqrt(), 0.6 * (1.0 - lean * lean).sqrt() + 0.8 * lean)
+  still = Pin { tick: 10, channel: 1, value: 0.0 }
+  settings = Settings {
+    seed,
+    end: 20,
+    channels: List.filled(3, Channel {}),
+    correlation: [[1.0, 0.6, across], [0.6, 1.0, near], [across, near, 1.0]],
+    pins: [still, Pin { ..still, channel: 2 }],
+  }
+
+  apart = Settings { ..settings, pins: [still, Pin { ..still, channel: 2, value: 5e10 }] }
+  var plain = RandomPath.new(settings), path = RandomPath.new(apart)
+  for tick in 0..=20 {
+    expect path.value(tick, 1).is_near(plain.value(tick, 1), 1e-4)
+  }
+}
