@@ -38,7 +38,7 @@ demo/main.stet is a longer program, which finds the second in a year when a pric
 
 The path is conditioned on its pins, so a pin also pulls on the channels that are correlated with its own. Pins conflict if two give a channel different values at one tick, if one takes a channel with no volatility off its line, or if they pull perfectly correlated channels apart.
 
-A matrix can't show whether a tiny variance is real or is rounding. So a channel is determined by others if they explain all but 1e-9 of its variance, and a real variance under 1e-9 is lost. A pin that other pins force may miss by 1e-8 of the random motion that they call for, or by about 1e-12 if the correlation is exactly 1 or -1. For that to cover the rounding, give a singular matrix to ten decimals, or more if a factor is very weak. NOTES.md has the exact limits.
+A matrix can't show whether a tiny variance is real or is rounding. So a channel is determined by others if they explain all but 1e-9 of its variance, and a real variance under 1e-9 is lost. A pin that other pins force may miss by 1e-8 of the random motion that they call for, or by about 1e-12 if the correlation is exactly 1 or -1. Drift that cancels out between the channels excuses only its own rounding. For those limits to cover the rounding, give a singular matrix to ten decimals, or more if a factor is very weak. NOTES.md has the exact limits.
 
 ## Calls
 
