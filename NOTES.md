@@ -2,6 +2,7 @@
 
 ## Open questions
 - **Should drift that cancels out count toward the 1e-8 that a forced pin may miss by?** Pins that hold back a drift do call for that much random motion. Here it still excuses only its own rounding, as it did before the 1e-8 came in. Otherwise a mix of two channels that drift by 0.1 could miss by two million at tick 2^50, where a miss of 1 is refused today.
+- **May paths with no number beyond 1e11 volatilities change, to mend a lone pin that leaps after a long gap?** They keep every bit today, which falls short of rule 5. With a correlation of 0.5, pin channel 1 to 0 at tick 1e15 and to 1e10 a tick later. Channel 0's steps there are right, but its level is about 35 standard deviations off, or 0.04 for a leap of 1e7. Drawing such paths to 32 digits too would mend that.
 
 ## Rules that always hold
 1. I get exactly the same value at a tick, whatever I asked before and whatever the cache has forgotten.
