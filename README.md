@@ -54,7 +54,9 @@ A matrix can't show whether a tiny variance is real or is rounding. So a channel
 
 A query fails with a `QueryError` for a tick outside the span, a channel that doesn't exist or a NaN threshold. Queries update the cache, so keep the path in a `var`, and give each task its own copy.
 
-Values are F64s, so an increment is only precise to about 16 digits of the values at its ends. A pin may cancel a drift or an earlier value of up to 1e20 volatilities, whichever channels are pinned at its tick, and the motion beside it keeps its detail. It may cancel one of any size if its channel is independent, or if all the correlated channels are pinned at that tick. If only some are, those channels' values, including the pinned ones' at other ticks, are only precise to about 32 digits of what was cancelled. That starts to show at about 1e28 volatilities, or sooner if channels are nearly in lockstep. A path with no number beyond 1e11 volatilities is drawn to 16 digits, so if a pin leaps by millions of volatilities in one tick after a very long gap, an unpinned correlated channel's level can be off. NOTES.md has an example.
+Values are F64s, so an increment is only precise to about 16 digits of the values at its ends. A pin may cancel a drift or an earlier value of up to 1e20 volatilities, whichever channels are pinned at its tick, and the motion beside it keeps its detail. It may cancel one of any size if its channel is independent, or if all the correlated channels are pinned at that tick. If only some are, those channels' values, including the pinned ones' at other ticks, are only precise to about 32 digits of what was cancelled. That starts to show at about 1e28 volatilities, or sooner if channels are nearly in lockstep.
+
+**A known limit.** A path with no number beyond 1e11 volatilities is drawn to 16 digits, so if a pin leaps by millions of volatilities in one tick after a very long gap, an unpinned correlated channel's level can be off. For example, with a correlation of 0.5, pin channel 1 to 0 at tick 1e15 and to 1e10 a tick later. Channel 0's steps there are right, but its level is about 35 standard deviations off, or 0.04 for a leap of 1e7. Such paths may change when that's mended.
 
 With one channel and 2^40 ticks, a random tick takes about 4 µs, and each increment of a sweep about 0.5 µs. A million pins take about 3 s to set up, or a few times as long if the path has numbers beyond 1e11 volatilities. The package is meant for several channels rather than thousands: a split's work grows with the square of their number, and each pinned tick's setup with the cube.
 
