@@ -5,6 +5,10 @@
 import math { tau }
 import splitmix
 
+// No number is farther from zero than this, which searches rely on. A fraction has 53 bits, so the
+// largest radius is sqrt(106 ln 2), or about 8.572. The rest is room for rounding.
+pub const max_normal = 8.6
+
 // Returns the independent standard normal numbers that belong to a tick.
 //
 // This doesn't use the random package. Its streams may repeat for indexes that are 2^62 apart, as
@@ -19,7 +23,7 @@ pub fn normals(seed: u64, tick: Int, count: Size) -> List<F64> {
   numbers
 }
 
-// The Box-Muller transform, which takes a fixed amount of work. The result is within 8.6 of zero.
+// The Box-Muller transform, which takes a fixed amount of work.
 fn next_normal(edit state: u64) -> F64 {
   radius = (-2.0 * (1.0 - next_fraction(edit state)).ln()).sqrt()
   radius * (tau * next_fraction(edit state)).cos()

@@ -19,3 +19,9 @@ test "other positions, ticks and seeds get unrelated numbers" {
 test "every number is within 8.6 of zero" (seed: u64, tick: Int) {
   expect normals(seed, tick, 3).all(number => number.abs() <= 8.6)
 }
+
+// These states come from undoing SplitMix, so that their first fraction is the largest there is.
+test "the largest numbers are just within max_normal" {
+  var state: u64 = each(15160564477689485982, 10874010306718593457)
+  expect 8.5716 < next_normal(edit state).abs() < max_normal - 0.01
+}
