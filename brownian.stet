@@ -11,18 +11,24 @@ must not panic
 must terminate
 
 import ./src/bridge { Motion }
+import ./src/ceiling
 import ./src/correlation
 import ./src/crossing { Barrier }
 import ./src/halving { halvings }
+import ./src/hits
 import ./src/outline { Outline, check_drawn }
 import ./src/pins
+import ./src/route { Route }
 import ./src/setup
 import ./src/tree { Tree }
 
 pub type Channel = setup.Channel
+pub type Hit = hits.Hit
+pub type Limit = hits.Limit
 pub type Pin = setup.Pin
 pub type Settings = setup.Settings
 pub type SetupError = setup.SetupError
+pub type Side = ceiling.Side
 
 pub type QueryError = outside_span(Int) | no_such_channel(Int) | nan_threshold
 
@@ -179,6 +185,19 @@ pub fn RandomPath.crossing_chance(
   last = @tree.find(max(from, to))
   barrier = Barrier { channel, threshold, volatility: @tree.outline.motion.volatilities[channel] }
   barrier.chance(first, @tree.outline.anchors_between(min(from, to), max(from, to)), last)
+}
+
+// Returns the first tick at which any of the limits is reached, going from `from` to `to` and
+// including both, or none if there isn't one. It goes backward if `to` is the earlier. If several
+// limits are reached at that tick, the earliest in the list wins.
+pub fn RandomPath.first_hit(edit self, from: Int, to: Int, limits: [Limit]) -> Hit?
+    fails QueryError {
+  for limit in limits { @check_channel(limit.channel) }
+  @check_tick(from)
+  @check_tick(to)
+  if limits.any(limit => limit.level.is_nan()) { fail :nan_threshold }
+
+  hits.first(edit @tree, Route { from, to }, limits)
 }
 
 fn RandomPath.check_tick(self, tick: Int) fails QueryError {

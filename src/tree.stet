@@ -4,6 +4,9 @@ import ./cache { Cache }
 import ./halving { halvings, halvings_grow }
 import ./outline { Outline }
 
+// The stretch between two neighboring anchors, or a half of another piece.
+pub data Piece { left: Point, right: Point }
+
 pub type Tree {
   pub readonly outline: Outline,
   // This counts the midpoints that have been worked out, rather than found in the cache. It stops
@@ -61,6 +64,18 @@ pub fn Tree.find(edit self, tick: Int) -> Point {
     if point.tick == tick { return point }
     if tick < point.tick { right = point } else { left = point }
   }
+}
+
+// Returns the piece that ends at the anchor in this position.
+pub fn Tree.gap(self, position: Size) -> Piece {
+  Piece { left: @outline.anchor(position - 1), right: @outline.anchor(position) }
+}
+
+// Returns the earlier half of a piece, and the later.
+pub fn Tree.halves(edit self, take piece: Piece) -> (Piece, Piece) {
+  Piece { left, right } = take piece
+  point = @midpoint(left, right)
+  (Piece { left, right: point }, Piece { left: point, right })
 }
 
 // Splits a piece, unless the cache has its midpoint.

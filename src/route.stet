@@ -1,0 +1,28 @@
+// The ticks that a search goes through, and their order.
+import ./bridge { Point }
+import ./outline { Outline }
+import ./tree { Piece }
+
+// It includes both ticks, and goes backward if `to` is the earlier.
+pub data Route { from: Int, to: Int }
+
+pub fn Route.is_forward(self) -> Bool { @from <= @to }
+pub fn Route.low(self) -> Int { min(@from, @to) }
+pub fn Route.high(self) -> Int { max(@from, @to) }
+pub fn Route.has(self, tick: Int) -> Bool { @low() <= tick <= @high() }
+
+// Says whether the route has a tick that's strictly between a piece's ends.
+pub fn Route.enters(self, piece: Piece) -> Bool {
+  piece.left.tick < @high() and @low() < piece.right.tick and piece.left.tick + 1 < piece.right.tick
+}
+
+pub fn Route.far_end(self, piece: Piece) -> read Point {
+  if @is_forward() { piece.right } else { piece.left }
+}
+
+// Returns the first and last positions of the gaps between anchors that the route goes through.
+pub fn Route.gaps(self, outline: Outline) -> (Size, Size) {
+  proved require outline.start() <= @low() < @high() <= outline.end()
+
+  (outline.first_anchor_from(@low() + 1), outline.first_anchor_from(@high()))
+}
