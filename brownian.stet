@@ -14,6 +14,7 @@ import ./src/bridge { Motion }
 import ./src/ceiling
 import ./src/correlation
 import ./src/crossing { Barrier }
+import ./src/extremes
 import ./src/halving { halvings }
 import ./src/hits
 import ./src/outline { Outline, check_drawn }
@@ -23,6 +24,7 @@ import ./src/setup
 import ./src/tree { Tree }
 
 pub type Channel = setup.Channel
+pub type Extreme = extremes.Extreme
 pub type Hit = hits.Hit
 pub type Limit = hits.Limit
 pub type Pin = setup.Pin
@@ -198,6 +200,27 @@ pub fn RandomPath.first_hit(edit self, from: Int, to: Int, limits: [Limit]) -> H
   if limits.any(limit => limit.level.is_nan()) { fail :nan_threshold }
 
   hits.first(edit @tree, Route { from, to }, limits)
+}
+
+// Returns a channel's highest value from one tick to the other, including both. Either tick may be
+// the earlier. Of equal values, the one nearest `from` wins.
+pub fn RandomPath.highest(edit self, from: Int, to: Int, channel: Int = 0) -> Extreme
+    fails QueryError {
+  @extreme(Route { from, to }, channel, :at_or_above)
+}
+
+// Returns a channel's lowest value, in the same way.
+pub fn RandomPath.lowest(edit self, from: Int, to: Int, channel: Int = 0) -> Extreme
+    fails QueryError {
+  @extreme(Route { from, to }, channel, :at_or_below)
+}
+
+fn RandomPath.extreme(edit self, route: Route, channel: Int, side: Side) -> Extreme
+    fails QueryError {
+  @check_channel(channel)
+  @check_tick(route.from)
+  @check_tick(route.to)
+  extremes.find(edit @tree, extremes.Contest { route, channel, side })
 }
 
 fn RandomPath.check_tick(self, tick: Int) fails QueryError {

@@ -11,9 +11,17 @@ pub fn Route.low(self) -> Int { min(@from, @to) }
 pub fn Route.high(self) -> Int { max(@from, @to) }
 pub fn Route.has(self, tick: Int) -> Bool { @low() <= tick <= @high() }
 
+pub fn Route.meets_first(self, tick: Int, other: Int) -> Bool {
+  if @is_forward() { tick < other } else { tick > other }
+}
+
 // Says whether the route has a tick that's strictly between a piece's ends.
 pub fn Route.enters(self, piece: Piece) -> Bool {
   piece.left.tick < @high() and @low() < piece.right.tick and piece.left.tick + 1 < piece.right.tick
+}
+
+pub fn Route.near_end(self, piece: Piece) -> read Point {
+  if @is_forward() { piece.left } else { piece.right }
 }
 
 pub fn Route.far_end(self, piece: Piece) -> read Point {
