@@ -1,5 +1,5 @@
 // Runs every kind of query on the widest span, with many pins and channels.
-import brownian { Channel, Pin, RandomPath, Settings }
+import brownian { Channel, Limit, Pin, RandomPath, Settings }
 
 const channel_count = 4
 const pin_count = 50_000
@@ -48,4 +48,14 @@ fn try_queries(drift: F64) {
   }
 
   if path.crossing_chance(path.start, path.end, 1e15) != 0.0 { fail Wrong { what: "crossed 1e15" } }
+  try_searches(edit path)
+}
+
+fn try_searches(edit path: RandomPath) {
+  (highest, lowest) = (path.highest(path.start, path.end), path.lowest(path.end, path.start))
+  corridor = [Limit.at_or_above(highest.value), Limit.at_or_below(lowest.value)]
+  if path.first_hit(path.start, path.end, corridor)?.tick != min(highest.tick, lowest.tick)
+      or path.first_hit(path.end, path.start, corridor)?.tick != max(highest.tick, lowest.tick) {
+    fail Wrong { what: "a corridor disagrees with {highest} and {lowest}" }
+  }
 }

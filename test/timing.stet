@@ -1,6 +1,6 @@
 // The claims count splits and looks at anchors, so they'd miss a slow loop that does neither. This
 // compares the time of queries on a small path and a large one.
-import brownian { Pin, RandomPath, Settings }
+import brownian { Limit, Pin, RandomPath, Settings }
 
 // Logarithmic queries differ by up to 10 times, and a scan of the pins takes several hundred.
 const allowed_ratio = 80.0
@@ -8,7 +8,7 @@ const allowed_ratio = 80.0
 const query_count = 1000
 const rounds = 7
 
-type Query = value | values | increment | increments | crossing_chance
+type Query = value | values | increment | increments | crossing_chance | first_hit | highest
 
 data TooSlow { what: Text }
 
@@ -31,6 +31,8 @@ fn best_time(edit path: RandomPath, query: Query) -> F64 {
         :increment => path.increment(tick, tick + 1)
         :increments => path.increments(tick, tick + 1)[0]
         :crossing_chance => path.crossing_chance(tick, tick + 3, 2.0)
+        :first_hit => early_hit(edit path, tick)
+        :highest => path.highest(tick, tick + 3).value
       }
     }
 
@@ -41,6 +43,14 @@ fn best_time(edit path: RandomPath, query: Query) -> F64 {
   }
 
   best
+}
+
+// Searches to the end for a limit that the next tick reaches. The pins past it mustn't add work.
+fn early_hit(edit path: RandomPath, tick: Int) -> F64 {
+  level = path.value(tick + 1)
+  limit = if level > path.value(tick) { Limit.at_or_above(level) } else { Limit.at_or_below(level) }
+  hit = path.first_hit(tick, path.end, [limit]) else panic("the next tick reaches it")
+  hit.value
 }
 
 fn expect_as_fast(what: Str, take large: RandomPath) {

@@ -120,3 +120,13 @@ test "a line with no volatility is searched by halving" {
   expect path.first_hit(1 << 62, 0, [Limit.at_or_below(1000.5)])?.tick == 1000
   expect path.splits() <= 2 * 62
 }
+
+test "pins past the answer add no splits" {
+  pins = List.filled_by(200, i => Pin { tick: i * 1000, value: if i == 100 { 500.0 } else { 0.0 } })
+  var path = RandomPath.new(Settings { seed: 1, end: 200_000, pins }, cache_size: 0)
+  limits = [Limit.at_or_above(400.0)]
+  (from, to) = each((98_500, path.end), (101_500, path.start))
+  near = path.first_hit(from, 100_000, limits)
+  splits = path.splits()
+  expect path.first_hit(from, to, limits) == near and path.splits() == 2 * splits
+}
