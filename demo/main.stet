@@ -1,13 +1,10 @@
-// Two correlated prices over a year, in ticks of one second. An adaptive simulation finds when the
-// first price reaches a limit, and looks closely only where that might have happened.
-import brownian { Channel, Pin, RandomPath, Settings }
+// Two correlated prices over a year, in ticks of one second. This finds when the first price
+// reaches a limit, and its peak, without reading every second.
+import brownian { Channel, Limit, Pin, RandomPath, Settings }
 
 const day = 86_400
 const year = 365 * day
 const limit = 115.0
-
-// A step is retried at half its length unless a crossing within it is less likely than this.
-const acceptable_risk = 1e-9
 
 fn prices() -> RandomPath {
   // Drift and volatility are for one tick, so these are converted from yearly figures.
@@ -28,24 +25,6 @@ fn prices() -> RandomPath {
   })
 }
 
-// Returns the first tick at which channel 0 is at or above the limit.
-fn first_crossing(edit path: RandomPath) -> Int? {
-  var now = path.start, step = 30 * day
-  while now < path.end {
-    next = min(now + step, path.end)
-    if step > 1 and path.crossing_chance(now, next, limit) > acceptable_risk {
-      step /= 2  // The shorter step sees the same motion, in more detail.
-      continue
-    }
-
-    if path.value(next) >= limit { return next }
-    now = next
-    step *= 2
-  }
-
-  none
-}
-
 fn print_prices(edit path: RandomPath, tick: Int) {
   values = path.values(tick).map(value => value.to_fixed(3)).join(" and ")
   Console.print("Day {tick / day}, second {tick % day}: {values}")
@@ -60,13 +39,16 @@ fn main() {
     "From those alone, the chance of reaching {limit} is {(100.0 * chance).to_fixed(1)}%."
   )
 
-  tick = first_crossing(edit path) else {
+  if path.first_hit(0, year, [Limit.at_or_above(limit)]) is some(hit) {
+    Console.print(
+      "This path does, and finding when took {path.splits().with_commas()} splits of {year.with_commas()} ticks:"
+    )
+    print_prices(edit path, hit.tick)
+  } else {
     Console.print("This path never does.")
-    return
   }
 
-  Console.print(
-    "This path does, and finding when took {path.splits().with_commas()} splits of {year.with_commas()} ticks:"
-  )
-  print_prices(edit path, tick)
+  peak = path.highest(0, year)
+  Console.print("The first price peaks at {peak.value.to_fixed(3)}:")
+  print_prices(edit path, peak.tick)
 }
