@@ -21,7 +21,7 @@ import ./src/outline { Outline, check_drawn }
 import ./src/pins
 import ./src/route { Route }
 import ./src/setup
-import ./src/tree { Tree }
+import ./src/tree { Tree, is_bounded }
 
 pub type Channel = setup.Channel
 pub type Extreme = extremes.Extreme
@@ -194,6 +194,29 @@ pub fn RandomPath.crossing_chance(
 // limits are reached at that tick, the earliest in the list wins.
 pub fn RandomPath.first_hit(edit self, from: Int, to: Int, limits: [Limit]) -> Hit?
     fails QueryError {
+  claim succeeds
+    == (@covers(from)
+      and @covers(to)
+      and limits.all(limit => @has_channel(limit.channel) and not limit.level.is_nan()))
+  claim if succeeds and result is some(hit) {
+    is_between(hit.tick, from, to)
+      and 0 <= hit.position < limits.size
+      and @reaches(limits[hit.position], hit.tick)
+      and identical(hit.value, @values_at(hit.tick)[limits[hit.position].channel])
+      and every earlier in 0..hit.position { not @reaches(limits[earlier], hit.tick) }
+  }
+
+  // No tick that reaches a limit is passed over.
+  claim if succeeds and @is_bounded() {
+    every tick: Int {
+      every limit in limits {
+        if is_between(tick, from, to) and @reaches(limit, tick) {
+          result is some(hit) and not is_nearer(tick, hit.tick, from)
+        }
+      }
+    }
+  }
+
   for limit in limits { @check_channel(limit.channel) }
   @check_tick(from)
   @check_tick(to)
@@ -206,12 +229,40 @@ pub fn RandomPath.first_hit(edit self, from: Int, to: Int, limits: [Limit]) -> H
 // the earlier. Of equal values, the one nearest `from` wins.
 pub fn RandomPath.highest(edit self, from: Int, to: Int, channel: Int = 0) -> Extreme
     fails QueryError {
+  claim succeeds == (@covers(from) and @covers(to) and @has_channel(channel))
+  claim if succeeds {
+    is_between(result.tick, from, to) and identical(result.value, @values_at(result.tick)[channel])
+  }
+
+  claim if succeeds and @is_bounded() {
+    every tick: Int {
+      value = @values_at(tick)[channel]
+      if is_between(tick, from, to) {
+        value < result.value or (value == result.value and not is_nearer(tick, result.tick, from))
+      }
+    }
+  }
+
   @extreme(Route { from, to }, channel, :at_or_above)
 }
 
 // Returns a channel's lowest value, in the same way.
 pub fn RandomPath.lowest(edit self, from: Int, to: Int, channel: Int = 0) -> Extreme
     fails QueryError {
+  claim succeeds == (@covers(from) and @covers(to) and @has_channel(channel))
+  claim if succeeds {
+    is_between(result.tick, from, to) and identical(result.value, @values_at(result.tick)[channel])
+  }
+
+  claim if succeeds and @is_bounded() {
+    every tick: Int {
+      value = @values_at(tick)[channel]
+      if is_between(tick, from, to) {
+        value > result.value or (value == result.value and not is_nearer(tick, result.tick, from))
+      }
+    }
+  }
+
   @extreme(Route { from, to }, channel, :at_or_below)
 }
 
@@ -242,6 +293,24 @@ pub spec fn RandomPath.values_at(self, tick: Int) -> [F64] { @tree.outline.point
 // A crossing chance takes these ticks' values as given: its own two, and the pinned ones between.
 pub spec fn RandomPath.is_known(self, tick: Int, from: Int, to: Int) -> Bool {
   tick == from or tick == to or (min(from, to) < tick < max(from, to) and @is_anchored(tick))
+}
+
+pub spec fn RandomPath.reaches(self, limit: Limit, tick: Int) -> Bool {
+  @has_channel(limit.channel) and match limit.side {
+    :at_or_above => @values_at(tick)[limit.channel] >= limit.level
+    :at_or_below => @values_at(tick)[limit.channel] <= limit.level
+  }
+}
+
+// No value is a NaN, or passes the bound that lets a search skip a stretch. That's only tested.
+pub spec fn RandomPath.is_bounded(self) -> Bool { is_bounded(@tree.outline) }
+
+pub spec fn is_between(tick: Int, from: Int, to: Int) -> Bool {
+  min(from, to) <= tick <= max(from, to)
+}
+
+pub spec fn is_nearer(tick: Int, other: Int, from: Int) -> Bool {
+  (tick - from).abs() < (other - from).abs()
 }
 
 // The path has a pin at this tick, on any channel, or its span ends there.

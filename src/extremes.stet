@@ -2,8 +2,9 @@
 // value so far.
 import ./bridge { Motion, Point }
 import ./ceiling { Side, ceiling }
+import ./outline { Outline }
 import ./route { Route }
-import ./tree { Piece, Tree }
+import ./tree { Piece, Tree, is_bounded }
 
 pub data Extreme { tick: Int, value: F64 }
 
@@ -11,6 +12,15 @@ pub data Extreme { tick: Int, value: F64 }
 pub data Contest { route: Route, channel: Size, side: Side }
 
 pub fn find(edit tree: Tree, contest: Contest) -> Extreme {
+  proved require tree.outline.start() <= contest.route.low()
+  proved require contest.route.high() <= tree.outline.end() and contest.fits(tree.outline)
+
+  claim identical(tree.outline, old tree.outline)
+  claim contest.has_entry(result, tree.outline)
+  claim if is_bounded(tree.outline) {
+    every tick: Int { contest.is_settled(tick, result, tree.outline) }
+  }
+
   route = contest.route
   var best = Extreme { tick: route.from, value: tree.find(route.from).values[contest.channel] }
   if route.from == route.to { return best }
@@ -18,9 +28,36 @@ pub fn find(edit tree: Tree, contest: Contest) -> Extreme {
   // These come first so that most gaps, and most of a slope, are beaten before they're split.
   (low, high) = route.gaps(tree.outline)
   contest.enter(tree.find(route.to), edit best)
-  for position in low..high { contest.enter(tree.outline.anchor(position), edit best) }
+  for position in low..high {
+    invariant contest.has_entry(best, tree.outline)
+    invariant if is_bounded(tree.outline) {
+      contest.is_settled(route.from, best, tree.outline)
+        and contest.is_settled(route.to, best, tree.outline)
+        and every done in low..position {
+          contest.is_settled(tree.outline.anchor(done).tick, best, tree.outline)
+        }
+    }
+
+    contest.enter(tree.outline.anchor(position), edit best)
+  }
 
   for position in low..high + 1 {
+    invariant identical(tree.outline, old tree.outline)
+    invariant contest.has_entry(best, tree.outline)
+    invariant if is_bounded(tree.outline) {
+      every other in low - 1..high + 1 {
+        contest.is_settled(tree.outline.anchor(other).tick, best, tree.outline)
+      }
+    }
+
+    invariant if is_bounded(tree.outline) {
+      every tick: Int {
+        if tick <= tree.outline.anchor(position - 1).tick {
+          contest.is_settled(tick, best, tree.outline)
+        }
+      }
+    }
+
     search_gap(edit tree, tree.gap(position), contest, edit best)
   }
 
@@ -30,10 +67,59 @@ pub fn find(edit tree: Tree, contest: Contest) -> Extreme {
 // This finishes each depth before the next, which leaves a few hundred pieces at each. Following
 // one piece all the way down would waste work on peaks that a coarser look rules out.
 fn search_gap(edit tree: Tree, take gap: Piece, contest: Contest, edit best: Extreme) {
+  proved require gap.is_of(tree.outline) and contest.fits(tree.outline)
+  proved require contest.has_entry(best, tree.outline)
+
+  spec start = (old gap).left.tick
+  spec end = (old gap).right.tick
+
+  claim identical(tree.outline, old tree.outline)
+  claim contest.has_entry(best, tree.outline)
+  claim if is_bounded(tree.outline) {
+    every tick: Int {
+      if start < tick < end or contest.is_settled(tick, old best, tree.outline) {
+        contest.is_settled(tick, best, tree.outline)
+      }
+    }
+  }
+
+  spec var longest = end - start
   var pieces: List<Piece> = [gap]
   while not pieces.is_empty() {
+    decreases longest
+    invariant longest >= 0 and identical(tree.outline, old tree.outline)
+    invariant contest.has_entry(best, tree.outline)
+    invariant every piece in pieces {
+      piece.is_of(tree.outline) and piece.right.tick - piece.left.tick <= longest
+    }
+
+    invariant if is_bounded(tree.outline) {
+      every tick: Int {
+        if start < tick < end or contest.is_settled(tick, old best, tree.outline) {
+          contest.is_settled(tick, best, tree.outline) or is_inside(tick, pieces)
+        }
+      }
+    }
+
     var halves = List<Piece>()
-    for piece in take pieces {
+    spec all = pieces
+    for done, piece in take pieces {
+      invariant identical(tree.outline, old tree.outline)
+      invariant contest.has_entry(best, tree.outline)
+      invariant every half in halves {
+        half.is_of(tree.outline) and half.right.tick - half.left.tick < longest
+      }
+
+      invariant if is_bounded(tree.outline) {
+        every tick: Int {
+          if start < tick < end or contest.is_settled(tick, old best, tree.outline) {
+            contest.is_settled(tick, best, tree.outline)
+              or is_inside(tick, all[done..])
+              or is_inside(tick, halves)
+          }
+        }
+      }
+
       if contest.is_open_in(piece, tree.outline.motion, best) {
         (earlier, later) = tree.halves(piece)
         contest.enter(later.left, edit best)
@@ -43,10 +129,13 @@ fn search_gap(edit tree: Tree, take gap: Piece, contest: Contest, edit best: Ext
     }
 
     pieces = halves
+    spec longest -= 1
   }
 }
 
 fn Contest.enter(self, point: Point, edit best: Extreme) {
+  proved require @channel < point.values.size
+
   value = point.values[@channel]
   if @route.has(point.tick) and @beats(@side.height(value), point.tick, best) {
     best = Extreme { tick: point.tick, value }
@@ -56,6 +145,9 @@ fn Contest.enter(self, point: Point, edit best: Extreme) {
 // Says whether a tick inside the piece could beat the best. Only a piece that starts before the
 // best can win a tie, which keeps a flat stretch from being read in full.
 fn Contest.is_open_in(self, piece: Piece, motion: Motion, best: Extreme) -> Bool {
+  proved require @channel < motion.volatilities.size
+  proved require @channel < piece.left.values.size and @channel < piece.right.values.size
+
   if not @route.enters(piece) { return false }
   height = ceiling(motion, piece.left, piece.right, @channel, @side)
   @beats(height, @route.near_end(piece).tick, best)
@@ -64,4 +156,25 @@ fn Contest.is_open_in(self, piece: Piece, motion: Motion, best: Extreme) -> Bool
 fn Contest.beats(self, height: F64, tick: Int, best: Extreme) -> Bool {
   to_beat = @side.height(best.value)
   if @route.meets_first(tick, best.tick) { height >= to_beat } else { height > to_beat }
+}
+
+spec fn Contest.fits(self, outline: Outline) -> Bool { @channel < outline.motion.volatilities.size }
+
+// It's one of the route's ticks, with the path's value there.
+spec fn Contest.has_entry(self, entry: Extreme, outline: Outline) -> Bool {
+  require @fits(outline)
+
+  @route.has(entry.tick) and identical(entry.value, outline.point_at(entry.tick).values[@channel])
+}
+
+// This tick is off the route, or doesn't beat the best.
+spec fn Contest.is_settled(self, tick: Int, best: Extreme, outline: Outline) -> Bool {
+  require @fits(outline)
+
+  not (@route.low() <= tick <= @route.high()
+    and @beats(@side.height(outline.point_at(tick).values[@channel]), tick, best))
+}
+
+spec fn is_inside(tick: Int, pieces: [Piece]) -> Bool {
+  any piece in pieces { piece.left.tick < tick < piece.right.tick }
 }

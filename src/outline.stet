@@ -270,6 +270,8 @@ fn pins_at(sorted: [Pin], tick: Int) -> [Pin] {
 // The base-2 logarithm of the span's length, rounded up.
 pub spec fn Outline.depth(self) -> Int { halvings(@end() - @start()) }
 
+pub spec fn Outline.anchor_count(self) -> Int { @anchors.size }
+
 pub spec fn Outline.is_anchored(self, tick: Int) -> Bool {
   any anchor in @anchors { anchor.tick == tick }
 }

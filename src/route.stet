@@ -32,5 +32,8 @@ pub fn Route.far_end(self, piece: Piece) -> read Point {
 pub fn Route.gaps(self, outline: Outline) -> (Size, Size) {
   proved require outline.start() <= @low() < @high() <= outline.end()
 
+  claim 1 <= result.0 <= result.1 < outline.anchor_count()
+  claim outline.anchor(result.0 - 1).tick <= @low() and @high() <= outline.anchor(result.1).tick
+
   (outline.first_anchor_from(@low() + 1), outline.first_anchor_from(@high()))
 }

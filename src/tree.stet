@@ -1,6 +1,7 @@
 // Finds the path's value at a tick, by splitting only the pieces that hold that tick.
 import ./bridge { Motion, Point, middle }
 import ./cache { Cache }
+import ./ceiling { ceiling }
 import ./halving { halvings, halvings_grow }
 import ./outline { Outline }
 
@@ -68,11 +69,23 @@ pub fn Tree.find(edit self, tick: Int) -> Point {
 
 // Returns the piece that ends at the anchor in this position.
 pub fn Tree.gap(self, position: Size) -> Piece {
+  proved require 1 <= position < @outline.anchor_count()
+
+  claim result.is_of(@outline)
+
   Piece { left: @outline.anchor(position - 1), right: @outline.anchor(position) }
 }
 
 // Returns the earlier half of a piece, and the later.
 pub fn Tree.halves(edit self, take piece: Piece) -> (Piece, Piece) {
+  proved require piece.is_of(@outline) and piece.left.tick + 1 < piece.right.tick
+
+  claim identical(@outline, old @outline)
+  claim result.0.is_of(@outline) and result.1.is_of(@outline)
+  claim result.0.left.tick == (old piece).left.tick
+    and result.1.right.tick == (old piece).right.tick
+  claim result.0.right.tick == result.1.left.tick
+
   Piece { left, right } = take piece
   point = @midpoint(left, right)
   (Piece { left, right: point }, Piece { left: point, right })
@@ -108,4 +121,34 @@ spec fn is_piece(outline: Outline, left: Point, right: Point) -> Bool {
         identical(outline.point_at(tick), outline.motion.point_between(left, right, tick))
       }
     }
+}
+
+// Its ends are the path's own points too.
+pub spec fn Piece.is_of(self, outline: Outline) -> Bool {
+  @left.tick < @right.tick
+    and identical(@left, outline.point_at(@left.tick))
+    and identical(@right, outline.point_at(@right.tick))
+    and is_piece(outline, @left, @right)
+}
+
+// No value is a NaN, or passes its piece's ceiling. This is true of every path, but is only tested,
+// since the prover can't follow the `ln` and `cos` that the random numbers come from.
+pub spec fn is_bounded(outline: Outline) -> Bool {
+  (every tick: Int {
+    every value in outline.point_at(tick).values { not value.is_nan() }
+  })
+    and every piece: Piece {
+      if piece.is_of(outline) { piece.is_under_ceiling(outline) }
+    }
+}
+
+pub spec fn Piece.is_under_ceiling(self, outline: Outline) -> Bool {
+  require @is_of(outline)
+
+  every tick in @left.tick + 1..@right.tick {
+    every channel, value in outline.point_at(tick).values {
+      value <= ceiling(outline.motion, @left, @right, channel, :at_or_above)
+        and -value <= ceiling(outline.motion, @left, @right, channel, :at_or_below)
+    }
+  }
 }
