@@ -1,6 +1,6 @@
 // The package's rules about several calls. This file is only here for its proofs, and the package's
 // users can't import it.
-import ./brownian { Pin, RandomPath, Settings }
+import ./brownian { Limit, Pin, RandomPath, Settings }
 import ./src/demand { Target }
 import ./src/harm
 import ./src/pins { Trend }
@@ -11,6 +11,9 @@ pub type Call =
   | increments(Int, Int)
   | increment(Int, Int, Int)
   | crossing_chance(Int, Int, F64, Int)
+  | first_hit(Int, Int, List<Limit>)
+  | highest(Int, Int, Int)
+  | lowest(Int, Int, Int)
   | forget
 
 // Everything that decides what a path's cache holds.
@@ -46,6 +49,45 @@ pub fn chances_ignore_history(
   first = one.crossing_chance(from, to, threshold, channel)
   second = other.crossing_chance(from, to, threshold, channel)
   proof_only(identical(first, second))
+}
+
+// And of a search for limits, given that the path keeps to the bound that searches rely on.
+pub fn hits_ignore_history(
+  settings: Settings,
+  a: History,
+  b: History,
+  from: Int,
+  to: Int,
+  limits: [Limit],
+) -> ProofOnly<Bool> {
+  claim if succeeds { result }
+
+  var one = path_after(settings, a), other = path_after(settings, b)
+  (first, second) = (one.first_hit(from, to, limits), other.first_hit(from, to, limits))
+  prove if first is some(hit) { other.reaches(limits[hit.position], hit.tick) }
+  prove if second is some(hit) { one.reaches(limits[hit.position], hit.tick) }
+  prove if one.is_bounded() { other.is_bounded() }
+  prove if one.is_bounded() { (first is none) == (second is none) }
+  prove if one.is_bounded() and first is some(x) and second is some(y) { x.tick == y.tick }
+  prove if one.is_bounded() and first is some(x) and second is some(y) { x.position == y.position }
+  proof_only(not one.is_bounded() or identical(first, second))
+}
+
+// And of the highest and lowest values, given the same.
+pub fn extremes_ignore_history(
+  settings: Settings,
+  a: History,
+  b: History,
+  from: Int,
+  to: Int,
+  channel: Int,
+) -> ProofOnly<Bool> {
+  claim if succeeds { result }
+
+  var one = path_after(settings, a), other = path_after(settings, b)
+  first = (one.highest(from, to, channel), one.lowest(from, to, channel))
+  second = (other.highest(from, to, channel), other.lowest(from, to, channel))
+  proof_only(not one.is_bounded() or identical(first, second))
 }
 
 // If a path is accepted, asking for a pinned value succeeds and gives exactly that value.
@@ -101,6 +143,9 @@ fn make_call(edit path: RandomPath, call: Call) {
     :increment(from, to, channel) => _ = path.increment(from, to, channel)
     :crossing_chance(from, to, threshold, channel) =>
       _ = path.crossing_chance(from, to, threshold, channel)
+    :first_hit(from, to, limits) => _ = path.first_hit(from, to, limits)
+    :highest(from, to, channel) => _ = path.highest(from, to, channel)
+    :lowest(from, to, channel) => _ = path.lowest(from, to, channel)
     :forget => path.forget()
   }
 }
