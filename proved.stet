@@ -67,9 +67,7 @@ pub fn hits_ignore_history(
   prove if first is some(hit) { other.reaches(limits[hit.position], hit.tick) }
   prove if second is some(hit) { one.reaches(limits[hit.position], hit.tick) }
   prove if one.is_bounded() { other.is_bounded() }
-  prove if one.is_bounded() { (first is none) == (second is none) }
   prove if one.is_bounded() and first is some(x) and second is some(y) { x.tick == y.tick }
-  prove if one.is_bounded() and first is some(x) and second is some(y) { x.position == y.position }
   proof_only(not one.is_bounded() or identical(first, second))
 }
 

@@ -39,6 +39,8 @@ pub fn Motion.channel_move(self, channel: Size, factor_moves: [F64]) -> F64 {
 }
 
 // Returns the point in the middle of a piece that has at least one tick inside it.
+// Searches rely on ceiling.stet bounding this arithmetic, rounding included, so change them
+// together.
 pub fn Motion.split(self, left: Point, right: Point) -> Point {
   require left.tick < right.tick
   require left.values.size == @volatilities.size, right.values.size == @volatilities.size

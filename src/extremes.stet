@@ -30,32 +30,23 @@ pub fn find(edit tree: Tree, contest: Contest) -> Extreme {
   contest.enter(tree.find(route.to), edit best)
   for position in low..high {
     invariant contest.has_entry(best, tree.outline)
-    invariant if is_bounded(tree.outline) {
-      contest.is_settled(route.from, best, tree.outline)
-        and contest.is_settled(route.to, best, tree.outline)
-        and every done in low..position {
-          contest.is_settled(tree.outline.anchor(done).tick, best, tree.outline)
-        }
+    invariant contest.is_settled(route.from, best, tree.outline)
+    invariant contest.is_settled(route.to, best, tree.outline)
+    invariant every done in low..position {
+      contest.is_settled(tree.outline.anchor(done).tick, best, tree.outline)
     }
 
     contest.enter(tree.outline.anchor(position), edit best)
   }
 
   for position in low..high + 1 {
-    invariant identical(tree.outline, old tree.outline)
-    invariant contest.has_entry(best, tree.outline)
-    invariant if is_bounded(tree.outline) {
-      every other in low - 1..high + 1 {
-        contest.is_settled(tree.outline.anchor(other).tick, best, tree.outline)
-      }
+    // The anchors stay settled, and so does every tick before this gap.
+    invariant every other in low - 1..high + 1 {
+      contest.is_settled(tree.outline.anchor(other).tick, best, tree.outline)
     }
 
-    invariant if is_bounded(tree.outline) {
-      every tick: Int {
-        if tick <= tree.outline.anchor(position - 1).tick {
-          contest.is_settled(tick, best, tree.outline)
-        }
-      }
+    invariant every tick: Int {
+      tick > tree.outline.anchor(position - 1).tick or contest.is_settled(tick, best, tree.outline)
     }
 
     search_gap(edit tree, tree.gap(position), contest, edit best)
@@ -70,53 +61,39 @@ fn search_gap(edit tree: Tree, take gap: Piece, contest: Contest, edit best: Ext
   proved require gap.is_of(tree.outline) and contest.fits(tree.outline)
   proved require contest.has_entry(best, tree.outline)
 
-  spec start = (old gap).left.tick
-  spec end = (old gap).right.tick
-
   claim identical(tree.outline, old tree.outline)
   claim contest.has_entry(best, tree.outline)
-  claim if is_bounded(tree.outline) {
-    every tick: Int {
-      if start < tick < end or contest.is_settled(tick, old best, tree.outline) {
-        contest.is_settled(tick, best, tree.outline)
-      }
+  claim every tick: Int {
+    if is_inside(tick, old gap) or contest.is_settled(tick, old best, tree.outline) {
+      contest.is_settled(tick, best, tree.outline)
     }
   }
 
-  spec var longest = end - start
+  spec var longest = gap.right.tick - gap.left.tick
   var pieces: List<Piece> = [gap]
   while not pieces.is_empty() {
     decreases longest
     invariant longest >= 0 and identical(tree.outline, old tree.outline)
-    invariant contest.has_entry(best, tree.outline)
     invariant every piece in pieces {
       piece.is_of(tree.outline) and piece.right.tick - piece.left.tick <= longest
     }
 
-    invariant if is_bounded(tree.outline) {
-      every tick: Int {
-        if start < tick < end or contest.is_settled(tick, old best, tree.outline) {
-          contest.is_settled(tick, best, tree.outline) or is_inside(tick, pieces)
-        }
+    // A tick that could still win is in one of the pieces that are left.
+    invariant every tick: Int {
+      if is_inside(tick, old gap) or contest.is_settled(tick, old best, tree.outline) {
+        contest.is_settled(tick, best, tree.outline) or pieces.any(piece => is_inside(tick, piece))
       }
     }
 
     var halves = List<Piece>()
-    spec all = pieces
+    spec wholes = pieces
     for done, piece in take pieces {
-      invariant identical(tree.outline, old tree.outline)
       invariant contest.has_entry(best, tree.outline)
-      invariant every half in halves {
-        half.is_of(tree.outline) and half.right.tick - half.left.tick < longest
-      }
-
-      invariant if is_bounded(tree.outline) {
-        every tick: Int {
-          if start < tick < end or contest.is_settled(tick, old best, tree.outline) {
-            contest.is_settled(tick, best, tree.outline)
-              or is_inside(tick, all[done..])
-              or is_inside(tick, halves)
-          }
+      invariant every tick: Int {
+        if is_inside(tick, old gap) or contest.is_settled(tick, old best, tree.outline) {
+          contest.is_settled(tick, best, tree.outline)
+            or wholes[done..].any(whole => is_inside(tick, whole))
+            or halves.any(half => is_inside(tick, half))
         }
       }
 
@@ -167,14 +144,13 @@ spec fn Contest.has_entry(self, entry: Extreme, outline: Outline) -> Bool {
   @route.has(entry.tick) and identical(entry.value, outline.point_at(entry.tick).values[@channel])
 }
 
-// This tick is off the route, or doesn't beat the best.
+// This tick is off the route, or doesn't beat the best. That's only asked of a bounded path.
 spec fn Contest.is_settled(self, tick: Int, best: Extreme, outline: Outline) -> Bool {
   require @fits(outline)
 
-  not (@route.low() <= tick <= @route.high()
-    and @beats(@side.height(outline.point_at(tick).values[@channel]), tick, best))
+  not is_bounded(outline)
+    or not (@route.low() <= tick <= @route.high()
+      and @beats(@side.height(outline.point_at(tick).values[@channel]), tick, best))
 }
 
-spec fn is_inside(tick: Int, pieces: [Piece]) -> Bool {
-  any piece in pieces { piece.left.tick < tick < piece.right.tick }
-}
+spec fn is_inside(tick: Int, piece: Piece) -> Bool { piece.left.tick < tick < piece.right.tick }

@@ -38,7 +38,6 @@ pub fn first(edit tree: Tree, route: Route, limits: [Limit]) -> Hit? {
 
   (low, high) = route.gaps(tree.outline)
   for passed in 0..high - low + 1 {
-    invariant identical(tree.outline, old tree.outline)
     invariant if is_bounded(tree.outline) {
       near = tree.outline.anchor(if route.is_forward() { low + passed - 1 } else { high - passed })
       is_clear_through(near.tick, tree.outline, route, limits)
@@ -130,6 +129,7 @@ spec fn fit(limits: [Limit], channel_count: Int) -> Bool {
   every limit in limits { 0 <= limit.channel < channel_count }
 }
 
+// The hit is what reading the path at its tick would give.
 spec fn Hit.is_on(self, outline: Outline, limits: [Limit]) -> Bool {
   require fit(limits, outline.motion.volatilities.size)
 
@@ -140,6 +140,7 @@ spec fn Hit.is_on(self, outline: Outline, limits: [Limit]) -> Bool {
     and every earlier in 0..@position { not limits[earlier].is_reached_at(point) }
 }
 
+// No limit is reached at this tick.
 spec fn is_clear(tick: Int, outline: Outline, limits: [Limit]) -> Bool {
   require fit(limits, outline.motion.volatilities.size)
 
