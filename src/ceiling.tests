@@ -60,3 +60,23 @@ test "the ceiling is the higher end, if there's no motion or it's lost in roundi
   expect ceiling(motion, left, right, 0, :at_or_above) == 2e20
   expect ceiling(motion, left, right, 0, :at_or_below) == -1e20
 }
+
+// These pieces are too long to read, and their lengths are rounded as F64s.
+test "a half's ceiling is never above the whole's, all the way down a very long piece" (
+  seed: u64,
+  turns: u64,
+  start: Int,
+  picks: [u8; 2],
+  side: Side,
+) {
+  motion = Motion { ..one_channel(size(picks[0])), seed }
+  var left = Point { tick: start, values: [size(picks[1])] }
+  var right = Point { tick: Int.max_value(), values: [size(picks[1])] }
+  for depth in 0..64 {
+    if distance(left.tick, right.tick) <= 1 { break }
+    whole = ceiling(motion, left, right, 0, side)
+    point = motion.split(left, right)
+    if ((turns >> depth) & 1) == 0 { left = point } else { right = point }
+    expect ceiling(motion, left, right, 0, side) <= whole
+  }
+}
