@@ -5,7 +5,7 @@ A Brownian path that you can query at any ticks, in any order. When an adaptive 
 Add the package to your project with `stet add DIR you/brownian`, where DIR is this folder.
 
 ```stet
-import you/brownian { Channel, Pin, RandomPath, Settings }
+import you/brownian { Channel, Limit, Pin, RandomPath, Settings }
 
 fn main() {
   var path = RandomPath.new(Settings {
@@ -21,10 +21,22 @@ fn main() {
   Console.print("{step} = {first.to_fixed(3)} + {second.to_fixed(3)}")
   Console.print("Both channels at tick 500: {path.values(500)}")
   Console.print("Chance of touching 20: {path.crossing_chance(0, 1000, 20.0).to_fixed(3)}")
+
+  if path.first_hit(0, path.end, [Limit.at_or_above(20.0)]) is some(hit) {
+    Console.print("It first reaches 20 at tick {hit.tick}, with {hit.value}")
+  }
+
+  corridor = [Limit.at_or_above(50.0, channel: 1), Limit.at_or_below(-50.0, channel: 1)]
+  if path.first_hit(0, path.end, corridor) is some(hit) {
+    Console.print("Channel 1 reaches {corridor[hit.position].level} first, at tick {hit.tick}")
+  }
+
+  (peak, trough) = (path.highest(0, 1000), path.lowest(0, 1000))
+  Console.print("Highest: {peak.value} at {peak.tick}. Lowest: {trough.value} at {trough.tick}")
 }
 ```
 
-demo/main.stet is a longer program, which finds the second in a year when a price first reaches a limit.
+demo/main.stet is a longer program, which finds the second in a year when a price first reaches a limit, and its peak.
 
 ## Settings
 
@@ -48,17 +60,36 @@ A matrix can't show whether a tiny variance is real or is rounding. So a channel
 | `value(tick, channel = 0)`, `values(tick)` | Returns the value of one channel, or of each. |
 | `increment(from, to, channel = 0)`, `increments(from, to)` | Returns the value at `to`, less the value at `from`. |
 | `crossing_chance(from, to, threshold, channel = 0)` | Returns the chance that the channel touched the threshold at any moment between the ticks, given its values at those two and at the pinned ticks between them. Ask about shorter intervals for a sharper answer. |
+| `first_hit(from, to, limits)` | Returns the first tick that reaches any of the limits, or none. The `Hit` has that `tick`, the limit's `position` in the list, and its channel's `value`. If several are reached there, the earliest in the list wins. |
+| `Limit.at_or_above(level, channel = 0)`, `Limit.at_or_below(…)` | Makes a limit. An infinite level compares as numbers do. |
+| `highest(from, to, channel = 0)`, `lowest(…)` | Returns an `Extreme`, with the channel's highest or lowest `value` and its `tick`. Of equal values, the one nearest `from` wins. |
 | `forget()` | Empties the cache. |
 | `splits()` | Counts the midpoints that have been worked out, which helps to choose `cache_size`. |
 | `start`, `end`, `channel_count()` | Describe the path. |
 
-A query fails with a `QueryError` for a tick outside the span, a channel that doesn't exist or a NaN threshold. Queries update the cache, so keep the path in a `var`, and give each task its own copy.
+A query fails with a `QueryError` for a tick outside the span, a channel that doesn't exist or a NaN threshold or level. Queries update the cache, so keep the path in a `var`, and give each task its own copy.
 
 Values are F64s, so an increment is only precise to about 16 digits of the values at its ends. A pin may cancel a drift or an earlier value of up to 1e20 volatilities, whichever channels are pinned at its tick, and the motion beside it keeps its detail. It may cancel one of any size if its channel is independent, or if all the correlated channels are pinned at that tick. If only some are, those channels' values, including the pinned ones' at other ticks, are only precise to about 32 digits of what was cancelled. That starts to show at about 1e28 volatilities, or sooner if channels are nearly in lockstep.
 
 **A known limit.** A path with no number beyond 1e11 volatilities is drawn to 16 digits, so if a pin leaps by millions of volatilities in one tick after a very long gap, an unpinned correlated channel's level can be off. For example, with a correlation of 0.5, pin channel 1 to 0 at tick 1e15 and to 1e10 a tick later. Channel 0's steps there are right, but its level is about 35 standard deviations off, or 0.04 for a leap of 1e7. Such paths may change when that's mended.
 
 With one channel and 2^40 ticks, a random tick takes about 4 µs, and each increment of a sweep about 0.5 µs. A million pins take about 3 s to set up, or a few times as long if the path has numbers beyond 1e11 volatilities. The package is meant for several channels rather than thousands: a split's work grows with the square of their number, and each pinned tick's setup with the cube.
+
+## Searches
+
+`first_hit`, `highest` and `lowest` go from `from` to `to` and include both. If `to` is the earlier they go backward, so `first_hit` then finds the latest tick. Each gives exactly what reading every tick in turn would. No split moves a factor by more than 8.6 standard deviations, so a search can skip the stretches where an answer is impossible, and it skips no others.
+
+**Only values at whole ticks count.** Brownian motion can touch a level between two ticks and be back by the second. A search doesn't see that, and `crossing_chance` does allow for it. So the chance may be well above 0 where `first_hit` finds nothing, and the motion's true peak is a little above `highest`. Search for a barrier that's checked at each tick, and use the chance for one that's watched all the time.
+
+The work varies with the seed. These are averages over 200 seeds, with one channel, no pins and the cache off. A cache makes little difference.
+
+| Ticks | `highest` or `lowest` | A limit halfway to the peak | A limit that's just missed |
+|-|-|-|-|
+| 2^20 | 3,300 splits, 0.3 ms | 1,500 splits, 0.1 ms | 3,100 splits, 0.3 ms |
+| 2^40 | 12,400 splits, 1.5 ms | 5,900 splits, 0.7 ms | 11,200 splits, 1.5 ms |
+| 2^64 | 24,300 splits, 4.3 ms | 10,900 splits, 2.1 ms | 22,500 splits, 4.3 ms |
+
+The worst of those searches took 42,300 splits. If there's no volatility, or it's all lost in rounding, one takes under 200. Correlated channels add work: on 2^64 ticks, the last of eight took about 110,000 splits and 30 ms. So does each pinned tick in the interval: with a million pins at one level, a search took about 50 splits for each, or 12 s in all. `first_hit` doesn't go through the pins past its answer. Each of its limits adds a little time to every split.
 
 ## What's proved
 
@@ -71,6 +102,15 @@ With one channel and 2^40 ticks, a random tick takes about 4 µs, and each incre
 - A chance is exactly 1 if the values at its two ticks and at the pinned ticks between them include one at or below the threshold and one at or above it.
 - A chance is never below 0 or above 1. This holds because the code clamps it, since the prover can't follow `exp`. That it's never a NaN is only tested.
 
+**Searches**
+- A hit is at one of the ticks searched, and has the path's value there, bit for bit. Its limit is reached there, and no earlier one in the list is. A highest or lowest value is likewise the path's own, at one of the ticks searched.
+- A search changes no value, increment or crossing chance.
+
+The next three take for granted that no value is a NaN, or passes the bound that lets a search skip a stretch (src/ceiling.stet). That's only tested, since the prover can't follow `ln`, `cos` or the rounding that the bound relies on.
+- If any tick reaches a limit, `first_hit` finds the one nearest `from`.
+- No tick has a value beyond the highest or the lowest, and none nearer `from` has an equal one.
+- A search's answer is the same whatever was asked before, whatever the cache's size, and whenever it forgot.
+
 **Refusing and accepting**
 
 "Moderate" means that pins, drifts and volatilities are at most 1e20 in size, and that a pinned channel's volatility is 0 or at least 1e-15. The proofs that need this also take for granted that a count of ticks converts to an F64 from 0 to 2e19, which is at least 1 unless the count is 0.
@@ -79,10 +119,10 @@ With one channel and 2^40 ticks, a random tick takes about 4 µs, and each incre
 - Two moderate pins are refused if they pull apart channels whose correlation is exactly 1 or -1, by more than 2e-12 of the numbers involved. If the drifts cancel exactly, they don't count among those numbers. The proof goes by the entry below the matrix's diagonal.
 - A backward span, no channels, a pin outside the span or the channels, a negative volatility, and a pin, drift or volatility that isn't finite are all refused.
 - Moderate settings with none of those faults and no two pins that disagree are accepted, if each pin after the start is on a channel that has volatility, and either there's no matrix or no other channel is pinned at that tick. The proof leaves two exceptions: the matrix may be refused, and so may a drawn value beyond 1e300. That neither happens wrongly is only tested.
-- A query is refused for the three reasons above, and for no other.
+- A query or a search is refused for the three reasons above, and for no other.
 
 **Work and safety**
-- With d as log2(span), rounded up, a query makes at most d splits and looks up at most d + 3 pinned ticks or ends of the span, for each of the one or two ticks that it names. A crossing chance may look up twice as many, and then goes through each pinned tick in its interval. The proof counts those two kinds of step, and says nothing about time.
+- With d as log2(span), rounded up, a query other than a search makes at most d splits and looks up at most d + 3 pinned ticks or ends of the span, for each of the one or two ticks that it names. A crossing chance may look up twice as many, and then goes through each pinned tick in its interval. The proof counts those two kinds of step, and says nothing about time.
 - The cache never holds more points than its limit.
 - No call panics or runs forever, whatever the settings and the queries are, unless memory runs out. Your own `stet prove` or release repeats part of this proof.
 
@@ -99,4 +139,6 @@ proved.stet has the rules about several calls, and src/harm.stet says exactly wh
 - That possible matrices are accepted, even when rounded, and impossible ones refused.
 - Each tolerance and size limit in NOTES.md, from 1% inside and 1% outside.
 - That a query's real time hardly grows with the pins, the span or the cache, and that `splits()` misses no split.
+- The bound that searches rely on, for the largest random numbers, for motion that's partly lost in rounding, and by comparing searches with reading every tick.
+- That a search averages under 50,000 splits on 2^40 ticks and under 100,000 on the widest span, and that pins past a hit add no work.
 - That no answer is a NaN or an infinity.
