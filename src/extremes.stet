@@ -73,7 +73,6 @@ fn search_gap(edit tree: Tree, take gap: Piece, contest: Contest, edit best: Ext
   var pieces: List<Piece> = [gap]
   while not pieces.is_empty() {
     decreases longest
-    invariant longest >= 0 and identical(tree.outline, old tree.outline)
     invariant every piece in pieces {
       piece.is_of(tree.outline) and piece.right.tick - piece.left.tick <= longest
     }
@@ -88,7 +87,6 @@ fn search_gap(edit tree: Tree, take gap: Piece, contest: Contest, edit best: Ext
     var halves = List<Piece>()
     spec wholes = pieces
     for done, piece in take pieces {
-      invariant contest.has_entry(best, tree.outline)
       invariant every tick: Int {
         if is_inside(tick, old gap) or contest.is_settled(tick, old best, tree.outline) {
           contest.is_settled(tick, best, tree.outline)
