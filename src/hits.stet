@@ -34,6 +34,9 @@ pub fn first(edit tree: Tree, route: Route, limits: [Limit]) -> Hit? {
   }
 
   if hit_at(tree.find(route.from), limits) is some(hit) { return hit }
+
+  // A program that imports this package needs this step, to repeat the proof.
+  prove is_clear(route.from, tree.outline, limits)
   if route.from == route.to { return none }
 
   (low, high) = route.gaps(tree.outline)

@@ -50,6 +50,12 @@ pub fn to_take_up(
     is_centered: course.is_shared_knot(pinnings[i].tick),
   })
 
+  // A program that imports this package needs this step, to repeat the proof.
+  prove every i, stop in stops {
+    stop.tick == pinnings[i].tick
+      and every constraint in stop.constraints { constraint.direction.size == channels.size }
+  }
+
   factors.draw(none, channels.size, course.trend.start, stops)
 }
 
