@@ -7,13 +7,15 @@ None.
 1. I get exactly the same value at a tick, whatever I asked before and whatever the cache has forgotten.
 2. My path passes exactly through every pin.
 3. Pins that can't all hold are refused, and pins that can are accepted. A forced pin is accepted within the limits below and refused beyond them, whichever way my matrix was rounded.
-4. A query's work grows only with the logarithm of the span. A crossing chance may take one more step for each pinned tick in its interval. Searches have rule 10 instead.
+4. A query's work grows only with the logarithm of the span. For a tick past the end, the span counts as reaching the largest tick, here and in rule 10. A crossing chance may take one more step for each pinned tick in its interval. Searches have rule 10 instead.
 5. The motion is Brownian at every zoom, with the drift, volatility and correlations that I gave, conditioned on my pins. That holds beside a pin too, whether or not I pinned the other channels there. An increment is exactly the difference of two values, and so is only as fine as they are. README.md gives one known limit, for a lone pin that leaps after a long gap.
 6. A crossing chance is an honest probability, conditioned on its two ticks and the pinned ticks between them: it's from 0 to 1, it's 1 when those values show that the path has crossed, and over many seeds it averages to how often paths do cross.
 7. Bad input is refused with a reason, and I never get a NaN, an infinity or a panic.
 8. A search gives exactly what reading every tick in turn would give, to the last bit. It never misses a tick because a crossing there was unlikely.
 9. A search's answer is the same whatever I asked before and whatever the cache has forgotten, and it changes no other answer.
 10. A search's average work grows only with the logarithm of the span, even with the cache off, with no volatility, or with motion that's lost in rounding. More channels, more limits and each pinned tick in the interval may add work, but pins far past a limit's answer don't.
+11. If my settings are accepted, turning `runs_on` on changes no answer within the span, to the last bit.
+12. Past the end, the motion is Brownian, and each channel goes on from its value at the end, pinned or not, with no jump.
 
 ## Other rules
 - Two pins on the same channel and tick must be exactly equal. A repeated pin is accepted.
@@ -28,11 +30,14 @@ None.
 - A forced pin's channel bends slowly to meet it, and carries on from there, so a miss that's accepted stays between that channel and the others. One under 1e-4 of a tick's motion is only written over the value at its tick.
 - Two channels share one random motion if their entry below the matrix's diagonal is 1 or -1, or a little beyond, however the other entries are rounded.
 - Settings are refused as `too_large` if a pin, a drawn value or a channel's movement over the span exceeds 1e300, or if a pin is that many volatilities from its channel's course.
-- A span may be a single tick. The two ticks of a query may be equal, or in either order.
+- With `runs_on`, that movement counts from the start to the largest tick. The values past the end have no limit of their own, so they may pass 1e300, and are still finite.
+- With `runs_on`, every query is answered up to the largest tick, 2^63 - 1. The path still reports the end that I gave, and refuses a pin past it.
+- A crossing chance whose interval passes the end takes the end's values as given only if some channel is pinned there.
+- A span may be a single tick, and can still run on. The two ticks of a query may be equal, or in either order.
 - Reaching a threshold exactly counts as crossing it. An infinite threshold is never crossed.
 - A search looks only at whole ticks, from my first to my second, and includes both. It goes backward if the second is earlier.
 - If several limits are first reached at one tick, the earliest in my list wins. Of equal highest or lowest values, the one nearest my first tick wins, and 0 equals -0.
 - It isn't an error if no limit is reached, or if the list is empty. Infinite levels compare as numbers do.
-- A search is refused for a tick outside the span, an unknown channel or a NaN level, even if another limit is reached at once. A NaN level is a `nan_threshold`.
+- A search is refused for a tick that the path doesn't reach, an unknown channel or a NaN level, even if another limit is reached at once. A NaN level is a `nan_threshold`.
 - With one channel and no pins, a search averages under 50,000 splits on 2^40 ticks, and under 100,000 on the widest span. Those add to the count of splits, and the cache keeps its limit.
 - A seed's path should stay the same from one version of the package to the next, except where a fix to its accuracy needs a change.
