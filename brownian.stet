@@ -44,8 +44,10 @@ pub QueryError is Shown {
   }
 }
 
-pub type RandomPath { pub readonly start: Int, pub readonly end: Int, tree: Tree }
-  where start == tree.outline.start() and end == tree.outline.end()
+pub type RandomPath { pub readonly start: Int, pub readonly end: Int, last_tick: Int, tree: Tree }
+  where start == tree.outline.start()
+    and end == tree.outline.end()
+    and last_tick == tree.outline.last_tick()
   // No query changes the path, and nor does forgetting.
   claim every pub method { @is_same_path(old self) }
 
@@ -56,10 +58,17 @@ pub fn RandomPath.new(settings: Settings, cache_size: Size = 1024) -> RandomPath
     result.start == settings.start and result.end == settings.end
   }
 
+  claim if succeeds {
+    every tick: Int {
+      result.covers(tick)
+        == (settings.start <= tick <= if settings.runs_on { Int.max_value() } else { settings.end })
+    }
+  }
+
   claim if succeeds { result.channel_count() == settings.channels.size }
   claim if succeeds {
     every pin in settings.pins {
-      result.covers(pin.tick)
+      result.start <= pin.tick <= result.end
         and result.is_anchored(pin.tick)
         and result.has_channel(pin.channel)
         and result.values_at(pin.tick)[pin.channel] == pin.value
@@ -79,7 +88,12 @@ pub fn RandomPath.new(settings: Settings, cache_size: Size = 1024) -> RandomPath
   }
 
   tree = Tree.new(Outline.new(settings), cache_size)
-  RandomPath { start: tree.outline.start(), end: tree.outline.end(), tree }
+  RandomPath {
+    start: tree.outline.start(),
+    end: tree.outline.end(),
+    last_tick: tree.outline.last_tick(),
+    tree,
+  }
 }
 
 pub fn RandomPath.channel_count(self) -> Size { @tree.outline.motion.volatilities.size }
@@ -95,8 +109,8 @@ pub fn RandomPath.values(edit self, tick: Int) -> List<F64> fails QueryError {
   claim succeeds == @covers(tick)
   claim if succeeds { identical(result, @values_at(tick)) }
   claim if succeeds { result.size == @channel_count() }
-  claim @splits() - (old self).splits() <= @depth()
-  claim Motion.split.calls.size <= @depth() and Outline.anchor.calls.size <= @depth() + 3
+  claim @splits() - (old self).splits() <= @depth_at(tick)
+  claim Motion.split.calls.size <= @depth_at(tick) and Outline.anchor.calls.size <= @depth() + 3
 
   @check_tick(tick)
   @tree.find(tick).values
@@ -106,8 +120,8 @@ pub fn RandomPath.values(edit self, tick: Int) -> List<F64> fails QueryError {
 pub fn RandomPath.value(edit self, tick: Int, channel: Int = 0) -> F64 fails QueryError {
   claim succeeds == (@covers(tick) and @has_channel(channel))
   claim if succeeds { identical(result, @values_at(tick)[channel]) }
-  claim @splits() - (old self).splits() <= @depth()
-  claim Motion.split.calls.size <= @depth() and Outline.anchor.calls.size <= @depth() + 3
+  claim @splits() - (old self).splits() <= @depth_at(tick)
+  claim Motion.split.calls.size <= @depth_at(tick) and Outline.anchor.calls.size <= @depth() + 3
 
   @check_channel(channel)
   @values(tick)[channel]
@@ -122,8 +136,9 @@ pub fn RandomPath.increments(edit self, from: Int, to: Int) -> List<F64> fails Q
     }
   }
 
-  claim @splits() - (old self).splits() <= 2 * @depth()
-  claim Motion.split.calls.size <= 2 * @depth() and Outline.anchor.calls.size <= 2 * @depth() + 6
+  claim @splits() - (old self).splits() <= @depth_at(from) + @depth_at(to)
+  claim Motion.split.calls.size <= @depth_at(from) + @depth_at(to)
+    and Outline.anchor.calls.size <= 2 * @depth() + 6
 
   before = @values(from)
   after = @values(to)
@@ -138,8 +153,9 @@ pub fn RandomPath.increment(edit self, from: Int, to: Int, channel: Int = 0) -> 
     identical(result, @values_at(to)[channel] - @values_at(from)[channel])
   }
 
-  claim @splits() - (old self).splits() <= 2 * @depth()
-  claim Motion.split.calls.size <= 2 * @depth() and Outline.anchor.calls.size <= 2 * @depth() + 6
+  claim @splits() - (old self).splits() <= @depth_at(from) + @depth_at(to)
+  claim Motion.split.calls.size <= @depth_at(from) + @depth_at(to)
+    and Outline.anchor.calls.size <= 2 * @depth() + 6
 
   before = @value(from, channel)
   @value(to, channel) - before
@@ -175,8 +191,9 @@ pub fn RandomPath.crossing_chance(
     }
   }
 
-  claim @splits() - (old self).splits() <= 2 * @depth()
-  claim Motion.split.calls.size <= 2 * @depth() and Outline.anchor.calls.size <= 4 * @depth() + 8
+  claim @splits() - (old self).splits() <= @depth_at(from) + @depth_at(to)
+  claim Motion.split.calls.size <= @depth_at(from) + @depth_at(to)
+    and Outline.anchor.calls.size <= 4 * @depth() + 8
 
   @check_channel(channel)
   @check_tick(from)
@@ -275,7 +292,7 @@ fn RandomPath.extreme(edit self, route: Route, channel: Int, side: Side) -> Extr
 }
 
 fn RandomPath.check_tick(self, tick: Int) fails QueryError {
-  if not (@start <= tick <= @end) { fail :outside_span(tick) }
+  if not (@start <= tick <= @last_tick) { fail :outside_span(tick) }
 }
 
 fn RandomPath.check_channel(self, channel: Int) fails QueryError {
@@ -284,7 +301,7 @@ fn RandomPath.check_channel(self, channel: Int) fails QueryError {
 
 // The claims above are written in terms of these definitions, which are never compiled.
 
-pub spec fn RandomPath.covers(self, tick: Int) -> Bool { @start <= tick <= @end }
+pub spec fn RandomPath.covers(self, tick: Int) -> Bool { @start <= tick <= @last_tick }
 pub spec fn RandomPath.has_channel(self, channel: Int) -> Bool { 0 <= channel < @channel_count() }
 
 // The path's values at a tick. They come from its outline, and owe nothing to its cache.
@@ -326,3 +343,8 @@ pub spec fn RandomPath.is_path_of(self, settings: Settings) -> Bool {
 
 // The base-2 logarithm of the span's length, rounded up.
 pub spec fn RandomPath.depth(self) -> Int { halvings(@end - @start) }
+
+// For a tick past the end, the span counts as reaching the last tick that the path covers.
+pub spec fn RandomPath.depth_at(self, tick: Int) -> Int {
+  if tick <= @end { @depth() } else { halvings(@last_tick - @start) }
+}

@@ -64,6 +64,23 @@ pub fn Motion.split(self, left: Point, right: Point) -> Point {
   Point { tick, values }
 }
 
+// Returns the point at a later tick, when nothing is known of the path after `from`.
+pub fn Motion.advance(self, from: Point, tick: Int, drifts: [F64]) -> Point {
+  proved require from.tick < tick
+  require from.values.size == @volatilities.size, drifts.size == @volatilities.size
+
+  claim result.tick == tick and result.values.size == @volatilities.size
+
+  elapsed = F64(distance(from.tick, tick))
+  normals = noise.normals(@seed, tick, @volatilities.size)
+  values = List.filled_by(@volatilities.size, channel => {
+    expected = from.values[channel] + drifts[channel] * elapsed
+    expected + elapsed.sqrt() * @channel_move(channel, normals)
+  })
+
+  Point { tick, values }
+}
+
 // Defines the point at a tick inside a piece, by plain recursion with no cache.
 pub spec fn Motion.point_between(self, left: Point, right: Point, tick: Int) -> Point {
   require left.values.size == @volatilities.size, right.values.size == @volatilities.size

@@ -13,7 +13,7 @@ pub data Contest { route: Route, channel: Size, side: Side }
 
 pub fn find(edit tree: Tree, contest: Contest) -> Extreme {
   proved require tree.outline.start() <= contest.route.low()
-  proved require contest.route.high() <= tree.outline.end() and contest.fits(tree.outline)
+  proved require contest.route.high() <= tree.outline.last_tick() and contest.fits(tree.outline)
 
   claim identical(tree.outline, old tree.outline)
   claim contest.has_entry(result, tree.outline)

@@ -20,7 +20,7 @@ pub fn Limit.at_or_below(level: F64, channel: Int = 0) -> Limit {
 pub data Hit { tick: Int, position: Int, value: F64 }
 
 pub fn first(edit tree: Tree, route: Route, limits: [Limit]) -> Hit? {
-  proved require tree.outline.start() <= route.low() and route.high() <= tree.outline.end()
+  proved require tree.outline.start() <= route.low() and route.high() <= tree.outline.last_tick()
   proved require fit(limits, tree.outline.motion.volatilities.size)
 
   claim identical(tree.outline, old tree.outline)

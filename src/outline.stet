@@ -11,10 +11,11 @@ import ./setup { Pin, Settings, SetupError, max_magnitude }
 import ./slack
 
 // The anchors are the points that all splits start from. There's one at each end of the span and at
-// each tick that has a pin. They're private so that a query has to read them through `anchor`,
-// whose calls its claims count.
-pub type Outline { pub readonly motion: Motion, anchors: List<Point> }
-  where anchors.size >= 1 and anchors.all(anchor => anchor.values.size == motion.volatilities.size)
+// each tick that has a pin. A path that runs on past its end has one more, at the largest tick.
+// They're private so that a query has to read them through `anchor`, whose calls its claims count.
+pub type Outline { pub readonly motion: Motion, anchors: List<Point>, end_position: Size }
+  where end_position < anchors.size <= end_position + 2
+    and anchors.all(anchor => anchor.values.size == motion.volatilities.size)
   claim is_rising(@anchors)
   claim @motion.volatilities.all(volatility => volatility.is_finite() and volatility >= 0.0)
 
@@ -23,6 +24,7 @@ pub fn Outline.new(settings: Settings) -> Outline fails SetupError {
     result.start() == settings.start and result.end() == settings.end
   }
 
+  claim if succeeds { result.last_tick() == settings.last_tick() }
   claim if succeeds { result.motion.volatilities.size == settings.channels.size }
   claim if succeeds {
     every pin in settings.pins { is_met(pin, result.anchors) }
@@ -50,12 +52,21 @@ pub fn Outline.new(settings: Settings) -> Outline fails SetupError {
   conflicts.check_each(settings, trend)
   conflicts.check_lockstep(settings, trend)
 
+  // The span is drawn first and by itself, so that running on can't change it.
+  var anchors = draw_anchors(settings, trend, motion)
+  end_position = anchors.size - 1
+  if settings.end < settings.last_tick() {
+    drifts = settings.channels.map(channel => channel.drift)
+    anchors.push(motion.advance(anchors[end_position], settings.last_tick(), drifts))
+  }
+
   // allow(slow-guard): testing each anchor's size costs less than drawing the anchors.
-  Outline { anchors: draw_anchors(settings, trend, motion), motion }
+  Outline { motion, anchors, end_position }
 }
 
 pub fn Outline.start(self) -> Int { @anchors[0].tick }
-pub fn Outline.end(self) -> Int { @anchors[@anchors.size - 1].tick }
+pub fn Outline.end(self) -> Int { @anchors[@end_position].tick }
+pub fn Outline.last_tick(self) -> Int { @anchors[@anchors.size - 1].tick }
 
 pub fn Outline.anchor(self, position: Size) -> read Point {
   require position < @anchors.size
@@ -65,20 +76,22 @@ pub fn Outline.anchor(self, position: Size) -> read Point {
 
 // Returns the position of the first anchor that's at or after a tick, by binary search.
 pub fn Outline.first_anchor_from(self, tick: Int) -> Size {
-  proved require tick <= @end()
+  proved require tick <= @last_tick()
 
   claim result < @anchors.size
   claim every position, anchor in @anchors { (anchor.tick < tick) == (position < result) }
   claim Outline.anchor.calls.size <= @depth() + 1
 
+  if tick > @end() { return @end_position + 1 }
+
   proof search_is_shallow(self)
-  var low = 0, high = @anchors.size - 1
+  var low = 0, high: Int = @end_position
   while low < high {
     decreases high - low
 
     // The answer is from low to high.
     invariant (low == 0 or @anchors[low - 1].tick < tick) and tick <= @anchors[high].tick
-    invariant Outline.anchor.calls.size + halvings(high - low + 1) <= halvings(@anchors.size)
+    invariant Outline.anchor.calls.size + halvings(high - low + 1) <= halvings(@end_position + 1)
 
     probe = low + (high - low) / 2
     proof halvings_grow(high - probe, probe - low + 1)
@@ -90,7 +103,7 @@ pub fn Outline.first_anchor_from(self, tick: Int) -> Size {
 
 // Returns the anchors that are strictly between two ticks.
 pub fn Outline.anchors_between(self, from: Int, to: Int) -> [Point] {
-  proved require from <= to <= @end()
+  proved require from <= to <= @last_tick()
 
   claim Outline.anchor.calls.size <= 2 * @depth() + 2
   claim every anchor in result { from < anchor.tick < to }
@@ -270,6 +283,13 @@ fn pins_at(sorted: [Pin], tick: Int) -> [Pin] {
 // The base-2 logarithm of the span's length, rounded up.
 pub spec fn Outline.depth(self) -> Int { halvings(@end() - @start()) }
 
+// For a tick past the end, the span counts as reaching the last tick.
+pub spec fn Outline.depth_at(self, tick: Int) -> Int {
+  claim result >= @depth() by { halvings_grow(@end() - @start(), @last_tick() - @start()) }
+
+  if tick <= @end() { @depth() } else { halvings(@last_tick() - @start()) }
+}
+
 pub spec fn Outline.anchor_count(self) -> Int { @anchors.size }
 
 pub spec fn Outline.is_anchored(self, tick: Int) -> Bool {
@@ -278,12 +298,12 @@ pub spec fn Outline.is_anchored(self, tick: Int) -> Bool {
 
 // There's at most one anchor for each tick.
 proof fn search_is_shallow(outline: Outline) {
-  claim halvings(outline.anchors.size) <= outline.depth() + 1
+  claim halvings(outline.end_position + 1) <= outline.depth() + 1
 
   prove every i in 0..outline.anchors.size { outline.start() + i <= outline.anchors[i].tick }
 
   spec length = outline.end() - outline.start()
-  halvings_grow(outline.anchors.size, length + 1)
+  halvings_grow(outline.end_position + 1, length + 1)
   if length >= 1 { halvings_grow((length + 2) / 2, length) }
 }
 

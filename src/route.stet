@@ -30,7 +30,7 @@ pub fn Route.far_end(self, piece: Piece) -> read Point {
 
 // Returns the first and last positions of the gaps between anchors that the route goes through.
 pub fn Route.gaps(self, outline: Outline) -> (Size, Size) {
-  proved require outline.start() <= @low() < @high() <= outline.end()
+  proved require outline.start() <= @low() < @high() <= outline.last_tick()
 
   claim 1 <= result.0 <= result.1 < outline.anchor_count()
   claim outline.anchor(result.0 - 1).tick <= @low() and @high() <= outline.anchor(result.1).tick

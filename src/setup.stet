@@ -1,8 +1,8 @@
 // What a user says about a path, and the reasons that it can be refused.
 import ./bridge { distance }
 
-// An F64 reaches 1.8e308. The rest is room for the path to wander between its anchors, which is at
-// most a few dozen standard deviations, and for the difference of two values.
+// An F64 reaches 1.8e308. The rest is room for the path to wander between its anchors and past its
+// end, which is at most a few dozen times this, and for the difference of two values.
 pub const max_magnitude = 1e300
 
 // Over n ticks, a channel moves by drift * n on average, with a standard deviation of
@@ -22,6 +22,8 @@ pub data Settings {
   correlation: List<List<F64>>? = none,
   // These may be in any order. A channel starts at zero unless it's pinned at the start.
   pins: List<Pin> = [],
+  // This carries the path on past its end, up to the largest tick, and changes nothing before that.
+  runs_on: Bool = false,
 }
 
 // Each Int is a channel's position.
@@ -66,6 +68,11 @@ fn describe(pin: Pin) -> Text {
   "the pin of channel {pin.channel} to {pin.value} at tick {pin.tick}"
 }
 
+// Returns the last tick that a query may name.
+pub fn Settings.last_tick(self) -> Int {
+  if @runs_on { Int.max_value() } else { @end }
+}
+
 // Refuses the mistakes that show without working anything out.
 pub fn Settings.validate(self) fails SetupError {
   claim if succeeds { @is_in_range() and @has_sound_channels() }
@@ -74,7 +81,7 @@ pub fn Settings.validate(self) fails SetupError {
 
   if @end < @start { fail :backward_span }
   if @channels.is_empty() { fail :no_channels }
-  length = F64(distance(@start, @end))
+  length = F64(distance(@start, @last_tick()))
   for position, channel in @channels {
     if not channel.drift.is_finite() { fail :bad_drift(position) }
     if not (0.0 <= channel.volatility < F64.infinity()) { fail :bad_volatility(position) }
@@ -126,7 +133,7 @@ pub spec fn Settings.is_ordinary(self) -> Bool {
 pub spec fn Settings.has_float_distances(self) -> Bool {
   require @is_in_range()
 
-  0.0 <= F64(distance(@start, @end)) <= 2e19 and every pin in @pins {
+  0.0 <= F64(distance(@start, @last_tick())) <= 2e19 and every pin in @pins {
     pin.tick == @start or 1.0 <= F64(distance(@start, pin.tick)) <= 2e19
   }
 }

@@ -27,12 +27,12 @@ pub fn Tree.new(take outline: Outline, cache_size: Size) -> Tree {
 pub fn Tree.forget(edit self) { @cache = Cache.new(@cache.limit) }
 
 pub fn Tree.find(edit self, tick: Int) -> Point {
-  require @outline.start() <= tick <= @outline.end()
+  require @outline.start() <= tick <= @outline.last_tick()
 
   claim identical(@outline, old @outline)
   claim identical(result, @outline.point_at(tick))
-  claim @splits - old @splits <= @outline.depth()
-  claim Motion.split.calls.size <= @outline.depth()
+  claim @splits - old @splits <= @outline.depth_at(tick)
+  claim Motion.split.calls.size <= @outline.depth_at(tick)
   claim Outline.anchor.calls.size <= @outline.depth() + 3
   claim result.tick == tick
   claim result.values.size == @outline.motion.volatilities.size
@@ -47,6 +47,7 @@ pub fn Tree.find(edit self, tick: Int) -> Point {
   var left = copy @outline.anchor(next - 1)
   spec var levels = 0
   proof halvings_grow(right.tick - left.tick, @outline.end() - @outline.start())
+  proof halvings_grow(right.tick - left.tick, @outline.last_tick() - @outline.start())
   loop {
     decreases right.tick - left.tick
 
@@ -54,7 +55,7 @@ pub fn Tree.find(edit self, tick: Int) -> Point {
     invariant left.tick < tick < right.tick and is_piece(@outline, left, right)
 
     // This limits every pass, including those that find their midpoint in the cache.
-    invariant levels + halvings(right.tick - left.tick) <= @outline.depth()
+    invariant levels + halvings(right.tick - left.tick) <= @outline.depth_at(tick)
 
     // Each pass makes at most one split.
     invariant Motion.split.calls.size <= levels

@@ -1,0 +1,88 @@
+// A path that runs on past its end.
+import brownian { Channel, Extreme, Limit, Pin, RandomPath, Settings }
+import ./statistics { mean }
+
+const largest = Int.max_value()
+
+fn running(channel: Channel = Channel {}, pins: List<Pin> = []) -> Settings {
+  Settings { seed: 1, end: 1000, channels: [channel], pins, runs_on: true }
+}
+
+test "a tick past the end is answered, and the span stays as it was" {
+  var path = RandomPath.new(running())
+  expect path.value(1001).is_near(34.95453868882539, 10.0) and path.end == 1000
+  expect path.value(500) == 17.172074563469565 and path.value(1000) == 34.95453868882539
+  expect path.value(-1) fails :outside_span(-1)
+
+  var ending = RandomPath.new(Settings { seed: 1, end: 1000 })
+  expect ending.value(1001) fails :outside_span(1001)
+}
+
+test "a search carries on until the path leaves a corridor" {
+  var path = RandomPath.new(Settings { ..running(), seed: 7 }, cache_size: each(0, 1024))
+  corridor = [Limit.at_or_above(13.0), Limit.at_or_below(-40.0)]
+  expect path.first_hit(0, largest, corridor) is some(hit) and hit.tick > 1000
+  expect path.splits() < 2000
+  expect path.first_hit(0, 1000, corridor) is none
+  expect path.highest(0, 1000) == Extreme { tick: 59, value: 12.925980149774627 }
+}
+
+test "a channel with no volatility stays on its line" {
+  line = running(Channel { drift: 0.5, volatility: 0.0 }, [Pin { tick: 0, value: 10.0 }])
+  var path = RandomPath.new(line)
+  expect path.value(3000).is_near(1510.0, 1e-9)
+  expect path.first_hit(0, largest, [Limit.at_or_above(1000.25)])?.tick == 1981
+  expect path.crossing_chance(2000, 3000, 1200.0) == 1.0
+  expect path.crossing_chance(2000, 3000, 1600.0) == 0.0
+}
+
+// Returns one increment of the paths of seeds 1 to 4,000.
+fn increments(settings: Settings, from: Int, to: Int, channel: Int = 0) -> List<F64> {
+  List.filled_by(4000, i => {
+    var path = RandomPath.new(Settings { ..settings, seed: u64(i + 1) }, cache_size: 0)
+    path.increment(from, to, channel)
+  })
+}
+
+fn covariance(xs: [F64], ys: [F64]) -> F64 {
+  mean(List.filled_by(xs.size, i => xs[i] * ys[i])) - mean(xs) * mean(ys)
+}
+
+fn deviation(samples: [F64]) -> F64 { covariance(samples, samples).sqrt() }
+
+fn half_pinned_pair() -> Settings {
+  Settings {
+    ..running(pins: [Pin { tick: 1000, value: 50.0 }]),
+    channels: [Channel { drift: 0.1, volatility: 2.0 }, Channel {}],
+    correlation: [[1.0, 0.8], [0.8, 1.0]],
+  }
+}
+
+test "each channel goes on from the end, with its drift, volatility and correlation" {
+  pair = half_pinned_pair()
+  (first, second) = (increments(pair, 0, 1400, 0), increments(pair, 0, 1400, 1))
+  expect mean(first).is_near(90.0, 3.0) and deviation(first).is_near(40.0, 2.0)
+  expect mean(second).is_near(-20.0, 3.0) and deviation(second).is_near(27.6, 2.0)
+
+  (xs, ys) = (increments(pair, 1000, 1400, 0), increments(pair, 1000, 1400, 1))
+  expect (covariance(xs, ys) / (deviation(xs) * deviation(ys))).is_near(0.8, 0.03)
+}
+
+test "a span of a single tick runs on to the largest" {
+  values = increments(Settings { ..running(), end: 0 }, 0, largest)
+  expect (deviation(values) / 3.04e9).is_near(1.0, 0.05)
+}
+
+test "a pin past the end is still refused" {
+  pin = Pin { tick: each(1001, largest), value: 0.0 }
+  expect RandomPath.new(running(pins: [pin])) fails :pin_outside_span(_)
+}
+
+test "a channel's movement is limited all the way to the largest tick" {
+  steep = running(Channel { drift: 1e290 })
+  expect RandomPath.new(steep) fails :too_large(0)
+  expect RandomPath.new(Settings { ..steep, runs_on: false }) succeeds
+
+  var path = RandomPath.new(running(Channel { drift: 1e280 }))
+  expect (path.value(largest) / 1e298).is_near(9.223372, 5e-7)
+}
