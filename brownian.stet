@@ -75,6 +75,11 @@ pub fn RandomPath.new(settings: Settings, cache_size: Size = 1024) -> RandomPath
     }
   }
 
+  // A crossing chance that passes the end doesn't take it as given, unless it's pinned.
+  claim if succeeds and result.covers(settings.end + 1) and result.is_anchored(settings.end) {
+    settings.pins.any(pin => pin.tick == settings.end)
+  }
+
   // Two pins that disagree are always refused, and no others are blamed for that.
   claim if not pins.agree(settings.pins) { fails }
   claim if fails :conflicting_pins(_, _) { not pins.agree(settings.pins) }
@@ -330,7 +335,7 @@ pub spec fn is_nearer(tick: Int, other: Int, from: Int) -> Bool {
   (tick - from).abs() < (other - from).abs()
 }
 
-// The path has a pin at this tick, on any channel, or its span ends there.
+// The path has a pin at this tick, on any channel, or its span ends there and it goes no farther.
 pub spec fn RandomPath.is_anchored(self, tick: Int) -> Bool { @tree.outline.is_anchored(tick) }
 
 pub spec fn RandomPath.is_same_path(self, other: RandomPath) -> Bool {

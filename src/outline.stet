@@ -13,7 +13,13 @@ import ./slack
 // The anchors are the points that all splits start from. There's one at each end of the span and at
 // each tick that has a pin. A path that runs on past its end has one more, at the largest tick.
 // They're private so that a query has to read them through `anchor`, whose calls its claims count.
-pub type Outline { pub readonly motion: Motion, anchors: List<Point>, end_position: Size }
+pub type Outline {
+  pub readonly motion: Motion,
+  anchors: List<Point>,
+  end_position: Size,
+  // The path runs on through an end that has no pin, so a crossing chance can't take it as given.
+  passes_free_end: Bool,
+}
   where end_position < anchors.size <= end_position + 2
     and anchors.all(anchor => anchor.values.size == motion.volatilities.size)
   claim is_rising(@anchors)
@@ -27,7 +33,11 @@ pub fn Outline.new(settings: Settings) -> Outline fails SetupError {
   claim if succeeds { result.last_tick() == settings.last_tick() }
   claim if succeeds { result.motion.volatilities.size == settings.channels.size }
   claim if succeeds {
-    every pin in settings.pins { is_met(pin, result.anchors) }
+    every pin in settings.pins { is_met(pin, result.anchors) and result.is_anchored(pin.tick) }
+  }
+
+  claim if succeeds and settings.end < settings.last_tick() and result.is_anchored(settings.end) {
+    settings.pins.any(pin => pin.tick == settings.end)
   }
 
   claim if succeeds { settings.is_in_range() and pins.agree(settings.pins) }
@@ -55,13 +65,15 @@ pub fn Outline.new(settings: Settings) -> Outline fails SetupError {
   // The span is drawn first and by itself, so that running on can't change it.
   var anchors = draw_anchors(settings, trend, motion)
   end_position = anchors.size - 1
-  if settings.end < settings.last_tick() {
+  passes_end = settings.end < settings.last_tick()
+  passes_free_end = passes_end and settings.pins.all(pin => pin.tick != settings.end)
+  if passes_end {
     drifts = settings.channels.map(channel => channel.drift)
     anchors.push(motion.advance(anchors[end_position], settings.last_tick(), drifts))
   }
 
   // allow(slow-guard): testing each anchor's size costs less than drawing the anchors.
-  Outline { motion, anchors, end_position }
+  Outline { motion, anchors, end_position, passes_free_end }
 }
 
 pub fn Outline.start(self) -> Int { @anchors[0].tick }
@@ -101,22 +113,23 @@ pub fn Outline.first_anchor_from(self, tick: Int) -> Size {
   low
 }
 
-// Returns the anchors that are strictly between two ticks.
+// Returns the anchors of the pinned ticks that are strictly between two ticks.
 pub fn Outline.anchors_between(self, from: Int, to: Int) -> [Point] {
   proved require from <= to <= @last_tick()
 
   claim Outline.anchor.calls.size <= 2 * @depth() + 2
-  claim every anchor in result { from < anchor.tick < to }
+  claim every anchor in result { from < anchor.tick < to and @is_anchored(anchor.tick) }
   claim every anchor in @anchors {
-    if from < anchor.tick < to {
+    if from < anchor.tick < to and @is_anchored(anchor.tick) {
       any kept in result { identical(kept, anchor) }
     }
   }
 
   claim result.all(anchor => anchor.values.size == @motion.volatilities.size)
 
-  if from >= to { return @anchors[..0] }
-  @anchors[@first_anchor_from(from + 1)..@first_anchor_from(to)]
+  until = if @passes_free_end { min(to, @end()) } else { to }
+  if from >= until { return @anchors[..0] }
+  @anchors[@first_anchor_from(from + 1)..@first_anchor_from(until)]
 }
 
 fn draw_anchors(settings: Settings, trend: Trend, motion: Motion) -> List<Point> fails SetupError {
@@ -293,7 +306,7 @@ pub spec fn Outline.depth_at(self, tick: Int) -> Int {
 pub spec fn Outline.anchor_count(self) -> Int { @anchors.size }
 
 pub spec fn Outline.is_anchored(self, tick: Int) -> Bool {
-  any anchor in @anchors { anchor.tick == tick }
+  not (@passes_free_end and tick == @end()) and any anchor in @anchors { anchor.tick == tick }
 }
 
 // There's at most one anchor for each tick.

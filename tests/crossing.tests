@@ -76,6 +76,28 @@ test "any interval has the textbook chance, whichever channel its pins are on" (
   }
 }
 
+test "a chance that passes the end takes it as given only if it's pinned, on any channel" {
+  (pinned_tick, pinned_channel) = (each(60, 100), each(0, 1))
+  var path = RandomPath.new(Settings {
+    seed: 1,
+    end: 100,
+    channels: [Channel {}, Channel {}],
+    pins: [Pin { tick: pinned_tick, channel: pinned_channel, value: 3.0 }],
+    runs_on: true,
+  })
+
+  for (from, to) in [(0, 300), (99, 101), (100, 300), (150, 300), (0, Int.max_value())] {
+    ticks = [from] + [pinned_tick].filter(tick => from < tick) + [to]
+    points = ticks.map(tick => (tick, path.value(tick)))
+    for offset in [-9.0, -1.0, 1.0, 9.0] {
+      threshold = path.value(100) + offset
+      chance = path.crossing_chance(from, to, threshold)
+      expect chance.is_near(textbook_chance(points, threshold, 1.0), 1e-12)
+      expect path.crossing_chance(to, from, threshold) == chance
+    }
+  }
+}
+
 test "any one of many pins can show a touch" {
   (high, side) = (each(1..6), each(1.0, -1.0))
   points = List.filled_by(7, i => (i, if i == high { side } else { 0.0 }))
@@ -104,12 +126,14 @@ test "over many seeds, it averages to the first-passage law, whole or in pieces"
     + weight * normal_below((-drift * time - threshold) / deviation)
 
   step = each(100, 20)
+  (end, runs_on) = each((333, false), (33, true))
   chances = List.filled_by(4000, seed => {
     var path = RandomPath.new(Settings {
       seed: u64(seed),
-      end: 333,
+      end,
       channels: [Channel {}, Channel { drift, volatility }],
       correlation: [[1.0, 0.6], [0.6, 1.0]],
+      runs_on,
     })
 
     var missed = 1.0
