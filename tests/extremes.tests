@@ -37,6 +37,7 @@ test "every answer is finite, and every chance is from 0 to 1" (
     }),
     correlation: [[1.0, rho], [rho, 1.0]],
     pins,
+    runs_on: each(false, true),
   }
 
   var path = RandomPath.new(settings) catch error {
@@ -45,8 +46,10 @@ test "every answer is finite, and every chance is from 0 to 1" (
   }
 
   for pin in pins { expect path.value(pin.tick, pin.channel) == pin.value }
-  for from in ticks {
-    for to in ticks {
+  var asked: List<Int> = copy ticks[..]
+  if settings.runs_on { asked.extend([path.end.saturating_add(1), Int.max_value()]) }
+  for from in asked {
+    for to in asked {
       expect path.increments(from, to).all(increment => increment.is_finite())
       expect 0.0 <= path.crossing_chance(from, to, signed(numbers[5]), 1) <= 1.0
     }

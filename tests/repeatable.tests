@@ -1,14 +1,15 @@
 // Answers don't depend on earlier queries or on the cache, and a query does little work.
 import brownian { Channel, Pin, RandomPath, Settings }
 
-fn pinned_pair(seed: u64, cache_size: Size) -> RandomPath {
+fn pinned_pair(seed: u64, cache_size: Size, runs_on: Bool = false) -> RandomPath {
   settings = Settings {
     seed,
     start: -128,
-    end: 127,
+    end: if runs_on { 90 } else { 127 },
     channels: [Channel { drift: 0.1 }, Channel { volatility: 2.0 }],
     correlation: [[1.0, 0.5], [0.5, 1.0]],
     pins: [Pin { tick: 5, value: 1.0 }, Pin { tick: 77, channel: 1, value: -3.0 }],
+    runs_on,
   }
 
   RandomPath.new(settings, cache_size)
@@ -21,11 +22,12 @@ type Step = values(i8) | increments(i8, i8) | crossing(i8, i8) | forget
 test "each answer has the bits that a new path with no cache gives" (
   seed: u64,
   cache_size: u8,
+  runs_on: Bool,
   steps: List<Step>,
 ) {
-  var path = pinned_pair(seed, cache_size)
+  var path = pinned_pair(seed, cache_size, runs_on)
   for step in steps {
-    var fresh = pinned_pair(seed, 0)
+    var fresh = pinned_pair(seed, 0, runs_on)
     match step {
       :values(tick) => expect bits(path.values(tick)) == bits(fresh.values(tick))
       :increments(from, to) =>
@@ -88,4 +90,7 @@ test "a seed keeps its path from one version to the next" {
   var path = pinned_pair(2027, 16)
   expect path.values(-1) == [-0.7311789823564305, -8.141895256353976]
   expect path.values(100) == [16.33476762757433, -5.235844846405827]
+
+  var longer = pinned_pair(2027, 16, runs_on: true)
+  expect longer.values(100) == [21.037047771807845, -22.240223521441028]
 }

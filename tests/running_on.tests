@@ -1,6 +1,8 @@
 // A path that runs on past its end.
 import brownian { Channel, Extreme, Limit, Pin, RandomPath, Settings }
-import ./statistics { mean }
+import random
+import ./short_paths { ShortPath }
+import ./statistics { expect_covariance, expect_normal, mean }
 
 const largest = Int.max_value()
 
@@ -85,4 +87,69 @@ test "a channel's movement is limited all the way to the largest tick" {
 
   var path = RandomPath.new(running(Channel { drift: 1e280 }))
   expect (path.value(largest) / 1e298).is_near(9.223372, 5e-7)
+}
+
+// Returns the bits of every kind of answer about two ticks, and the splits that they took.
+fn answers(edit path: RandomPath, from: Int, to: Int, level: F64) -> (List<u64>, [Int?; 4]) {
+  hit = path.first_hit(from, to, [Limit.at_or_above(level)])
+  (highest, lowest) = (path.highest(from, to), path.lowest(from, to, 1))
+  numbers = path.values(from)
+    + path.increments(from, to)
+    + [path.crossing_chance(from, to, level), highest.value, lowest.value]
+  (numbers.map(number => number.bits()), [hit?.tick, highest.tick, lowest.tick, path.splits()])
+}
+
+test "running on changes no answer within the span, and adds no splits there" (seed: u64) {
+  var rng = random.new(seed)
+  short = ShortPath.new(edit rng)
+  var on = RandomPath.new(Settings { ..short.settings, runs_on: true })
+  var off = RandomPath.new(Settings { ..short.settings, runs_on: false })
+  for _ in 0..8 {
+    (from, to) =
+      (min(short.random_tick(edit rng), off.end), min(short.random_tick(edit rng), off.end))
+    level = short.value(short.random_tick(edit rng), 0) + 0.5
+    expect answers(edit on, from, to, level) == answers(edit off, from, to, level)
+  }
+}
+
+test "it changes nothing if the span ends at the largest tick" {
+  start = each(Int.min_value(), largest - 1, largest)
+  settings = Settings { seed: 1, start, end: largest, channels: [Channel {}, Channel {}] }
+  var on = RandomPath.new(Settings { ..settings, runs_on: true }), off = RandomPath.new(settings)
+  expect answers(edit on, start, largest, 4e9) == answers(edit off, start, largest, 4e9)
+}
+
+test "past the end, increments are right at every zoom, and owe nothing to those before" {
+  (pair, length) = (half_pinned_pair(), each(1, 400, 1 << 40, largest - 1000))
+  (first, second) =
+    (increments(pair, 1000, 1000 + length), increments(pair, 1000, 1000 + length, 1))
+  expect_normal(first, 0.1 * F64(length), 4.0 * F64(length))
+  expect_normal(second, 0.0, F64(length))
+  expect_covariance(first, second, 1.6 * F64(length))
+  expect_covariance(second, increments(pair, max(1000 - length, 0), 1000, 1), 0.0)
+}
+
+test "a step over the end is like any other, wherever the end is" {
+  end = each(Int.min_value() + 10, -1, largest - 1)
+  settings = Settings { ..running(Channel { drift: 0.5, volatility: 2.0 }), start: end - 10, end }
+  expect_normal(increments(settings, end - 1, end + 1), 1.0, 8.0)
+}
+
+test "there's no jump after a pin at the end that cancels a huge number" {
+  pins: List<Pin> = [Pin { tick: 0, value: each(0.0, 1e30) }, Pin { tick: 1000, value: 0.0 }]
+  settings = running(Channel { drift: 1e10 }, pins)
+  expect_normal(increments(settings, 1000, 1001), 1e10, 1.0)
+}
+
+test "perfectly opposed channels go on mirroring each other" (seed: u64, tick: Int) {
+  var path = RandomPath.new(Settings {
+    seed,
+    start: Int.min_value(),
+    end: Int.min_value() + 5,
+    channels: [Channel {}, Channel {}],
+    correlation: [[1.0, -1.0], [-1.0, 1.0]],
+    runs_on: true,
+  })
+
+  expect path.value(tick, 0) == -path.value(tick, 1)
 }

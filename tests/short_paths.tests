@@ -14,7 +14,8 @@ pub data ShortPath { settings: Settings, rows: List<List<F64>> }
 
 pub fn pick<T: Plain>(edit rng: random.Rng, choices: [T]) -> T { choices[rng.below(choices.size)] }
 
-// Returns a path with two channels, and its values as a copy with no cache gives them.
+// Returns a path with two channels, and its values as a copy with no cache gives them. If it runs
+// on, they go a little past its end.
 pub fn ShortPath.new(edit rng: random.Rng) -> ShortPath {
   loop {
     settings = random_settings(edit rng)
@@ -23,7 +24,8 @@ pub fn ShortPath.new(edit rng: random.Rng) -> ShortPath {
       continue
     }
 
-    rows = List.filled_by(path.end - path.start + 1, i => path.values(settings.start + i))
+    last = if settings.runs_on { path.end.saturating_add(100) } else { path.end }
+    rows = List.filled_by(last - path.start + 1, i => path.values(settings.start + i))
     return ShortPath { settings, rows }
   }
 }
@@ -50,6 +52,7 @@ fn random_settings(edit rng: random.Rng) -> Settings {
     }),
     correlation: [[1.0, rho], [rho, 1.0]],
     pins,
+    runs_on: rng.below(3) == 0,
   }
 }
 

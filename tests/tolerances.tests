@@ -228,3 +228,30 @@ test "a pin, a movement, a drawn value or a pin's distance in volatilities may r
   for tick in 0..=100 { expect path.increment(0, tick).is_finite() }
   expect RandomPath.new(reaching(outside * limit)[which]) fails :too_large(0)
 }
+
+test "a path that runs on may move by 1e300 from its start to the largest tick" {
+  (start, largest) = (each(Int.min_value(), 0, Int.max_value() - 400), Int.max_value())
+  length = F64(u64(i128(largest) - start))
+  (drift, volatility) =
+    each((1e300 / length, 0.0), (-1e300 / length, 0.0), (0.0, 1e300 / length.sqrt()))
+  for seed in 0..20 {
+    settings = Settings { seed: u64(seed), start, end: start + 1, runs_on: true }
+    within = Channel { drift: inside * drift, volatility: inside * volatility }
+    beyond = Channel { drift: outside * drift, volatility: outside * volatility }
+    var path = RandomPath.new(Settings { ..settings, channels: [within] })
+    expect path.increment(start, largest).is_finite()
+    expect RandomPath.new(Settings { ..settings, channels: [within, beyond] }) fails :too_large(1)
+  }
+}
+
+test "that movement may take a value past 1e300" {
+  var path = RandomPath.new(Settings {
+    seed: 1,
+    end: 0,
+    channels: [Channel { drift: 1e281 }],
+    pins: [Pin { tick: 0, value: 1e300 }],
+    runs_on: true,
+  })
+
+  expect (path.value(Int.max_value()) / 1e300).is_near(1.922337, 1e-6)
+}
