@@ -3,6 +3,7 @@ import brownian { Channel, Limit, Pin, RandomPath, Settings }
 
 const channel_count = 4
 const pin_count = 50_000
+const last = Int.max_value()
 
 data Wrong { what: Text }
 
@@ -11,9 +12,12 @@ fn main() {
 
   // Over this span, that's large enough for the anchors to be drawn in wide numbers.
   try_queries(drift: 1e-4)
+
+  // This span ends a little after its last pin.
+  try_queries(drift: 0.0, runs_on: true)
 }
 
-fn try_queries(drift: F64) {
+fn try_queries(drift: F64, runs_on: Bool = false) {
   // The pins are out of order, and spread over nearly the whole span.
   pins = List.filled_by(pin_count, i => Pin {
     tick: (i * 7919 % pin_count - pin_count / 2) * (1 << 48),
@@ -24,7 +28,7 @@ fn try_queries(drift: F64) {
   var path = RandomPath.new(Settings {
     seed: 1,
     start: Int.min_value(),
-    end: Int.max_value(),
+    end: if runs_on { pin_count / 2 * (1 << 48) } else { last },
     channels: List.filled(channel_count, Channel { drift }),
     correlation: List.filled_by(channel_count, i => List.filled_by(channel_count, j => if i == j {
       1.0
@@ -32,9 +36,10 @@ fn try_queries(drift: F64) {
       0.5
     })),
     pins,
+    runs_on,
   })
 
-  first = path.increments(path.start + 1, path.end - 1)
+  first = path.increments(path.start + 1, last - 1)
   for pin in pins {
     if path.value(pin.tick, pin.channel) != pin.value { fail Wrong { what: "missed {pin}" } }
     if path.increment(pin.tick, pin.tick + 1, pin.channel).abs() > 9.0 {
@@ -43,19 +48,17 @@ fn try_queries(drift: F64) {
   }
 
   if path.splits() > 64 * (pin_count + 2) { fail Wrong { what: "too many splits" } }
-  if path.increments(path.start + 1, path.end - 1) != first {
-    fail Wrong { what: "an answer changed" }
-  }
+  if path.increments(path.start + 1, last - 1) != first { fail Wrong { what: "an answer changed" } }
 
-  if path.crossing_chance(path.start, path.end, 1e15) != 0.0 { fail Wrong { what: "crossed 1e15" } }
+  if path.crossing_chance(path.start, last, 1e15) != 0.0 { fail Wrong { what: "crossed 1e15" } }
   try_searches(edit path)
 }
 
 fn try_searches(edit path: RandomPath) {
-  (highest, lowest) = (path.highest(path.start, path.end), path.lowest(path.end, path.start))
+  (highest, lowest) = (path.highest(path.start, last), path.lowest(last, path.start))
   corridor = [Limit.at_or_above(highest.value), Limit.at_or_below(lowest.value)]
-  if path.first_hit(path.start, path.end, corridor)?.tick != min(highest.tick, lowest.tick)
-      or path.first_hit(path.end, path.start, corridor)?.tick != max(highest.tick, lowest.tick) {
+  if path.first_hit(path.start, last, corridor)?.tick != min(highest.tick, lowest.tick)
+      or path.first_hit(last, path.start, corridor)?.tick != max(highest.tick, lowest.tick) {
     fail Wrong { what: "a corridor disagrees with {highest} and {lowest}" }
   }
 }

@@ -16,6 +16,10 @@ fn main() {
           100_000,
           one_channel(Int.min_value(), Int.max_value(), channel, origin),
         )
+        expect_average_under(100_000, Settings {
+          ..one_channel(0, 1000, channel, origin),
+          runs_on: true,
+        })
       }
     }
   }
@@ -29,7 +33,8 @@ fn expect_average_under(allowed: Int, settings: Settings) {
   var totals = Map<Text, Int>()
   for seed in 0..seed_count {
     var path = RandomPath.new(Settings { ..copy settings, seed: u64(seed) }, cache_size: 0)
-    (from, to) = if seed % 2 == 0 { (path.start, path.end) } else { (path.end - 7, path.start + 5) }
+    last = if settings.runs_on { Int.max_value() } else { path.end }
+    (from, to) = if seed % 2 == 0 { (path.start, last) } else { (last - 7, path.start + 5) }
     for (search, splits) in costs(edit path, from, to) { totals.get_or_insert(search, 0) += splits }
   }
 
