@@ -46,8 +46,8 @@ pub fn Tree.find(edit self, tick: Int) -> Point {
 
   var left = copy @outline.anchor(next - 1)
   spec var levels = 0
-  proof halvings_grow(right.tick - left.tick, @outline.end() - @outline.start())
-  proof halvings_grow(right.tick - left.tick, @outline.last_tick() - @outline.start())
+  spec end = if tick <= @outline.end() { @outline.end() } else { @outline.last_tick() }
+  proof halvings_grow(right.tick - left.tick, end - @outline.start())
   loop {
     decreases right.tick - left.tick
 
