@@ -342,6 +342,8 @@ pub spec fn RandomPath.is_same_path(self, other: RandomPath) -> Bool {
   identical(@tree.outline, other.tree.outline)
 }
 
+internal spec fn RandomPath.outline(self) -> Outline { @tree.outline }
+
 pub spec fn RandomPath.is_path_of(self, settings: Settings) -> Bool {
   Outline.new(settings) returns outline and identical(@tree.outline, outline)
 }

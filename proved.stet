@@ -3,6 +3,7 @@
 import ./brownian { Limit, Pin, RandomPath, Settings }
 import ./src/demand { Target }
 import ./src/harm
+import ./src/outline { running_on_keeps_span, span_decides_pins, span_decides_points }
 import ./src/pins { Trend }
 
 pub type Call =
@@ -86,6 +87,87 @@ pub fn extremes_ignore_history(
   first = (one.highest(from, to, channel), one.lowest(from, to, channel))
   second = (other.highest(from, to, channel), other.lowest(from, to, channel))
   proof_only(not one.is_bounded() or identical(first, second))
+}
+
+// Whether a path runs on changes no value within its span, whatever it's been asked.
+pub fn running_on_keeps_values(settings: Settings, history: History, tick: Int) -> ProofOnly<Bool> {
+  claim if succeeds { result }
+
+  var (path, ending) = with_ending_twin(settings, history)
+  (first, second) = (path.values(tick), ending.values(tick))
+  proof_only(identical(first, second))
+}
+
+// Nor does it change a crossing chance there.
+pub fn running_on_keeps_chances(
+  settings: Settings,
+  history: History,
+  from: Int,
+  to: Int,
+  threshold: F64,
+  channel: Int,
+) -> ProofOnly<Bool> {
+  claim if succeeds { result }
+
+  var (path, ending) = with_ending_twin(settings, history)
+  first = path.crossing_chance(from, to, threshold, channel)
+  second = ending.crossing_chance(from, to, threshold, channel)
+  proof span_decides_pins(path.outline(), ending.outline(), min(from, to), max(from, to))
+  proof_only(identical(first, second))
+}
+
+// Or a search for limits, given that both paths keep to the bound that searches rely on.
+pub fn running_on_keeps_hits(
+  settings: Settings,
+  history: History,
+  from: Int,
+  to: Int,
+  limits: [Limit],
+) -> ProofOnly<Bool> {
+  claim if succeeds { result }
+
+  var (path, ending) = with_ending_twin(settings, history)
+  (first, second) = (path.first_hit(from, to, limits), ending.first_hit(from, to, limits))
+  spec are_bounded = path.is_bounded() and ending.is_bounded()
+  prove if first is some(hit) { ending.reaches(limits[hit.position], hit.tick) }
+  prove if second is some(hit) { path.reaches(limits[hit.position], hit.tick) }
+  prove if are_bounded and first is some(x) and second is some(y) { x.tick == y.tick }
+  proof_only(not are_bounded or identical(first, second))
+}
+
+// Or the highest and lowest values, given the same.
+pub fn running_on_keeps_extremes(
+  settings: Settings,
+  history: History,
+  from: Int,
+  to: Int,
+  channel: Int,
+) -> ProofOnly<Bool> {
+  claim if succeeds { result }
+
+  var (path, ending) = with_ending_twin(settings, history)
+  first = (path.highest(from, to, channel), path.lowest(from, to, channel))
+  second = (ending.highest(from, to, channel), ending.lowest(from, to, channel))
+  proof_only(not (path.is_bounded() and ending.is_bounded()) or identical(first, second))
+}
+
+// Returns a path, and a new one whose settings are the same except that it doesn't run on.
+fn with_ending_twin(settings: Settings, history: History) -> (RandomPath, RandomPath) {
+  claim if succeeds { result.0.outline().has_span_of(result.1.outline()) }
+  claim if succeeds { result.1.outline().last_tick() == result.1.end }
+  claim if succeeds {
+    every tick: Int {
+      if tick <= result.1.end {
+        identical(result.0.outline().point_at(tick), result.1.outline().point_at(tick))
+      }
+    }
+  }
+
+  path = path_after(settings, history)
+  ending = RandomPath.new(Settings { ..settings, runs_on: false })
+  proof running_on_keeps_span(settings)
+  proof span_decides_points(path.outline(), ending.outline())
+  (path, ending)
 }
 
 // If a path is accepted, asking for a pinned value succeeds and gives exactly that value.

@@ -346,3 +346,31 @@ pub spec fn Outline.point_at(self, tick: Int) -> Point {
     @motion.point_between(@anchors[next - 1], @anchors[next], tick)
   }
 }
+
+// The two have the same motion, and the same anchors up to the end.
+pub spec fn Outline.has_span_of(self, other: Outline) -> Bool {
+  identical(@motion, other.motion)
+    and @end_position == other.end_position
+    and every i in 0..@end_position + 1 { identical(@anchors[i], other.anchors[i]) }
+}
+
+pub proof fn running_on_keeps_span(settings: Settings) {
+  claim if Outline.new(settings) returns one
+      and Outline.new(Settings { ..settings, runs_on: false }) returns other {
+    one.has_span_of(other)
+  }
+}
+
+pub proof fn span_decides_points(one: Outline, other: Outline) {
+  require one.has_span_of(other)
+
+  claim every tick: Int {
+    if tick <= one.end() { identical(one.point_at(tick), other.point_at(tick)) }
+  }
+}
+
+pub proof fn span_decides_pins(one: Outline, other: Outline, from: Int, to: Int) {
+  require one.has_span_of(other) and from <= to <= one.end()
+
+  claim identical(one.anchors_between(from, to), other.anchors_between(from, to))
+}
