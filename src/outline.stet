@@ -63,17 +63,23 @@ pub fn Outline.new(settings: Settings) -> Outline fails SetupError {
   conflicts.check_lockstep(settings, trend)
 
   // The span is drawn first and by itself, so that running on can't change it.
-  var anchors = draw_anchors(settings, trend, motion)
-  end_position = anchors.size - 1
-  passes_end = settings.end < settings.last_tick()
-  passes_free_end = passes_end and settings.pins.all(pin => pin.tick != settings.end)
-  if passes_end {
-    drifts = settings.channels.map(channel => channel.drift)
-    anchors.push(motion.advance(anchors[end_position], settings.last_tick(), drifts))
-  }
+  anchors = draw_anchors(settings, trend, motion)
 
   // allow(slow-guard): testing each anchor's size costs less than drawing the anchors.
-  Outline { motion, anchors, end_position, passes_free_end }
+  var outline = Outline { end_position: anchors.size - 1, anchors, motion, passes_free_end: false }
+  if settings.end < settings.last_tick() { outline.run_on(settings) }
+  outline
+}
+
+// Adds the anchor at the largest tick. One at a tick that a query named would make the path depend
+// on what it had been asked.
+fn Outline.run_on(edit self, settings: Settings) {
+  proved require @anchors.size == @end_position + 1 and @end() < settings.last_tick()
+  proved require settings.channels.size == @motion.volatilities.size
+
+  drifts = settings.channels.map(channel => channel.drift)
+  @anchors.push(@motion.advance(@anchors[@end_position], settings.last_tick(), drifts))
+  @passes_free_end = settings.pins.all(pin => pin.tick != settings.end)
 }
 
 pub fn Outline.start(self) -> Int { @anchors[0].tick }
