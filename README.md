@@ -43,10 +43,11 @@ demo/main.stet is a longer program, which finds the second in a year when a pric
 | Field | Default | Meaning |
 |-|-|-|
 | `seed` | | The same settings always give the same path. Changing the span or the pins gives another one. |
-| `start`, `end` | `start` is 0 | The first and last ticks. |
+| `start`, `end` | `start` is 0 | The span's first and last ticks. |
 | `channels` | One, with drift 0 and volatility 1 | Over n ticks, a channel moves by `drift * n` on average, with a standard deviation of `volatility * sqrt(n)`. |
 | `correlation` | Independent channels | A matrix with a row and a column for each channel. It may be singular, as when a correlation is 1 or -1. |
 | `pins` | None | Each gives one channel's value at one tick. A channel starts at 0 unless it's pinned at `start`. |
+| `runs_on` | `false` | Lets queries go past `end`, up to the largest tick, 2^63 - 1. See [Running on](#running-on). |
 
 The path is conditioned on its pins, so a pin also pulls on the channels that are correlated with its own. Pins conflict if two give a channel different values at one tick, if one takes a channel with no volatility off its line, or if they pull perfectly correlated channels apart.
 
@@ -67,7 +68,7 @@ A matrix can't show whether a tiny variance is real or is rounding. So a channel
 | `splits()` | Counts the midpoints that have been worked out, which helps to choose `cache_size`. |
 | `start`, `end`, `channel_count()` | Describe the path. |
 
-A query fails with a `QueryError` for a tick outside the span, a channel that doesn't exist or a NaN threshold or level. Queries update the cache, so keep the path in a `var`, and give each task its own copy.
+A query fails with a `QueryError` for a tick outside the span, a channel that doesn't exist or a NaN threshold or level. With `runs_on`, the only ticks refused are those before the start. Queries update the cache, so keep the path in a `var`, and give each task its own copy.
 
 Values are F64s, so an increment is only precise to about 16 digits of the values at its ends. A pin may cancel a drift or an earlier value of up to 1e20 volatilities, whichever channels are pinned at its tick, and the motion beside it keeps its detail. It may cancel one of any size if its channel is independent, or if all the correlated channels are pinned at that tick. If only some are, those channels' values, including the pinned ones' at other ticks, are only precise to about 32 digits of what was cancelled. That starts to show at about 1e28 volatilities, or sooner if channels are nearly in lockstep.
 
@@ -91,10 +92,26 @@ The work varies with the seed. These are averages over 200 seeds, with one chann
 
 The worst of those searches took 42,300 splits. If there's no volatility, or it's all lost in rounding, one takes under 200. Correlated channels add work: on 2^64 ticks, the last of eight took about 110,000 splits and 30 ms. So does each pinned tick in the interval: with a million pins at one level, a search took about 50 splits for each, or 12 s in all. `first_hit` doesn't go through the pins past its answer. Each of its limits adds a little time to every split.
 
+## Running on
+
+Use `runs_on` when you can't tell how long a run will need, when you want to carry on a run that you've already made, or when a solver's last step may overshoot. A later `end` gives another path altogether, and `runs_on` changes no answer within the span. Choose a later `end` if you need pins out there, and leave `runs_on` off if a tick past the end would be a mistake.
+
+```stet
+var path = RandomPath.new(Settings { seed: 7, end: 1000, runs_on: true })
+exit = path.first_hit(0, Int.max_value(), [Limit.at_or_above(13.0), Limit.at_or_below(-40.0)])
+```
+
+Each channel goes on from its value at the end, pinned or not, with the same drift, volatility and correlations. The values there don't depend on how far you've asked, or in what order. `path.end` is still the end that you gave, and a pin past it is still refused. A crossing chance that passes the end takes it as given only if it's pinned.
+
+A channel's movement, which is its drift plus one standard deviation, may be at most 1e300. With `runs_on` that counts from the start to the largest tick, so from tick 0 a drift beyond about 1e281, or a volatility beyond about 3.3e290, is refused as `too_large`.
+
+A tick past the end costs what it would if the span reached the largest tick, which is at most 64 splits. Queries within the span take no more splits than before.
+
 ## What's proved
 
 **Values**
 - Two paths with the same settings give the same values, increments and crossing chances, bit for bit, whatever each was asked before, whatever its cache's size, and whenever it forgot.
+- If settings are accepted both with `runs_on` and without, the two paths give the same values, increments and crossing chances within the span, bit for bit.
 - If a path is accepted, its value at each pin is exactly the pin's. This holds because the pins are written over the values that were drawn. That the motion on either side leads there, with no jump, is only tested.
 - An increment is exactly the difference of the two values, as F64s subtract.
 
@@ -106,10 +123,11 @@ The worst of those searches took 42,300 splits. If there's no volatility, or it'
 - A hit is at one of the ticks searched, and has the path's value there, bit for bit. Its limit is reached there, and no earlier one in the list is. A highest or lowest value is likewise the path's own, at one of the ticks searched.
 - A search changes no value, increment or crossing chance.
 
-The next three take for granted that no value is a NaN, or passes the bound that lets a search skip a stretch (src/ceiling.stet). That's only tested, since the prover can't follow `ln`, `cos` or the rounding that the bound relies on.
+The next four take for granted that no value is a NaN, or passes the bound that lets a search skip a stretch (src/ceiling.stet). That's only tested, since the prover can't follow `ln`, `cos` or the rounding that the bound relies on.
 - If any tick reaches a limit, `first_hit` finds the one nearest `from`.
 - No tick has a value beyond the highest or the lowest, and none nearer `from` has an equal one.
 - A search's answer is the same whatever was asked before, whatever the cache's size, and whenever it forgot.
+- A search within the span has the same answer with `runs_on` as without.
 
 **Refusing and accepting**
 
@@ -119,10 +137,10 @@ The next three take for granted that no value is a NaN, or passes the bound that
 - Two moderate pins are refused if they pull apart channels whose correlation is exactly 1 or -1, by more than 2e-12 of the numbers involved. If the drifts cancel exactly, they don't count among those numbers. The proof goes by the entry below the matrix's diagonal.
 - A backward span, no channels, a pin outside the span or the channels, a negative volatility, and a pin, drift or volatility that isn't finite are all refused.
 - Moderate settings with none of those faults and no two pins that disagree are accepted, if each pin after the start is on a channel that has volatility, and either there's no matrix or no other channel is pinned at that tick. The proof leaves two exceptions: the matrix may be refused, and so may a drawn value beyond 1e300. That neither happens wrongly is only tested.
-- A query or a search is refused for the three reasons above, and for no other.
+- A query or a search is refused for the three reasons above, and for no other. So with `runs_on`, every tick from the start to the largest is answered.
 
 **Work and safety**
-- With d as log2(span), rounded up, a query other than a search makes at most d splits and looks up at most d + 3 pinned ticks or ends of the span, for each of the one or two ticks that it names. A crossing chance may look up twice as many, and then goes through each pinned tick in its interval. The proof counts those two kinds of step, and says nothing about time.
+- With d as log2(span), rounded up, a query other than a search makes at most d splits and looks up at most d + 3 pinned ticks or ends of the span, for each of the one or two ticks that it names. For the splits of a tick past the end, the span counts as reaching the largest tick. A crossing chance may look up twice as many, and then goes through each pinned tick in its interval. The proof counts those two kinds of step, and says nothing about time.
 - The cache never holds more points than its limit.
 - No call panics or runs forever, whatever the settings and the queries are, unless memory runs out. Your own `stet prove` or release repeats part of this proof.
 
@@ -131,6 +149,8 @@ proved.stet has the rules about several calls, and src/harm.stet says exactly wh
 ## What's only tested
 
 - The distribution: drift, volatility, correlation and independent increments at every zoom, and pinned paths against textbook Gaussian conditioning.
+- That past the end the motion has that same distribution, and goes on with no jump.
+- That `runs_on` adds no splits within the span.
 - The values of crossing chances: they match the bridge formula across many pins, the first-passage law and how often paths really cross.
 - That pins are refused when they conflict through a mix of several channels, or through a correlation that's only nearly perfect, and that the rounding of a matrix's tenth decimal doesn't change which.
 - That possible pins are accepted on channels with no volatility, and on correlated channels at the same tick.
