@@ -123,7 +123,7 @@ A tick past the end costs what it would if the span reached the largest tick, wh
 - A hit is at one of the ticks searched, and has the path's value there, bit for bit. Its limit is reached there, and no earlier one in the list is. A highest or lowest value is likewise the path's own, at one of the ticks searched.
 - A search changes no value, increment or crossing chance.
 
-The next four take for granted that no value is a NaN, or passes the bound that lets a search skip a stretch (src/ceiling.stet). That's only tested, since the prover can't follow `ln`, `cos` or the rounding that the bound relies on.
+The next four take for granted that no value is a NaN, and that none passes the bound that lets a search skip a stretch (src/ceiling.stet). That's only tested, since the prover can't follow `ln`, `cos` or the rounding that the bound relies on.
 - If any tick reaches a limit, `first_hit` finds the one nearest `from`.
 - No tick has a value beyond the highest or the lowest, and none nearer `from` has an equal one.
 - A search's answer is the same whatever was asked before, whatever the cache's size, and whenever it forgot.
@@ -131,17 +131,20 @@ The next four take for granted that no value is a NaN, or passes the bound that 
 
 **Refusing and accepting**
 
-"Moderate" means that pins, drifts and volatilities are at most 1e20 in size, and that a pinned channel's volatility is 0 or at least 1e-15. The proofs that need this also take for granted that a count of ticks converts to an F64 from 0 to 2e19, which is at least 1 unless the count is 0.
+"Moderate" means that pins, drifts and volatilities are at most 1e20 in size, and that a pinned channel's volatility is 0 or at least 1e-15. The proofs that need this also take for granted that a count of ticks, as an F64, is from 1 to 2e19 unless it's 0.
+
+The "numbers involved" are the pins, their channels' starting values, and the drift and standard deviation since the start.
 - Two pins that give one channel different values at one tick are always refused, and `conflicting_pins` is only reported when there are two such pins.
 - A moderate pin is refused if it takes a channel with no volatility off its line, by more than 2e-12 of the numbers involved plus 1e-30.
-- Two moderate pins are refused if they pull apart channels whose correlation is exactly 1 or -1, by more than 2e-12 of the numbers involved. If the drifts cancel exactly, they don't count among those numbers. The proof goes by the entry below the matrix's diagonal.
+- Two moderate pins are refused if they pull apart channels that have volatility and a correlation of exactly 1 or -1, by more than 2e-12 of the numbers involved. If the drifts cancel exactly, they don't count among those numbers. The proof goes by the entry below the matrix's diagonal.
 - A backward span, no channels, a pin outside the span or the channels, a negative volatility, and a pin, drift or volatility that isn't finite are all refused.
-- Moderate settings with none of those faults and no two pins that disagree are accepted, if each pin after the start is on a channel that has volatility, and either there's no matrix or no other channel is pinned at that tick. The proof leaves two exceptions: the matrix may be refused, and so may a drawn value beyond 1e300. That neither happens wrongly is only tested.
-- A query or a search is refused for the three reasons above, and for no other. So with `runs_on`, every tick from the start to the largest is answered.
+- Moderate settings with none of the faults above are accepted, if no pin could be forced. That means that each pin after the start is on a channel with volatility, and, if there's a matrix, that no other channel is pinned at its tick. The proof still lets the matrix be refused, or a drawn value beyond 1e300. That neither happens wrongly is only tested.
+- A query or a search is refused for a tick that the path doesn't reach, a channel that doesn't exist or a NaN threshold or level, and for nothing else. So with `runs_on`, every tick from the start to the largest is answered.
 
 **Work and safety**
-- With d as log2(span), rounded up, a query other than a search makes at most d splits and looks up at most d + 3 pinned ticks or ends of the span, for each of the one or two ticks that it names. For the splits of a tick past the end, the span counts as reaching the largest tick. A crossing chance may look up twice as many, and then goes through each pinned tick in its interval. The proof counts those two kinds of step, and says nothing about time.
-- The cache never holds more points than its limit.
+- A value, an increment or a crossing chance takes at most d splits for each tick that it names, where d is log2(span), rounded up. For a tick past the end, the span counts as reaching the largest tick.
+- Finding where a tick lies among the pins takes at most d + 3 lookups. A crossing chance may take twice as many, and then goes through each pinned tick in its interval. Only the counts of splits and lookups are proved. Real time, and the work of a search, are only tested.
+- The cache never holds more points than its own limit. That this limit is the `cache_size` you gave isn't proved.
 - No call panics or runs forever, whatever the settings and the queries are, unless memory runs out. Your own `stet prove` or release repeats part of this proof.
 
 proved.stet has the rules about several calls, and src/harm.stet says exactly which misses are refused.
