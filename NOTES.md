@@ -16,6 +16,7 @@ None.
 10. A search's average work grows only with the logarithm of the span, even with the cache off, with no volatility, or with motion that's lost in rounding. More channels, more limits and each pinned tick in the interval may add work, but pins far past a limit's answer don't.
 11. If my settings are accepted, turning `runs_on` on changes no answer within the span, to the last bit.
 12. Past the end, the motion is Brownian, and each channel goes on from its value at the end, pinned or not, with no jump.
+13. Past the end, a channel with no volatility is exactly on its line, if its drift, its starting value and the line's values up to that tick are whole numbers of at most 1e15 in size, and none of its pins is off the line.
 
 ## Other rules
 - Two pins on the same channel and tick must be exactly equal. A repeated pin is accepted.

@@ -103,6 +103,8 @@ exit = path.first_hit(0, Int.max_value(), [Limit.at_or_above(13.0), Limit.at_or_
 
 Each channel goes on from its value at the end, pinned or not, with the same drift, volatility and correlations. The values there don't depend on how far you've asked, or in what order. `path.end` is still the end that you gave, and a pin past it is still refused. A crossing chance that passes the end takes it as given only if it's pinned.
 
+A channel with no volatility can serve as a clock. Past the end it's exactly on its line, as long as its drift, its starting value and its values so far are whole numbers of at most 1e15 in size, and none of its pins is off the line.
+
 A channel's movement, which is its drift plus one standard deviation, may be at most 1e300. With `runs_on` that counts from the start to the largest tick, so from tick 0 a drift beyond about 1e281, or a volatility beyond about 3.3e290, is refused as `too_large`.
 
 A tick past the end costs what it would if the span reached the largest tick, which is at most 64 splits. Queries within the span take no more splits than before.
@@ -153,6 +155,7 @@ proved.stet has the rules about several calls, and src/harm.stet says exactly wh
 
 - The distribution: drift, volatility, correlation and independent increments at every zoom, and pinned paths against textbook Gaussian conditioning.
 - That past the end the motion has that same distribution, and goes on with no jump.
+- That a channel with no volatility is exactly on a line of whole numbers past the end.
 - That `runs_on` adds no splits within the span.
 - The values of crossing chances: they match the bridge formula across many pins, the first-passage law and how often paths really cross.
 - That pins are refused when they conflict through a mix of several channels, or through a correlation that's only nearly perfect, and that the rounding of a matrix's tenth decimal doesn't change which.

@@ -26,10 +26,26 @@ pub fn middle(from: Int, to: Int) -> Int {
   from + Int(distance(from, to) / 2)
 }
 
-// The source of a path's random motion.
-pub data Motion { seed: u64, volatilities: List<F64>, loadings: List<List<F64>> }
+// Where a channel with no volatility goes after the span's end.
+pub data Line { channel: Size, end: Int, end_value: F64, drift: F64 }
+
+// This has to round as `Motion.advance` does, so that no value passes the one at the largest tick.
+fn Line.value(self, tick: Int) -> F64 {
+  proved require @end <= tick
+
+  @end_value + @drift * F64(distance(@end, tick))
+}
+
+// The source of a path's motion.
+pub data Motion {
+  seed: u64,
+  volatilities: List<F64>,
+  loadings: List<List<F64>>,
+  lines: List<Line> = [],
+}
   where loadings.size == volatilities.size
-    and every row in loadings { row.size == volatilities.size }
+    and loadings.all(row => row.size == volatilities.size)
+    and lines.all(line => line.channel < volatilities.size)
 
 // Returns how far a channel moves, apart from its drift, when the factors move by these amounts.
 pub fn Motion.channel_move(self, channel: Size, factor_moves: [F64]) -> F64 {
@@ -56,10 +72,15 @@ pub fn Motion.split(self, left: Point, right: Point) -> Point {
   deviation = (share * F64(distance(tick, right.tick))).sqrt()
 
   normals = noise.normals(@seed, tick, @volatilities.size)
-  values = List.filled_by(@volatilities.size, channel => {
+  var values = List.filled_by(@volatilities.size, channel => {
     expected = left.values[channel] + share * (right.values[channel] - left.values[channel])
     expected + deviation * @channel_move(channel, normals)
   })
+
+  // Splitting a line would hand down the rounding of its huge value at the largest tick.
+  for line in @lines {
+    if line.end < tick { values[line.channel] = line.value(tick) }
+  }
 
   Point { tick, values }
 }

@@ -20,7 +20,8 @@ pub fn Side.height(self, value: F64) -> F64 {
 // end, and adds the largest move for each depth. It has to multiply and add in the same order as
 // `Motion.split`. Rounding never puts two numbers out of order, so the bound then needs no margin,
 // and a move that the path loses in rounding is lost here too. With any margin, a search would have
-// to read every tick of a flat stretch.
+// to read every tick of a flat stretch. A `Line` never turns back, so it stays between the ends
+// too.
 pub fn ceiling(motion: Motion, left: Point, right: Point, channel: Size, side: Side) -> F64 {
   require channel < motion.volatilities.size
   require channel < left.values.size, channel < right.values.size

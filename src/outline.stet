@@ -1,5 +1,5 @@
 // The part of a path that's drawn when it's made, and that fixes its value at every tick.
-import ./bridge { Motion, Point }
+import ./bridge { Line, Motion, Point }
 import ./conflicts
 import ./constraints { Pinning, constraints }
 import ./correlation
@@ -7,7 +7,7 @@ import ./factors { Stop }
 import ./halving { halvings, halvings_grow }
 import ./pins { Trend }
 import ./precise
-import ./setup { Pin, Settings, SetupError, max_magnitude }
+import ./setup { Channel, Pin, Settings, SetupError, max_magnitude }
 import ./slack
 
 // The anchors are the points that all splits start from. There's one at each end of the span and at
@@ -52,7 +52,7 @@ pub fn Outline.new(settings: Settings) -> Outline fails SetupError {
   pins.check_agreement(settings.pins)
 
   // allow(slow-guard): testing each row's size costs less than building the rows.
-  motion = Motion {
+  var motion = Motion {
     seed: settings.seed,
     volatilities: settings.channels.map(channel => channel.volatility),
     loadings: correlation.loadings(settings.correlation, settings.channels.size),
@@ -64,11 +64,27 @@ pub fn Outline.new(settings: Settings) -> Outline fails SetupError {
 
   // The span is drawn first and by itself, so that running on can't change it.
   anchors = draw_anchors(settings, trend, motion)
+  motion.lines = lines_from(anchors[anchors.size - 1], settings.channels)
 
   // allow(slow-guard): testing each anchor's size costs less than drawing the anchors.
   var outline = Outline { end_position: anchors.size - 1, anchors, motion, passes_free_end: false }
   if settings.end < settings.last_tick() { outline.run_on(settings) }
   outline
+}
+
+fn lines_from(end: Point, channels: [Channel]) -> List<Line> {
+  proved require end.values.size == channels.size
+
+  claim result.all(line => line.channel < channels.size)
+
+  var lines = List<Line>()
+  for i, channel in channels {
+    if channel.volatility == 0.0 {
+      lines.push(Line { channel: i, end: end.tick, end_value: end.values[i], drift: channel.drift })
+    }
+  }
+
+  lines
 }
 
 // Adds the anchor at the largest tick. One at a tick that a query named would make the path depend

@@ -71,3 +71,26 @@ test "past the end, every line of whole numbers is exact, and searches and chanc
   expect path.first_hit(end, Int.max_value(), [limit])?.tick == tick
   expect path.crossing_chance(end, tick - 1, level, 1) == 0.0
 }
+
+// Searches rely on this, where a line's numbers aren't whole or are too large to be exact.
+test "no line turns back past the end, however it's rounded" (
+  end: i32,
+  origin: (i32, i8),
+  drift: (i32, i8),
+  ticks: [u64; 2],
+) {
+  channel = Channel { drift: (F64(drift.0) / 7.0).ldexp(Int(drift.1)), volatility: 0.0 }
+  var path = RandomPath.new(Settings {
+    seed: 1,
+    start: Int(end) - 10,
+    end,
+    channels: [channel],
+    pins: [Pin { tick: Int(end) - 10, value: (F64(origin.0) / 7.0).ldexp(Int(origin.1)) }],
+    runs_on: true,
+  })
+
+  last = Int.max_value()
+  for from in [Int(end), end + Int(ticks[0] / 4), last - 1 - Int(ticks[1] / 4), last - 1] {
+    expect path.increment(from, from + 1) * channel.drift >= 0.0
+  }
+}
