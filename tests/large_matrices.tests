@@ -1,6 +1,7 @@
 // Rounding adds up over a matrix's rows, so a large one can miss being possible by much more.
 import brownian { Channel, Pin, RandomPath, Settings }
 import math { dot }
+import random
 import ../src/noise { normals }
 
 fn correlated(take matrix: List<List<F64>>, take pins: List<Pin> = []) -> Settings {
@@ -32,5 +33,29 @@ test "the sample correlations of 200 prices over 100 days are accepted at ten de
   })
 
   matrix = units.map(a => units.map(b => (dot(a, b) * 1e10).round() / 1e10))
+  expect RandomPath.new(correlated(matrix)) succeeds
+}
+
+type ChannelCount = Int where 3 <= it <= 80
+
+test "a possible matrix of any size is accepted, even if its tenth decimals all round the worst way" (
+  seed: u64,
+  count: ChannelCount,
+  rank_pick: u8,
+) {
+  // These add up to nothing once they've been given their signs.
+  rank = 2 + Int(rank_pick) % (count - 2)
+  var rng = random.new(seed)
+  signs = List.filled_by(count, _ => if rng.below(2) == 0 { 1.0 } else { -1.0 })
+  raw = List.filled_by(count, i => normals(seed, i, rank))
+  center = List.filled_by(rank, j => raw.sum(row => row[j]) / F64(count))
+  mixes = List.filled_by(count, i => List.filled_by(rank, j => signs[i] * (raw[i][j] - center[j])))
+
+  matrix = List.filled_by(count, i => List.filled_by(count, j => {
+    (a, b) = (mixes[i], mixes[j])
+    if i == j { return 1.0 }
+    dot(a, b) / (dot(a, a) * dot(b, b)).sqrt() - 5e-11 * signs[i] * signs[j]
+  }))
+
   expect RandomPath.new(correlated(matrix)) succeeds
 }

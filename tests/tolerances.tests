@@ -199,6 +199,18 @@ test "a matrix may miss positive semidefiniteness by 1e-9" {
   expect RandomPath.new(overexplained(outside * 1e-9)) fails :impossible_correlations
 }
 
+// The channels are all alike, and would be possible with this much more variance in each.
+fn short_of_variance(count: Size, miss: F64) -> Settings {
+  rho = -(1.0 + miss) / F64(count - 1)
+  correlated(List.filled_by(count, i => List.filled_by(count, j => if i == j { 1.0 } else { rho })))
+}
+
+test "with more than ten channels, it may miss by 1e-10 for each" {
+  (count, limit) = each((3, 5e-10), (10, 5e-10), (11, 11e-10), (40, 40e-10))
+  expect RandomPath.new(short_of_variance(count, inside * limit)) succeeds
+  expect RandomPath.new(short_of_variance(count, outside * limit)) fails :impossible_correlations
+}
+
 test "that's judged with every factor, including those too weak to be kept" {
   // The first channel leaves the others variances of 9e-10, and a covariance of 1.2e-9.
   rho = (1.0 - 9e-10).sqrt()
