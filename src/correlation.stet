@@ -7,6 +7,9 @@ import ./setup { SetupError }
 // symmetry, a diagonal of ones and consistency by this much.
 const entry_tolerance = 1e-9
 
+// The last place of an entry that's given to ten decimals.
+const tenth_decimal = 1e-10
+
 // If the other channels explain all but this share of a channel's variance, they determine it. A
 // matrix can't show whether less than that is real or is rounding.
 const negligible_variance = 1e-9
@@ -123,11 +126,12 @@ fn factorize(matrix: [List<F64>]) -> Factoring<F64> {
 
 // Says whether the matrix is positive semidefinite, or nearly so. That takes every factor, however
 // weak. One that's only rounding magnifies the rest of it, so this also asks whether a little more
-// variance would make the matrix possible.
+// variance would make the matrix possible. That has to cover the rounding of a whole row.
 fn is_possible(matrix: [List<F64>]) -> Bool {
   proved require is_square(matrix, matrix.size)
 
-  padded = symmetric(matrix, diagonal: 1.0 + entry_tolerance / 2.0)
+  padding = if matrix.size <= 10 { entry_tolerance / 2.0 } else { tenth_decimal * F64(matrix.size) }
+  padded = symmetric(matrix, diagonal: 1.0 + padding)
   cholesky(matrix, has_any_variance).is_within(entry_tolerance)
     or cholesky(padded, has_any_variance).is_within(float_variance)
 }
