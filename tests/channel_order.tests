@@ -1,6 +1,9 @@
 // A matrix can be nearly singular though each channel has plenty of motion beyond those before it.
 // It's then the first channel that the others determine, and the last ones must stay distinct.
 import brownian { Channel, Pin, RandomPath, Settings }
+import math { dot }
+import random
+import ../src/correlation { loadings }
 import ./statistics { mean }
 
 // Each channel leans away from all those before it.
@@ -33,4 +36,65 @@ test "they can be pinned apart, and so can the last two of 100" {
   (count, first, decay) = each((24, 1.5, 0.75), (100, 1.13, 0.9831))
   pins: List<Pin> = [at_end(count - 2, 0.0), at_end(count - 1, 1.0)]
   expect RandomPath.new(Settings { ..cascade(count, first, decay), pins }) succeeds
+}
+
+type ChannelCount = Int where 4 <= it <= 32
+
+// Returns the correlations of one cascade or two, with uneven leans and any part of them shuffled.
+fn any_cascades(seed: u64, count: Size) -> List<List<F64>> {
+  var rng = random.new(seed)
+  (first_size, least_lean) = ([count, count / 2][rng.below(2)], 0.4 + 0.5 * rng.float())
+  var mixes = List<List<F64>>(), shared = List.filled(count, 0.0), left = 1.0
+  for i in 0..count {
+    if i == first_size { (shared, left) = (List.filled(count, 0.0), 1.0) }
+    var mix = copy shared
+    mix[i] = left
+    mixes.push(mix)
+    lean = least_lean + 0.05 * rng.float()
+    shared[i] = -lean * left
+    left *= (1.0 - lean * lean).sqrt()
+  }
+
+  rng.shuffle(edit mixes[[0, count, rng.below(count)][rng.below(3)]..])
+  mixes.map(a => mixes.map(b => dot(a, b)))
+}
+
+test "in any order, the channels have the variances and correlations that were given" (
+  seed: u64,
+  count: ChannelCount,
+  is_rounded: Bool,
+) {
+  exact = any_cascades(seed, count)
+  matrix = exact.map(row => row.map(x => if is_rounded { (x * 1e10).round() / 1e10 } else { x }))
+  weights = loadings(matrix, count)
+  for i, a in weights {
+    for j, b in weights { expect dot(a, b).is_near(matrix[i][j], 4e-9) }
+  }
+}
+
+// A pull on one channel takes each of the others along by its correlation. That's also where pins
+// on any of them would put the rest, so long as the pulled channel is among them.
+test "in any order, possible pins are accepted, and take the other channels along" (
+  seed: u64,
+  count: ChannelCount,
+  pulled_pick: u8,
+  free_picks: [u8; 2],
+) {
+  matrix = any_cascades(seed, count)
+  pulled = count - 1 - Int(pulled_pick) % count
+  free = free_picks.map(pick => count - 1 - Int(pick) % count)
+  pinned = List.filled_by(count, i => i).filter(i => i == pulled or not free.has(i))
+  still = Settings {
+    seed,
+    end: 1_000_000,
+    channels: List.filled(count, Channel {}),
+    correlation: matrix,
+    pins: pinned.map(channel => at_end(channel, 0.0)),
+  }
+
+  pins = pinned.map(channel => at_end(channel, 1e7 * matrix[channel][pulled]))
+  var plain = RandomPath.new(still), path = RandomPath.new(Settings { ..still, pins })
+  for channel, value in path.values(path.end) {
+    expect (value - plain.value(path.end, channel)).is_near(1e7 * matrix[channel][pulled], 1.0)
+  }
 }
