@@ -27,7 +27,7 @@ None.
 - Drift that cancels out between correlated channels excuses only a miss the size of its own rounding, and none if it cancels exactly. So if a path was pinned thousands of standard deviations against such a drift, the values that it gives those channels may be too roughly rounded to pin another path.
 - The order of the pins doesn't affect the path.
 - A correlation matrix may miss symmetry, its diagonal of ones or positive semidefiniteness by about 1e-9. With more than ten channels, it may miss positive semidefiniteness by 1e-10 for each, so a possible matrix of any size is accepted at ten decimals.
-- In every matrix, a channel is determined by others if they explain all but 1e-9 of its variance. If those others are pinned at its tick, one of the pins is forced, and may also miss by ten of the standard deviations that they leave it.
+- In every matrix, a channel is determined by others if they explain all but 1e-9 of its variance. That's the variance which may be lost, in any order of the channels, though a channel that holds two shares of it may lose four times as much. If those others are pinned at its tick, one of the pins is forced, and may also miss by ten of the standard deviations that they leave it.
 - A forced pin's channel bends slowly to meet it, and carries on from there, so a miss that's accepted stays between that channel and the others. One under 1e-4 of a tick's motion is only written over the value at its tick.
 - Two channels share one random motion if their entry below the matrix's diagonal is 1 or -1, or a little beyond, however the other entries are rounded.
 - Settings are refused as `too_large` if a pin, a drawn value or a channel's movement over the span exceeds 1e300, or if a pin is that many volatilities from its channel's course.

@@ -162,6 +162,7 @@ proved.stet has the rules about several calls, and src/harm.stet says exactly wh
 - That possible pins are accepted on channels with no volatility, and on correlated channels at the same tick.
 - That the motion beside a pin keeps its detail, when channels are nearly in lockstep or the pin cancels a huge number, whichever channels are pinned with it.
 - That a forced pin's channel doesn't jump by what the pin was allowed to miss.
+- That a nearly singular matrix keeps its variances and correlations, and accepts possible pins, in any order of its channels.
 - That possible matrices are accepted, even when they're large and rounded to ten decimals, and impossible ones refused.
 - Each tolerance and size limit in NOTES.md, from 1% inside and 1% outside.
 - That a query's real time hardly grows with the pins, the span or the cache, and that `splits()` misses no split.

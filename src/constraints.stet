@@ -1,7 +1,7 @@
 // Turns the pins of one tick into constraints on the factors.
 import math { dot }
 import ./bridge { Motion }
-import ./correlation { is_determined }
+import ./correlation { dominant_share, is_determined, is_significant, turn }
 import ./demand { Demand }
 import ./factors { Constraint }
 import ./gaussian { add_scaled }
@@ -11,6 +11,9 @@ import ./setup { Pin, SetupError }
 // The correlations are rounded, so a forced pin may miss by this share of the random motion that
 // the other pins call for.
 const motion_tolerance = 1e-8
+
+// That covers a lost variance of 1e-9 in a channel that the forced one holds this much of.
+const covered_share = 10.0
 
 // A normal number is practically never this many standard deviations from its mean.
 const max_deviations = 10.0
@@ -57,42 +60,25 @@ pub fn constraints(
 
   // Only a pin on another channel can force this one, and only through a correlation.
   can_conflict = are_correlated and pins.any(pin => pin.channel != pins[0].channel)
-  var waiting = List<Unmet>(), met = List<Unmet>(), found = List<Constraint<F64>>()
+  var unmet = List<Unmet>()
   for pin in pins {
     target = trend.target(pin)
-    is_repeat = waiting.last() is some(last) and last.pin.channel == pin.channel
+    is_repeat = unmet.last() is some(last) and last.pin.channel == pin.channel
     if target.volatility == 0.0 or is_repeat { continue }
-    waiting.push(Unmet { pin, direction: motion.loadings[pin.channel], demand: Demand.of(target) })
+    unmet.push(Unmet { pin, direction: motion.loadings[pin.channel], demand: Demand.of(target) })
   }
 
-  while next_free(waiting) is some(position) {
-    decreases waiting.size
-    invariant every unmet in waiting {
-      unmet.direction.size == trend.origins.size
-        and unmet.shares.size == met.size
-        and unmet.overlaps.size == met.size
-        and 0 <= unmet.pin.channel < trend.origins.size
-    }
-
-    invariant every i, unmet in met {
-      unmet.overlaps.size == i and 0 <= unmet.pin.channel < trend.origins.size
-    }
-
-    chosen = waiting.remove(position)
-    unit = chosen.normalized()
-    waiting = waiting.map(other => other.less(unit))
-    met.push(chosen)
-    found.push(Constraint { direction: unit.direction, value: unit.demand.offset })
-  }
-
-  for unmet in waiting {
-    if can_conflict and not unmet.is_negligible(met, trend.elapsed(tick)) {
-      fail :unreachable_pin(unmet.pin)
+  meeting = meet(unmet, trend.origins.size, trend.elapsed(tick))
+  for forced in meeting.forced {
+    if can_conflict and not forced.is_negligible(meeting.met, trend.elapsed(tick)) {
+      fail :unreachable_pin(forced.pin)
     }
   }
 
-  forced = waiting.map(unmet => unmet.forced_by(met))
-  (found, Pinning { tick, met: met.map(unmet => unmet.pin), forced })
+  found =
+    meeting.units.map(unit => Constraint { direction: unit.direction, value: unit.demand.offset })
+  forced = meeting.forced.map(other => other.forced_by(meeting.met))
+  (found, Pinning { tick, met: meeting.met.map(other => other.pin), forced })
 }
 
 // Every pin is for a path with this many channels.
@@ -125,20 +111,106 @@ data Unmet {
   overlaps: List<F64> = [],
 }
 
+// The pins that were met, in order, the same ones normalized, and what's left of those they force.
+data Meeting { met: List<Unmet>, units: List<Unmet>, forced: List<Unmet> }
+
+// Meets pins until the rest are forced. As with the loadings, if one suffers for holding a huge
+// share of another, this starts again with that one last.
+fn meet(pins: [Unmet], count: Size, elapsed: F64) -> Meeting {
+  proved require are_fresh(pins, count)
+
+  claim result.is_on(count)
+
+  var meeting = meet_in_turn(pins, count, []), delayed = List<Int>()
+  for _ in 0..pins.size {
+    invariant meeting.is_on(count)
+
+    delayed.push(meeting.dominant_channel(elapsed) else break)
+    meeting = meet_in_turn(pins, count, delayed)
+  }
+
+  meeting
+}
+
+fn meet_in_turn(take waiting: List<Unmet>, count: Size, delayed: [Int]) -> Meeting {
+  proved require are_fresh(waiting, count)
+
+  claim result.is_on(count)
+
+  var met = List<Unmet>(), units = List<Unmet>()
+  while next_free(waiting, delayed) is some(position) {
+    decreases waiting.size
+    invariant every unmet in waiting { unmet.follows(met.size, count) }
+    invariant every i, unmet in met { unmet.follows(i, count) }
+    invariant every unit in units { unit.direction.size == count }
+
+    chosen = waiting.remove(position)
+    unit = chosen.normalized()
+    waiting = waiting.map(other => other.less(unit))
+    met.push(chosen)
+    units.push(unit)
+  }
+
+  Meeting { met, units, forced: waiting }
+}
+
+// Finds a share that makes a free pin seem forced, or that magnifies rounding into a conflict.
+fn Meeting.dominant_channel(self, elapsed: F64) -> Int? {
+  proved require every i, other in @met { other.overlaps.size == i }
+  proved require every forced in @forced { forced.shares.size == @met.size }
+
+  for forced in @forced {
+    position = dominant_share(forced.shares, covered_share) else continue
+    if is_significant(forced.variance()) or not forced.is_negligible(@met, elapsed) {
+      return @met[position].pin.channel
+    }
+  }
+
+  none
+}
+
+spec fn are_fresh(pins: [Unmet], count: Size) -> Bool {
+  every unmet in pins { unmet.follows(0, count) }
+}
+
+// It's for a path with `count` channels, and this many pins were met before it.
+spec fn Unmet.follows(self, earlier: Int, count: Size) -> Bool {
+  @direction.size == count
+    and 0 <= @pin.channel < count
+    and @shares.size == earlier
+    and @overlaps.size == earlier
+}
+
+spec fn Meeting.is_on(self, count: Size) -> Bool {
+  (every i, unmet in @met { unmet.follows(i, count) })
+    and @forced.all(unmet => unmet.follows(@met.size, count))
+    and @units.all(unit => unit.direction.size == count)
+}
+
 // Chooses the pin to meet next, or none if the rest are forced. One that's nearly forced goes late,
 // since dividing by its deviation would magnify the rounding in all that follow it.
-fn next_free(waiting: [Unmet]) -> Size? {
+fn next_free(waiting: [Unmet], delayed: [Int]) -> Size? {
   claim if result is some(position) { position < waiting.size }
 
-  deviations = waiting.map(unmet => if unmet.is_forced() { 0.0 } else { unmet.deviation() })
+  turns = waiting.map(unmet => if unmet.is_forced() {
+    none
+  } else {
+    some(turn(unmet.pin.channel, delayed))
+  })
+
+  first = try turns.filter_map(own => own).min()
+  deviations =
+    List.filled_by(waiting.size, i => if turns[i] == first { waiting[i].deviation() } else { 0.0 })
   largest = try deviations.max()
   deviations.find_where(left => left > 0.0 and much_freer * left >= largest)
 }
 
-fn Unmet.is_forced(self) -> Bool { is_determined(dot(@direction, @direction), @shares) }
+fn Unmet.is_forced(self) -> Bool { is_determined(@variance(), @shares) }
+
+fn Unmet.variance(self) -> F64 { dot(@direction, @direction) }
 
 // Returns the share of its channel's standard deviation that's left.
-fn Unmet.deviation(self) -> F64 { dot(@direction, @direction).sqrt() }
+fn Unmet.deviation(self) -> F64 { @variance().sqrt() }
 
 // Scales the direction to a length of 1, and counts the pin among those that have been met.
 fn Unmet.normalized(self) -> Unmet {

@@ -14,6 +14,9 @@ const tenth_decimal = 1e-10
 // matrix can't show whether less than that is real or is rounding.
 const negligible_variance = 1e-9
 
+// A determined channel may hold this much of another, and so lose four times that variance.
+const max_share = 2.0
+
 // A variance this small may be only the rounding of F64s.
 const float_variance = 1e-12
 
@@ -23,6 +26,17 @@ const float_variance = 1e-12
 pub fn is_determined(variance: F64, shares: [F64]) -> Bool {
   variance <= negligible_variance
     or shares.any(share => variance <= negligible_variance * share * share)
+}
+
+// Says whether that's too much of a variance or a covariance to lose.
+pub fn is_significant(amount: F64) -> Bool { amount.abs() > negligible_variance }
+
+// Returns the position of the share that counts for most, if it's beyond the limit.
+pub fn dominant_share(shares: [F64], limit: F64) -> Size? {
+  claim if result is some(position) { position < shares.size }
+
+  position = try shares.find_max_by(share => share.abs())
+  if shares[position].abs() > limit { position } else { none }
 }
 
 // Returns each channel's weight on each factor. The dot product of two channels' rows is their
@@ -40,7 +54,7 @@ pub fn loadings(correlation: List<List<F64>>?, size: Size) -> List<List<F64>> fa
     fail :impossible_correlations
   }
 
-  tied(factoring.weights, matrix)
+  tied(rebalanced(factoring).weights, matrix)
 }
 
 // Returns the same loadings to 32 digits. The factors are taken in the same order, since rounding
@@ -51,7 +65,7 @@ pub fn wide_loadings(correlation: List<List<F64>>?, size: Size) -> List<List<Wid
   claim is_square(result, size)
 
   matrix = correlation else return identity(size)
-  narrow = factorize(matrix)
+  narrow = rebalanced(factorize(matrix))
   var wide = Factoring<Wide>.new(narrow.matrix)
   for pivot in narrow.pivots { wide.add_factor(pivot) }
   tied(wide.weights, matrix)
@@ -124,6 +138,38 @@ fn factorize(matrix: [List<F64>]) -> Factoring<F64> {
   cholesky(symmetric(matrix, diagonal: 1.0), has_own_motion)
 }
 
+// A channel may seem determined only because it holds a huge share of a pivot, and would then lose
+// much of its own motion. So this starts again with that pivot last, until no channel is like that.
+fn rebalanced(take factoring: Factoring<F64>) -> Factoring<F64> {
+  claim result.matrix.size == (old factoring).matrix.size
+
+  size = factoring.matrix.size
+  var delayed = List<Int>()
+  for _ in 0..size {
+    delayed.push(dominant_pivot(factoring) else break)
+    factoring = cholesky(factoring.matrix, has_own_motion, delayed)
+  }
+
+  factoring
+}
+
+fn dominant_pivot(factoring: Factoring<F64>) -> Size? {
+  for channel, lost in factoring.unexplained {
+    // The share magnifies rounding too, which may cancel the variance and leave its covariances.
+    if lost.any(is_significant)
+        and dominant_share(pivot_shares(factoring, channel), max_share) is some(position) {
+      return factoring.pivots[position]
+    }
+  }
+
+  none
+}
+
+// Channels that aren't delayed go first, and the one that was delayed last goes last.
+pub fn turn(channel: Int, delayed: [Int]) -> Int {
+  delayed.find_last_where(other => other == channel) else -1
+}
+
 // Says whether the matrix is positive semidefinite, or nearly so. That takes every factor, however
 // weak. One that's only rounding magnifies the rest of it, so this also asks whether a little more
 // variance would make the matrix possible. That has to cover the rounding of a whole row.
@@ -194,6 +240,7 @@ fn Factoring.is_within(self, limit: F64) -> Bool {
 fn cholesky(
   matrix: [List<F64>],
   is_eligible: pure fn(Factoring<F64>, Size) -> Bool,
+  delayed: [Int] = [],
 ) -> Factoring<F64> {
   proved require is_square(matrix, matrix.size)
 
@@ -202,7 +249,7 @@ fn cholesky(
   var factoring = Factoring<F64>.new(matrix)
   for _ in 0..matrix.size {
     left = List.filled_by(matrix.size, i => (i, factoring.unexplained[i][i]))
-    ranked = left.sorted_by(((_, variance)) => -variance)
+    ranked = left.sorted_by(((channel, variance)) => (turn(channel, delayed), -variance))
     (pivot, _) = ranked.first_where(((channel, _)) => is_eligible(factoring, channel)) else break
     factoring.add_factor(pivot)
   }
@@ -223,15 +270,17 @@ fn has_own_motion(factoring: Factoring<F64>, channel: Size) -> Bool {
     and not is_determined(factoring.unexplained[channel][channel], pivot_shares(factoring, channel))
 }
 
-// Returns how much of each pivot is in a channel, last first. No pivot has a later one's factor.
+// Returns how much of each pivot is in a channel. No pivot has a later one's factor.
 fn pivot_shares(factoring: Factoring<F64>, channel: Size) -> List<F64> {
   require channel < factoring.matrix.size
 
-  var rest = copy factoring.weights[channel], shares = List<F64>()
+  claim result.size == factoring.pivots.size
+
+  var rest = copy factoring.weights[channel], shares = List.filled(factoring.pivots.size, 0.0)
   for factor, pivot in reverse factoring.pivots {
     share = rest[factor] / factoring.weights[pivot][factor]
     add_scaled(edit rest, factoring.weights[pivot], -share)
-    shares.push(share)
+    shares[factor] = share
   }
 
   shares

@@ -59,17 +59,25 @@ fn any_cascades(seed: u64, count: Size) -> List<List<F64>> {
   mixes.map(a => mixes.map(b => dot(a, b)))
 }
 
-test "in any order, the channels have the variances and correlations that were given" (
-  seed: u64,
-  count: ChannelCount,
-  is_rounded: Bool,
-) {
+fn expect_matrix_back(seed: u64, count: Size, is_rounded: Bool) {
   exact = any_cascades(seed, count)
   matrix = exact.map(row => row.map(x => if is_rounded { (x * 1e10).round() / 1e10 } else { x }))
   weights = loadings(matrix, count)
   for i, a in weights {
     for j, b in weights { expect dot(a, b).is_near(matrix[i][j], 4e-9) }
   }
+}
+
+test "in any order, the channels have the variances and correlations that were given" (
+  seed: u64,
+  count: ChannelCount,
+  is_rounded: Bool,
+) {
+  expect_matrix_back(seed, count, is_rounded)
+}
+
+test "even if rounding hides the variance that they'd lose" {
+  expect_matrix_back(14973657751861876700, 31, is_rounded: true)
 }
 
 // A pull on one channel takes each of the others along by its correlation. That's also where pins
@@ -94,7 +102,18 @@ test "in any order, possible pins are accepted, and take the other channels alon
 
   pins = pinned.map(channel => at_end(channel, 1e7 * matrix[channel][pulled]))
   var plain = RandomPath.new(still), path = RandomPath.new(Settings { ..still, pins })
+
+  // The motion that the pulled channel may lose could be all of another's.
+  limit = 1e7 * (1e-9).sqrt()
   for channel, value in path.values(path.end) {
-    expect (value - plain.value(path.end, channel)).is_near(1e7 * matrix[channel][pulled], 1.0)
+    expect (value - plain.value(path.end, channel)).is_near(1e7 * matrix[channel][pulled], limit)
   }
+}
+
+test "that holds when the pull is on the channel whose variance was lost" {
+  matrix = any_cascades(3, 26)
+  pins = List.filled_by(25, channel => at_end(channel, 1e7 * matrix[channel][0]))
+  channels = List.filled(26, Channel {})
+  settings = Settings { seed: 1, end: 1_000_000, channels, correlation: matrix, pins }
+  expect RandomPath.new(settings) succeeds
 }
