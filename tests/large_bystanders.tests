@@ -1,5 +1,7 @@
 // A large number's rounding only excuses a miss if its channel has a part in forcing the pin.
 import brownian { Channel, Pin, RandomPath, Settings }
+import math { dot }
+import random
 
 // Lists the channels in another order. The first in it is the one that comes first.
 fn reordered(settings: Settings, order: [Int]) -> Settings {
@@ -43,4 +45,89 @@ test "a channel near 1e14 doesn't excuse a conflict among three others, in any o
   } else {
     expect RandomPath.new(reordered(settings, order)) fails :unreachable_pin(_)
   }
+}
+
+type Weight = Int where -3 <= it <= 3
+type Largeness = start | drift | motion | low_volatility
+
+// Channels 0 to 2 are mixes of two factors, so each is forced by the other two. The bystanders may
+// have a third factor too. Every pin is at the end, where the factors put it.
+fn with_bystanders(
+  bystanders: [([Weight; 3], Largeness, u8)],
+  factors: [i8; 2],
+  end: Int,
+  is_rounded: Bool,
+) -> Settings {
+  var mixes: List<List<F64>> = [[2.0, 1.0, 0.0], [-1.0, 3.0, 0.0], [3.0, 2.0, 0.0]]
+  for (weights, _, _) in bystanders {
+    mixes.push(if weights == [0, 0, 0] { [1.0, 1.0, 1.0] } else { weights.map(x => F64(x)) })
+  }
+
+  far = bystanders.first_where(((_, largeness, _)) => largeness == :motion)
+  moves = [F64(factors[0]), F64(factors[1]), far.map(((_, _, pick)) => any_size(pick)) else 0.0]
+  var channels = mixes.map(mix => Channel { volatility: dot(mix, mix).sqrt() })
+  var pins =
+    List.filled_by(mixes.size, i => Pin { tick: end, channel: i, value: dot(mixes[i], moves) })
+  for i, (_, largeness, pick) in bystanders {
+    (channel, size) = (3 + i, any_size(pick))
+    match largeness {
+      :start => {
+        pins[channel].value += size
+        pins.push(Pin { tick: 0, channel, value: size })
+      }
+      :drift => {
+        pins[channel].value += size
+        channels[channel].drift = size / F64(end)
+      }
+      :low_volatility => {
+        pins[channel].value = 100.0 + pins[channel].value / size
+        pins.push(Pin { tick: 0, channel, value: 100.0 })
+        channels[channel].volatility /= size
+      }
+      :motion => {}
+    }
+  }
+
+  correlation = mixes.map(a => mixes.map(b => {
+    rho = dot(a, b) / (dot(a, a) * dot(b, b)).sqrt()
+    if is_rounded { (rho * 1e10).round() / 1e10 } else { rho }
+  }))
+
+  Settings { seed: 1, end, channels, correlation, pins }
+}
+
+fn any_size(pick: u8) -> F64 { (10.0).powi(Int(pick) % 41) }
+
+test "no large numbers on other channels decide whether three pins agree" (
+  seed: u64,
+  bystanders: [([Weight; 3], Largeness, u8); 3],
+  factors: [i8; 2],
+  end_pick: u8,
+  is_rounded: Bool,
+) {
+  var settings = with_bystanders(bystanders, factors, 1 << (Int(end_pick) % 41), is_rounded)
+  var rng = random.new(seed), order = List.filled_by(6, i => i)
+  rng.shuffle(edit order)
+  expect RandomPath.new(reordered(settings, order)) succeeds
+  settings.pins[rng.below(3)].value += 0.1
+  expect RandomPath.new(reordered(settings, order)) fails :unreachable_pin(_)
+}
+
+test "a path's own values can pin it, though a large motion shows the rounding of its matrix" (
+  seed: u64,
+  weights: [Weight; 2],
+  size_pick: u8,
+  is_rounded: Bool,
+) {
+  bystander = ([weights[0], weights[1], 1], Largeness.motion, size_pick % 9)
+  var settings = with_bystanders([bystander], [5, -7], 100, is_rounded)
+  var rng = random.new(seed), order = List.filled_by(4, i => i)
+  rng.shuffle(edit order)
+  settings.pins.remove(rng.below(3))
+  settings = reordered(settings, order)
+
+  var source = RandomPath.new(settings)
+  values = source.values(100)
+  settings.pins = List.filled_by(4, channel => Pin { tick: 100, channel, value: values[channel] })
+  expect RandomPath.new(settings) succeeds
 }
