@@ -22,6 +22,7 @@ None.
 - Two pins on the same channel and tick must be exactly equal. A repeated pin is accepted.
 - A pin on a channel whose value is already forced, by a zero volatility or a perfect correlation, may miss by 1e-12 of the numbers involved: the pins, the starting values, and the drift and standard deviation since the start. The path then takes the pin's value at that tick.
 - A pin that other pins force through correlations may also miss by 1e-8 of the random motion that those pins call for, since the correlations are rounded too. That's added up over the pins, each for the motion that it calls for beyond those before it, and a pin excuses no more than twice its pull on the forced channel, directly or through the other pinned ones.
+- A pin with large numbers excuses no conflict that it has no part in. Pins that miss these limits by themselves, with 1e-7 in place of the 1e-8, are still refused beside one that could excuse four times as much as any of them, unless the matrix gives it a pull on them beyond its rounding, which is about 1e-9 of correlations that cancel. They're accepted if they're just where that rounding puts them, to within 1e-4 of its pull or of a tick's motion.
 - Between two channels whose correlation is exactly 1 or -1, that 1e-8 is only 1e-14, and pins on other channels excuse nothing.
 - A forced pin's allowance grows with a drift that doesn't cancel, so two perfectly correlated channels with drifts of 1 and 2 may miss by about 4,500 at tick 2^50.
 - Drift that cancels out between correlated channels excuses only a miss the size of its own rounding, and none if it cancels exactly. So if a path was pinned thousands of standard deviations against such a drift, the values that it gives those channels may be too roughly rounded to pin another path.

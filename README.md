@@ -51,7 +51,7 @@ demo/main.stet is a longer program, which finds the second in a year when a pric
 
 The path is conditioned on its pins, so a pin also pulls on the channels that are correlated with its own. Pins conflict if two give a channel different values at one tick, if one takes a channel with no volatility off its line, or if they pull perfectly correlated channels apart.
 
-A matrix can't show whether a tiny variance is real or is rounding. So a channel is determined by others if they explain all but 1e-9 of its variance, and a real variance under 1e-9 is lost. A pin that other pins force may miss by 1e-8 of the random motion that they call for, or by about 1e-12 if the correlation is exactly 1 or -1. Drift that cancels out between the channels excuses only its own rounding. For those limits to cover the rounding, give a singular matrix to ten decimals, or more if a factor is very weak. NOTES.md has the exact limits.
+A matrix can't show whether a tiny variance is real or is rounding. So a channel is determined by others if they explain all but 1e-9 of its variance, and a real variance under 1e-9 is lost. A pin that other pins force may miss by 1e-8 of the random motion that they call for, or by about 1e-12 if the correlation is exactly 1 or -1. Drift that cancels out between the channels excuses only its own rounding, and a large number on a channel that has no part in a conflict doesn't excuse it. For those limits to cover the rounding, give a singular matrix to ten decimals, or more if a factor is very weak. NOTES.md has the exact limits.
 
 ## Calls
 
@@ -158,7 +158,7 @@ proved.stet has the rules about several calls, and src/harm.stet says exactly wh
 - That a channel with no volatility is exactly on a line of whole numbers past the end.
 - That `runs_on` adds no splits within the span.
 - The values of crossing chances: they match the bridge formula across many pins, the first-passage law and how often paths really cross.
-- That pins are refused when they conflict through a mix of several channels, or through a correlation that's only nearly perfect, and that the rounding of a matrix's tenth decimal doesn't change which.
+- That pins are refused when they conflict through a mix of several channels, or through a correlation that's only nearly perfect, and that the rounding of a matrix's tenth decimal doesn't change which. Nor do large numbers on other channels, in any order.
 - That possible pins are accepted on channels with no volatility, and on correlated channels at the same tick.
 - That the motion beside a pin keeps its detail, when channels are nearly in lockstep or the pin cancels a huge number, whichever channels are pinned with it.
 - That a forced pin's channel doesn't jump by what the pin was allowed to miss.

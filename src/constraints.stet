@@ -1,7 +1,9 @@
 // Turns the pins of one tick into constraints on the factors.
+part bystanders
+
 import math { dot }
 import ./bridge { Motion }
-import ./correlation { dominant_share, is_determined, is_significant, turn }
+import ./correlation { dominant_share, is_determined, is_significant, is_square, turn }
 import ./demand { Demand }
 import ./factors { Constraint }
 import ./gaussian { add_scaled }
@@ -39,10 +41,11 @@ pub fn constraints(
   pins: [Pin],
   trend: Trend,
   motion: Motion,
-  are_correlated: Bool,
+  correlation: List<List<F64>>?,
 ) -> (List<Constraint<F64>>, Pinning) fails SetupError {
   require trend.origins.size == motion.volatilities.size
   proved require trend.start <= tick
+  proved require if correlation is some(matrix) { is_square(matrix, trend.origins.size) }
   proved require every pin in pins {
     trend.start <= pin.tick and 0 <= pin.channel < trend.origins.size
   }
@@ -55,11 +58,9 @@ pub fn constraints(
 
   claim never fails :conflicting_pins(_, _)
   claim if fails {
-    are_correlated and pins.any(pin => pin.channel != pins[0].channel)
+    correlation is not none and pins.any(pin => pin.channel != pins[0].channel)
   }
 
-  // Only a pin on another channel can force this one, and only through a correlation.
-  can_conflict = are_correlated and pins.any(pin => pin.channel != pins[0].channel)
   var unmet = List<Unmet>()
   for pin in pins {
     target = trend.target(pin)
@@ -68,11 +69,16 @@ pub fn constraints(
     unmet.push(Unmet { pin, direction: motion.loadings[pin.channel], demand: Demand.of(target) })
   }
 
-  meeting = meet(unmet, trend.origins.size, trend.elapsed(tick))
-  for forced in meeting.forced {
-    if can_conflict and not forced.is_negligible(meeting.met, trend.elapsed(tick)) {
-      fail :unreachable_pin(forced.pin)
+  elapsed = trend.elapsed(tick)
+  meeting = meet(unmet, trend.origins.size, elapsed)
+
+  // Only a pin on another channel can force this one, and only through a correlation.
+  if correlation is some(matrix) and pins.any(pin => pin.channel != pins[0].channel) {
+    for forced in meeting.forced {
+      if not forced.is_negligible(meeting.met, elapsed) { fail :unreachable_pin(forced.pin) }
     }
+
+    if hidden_conflict(unmet, meeting, matrix, elapsed) is some(pin) { fail :unreachable_pin(pin) }
   }
 
   found =
@@ -140,8 +146,8 @@ fn meet_in_turn(take waiting: List<Unmet>, count: Size, delayed: [Int]) -> Meeti
   var met = List<Unmet>(), units = List<Unmet>()
   while next_free(waiting, delayed) is some(position) {
     decreases waiting.size
-    invariant every unmet in waiting { unmet.follows(met.size, count) }
-    invariant every i, unmet in met { unmet.follows(i, count) }
+    invariant every unmet in waiting { unmet.is_after(met.size, count) }
+    invariant every i, unmet in met { unmet.is_after(i, count) }
     invariant every unit in units { unit.direction.size == count }
 
     chosen = waiting.remove(position)
@@ -170,11 +176,11 @@ fn Meeting.dominant_channel(self, elapsed: F64) -> Int? {
 }
 
 spec fn are_fresh(pins: [Unmet], count: Size) -> Bool {
-  every unmet in pins { unmet.follows(0, count) }
+  every unmet in pins { unmet.is_after(0, count) }
 }
 
 // It's for a path with `count` channels, and this many pins were met before it.
-spec fn Unmet.follows(self, earlier: Int, count: Size) -> Bool {
+spec fn Unmet.is_after(self, earlier: Int, count: Size) -> Bool {
   @direction.size == count
     and 0 <= @pin.channel < count
     and @shares.size == earlier
@@ -182,8 +188,8 @@ spec fn Unmet.follows(self, earlier: Int, count: Size) -> Bool {
 }
 
 spec fn Meeting.is_on(self, count: Size) -> Bool {
-  (every i, unmet in @met { unmet.follows(i, count) })
-    and @forced.all(unmet => unmet.follows(@met.size, count))
+  (every i, unmet in @met { unmet.is_after(i, count) })
+    and @forced.all(unmet => unmet.is_after(@met.size, count))
     and @units.all(unit => unit.direction.size == count)
 }
 
@@ -276,6 +282,15 @@ fn Unmet.is_negligible(self, met: [Unmet], elapsed: F64) -> Bool {
   require met.size == @shares.size
   proved require every i, other in met { other.overlaps.size == i }
 
+  demand = @excused(met, elapsed, motion_tolerance)
+  demand.offset.is_finite() and demand.is_negligible()
+}
+
+// Returns a forced pin's demand, with all that it's allowed to miss by.
+fn Unmet.excused(self, met: [Unmet], elapsed: F64, max_doubt: F64) -> Demand {
+  require met.size == @shares.size
+  proved require every i, other in met { other.overlaps.size == i }
+
   // The channel may still have a trace of its own motion.
   var demand = @demand
   reach = max_deviations * @deviation() * elapsed.sqrt()
@@ -284,9 +299,16 @@ fn Unmet.is_negligible(self, met: [Unmet], elapsed: F64) -> Bool {
 
   for i, other in met {
     // A weight that should be zero is often a speck of rounding, so all of a tiny one is in doubt.
-    doubt = min(2.0 * @pull(met, i), motion_tolerance) / other.deviation()
+    pull = @pull(met, i)
+    doubt = min(2.0 * pull, max_doubt) / other.deviation()
     demand = demand.excused_by(other.demand, @shares[i], doubt)
+
+    // Such a speck of a large drift could also cancel the drift that's really left.
+    if @shares[i].abs() <= motion_tolerance {
+      speck = @shares[i].abs() + F64.epsilon() * pull / other.deviation()
+      demand.rise_tolerance += 2.0 * speck * other.demand.drift.abs()
+    }
   }
 
-  demand.offset.is_finite() and demand.is_negligible()
+  demand
 }

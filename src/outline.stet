@@ -241,8 +241,7 @@ fn draw_values(settings: Settings, trend: Trend, motion: Motion, ticks: [Int]) -
   sorted = settings.pins.sorted_by(pin => (pin.tick, pin.channel))
   var stops = List<Stop<F64>>(), pinnings = List<Pinning>()
   for tick in ticks[1..] {
-    (found, pinning) =
-      constraints(tick, pins_at(sorted, tick), trend, motion, settings.correlation is not none)
+    (found, pinning) = constraints(tick, pins_at(sorted, tick), trend, motion, settings.correlation)
     stops.push(Stop { tick, constraints: found })
     pinnings.push(pinning)
   }

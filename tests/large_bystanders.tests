@@ -57,8 +57,13 @@ fn with_bystanders(
   factors: [i8; 2],
   end: Int,
   is_rounded: Bool,
+  shared: F64 = 0.0,
 ) -> Settings {
-  var mixes: List<List<F64>> = [[2.0, 1.0, 0.0], [-1.0, 3.0, 0.0], [3.0, 2.0, 0.0]]
+  var mixes: List<List<F64>> = [
+    [shared + 2.0, 1.0, 0.0],
+    [shared - 1.0, 3.0, 0.0],
+    [shared + 3.0, 2.0, 0.0],
+  ]
   for (weights, _, _) in bystanders {
     mixes.push(if weights == [0, 0, 0] { [1.0, 1.0, 1.0] } else { weights.map(x => F64(x)) })
   }
@@ -88,15 +93,41 @@ fn with_bystanders(
     }
   }
 
-  correlation = mixes.map(a => mixes.map(b => {
+  Settings { seed: 1, end, channels, correlation: cosines(mixes, is_rounded), pins }
+}
+
+fn cosines(mixes: [List<F64>], is_rounded: Bool) -> List<List<F64>> {
+  mixes.map(a => mixes.map(b => {
     rho = dot(a, b) / (dot(a, a) * dot(b, b)).sqrt()
     if is_rounded { (rho * 1e10).round() / 1e10 } else { rho }
   }))
-
-  Settings { seed: 1, end, channels, correlation, pins }
 }
 
 fn any_size(pick: u8) -> F64 { (10.0).powi(Int(pick) % 41) }
+
+fn shuffled(settings: Settings, seed: u64) -> Settings {
+  var rng = random.new(seed), order = List.filled_by(settings.channels.size, i => i)
+  rng.shuffle(edit order)
+  reordered(settings, order)
+}
+
+fn expect_strays_refused(settings: Settings, seed: u64, is_rounded: Bool) {
+  var accepted = 0
+  for miss in [0.1, -0.1] {
+    var strayed = copy settings
+    strayed.pins[Int(seed % 3)].value += miss
+    _ = RandomPath.new(shuffled(strayed, seed)) catch :unreachable_pin(_) { continue }
+    accepted += 1
+  }
+
+  // A rounded matrix itself puts the channel at one other place, which a stray may land on.
+  expect accepted <= if is_rounded { 1 } else { 0 }
+}
+
+fn expect_only_agreement_accepted(settings: Settings, seed: u64, is_rounded: Bool) {
+  expect RandomPath.new(shuffled(settings, seed)) succeeds
+  expect_strays_refused(settings, seed, is_rounded)
+}
 
 test "no large numbers on other channels decide whether three pins agree" (
   seed: u64,
@@ -105,12 +136,76 @@ test "no large numbers on other channels decide whether three pins agree" (
   end_pick: u8,
   is_rounded: Bool,
 ) {
-  var settings = with_bystanders(bystanders, factors, 1 << (Int(end_pick) % 41), is_rounded)
-  var rng = random.new(seed), order = List.filled_by(6, i => i)
-  rng.shuffle(edit order)
-  expect RandomPath.new(reordered(settings, order)) succeeds
-  settings.pins[rng.below(3)].value += 0.1
-  expect RandomPath.new(reordered(settings, order)) fails :unreachable_pin(_)
+  end = 1 << (Int(end_pick) % 41)
+  expect_only_agreement_accepted(
+    with_bystanders(bystanders, factors, end, is_rounded),
+    seed,
+    is_rounded,
+  )
+}
+
+const rare_bystanders: List<List<([Weight; 3], Largeness, u8)>> = [
+  // The last is independent of the three, which the loadings only show to ten decimals.
+  [([1, 0, 1], :drift, 20), ([1, 1, 1], :low_volatility, 10), ([0, 0, 1], :drift, 8)],
+  // The F64s' rounding of the motion can equal the miss.
+  [([1, 1, 1], :motion, 15), ([0, 1, -1], :start, 0), ([3, 3, 2], :low_volatility, 0)],
+  // The last is correlated with a small pin that has only a speck of a share.
+  [
+    ([0, 0, -1], :low_volatility, 0),
+    ([0, 1, 0], :low_volatility, 0),
+    ([0, 1, 1], :low_volatility, 25),
+  ],
+  // A motion cancels the first one's drift, and its rounding swallows the last one's.
+  [([0, -1, -1], :drift, 26), ([1, 1, 1], :motion, 26), ([-1, 0, 0], :drift, 0)],
+]
+
+test "nor do some that are seldom drawn" (seed: u64, is_rounded: Bool) {
+  settings = with_bystanders(rare_bystanders[each(0..4)], [0, 0], 1, is_rounded)
+  expect_only_agreement_accepted(settings, seed, is_rounded)
+}
+
+// Ten decimals are too few for pins that agree on such channels to be sure of being accepted.
+test "nor do any excuse a stray, if the three are so close that they magnify the rounding" (
+  seed: u64,
+  bystanders: [([Weight; 3], Largeness, u8); 3],
+) {
+  settings = with_bystanders(bystanders, [5, -7], 100, is_rounded: true, shared: 300.0)
+  expect_strays_refused(settings, seed, is_rounded: true)
+}
+
+test "a speck of a large drift doesn't get pins that agree refused" (seed: u64) {
+  bystanders: List<([Weight; 3], Largeness, u8)> = [
+    ([0, 3, -1], :drift, 11),
+    ([0, 1, 0], :drift, 2),
+    ([1, 1, 1], :motion, 11),
+  ]
+  settings = with_bystanders(bystanders, [5, -7], 100, is_rounded: true, shared: 30.0)
+  expect_only_agreement_accepted(settings, seed, is_rounded: true)
+}
+
+test "nor does the rounding among three close channels, which they'd be refused for alone" {
+  mixes: List<List<F64>> = [
+    [298.0, 0.0, 0.0],
+    [300.0, -2.0, 0.0],
+    [303.0, 0.0, 2.0],
+    [300.0, 2.0, 0.0],
+  ]
+  factors = [-1e4, -8.4e7, 1.1e14]
+  pins = List.filled_by(4, i => Pin { tick: 100, channel: i, value: dot(mixes[i], factors) })
+  channels = mixes.map(mix => Channel { volatility: dot(mix, mix).sqrt() })
+  settings = Settings {
+    seed: 1,
+    end: 100,
+    channels,
+    correlation: cosines(mixes, is_rounded: true),
+    pins,
+  }
+
+  expect RandomPath.new(settings) succeeds
+  expect RandomPath.new(Settings {
+    ..settings,
+    pins: [pins[0], pins[1], pins[3]],
+  }) fails :unreachable_pin(_)
 }
 
 test "a path's own values can pin it, though a large motion shows the rounding of its matrix" (
@@ -121,10 +216,8 @@ test "a path's own values can pin it, though a large motion shows the rounding o
 ) {
   bystander = ([weights[0], weights[1], 1], Largeness.motion, size_pick % 9)
   var settings = with_bystanders([bystander], [5, -7], 100, is_rounded)
-  var rng = random.new(seed), order = List.filled_by(4, i => i)
-  rng.shuffle(edit order)
-  settings.pins.remove(rng.below(3))
-  settings = reordered(settings, order)
+  settings.pins.remove(Int(seed % 3))
+  settings = shuffled(settings, seed)
 
   var source = RandomPath.new(settings)
   values = source.values(100)
