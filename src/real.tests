@@ -39,3 +39,39 @@ test "every count of ticks is exact" (count: u64) {
 
 expect Wide.of(0.0).root() == Wide.of(0.0)
 expect Wide.dot([1e30, 0.1, -1e30].map(Wide.of), List.filled(3, Wide.of(2.0))) == Wide.of(0.2)
+
+fn triple_sample(pick: (i32, i8)) -> Triple {
+  wide = sample(pick)
+  gathered(wide.high, wide.low, wide.high * 1e-33 * F64(pick.0).cos())
+}
+
+fn parts(number: Triple) -> List<F64> { [number.high, number.middle, number.low] }
+
+fn triple_product_error(a: Triple, b: Triple, c: Triple) -> F64 {
+  left = parts(a).flat_map(part => List.filled(3, part)) + parts(c)
+  right = parts(b) + parts(b) + parts(b) + List.filled(3, -1.0)
+  (exact_dot(left, right) / c.high).abs()
+}
+
+test "triples multiply, divide and take roots to 46 digits" (x: (i32, i8), y: (i32, i8)) {
+  (a, b) = (triple_sample(x), triple_sample(y))
+  expect triple_product_error(a, b, a.times(b)) < 1e-46
+  expect triple_product_error(a.over(b), b, a) < 1e-46
+  square = if a.high < 0.0 { a.negated() } else { a }
+  expect triple_product_error(square.root(), square.root(), square) < 1e-46
+}
+
+test "their difference is right to 47 of their digits, and its parts stay in order" (
+  x: (i32, i8),
+  y: (i32, i8),
+) {
+  (a, other) = (triple_sample(x), triple_sample(y))
+  b = each(other, a, a.plus(other), Triple.of(a.high), Triple.of_wide(a.wide()))
+  difference = a.minus(b)
+  error = math.exact_sum(parts(a) + parts(b.negated()) + parts(difference.negated()))
+  expect error.abs() <= 1e-47 * (a.high.abs() + b.high.abs())
+  expect difference.middle.abs() <= 3e-16 * difference.high.abs()
+  expect difference.low.abs() <= 3e-16 * difference.middle.abs()
+}
+
+expect Triple.of(0.0).root() == Triple.of(0.0)
