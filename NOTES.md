@@ -8,7 +8,7 @@ None.
 2. My path passes exactly through every pin.
 3. Pins that can't all hold are refused, and pins that can are accepted. A forced pin is accepted within the limits below and refused beyond them, whichever way my matrix was rounded.
 4. A query's work grows only with the logarithm of the span. For a tick past the end, the span counts as reaching the largest tick, here and in rule 10. A crossing chance may take one more step for each pinned tick in its interval. Searches have rule 10 instead.
-5. The motion is Brownian at every zoom, with the drift, volatility and correlations that I gave, conditioned on my pins. That holds beside a pin too, whether or not I pinned the other channels there. An increment is exactly the difference of two values, and so is only as fine as they are. README.md gives one known limit, for a lone pin that leaps after a long gap.
+5. The motion is Brownian at every zoom, with the drift, volatility and correlations that I gave, conditioned on my pins. That holds beside a pin too, whether or not I pinned the other channels there. An increment is exactly the difference of two values, and so is only as fine as they are. It holds for leaps of up to 1e15 volatilities, after any gap and with any matrix, and README.md gives the known limit beyond that.
 6. A crossing chance is an honest probability, conditioned on its two ticks and the pinned ticks between them: it's from 0 to 1, it's 1 when those values show that the path has crossed, and over many seeds it averages to how often paths do cross.
 7. Bad input is refused with a reason, and I never get a NaN, an infinity or a panic.
 8. A search gives exactly what reading every tick in turn would give, to the last bit. It never misses a tick because a crossing there was unlikely.
@@ -30,6 +30,7 @@ None.
 - A correlation matrix may miss symmetry, its diagonal of ones or positive semidefiniteness by about 1e-9. With more than ten channels, it may miss positive semidefiniteness by 1e-10 for each, so a possible matrix of any size is accepted at ten decimals.
 - In every matrix, a channel is determined by others if they explain all but 1e-9 of its variance. That's the variance which may be lost, in any order of the channels, though a channel that holds two shares of it may lose four times as much. If those others are pinned at its tick, one of the pins is forced, and may also miss by ten of the standard deviations that they leave it.
 - A forced pin's channel bends slowly to meet it, and carries on from there, so a miss that's accepted stays between that channel and the others. One under 1e-4 of a tick's motion is only written over the value at its tick.
+- Beside a leap, a channel that's a mix of recently pinned ones to within 1e-8 of its standard deviation is taken to be exactly that mix.
 - Two channels share one random motion if their entry below the matrix's diagonal is 1 or -1, or a little beyond, however the other entries are rounded.
 - Settings are refused as `too_large` if a pin, a drawn value or a channel's movement over the span exceeds 1e300, or if a pin is that many volatilities from its channel's course.
 - With `runs_on`, that movement counts from the start to the largest tick. The values past the end have no limit of their own, so they may pass 1e300, and are still finite.

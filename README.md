@@ -72,7 +72,9 @@ A query fails with a `QueryError` for a tick outside the span, a channel that do
 
 Values are F64s, so an increment is only precise to about 16 digits of the values at its ends. A pin may cancel a drift or an earlier value of up to 1e20 volatilities, whichever channels are pinned at its tick, and the motion beside it keeps its detail. It may cancel one of any size if its channel is independent, or if all the correlated channels are pinned at that tick. If only some are, those channels' values, including the pinned ones' at other ticks, are only precise to about 32 digits of what was cancelled. That starts to show at about 1e28 volatilities, or sooner if channels are nearly in lockstep.
 
-**A known limit.** A path with no number beyond 1e11 volatilities is drawn to 16 digits, so if a pin leaps by millions of volatilities in one tick after a very long gap, an unpinned correlated channel's level can be off. For example, with a correlation of 0.5, pin channel 1 to 0 at tick 1e15 and to 1e10 a tick later. Channel 0's steps there are right, but its level is about 35 standard deviations off, or 0.04 for a leap of 1e7. Such paths may change when that's mended.
+A pin may leap by up to 1e15 volatilities, after any gap and with any matrix. If rounding would then misplace a correlated channel, the path is drawn again with up to 48 digits, which takes longer to set up. What's left is about 1e-4 of a standard deviation, or at most about 0.05 of one for a step that's too small to call a leap or that parts channels which are nearly in lockstep. In a singular matrix, a channel follows a leap only as exactly as the matrix is given.
+
+**A known limit.** Beyond 1e15 volatilities, a leap after the longest gap starts to misplace an unpinned channel at about 1e36, or at about 1e27 if channels are nearly in lockstep. Several smaller leaps can do that too, if each is on a channel that's a mix of others, and those mixes overlap and very nearly coincide.
 
 With one channel and 2^40 ticks, a random tick takes about 4 µs, and each increment of a sweep about 0.5 µs. A million pins take about 3 s to set up, or a few times as long if the path has numbers beyond 1e11 volatilities. The package is meant for several channels rather than thousands: a split's work grows with the square of their number, and each pinned tick's setup with the cube.
 
@@ -161,6 +163,7 @@ proved.stet has the rules about several calls, and src/harm.stet says exactly wh
 - That pins are refused when they conflict through a mix of several channels, or through a correlation that's only nearly perfect, and that the rounding of a matrix's tenth decimal doesn't change which. Nor do large numbers on other channels, in any order.
 - That possible pins are accepted on channels with no volatility, and on correlated channels at the same tick.
 - That the motion beside a pin keeps its detail, when channels are nearly in lockstep or the pin cancels a huge number, whichever channels are pinned with it.
+- That a leap moves no channel beforehand, after any gap and with nearly singular, singular and rounded matrices.
 - That a forced pin's channel doesn't jump by what the pin was allowed to miss.
 - That a nearly singular matrix keeps its variances and correlations, and accepts possible pins, in any order of its channels.
 - That possible matrices are accepted, even when they're large and rounded to ten decimals, and impossible ones refused.

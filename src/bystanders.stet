@@ -69,9 +69,8 @@ fn Forced.follows(self, other: Unmet, group: Meeting, matrix: [List<F64>]) -> Bo
 
   // The rounding grows with the shares of the group's pins in both.
   weight = @mix.sum(((_, share)) => share.abs())
-  other_weight = 1.0 + group.units.sum(
-    unit => dot(unit.direction, other.direction).abs() * unit.shares.sum(share => share.abs())
-  )
+  other_weight =
+    1.0 + group.units.sum(unit => dot(unit.direction, other.direction).abs() * unit.weight())
   rounding = min(rounded_covariance * weight * other_weight, involvement / 2.0)
   covariance.abs() > max(rounding, F64.epsilon() * weight)
 }

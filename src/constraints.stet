@@ -25,7 +25,17 @@ const max_deviations = 10.0
 const much_freer = 4.0
 
 // The pins of one tick: those that the factors must meet, in order, and those that they force.
-pub data Pinning { tick: Int, met: List<Pin>, forced: List<Forced> }
+pub data Pinning {
+  tick: Int,
+  met: List<Pin>,
+  forced: List<Forced>,
+  // How many times larger rounding gets, in telling the met pins' channels apart.
+  magnification: F64,
+}
+
+pub fn Pinning.has_pin(self, channel: Int) -> Bool {
+  @met.any(pin => pin.channel == channel) or @forced.any(forced => forced.channel == channel)
+}
 
 // A pin that others force. The mix is of it and them, each with its share, and the factors leave
 // that mix of their channels almost still.
@@ -84,7 +94,8 @@ pub fn constraints(
   found =
     meeting.units.map(unit => Constraint { direction: unit.direction, value: unit.demand.offset })
   forced = meeting.forced.map(other => other.forced_by(meeting.met))
-  (found, Pinning { tick, met: meeting.met.map(other => other.pin), forced })
+  magnification = meeting.units.map(unit => unit.weight()).max() else 1.0
+  (found, Pinning { tick, met: meeting.met.map(other => other.pin), forced, magnification })
 }
 
 // Every pin is for a path with this many channels.
@@ -213,6 +224,7 @@ fn next_free(waiting: [Unmet], delayed: [Int]) -> Size? {
 
 fn Unmet.is_forced(self) -> Bool { is_determined(@variance(), @shares) }
 
+fn Unmet.weight(self) -> F64 { @shares.sum(share => share.abs()) }
 fn Unmet.variance(self) -> F64 { dot(@direction, @direction) }
 
 // Returns the share of its channel's standard deviation that's left.

@@ -1,6 +1,6 @@
 // Expresses correlated channels as mixes of independent Brownian motions, which are called factors.
 import ./gaussian { add_scaled, unit_vector }
-import ./real { Real, Wide }
+import ./real { Real }
 import ./setup { SetupError }
 
 // A correlation matrix that was computed from data is off by rounding, so its entries may miss
@@ -8,7 +8,7 @@ import ./setup { SetupError }
 const entry_tolerance = 1e-9
 
 // The last place of an entry that's given to ten decimals.
-const tenth_decimal = 1e-10
+pub const tenth_decimal = 1e-10
 
 // If the other channels explain all but this share of a channel's variance, they determine it. A
 // matrix can't show whether less than that is real or is rounding.
@@ -57,16 +57,16 @@ pub fn loadings(correlation: List<List<F64>>?, size: Size) -> List<List<F64>> fa
   tied(rebalanced(factoring).weights, matrix)
 }
 
-// Returns the same loadings to 32 digits. The factors are taken in the same order, since rounding
+// Returns the same loadings to more digits. The factors are taken in the same order, since rounding
 // decides between equal channels, and another order would give a seed another path.
-pub fn wide_loadings(correlation: List<List<F64>>?, size: Size) -> List<List<Wide>> {
+pub fn wide_loadings<N: Real>(correlation: List<List<F64>>?, size: Size) -> List<List<N>> {
   proved require if correlation is some(rows) { is_square(rows, size) }
 
   claim is_square(result, size)
 
   matrix = correlation else return identity(size)
   narrow = rebalanced(factorize(matrix))
-  var wide = Factoring<Wide>.new(narrow.matrix)
+  var wide = Factoring<N>.new(narrow.matrix)
   for pivot in narrow.pivots { wide.add_factor(pivot) }
   tied(wide.weights, matrix)
 }

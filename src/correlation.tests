@@ -1,4 +1,5 @@
 import math { dot }
+import ./real { Wide }
 import ../tests/rank { rank }
 
 // The cosines between any vectors are a correlation matrix. With more than three, it's singular.
@@ -31,7 +32,7 @@ test "wide loadings are the same ones, to twice the digits" (vectors: [[i8; 4]; 
     rows.map(a => rows.map(b => dot(a, b) / (dot(a, a) * dot(b, b)).sqrt())),
   )
 
-  (narrow, wide) = (loadings(matrix, 4), wide_loadings(matrix, 4))
+  (narrow, wide) = (loadings(matrix, 4), wide_loadings<Wide>(matrix, 4))
   is_full_rank = narrow.any(row => row[3] != 0.0)
   for i in 0..4 {
     for j in 0..4 {

@@ -42,8 +42,15 @@ pub fn Course.new(settings: Settings, trend: Trend) -> Course {
   Course { trend, knots, shared_ticks }
 }
 
+// Returns lines with no knots, which are what a path in F64s is measured from.
+pub fn Course.straight(trend: Trend) -> Course {
+  claim identical(result.trend, trend)
+
+  Course { trend, knots: List.filled(trend.origins.size, List<Pin>()), shared_ticks: Set() }
+}
+
 // Returns the channels that share some of their random motion with another.
-fn correlated_channels(settings: Settings) -> Set<Int> {
+pub fn correlated_channels(settings: Settings) -> Set<Int> {
   proved require if settings.correlation is some(matrix) {
     is_square(matrix, settings.channels.size)
   }

@@ -6,7 +6,7 @@ import ./correlation
 import ./factors { Stop }
 import ./halving { halvings, halvings_grow }
 import ./pins { Trend }
-import ./precise
+import ./precise { Drawing }
 import ./setup { Channel, Pin, Settings, SetupError, max_magnitude }
 import ./slack
 
@@ -247,7 +247,7 @@ fn draw_values(settings: Settings, trend: Trend, motion: Motion, ticks: [Int]) -
   }
 
   // Most paths are drawn once, in F64s.
-  rows = if draw_plainly(settings, trend, motion, stops) is some(plain)
+  rows = if draw_plainly(settings, trend, motion, stops, pinnings) is some(plain)
       and not slack.is_needed(pinnings, plain, settings.channels) {
     plain
   } else {
@@ -261,17 +261,20 @@ fn draw_values(settings: Settings, trend: Trend, motion: Motion, ticks: [Int]) -
   [trend.origins] + rows
 }
 
-// Draws in F64s, or returns none if the path's numbers are too large for them.
+// Draws in F64s, or returns none if the path's numbers are too large for them, or it leaps too
+// abruptly.
 fn draw_plainly(
   settings: Settings,
   trend: Trend,
   motion: Motion,
   stops: [Stop<F64>],
+  pinnings: [Pinning],
 ) -> List<List<F64>>? {
   require trend.origins.size == settings.channels.size
   require motion.volatilities.size == settings.channels.size
-  proved require settings.is_in_range() and trend.start == settings.start
+  proved require precise.can_draw(settings, pinnings) and trend.start == settings.start
   proved require factors.are_valid(stops, settings.channels.size, settings.start)
+  proved require stops.size == pinnings.size
 
   claim if result is some(rows) {
     rows.size == stops.size and rows.all(row => row.size == settings.channels.size)
@@ -280,8 +283,13 @@ fn draw_plainly(
   if precise.has_large_pin(settings, trend) { return none }
 
   count = settings.channels.size
+  drawing = Drawing {
+    loadings: motion.loadings,
+    moves: factors.draw(settings.seed, count, settings.start, stops),
+  }
+
   var rows = List<List<F64>>()
-  for i, moves in factors.draw(settings.seed, count, settings.start, stops) {
+  for i, moves in drawing.moves {
     tick = stops[i].tick
     row = List.filled_by(
       count,
@@ -291,7 +299,7 @@ fn draw_plainly(
     rows.push(row)
   }
 
-  rows
+  if precise.has_misplacing_leap(settings, trend, pinnings, drawing) { none } else { rows }
 }
 
 pub fn check_drawn(value: F64, channel: Size) fails SetupError {

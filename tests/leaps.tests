@@ -2,6 +2,7 @@
 import brownian { Channel, Pin, RandomPath, Settings }
 import math { dot }
 import random
+import ../src/noise { normals }
 import ./statistics { mean }
 
 // The span ends a tick after the gap. Each leap is a channel's value then, and it's 0 until then.
@@ -78,7 +79,7 @@ test "no leap moves any channel beforehand, after any gap and with any matrix in
   closeness: u8,
   kind: Kind,
   gap_bits: u8,
-  leap_pick: (i8, u8),
+  leap_pick: u8,
 ) {
   mixes = any_mixes(weights, if kind == :rounded { 0 } else { closeness }, kind != :full_rank)
   var rng = random.new(seed), order = List.filled_by(5, i => i)
@@ -99,13 +100,119 @@ test "no leap moves any channel beforehand, after any gap and with any matrix in
   places.push((gap + 1, leaper))
   pins =
     places.map(((tick, i)) => Pin { tick, channel: order.find(i) else panic("listed"), value: 0.0 })
-  still = Settings { ..leaping(matrix, gap, []), seed, pins }
+  var up = Settings { ..leaping(matrix, gap, []), seed, pins }, down = copy up
+  size = (10.0).pow(15.0 - F64(leap_pick) / 20.0)
+  up.pins[pins.size - 1].value = size
+  down.pins[pins.size - 1].value = -size
 
-  var leapt = copy still
-  leapt.pins[pins.size - 1].value =
-    F64(leap_pick.0) / 128.0 * (10.0).powi(15 - Int(leap_pick.1) % 13)
-  var plain = RandomPath.new(still), path = RandomPath.new(leapt)
+  var rising = RandomPath.new(up), falling = RandomPath.new(down)
   for channel in 0..5 {
-    expect path.value(gap, channel).is_near(plain.value(gap, channel), 0.1 * F64(gap).sqrt())
+    expect rising.value(gap, channel).is_near(falling.value(gap, channel), 0.002 * F64(gap).sqrt())
   }
+}
+
+// Returns how much farther a channel goes in the last tick than it would with no leap.
+fn extra_step(settings: Settings, channel: Int) -> F64 {
+  var path = RandomPath.new(settings)
+  var still = RandomPath.new(Settings {
+    ..settings,
+    pins: settings.pins.map(pin => Pin { ..pin, value: 0.0 }),
+  })
+
+  path.increment(path.end - 1, path.end, channel) - still.increment(path.end - 1, path.end, channel)
+}
+
+test "a channel follows a leap exactly, even just after they were all pinned" {
+  matrix: List<List<F64>> = [[1.0, 0.3, 0.2], [0.3, 1.0, 0.4], [0.2, 0.4, 1.0]]
+  var settings = leaping(matrix, Int.max_value() - 1, [(1, 9e10)])
+  for channel in [0, 2] {
+    settings.pins.push(Pin { tick: settings.end - 1, channel, value: 0.0 })
+  }
+
+  expect extra_step(settings, 0).is_near(0.3 * 9e10, 1e-4)
+}
+
+test "or if it parts two channels that are nearly in lockstep, after little or no gap" {
+  // The third channel has this covariance with the second's motion beyond the first.
+  (apart, lean) = (1.0 / F64(1 << 28), 1.0 / F64(1 << 15))
+  matrix: List<List<F64>> = [[1.0, 1.0 - apart, 0.0], [1.0 - apart, 1.0, lean], [0.0, lean, 1.0]]
+  leap = each(1e4, 1e6, 1e9)
+  settings = leaping(matrix, each(0, 1), [(0, 0.0), (1, leap)])
+  expect extra_step(settings, 2).is_near(leap * lean / (apart * (2.0 - apart)), 0.01)
+}
+
+test "even a small jump moves nothing, after the longest gap with a matrix of ten decimals" (
+  seed: u64,
+) {
+  // The third channel is a mix of the first two.
+  (weight, partly) = (0.7071067812, 0.4949747469)
+  matrix: List<List<F64>> = [
+    [1.0, 0.0, weight, 0.3],
+    [0.0, 1.0, weight, 0.4],
+    [weight, weight, 1.0, partly],
+    [0.3, 0.4, partly, 1.0],
+  ]
+  gap = 1 << 62
+  var paths = [7.0, -7.0].map(jump => RandomPath.new(Settings {
+    ..leaping(matrix, gap, []),
+    seed,
+    pins: [
+      Pin { tick: gap, value: 0.0 },
+      Pin { tick: gap, channel: 1, value: 0.0 },
+      Pin { tick: gap + 1, channel: 2, value: jump },
+    ],
+  }))
+
+  expect paths[0].value(gap, 3).is_near(paths[1].value(gap, 3), 0.1 * F64(gap).sqrt())
+}
+
+fn expect_triangles_unmoved(seed: u64) {
+  // These are the exchange rates between four currencies, and one other price.
+  currencies = List.filled_by(4, i => normals(seed, i, 5))
+  var mixes = [(0, 1), (1, 2), (0, 2), (2, 3), (0, 3), (1, 3)].map(((a, b)) => {
+    List.filled_by(5, i => currencies[a][i] - currencies[b][i])
+  })
+
+  mixes.push(normals(seed, 4, 5))
+  matrix = mixes.map(a => mixes.map(b => dot(a, b) / (dot(a, a) * dot(b, b)).sqrt()))
+
+  // Each time, two sides of a triangle are pinned, and the third leaps and comes back.
+  gap = 1 << 60
+  var still = Settings { ..leaping(matrix, 5 * gap, []), seed }, leapt = copy still
+  for i, (a, b, c) in [(0, 1, 2), (3, 4, 2), (0, 5, 4), (3, 5, 1)] {
+    tick = (i + 1) * gap
+    pins = [(0, a), (0, b), (1, c), (2, c)].map(((after, channel)) => Pin {
+      tick: tick + after,
+      channel,
+      value: 0.0,
+    })
+
+    still.pins.extend(pins)
+    leapt.pins.extend(pins)
+    leapt.pins[leapt.pins.size - 2].value = 1e15
+  }
+
+  var plain = RandomPath.new(still), path = RandomPath.new(leapt)
+  for i in 1..=4 {
+    expect path.value(i * gap, 6).is_near(plain.value(i * gap, 6), 0.002 * F64(gap).sqrt())
+  }
+}
+
+test "several leaps move nothing beforehand, though their channels are in several mixes" (
+  seed: u64,
+) {
+  expect_triangles_unmoved(seed)
+}
+
+test "even if those mixes nearly coincide" {
+  set_time_limit(120s)
+  expect_triangles_unmoved(9960515837454487618)
+}
+
+// If this fails, a path that was right has changed.
+test "a leap that rounding doesn't disturb keeps its path" {
+  var close = RandomPath.new(close_pair(1e15))
+  var first = RandomPath.new(leaping([[1.0, 0.5], [0.5, 1.0]], 1_000_000_000_000_000, [(0, 1e10)]))
+  expect close.value(close.end - 1, 2) == 427119162.66547894
+  expect first.value(first.end - 1, 1) == 14758139.915891323
 }

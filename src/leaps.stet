@@ -1,0 +1,201 @@
+// Finds the pins that are so abrupt that rounding could misplace another channel.
+//
+// After a long gap, a channel that's just been pinned is known to a tick's motion, and one that
+// hasn't may be billions of those from its course. Rounding leaves a speck of the second in the
+// first. If a pin then leaps, that speck is taken to explain some of it, which moves the second.
+import ./bridge { distance }
+import ./constraints { Pinning, are_in_order }
+import ./correlation { is_square, tenth_decimal }
+import ./course { correlated_channels }
+import ./gaussian { add_scaled }
+import ./real { Real }
+import ./setup { Settings }
+
+// A path is left as it is if it's within this many standard deviations of where it should be.
+const unnoticeable = 1e-4
+
+// A step of up to this many standard deviations is no leap.
+const ordinary_step = 10.0
+
+// Rounding that no long gap and leap have magnified may reach this many.
+const ordinary_error = 0.05
+
+// A weight this small, in a channel that others determine, is only the rounding of the matrix.
+pub const rounded_weight = 1e-8
+
+// A channel may be in several mixes, and making one exact disturbs the others. So that's repeated
+// until no weight moves by more than this many times the numbers' own rounding.
+const settled = 1e9
+const max_sweeps = 20_000
+
+// Finds the pinnings whose steps could misplace a channel, if the factors' moves were drawn with
+// this much rounding in each weight. Returns their positions, each with the error that it may
+// cause.
+pub fn find<N: Real>(
+  settings: Settings,
+  pinnings: [Pinning],
+  moves: [List<N>],
+  rounding: F64,
+) -> Map<Int, F64> {
+  spec size = settings.channels.size
+
+  proved require moves.size == pinnings.size and moves.all(row => row.size == size)
+  proved require are_in_order(pinnings, size, settings.start)
+  proved require if settings.correlation is some(matrix) { is_square(matrix, size) }
+
+  var found = Map<Int, F64>()
+  correlated = correlated_channels(settings)
+  if correlated.is_empty() { return found }
+
+  origin = List.filled(settings.channels.size, N.of(0.0))
+  var tick = settings.start, were_all_pinned = true, magnification = 1.0
+  for i, pinning in pinnings {
+    invariant tick == if i == 0 { settings.start } else { pinnings[i - 1].tick }
+
+    are_all_pinned = correlated.all(channel => pinning.has_pin(channel))
+    magnification = max(magnification, pinning.magnification)
+    step = Step {
+      size: largest_step(if i == 0 { origin } else { moves[i - 1] }, moves[i]),
+      length: F64(distance(tick, pinning.tick)),
+      wander: F64(distance(settings.start, tick)).sqrt(),
+    }
+
+    // Once every channel has been pinned, all that's left of their wandering is itself a speck.
+    speck = if were_all_pinned {
+      N.precision().powi(2) * step.wander
+    } else {
+      rounding * magnification
+    }
+
+    is_risky = (not (were_all_pinned and are_all_pinned) and step.is_misled_by(speck))
+      or (not are_all_pinned and step.is_skewed_by(N.precision() * pinning.magnification.powi(2)))
+    if is_risky and pinning.met.any(pin => correlated.has(pin.channel)) {
+      found[i] = step.allowed_error()
+    }
+
+    (tick, were_all_pinned) = (pinning.tick, are_all_pinned)
+  }
+
+  found
+}
+
+// The most that a factor moves between two pinnings, the ticks that it takes, and the standard
+// deviation that a factor may have before it.
+data Step { size: F64, length: F64, wander: F64 }
+
+fn Step.deviations(self) -> F64 { @size / @length.sqrt() }
+
+fn Step.is_leap(self) -> Bool { @deviations() > ordinary_step }
+
+fn Step.allowed_error(self) -> F64 {
+  if @is_leap() { unnoticeable } else { ordinary_error }
+}
+
+// Says whether the step would misplace a channel, if a pinned one had this speck of its wandering.
+// Without a leap, only the rounding of ten decimals counts. A larger speck may be a real weak
+// factor.
+fn Step.is_misled_by(self, speck: F64) -> Bool {
+  counted = if @is_leap() { speck } else { min(speck, tenth_decimal) }
+  counted * @wander * @size / @length > @allowed_error()
+}
+
+// Channels that are nearly in lockstep magnify the rounding of the step itself, after any gap.
+fn Step.is_skewed_by(self, share: F64) -> Bool { share * @deviations() > ordinary_error }
+
+// Returns loadings in which a channel is exactly a mix of those that were pinned last before each
+// leap, if it's one to within rounding. No number of digits would remove the matrix's own specks.
+pub fn aligned<N: Real>(
+  take loadings: List<List<N>>,
+  pinnings: [Pinning],
+  leaps: Map<Int, F64>,
+) -> List<List<N>> {
+  proved require is_square(loadings, loadings.size)
+  proved require pinnings.all(pinning => pinning.is_on(loadings.size))
+
+  claim is_square(result, (old loadings).size)
+
+  var latest_first = List<Int>(), orders = Set<List<Int>>()
+  for i, pinning in pinnings {
+    channels = pinning.met.map(pin => pin.channel)
+    latest_first = channels + latest_first.filter(channel => not channels.has(channel))
+    if leaps.has(i) { orders.add(latest_first) }
+  }
+
+  for _ in 0..max_sweeps {
+    before = copy loadings
+    for order in orders { align(edit loadings, order) }
+    if largest_difference(before, loadings) <= settled * N.precision() { break }
+  }
+
+  loadings
+}
+
+// Takes these channels' motions out of every channel in turn, and drops any speck that's left.
+fn align<N: Real>(edit loadings: List<List<N>>, channels: [Int]) {
+  proved require is_square(loadings, loadings.size)
+  proved require channels.all(channel => 0 <= channel < loadings.size)
+
+  claim is_square(loadings, (old loadings).size)
+
+  var rests = copy loadings
+  for channel in channels {
+    deviation = N.dot(rests[channel], rests[channel]).root()
+    if deviation.rounded() == 0.0 { continue }
+    unit = rests[channel].map(weight => weight.over(deviation))
+    for i in 0..rests.size {
+      overlap = N.dot(rests[i], unit)
+      add_scaled(edit rests[i], unit, overlap.negated())
+      if N.dot(rests[i], rests[i]).rounded().sqrt() <= rounded_weight {
+        add_scaled(edit loadings[i], rests[i], N.of(-1.0))
+        rests[i] = List.filled(unit.size, N.of(0.0))
+      }
+    }
+  }
+}
+
+pub fn largest_difference<N: Real>(one: [List<N>], other: [List<N>]) -> F64 {
+  proved require is_square(one, one.size) and is_square(other, one.size)
+
+  var largest = 0.0
+  for i, row in one { largest = max(largest, largest_step(row, other[i])) }
+  largest
+}
+
+fn largest_step<N: Real>(from: [N], to: [N]) -> F64 {
+  proved require from.size == to.size
+
+  var largest = 0.0
+  for i, entry in to { largest = max(largest, entry.minus(from[i]).rounded().abs()) }
+  largest
+}
+
+// Returns how far apart two draws of the factors' moves are, beyond the rounding of the moves
+// themselves. Their steps are independent, so this is in standard deviations of whatever would show
+// it best.
+pub fn separation<N: Real, Finer: Real>(
+  settings: Settings,
+  pinnings: [Pinning],
+  moves: [List<N>],
+  finer: [List<Finer>],
+  rounding: F64,
+) -> F64 {
+  spec size = settings.channels.size
+
+  proved require moves.size == pinnings.size and moves.all(row => row.size == size)
+  proved require finer.size == pinnings.size and finer.all(row => row.size == size)
+  proved require are_in_order(pinnings, size, settings.start)
+
+  var total = 0.0, errors = List.filled(settings.channels.size, 0.0), magnitude = 0.0
+  for i, pinning in pinnings {
+    length = F64(distance(if i == 0 { settings.start } else { pinnings[i - 1].tick }, pinning.tick))
+    earlier = replace(edit magnitude, finer[i].sum(move => move.rounded().abs()))
+    blur = 10.0 * rounding * (earlier + magnitude)
+    for factor in 0..errors.size {
+      error = finer[i][factor].minus(Finer.of_wide(moves[i][factor].wide())).rounded()
+      total += max((error - errors[factor]).abs() - blur, 0.0).powi(2) / length
+      errors[factor] = error
+    }
+  }
+
+  total.sqrt()
+}
