@@ -27,7 +27,7 @@ pub fn middle(from: Int, to: Int) -> Int {
 }
 
 // Where a channel with no volatility goes after the span's end.
-pub data Line { channel: Size, end: Int, end_value: F64, drift: F64 }
+pub data Line { end: Int, end_value: F64, drift: F64 }
 
 // This has to round as `Motion.advance` does, so that no value passes the one at the largest tick.
 fn Line.value(self, tick: Int) -> F64 {
@@ -41,11 +41,11 @@ pub data Motion {
   seed: u64,
   volatilities: List<F64>,
   loadings: List<List<F64>>,
-  lines: List<Line> = [],
+  // By channel, for those that have one.
+  lines: List<Line?> = [],
 }
   where loadings.size == volatilities.size
-    and loadings.all(row => row.size == volatilities.size)
-    and lines.all(line => line.channel < volatilities.size)
+    and every row in loadings { row.size == volatilities.size }
 
 // Returns how far a channel moves, apart from its drift, when the factors move by these amounts.
 pub fn Motion.channel_move(self, channel: Size, factor_moves: [F64]) -> F64 {
@@ -72,15 +72,13 @@ pub fn Motion.split(self, left: Point, right: Point) -> Point {
   deviation = (share * F64(distance(tick, right.tick))).sqrt()
 
   normals = noise.normals(@seed, tick, @volatilities.size)
-  var values = List.filled_by(@volatilities.size, channel => {
+  values = List.filled_by(@volatilities.size, channel => {
+    // Splitting a line would hand down the rounding of its huge value at the largest tick.
+    if @lines.get(channel) is some(some(line)) and line.end < tick { return line.value(tick) }
+
     expected = left.values[channel] + share * (right.values[channel] - left.values[channel])
     expected + deviation * @channel_move(channel, normals)
   })
-
-  // Splitting a line would hand down the rounding of its huge value at the largest tick.
-  for line in @lines {
-    if line.end < tick { values[line.channel] = line.value(tick) }
-  }
 
   Point { tick, values }
 }

@@ -77,6 +77,8 @@ fn Forced.follows(self, other: Unmet, group: Meeting, matrix: [List<F64>]) -> Bo
 
 // Says whether all the pins pull far enough on this channel's last motion to explain its miss.
 fn Unmet.is_within_pull(self, excused: Demand, whole: Meeting) -> Bool {
+  proved require whole.is_on(@direction.size)
+
   var demand = excused
   for unit in whole.units {
     pull = dot(@direction, unit.direction)
@@ -89,6 +91,8 @@ fn Unmet.is_within_pull(self, excused: Demand, whole: Meeting) -> Bool {
 // A pull that's only rounding excuses nothing. But a path's own values show it, so a pin may be
 // just where that takes its channel.
 fn Unmet.matches_pull(self, demand: Demand, whole: Meeting) -> Bool {
+  proved require whole.is_on(@direction.size)
+
   noise = float_precision * whole.units.sum(unit => unit.demand.offset.abs())
   pull = whole.units.sum(unit => dot(@direction, unit.direction) * unit.demand.offset)
   shift = if pull.abs() > noise { pull } else { 0.0 }

@@ -31,7 +31,7 @@ const max_sweeps = 20_000
 // Finds the pinnings whose steps could misplace a channel, if the factors' moves were drawn with
 // this much rounding in each weight. Returns their positions, each with the error that it may
 // cause.
-pub fn find<N: Real>(
+internal fn find<N: Real>(
   settings: Settings,
   pinnings: [Pinning],
   moves: [List<N>],
@@ -104,30 +104,55 @@ fn Step.is_skewed_by(self, share: F64) -> Bool { share * @deviations() > ordinar
 
 // Returns loadings in which a channel is exactly a mix of those that were pinned last before each
 // leap, if it's one to within rounding. No number of digits would remove the matrix's own specks.
-pub fn aligned<N: Real>(
+internal fn aligned<N: Real>(
   take loadings: List<List<N>>,
   pinnings: [Pinning],
   leaps: Map<Int, F64>,
 ) -> List<List<N>> {
+  spec size = (old loadings).size
+
   proved require is_square(loadings, loadings.size)
   proved require pinnings.all(pinning => pinning.is_on(loadings.size))
 
-  claim is_square(result, (old loadings).size)
+  claim is_square(result, size)
 
-  var latest_first = List<Int>(), orders = Set<List<Int>>()
-  for i, pinning in pinnings {
-    channels = pinning.met.map(pin => pin.channel)
-    latest_first = channels + latest_first.filter(channel => not channels.has(channel))
-    if leaps.has(i) { orders.add(latest_first) }
-  }
-
+  orders = recent_channels(pinnings, leaps, loadings.size)
   for _ in 0..max_sweeps {
+    invariant is_square(loadings, size)
+
     before = copy loadings
-    for order in orders { align(edit loadings, order) }
+    for order in orders {
+      invariant is_square(loadings, size)
+
+      align(edit loadings, order)
+    }
+
     if largest_difference(before, loadings) <= settled * N.precision() { break }
   }
 
   loadings
+}
+
+// Lists the channels that have been pinned by each leap, latest first. No list is repeated.
+fn recent_channels(pinnings: [Pinning], leaps: Map<Int, F64>, count: Size) -> List<List<Int>> {
+  proved require pinnings.all(pinning => pinning.is_on(count))
+
+  claim result.all(order => order.all(channel => 0 <= channel < count))
+
+  var recent = List<Int>(), orders = List<List<Int>>(), seen = Set<List<Int>>()
+  for i, pinning in pinnings {
+    invariant recent.all(channel => 0 <= channel < count)
+    invariant orders.all(order => order.all(channel => 0 <= channel < count))
+
+    channels = pinning.met.map(pin => pin.channel)
+    recent = channels + recent.filter(channel => not channels.has(channel))
+    if leaps.has(i) and not seen.has(recent) {
+      seen.add(recent)
+      orders.push(recent)
+    }
+  }
+
+  orders
 }
 
 // Takes these channels' motions out of every channel in turn, and drops any speck that's left.
@@ -153,7 +178,7 @@ fn align<N: Real>(edit loadings: List<List<N>>, channels: [Int]) {
   }
 }
 
-pub fn largest_difference<N: Real>(one: [List<N>], other: [List<N>]) -> F64 {
+internal fn largest_difference<N: Real>(one: [List<N>], other: [List<N>]) -> F64 {
   proved require is_square(one, one.size) and is_square(other, one.size)
 
   var largest = 0.0
@@ -172,7 +197,7 @@ fn largest_step<N: Real>(from: [N], to: [N]) -> F64 {
 // Returns how far apart two draws of the factors' moves are, beyond the rounding of the moves
 // themselves. Their steps are independent, so this is in standard deviations of whatever would show
 // it best.
-pub fn separation<N: Real, Finer: Real>(
+internal fn separation<N: Real, Finer: Real>(
   settings: Settings,
   pinnings: [Pinning],
   moves: [List<N>],

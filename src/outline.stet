@@ -72,19 +72,13 @@ pub fn Outline.new(settings: Settings) -> Outline fails SetupError {
   outline
 }
 
-fn lines_from(end: Point, channels: [Channel]) -> List<Line> {
+fn lines_from(end: Point, channels: [Channel]) -> List<Line?> {
   proved require end.values.size == channels.size
 
-  claim result.all(line => line.channel < channels.size)
-
-  var lines = List<Line>()
-  for i, channel in channels {
-    if channel.volatility == 0.0 {
-      lines.push(Line { channel: i, end: end.tick, end_value: end.values[i], drift: channel.drift })
-    }
-  }
-
-  lines
+  List.filled_by(channels.size, i => {
+    if channels[i].volatility > 0.0 { return none }
+    some(Line { end: end.tick, end_value: end.values[i], drift: channels[i].drift })
+  })
 }
 
 // Adds the anchor at the largest tick. One at a tick that a query named would make the path depend
