@@ -34,6 +34,7 @@ fn hidden_conflict(pins: [Unmet], whole: Meeting, matrix: [List<F64>], elapsed: 
     for _ in 0..pins.size {
       largest = kept.map(i => excuses[i]).max() else break
       kept.retain(i => much_larger * excuses[i] < largest)
+      if kept.size < 2 { break }
       group = meet(kept.map(i => pins[i]), matrix.size, elapsed)
       if group.forced.is_empty() { break }
       for forced in group.forced {

@@ -33,8 +33,11 @@ pub data Pinning {
   magnification: F64,
 }
 
-pub fn Pinning.has_pin(self, channel: Int) -> Bool {
-  @met.any(pin => pin.channel == channel) or @forced.any(forced => forced.channel == channel)
+pub fn Pinning.has_pins_on(self, channels: Set<Int>) -> Bool {
+  channels.all(
+    channel => @met.any(pin => pin.channel == channel)
+      or @forced.any(forced => forced.channel == channel)
+  )
 }
 
 // A pin that others force. The mix is of it and them, each with its share, and the factors leave
@@ -91,11 +94,15 @@ pub fn constraints(
     if hidden_conflict(unmet, meeting, matrix, elapsed) is some(pin) { fail :unreachable_pin(pin) }
   }
 
-  found =
-    meeting.units.map(unit => Constraint { direction: unit.direction, value: unit.demand.offset })
-  forced = meeting.forced.map(other => other.forced_by(meeting.met))
-  magnification = meeting.units.map(unit => unit.weight()).max() else 1.0
-  (found, Pinning { tick, met: meeting.met.map(other => other.pin), forced, magnification })
+  Meeting { met, units, forced } = take meeting
+  var found = List<Constraint<F64>>(), magnification = 1.0
+  for unit in take units {
+    magnification = max(magnification, unit.weight())
+    found.push(Constraint { value: unit.demand.offset, direction: take unit.direction })
+  }
+
+  mixes = forced.map(other => other.forced_by(met))
+  (found, Pinning { tick, met: met.map(other => other.pin), forced: mixes, magnification })
 }
 
 // Every pin is for a path with this many channels.
@@ -163,7 +170,7 @@ fn meet_in_turn(take waiting: List<Unmet>, count: Size, delayed: [Int]) -> Meeti
 
     chosen = waiting.remove(position)
     unit = chosen.normalized()
-    waiting = waiting.map(other => other.less(unit))
+    for edit other in waiting { other.subtract(unit) }
     met.push(chosen)
     units.push(unit)
   }
@@ -209,17 +216,19 @@ spec fn Meeting.is_on(self, count: Size) -> Bool {
 fn next_free(waiting: [Unmet], delayed: [Int]) -> Size? {
   claim if result is some(position) { position < waiting.size }
 
-  turns = waiting.map(unmet => if unmet.is_forced() {
-    none
-  } else {
-    some(turn(unmet.pin.channel, delayed))
-  })
+  var first = Int.max_value(), largest = 0.0
+  for unmet in waiting {
+    own = turn(unmet.pin.channel, delayed)
+    if own > first or unmet.is_forced() { continue }
+    largest = if own < first { unmet.deviation() } else { max(largest, unmet.deviation()) }
+    first = own
+  }
 
-  first = try turns.filter_map(own => own).min()
-  deviations =
-    List.filled_by(waiting.size, i => if turns[i] == first { waiting[i].deviation() } else { 0.0 })
-  largest = try deviations.max()
-  deviations.find_where(left => left > 0.0 and much_freer * left >= largest)
+  waiting.find_where(
+    unmet => turn(unmet.pin.channel, delayed) == first
+      and much_freer * unmet.deviation() >= largest
+      and not unmet.is_forced()
+  )
 }
 
 fn Unmet.is_forced(self) -> Bool { is_determined(@variance(), @shares) }
@@ -239,28 +248,26 @@ fn Unmet.normalized(self) -> Unmet {
     pin: @pin,
     direction: @direction.map(x => x / deviation),
     demand: @demand.divided_by(deviation),
-    shares: (@shares + [1.0]).map(share => share / deviation),
+    shares: List.filled_by(
+      @shares.size + 1,
+      i => (if i < @shares.size { @shares[i] } else { 1.0 }) / deviation,
+    ),
   }
 }
 
-// Returns what's left once a normalized pin has been met too.
-fn Unmet.less(self, unit: Unmet) -> Unmet {
+// Leaves what's still to be met once a normalized pin has been met too.
+fn Unmet.subtract(edit self, unit: Unmet) {
   require unit.direction.size == @direction.size, unit.shares.size == @shares.size + 1
 
-  claim result.direction.size == @direction.size and result.shares.size == unit.shares.size
-  claim result.overlaps.size == @overlaps.size + 1 and identical(result.pin, @pin)
+  claim @direction.size == old @direction.size and @shares.size == unit.shares.size
+  claim @overlaps.size == old @overlaps.size + 1 and identical(@pin, old @pin)
 
   overlap = dot(@direction, unit.direction)
-  var direction = copy @direction, shares = @shares + [0.0]
-  add_scaled(edit direction, unit.direction, -overlap)
-  add_scaled(edit shares, unit.shares, -overlap)
-  Unmet {
-    pin: @pin,
-    direction,
-    demand: @demand.less(unit.demand, overlap),
-    shares,
-    overlaps: @overlaps + [overlap],
-  }
+  @shares.push(0.0)
+  add_scaled(edit @direction, unit.direction, -overlap)
+  add_scaled(edit @shares, unit.shares, -overlap)
+  @demand = @demand.less(unit.demand, overlap)
+  @overlaps.push(overlap)
 }
 
 fn Unmet.forced_by(self, met: [Unmet]) -> Forced {

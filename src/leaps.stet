@@ -43,37 +43,37 @@ internal fn find<N: Real>(
   proved require are_in_order(pinnings, size, settings.start)
   proved require if settings.correlation is some(matrix) { is_square(matrix, size) }
 
-  var found = Map<Int, F64>()
-  correlated = correlated_channels(settings)
-  if correlated.is_empty() { return found }
-
+  var found = Map<Int, F64>(), magnification = 1.0
   origin = List.filled(settings.channels.size, N.of(0.0))
-  var tick = settings.start, were_all_pinned = true, magnification = 1.0
   for i, pinning in pinnings {
-    invariant tick == if i == 0 { settings.start } else { pinnings[i - 1].tick }
+    (tick, before) = if i == 0 {
+      (settings.start, origin[..])
+    } else {
+      (pinnings[i - 1].tick, moves[i - 1][..])
+    }
 
-    are_all_pinned = correlated.all(channel => pinning.has_pin(channel))
-    magnification = max(magnification, pinning.magnification)
     step = Step {
-      size: largest_step(if i == 0 { origin } else { moves[i - 1] }, moves[i]),
+      size: largest_step(before, moves[i]),
       length: F64(distance(tick, pinning.tick)),
       wander: F64(distance(settings.start, tick)).sqrt(),
     }
 
-    // Once every channel has been pinned, all that's left of their wandering is itself a speck.
-    speck = if were_all_pinned {
-      N.precision().powi(2) * step.wander
-    } else {
-      rounding * magnification
-    }
+    magnification = max(magnification, pinning.magnification)
+    is_misled = step.is_misled_by(rounding * magnification)
+    is_skewed = step.is_skewed_by(N.precision() * pinning.magnification.powi(2))
+    if not (is_misled or is_skewed) { continue }
 
-    is_risky = (not (were_all_pinned and are_all_pinned) and step.is_misled_by(speck))
-      or (not are_all_pinned and step.is_skewed_by(N.precision() * pinning.magnification.powi(2)))
-    if is_risky and pinning.met.any(pin => correlated.has(pin.channel)) {
+    correlated = correlated_channels(settings)
+    if not pinning.met.any(pin => correlated.has(pin.channel)) { continue }
+
+    // It takes an unpinned channel to show it. Once they've all been pinned, what's left of their
+    // wandering is itself only a speck.
+    was_free = i > 0 and not pinnings[i - 1].has_pins_on(correlated)
+    is_free = not pinning.has_pins_on(correlated)
+    if (was_free and is_misled)
+        or (is_free and (is_skewed or step.is_misled_by(N.precision().powi(2) * step.wander))) {
       found[i] = step.allowed_error()
     }
-
-    (tick, were_all_pinned) = (pinning.tick, are_all_pinned)
   }
 
   found

@@ -57,7 +57,8 @@ pub fn has_misplacing_leap(
   require trend.origins.size == settings.channels.size
   proved require can_draw(settings, pinnings) and drawing.fits(settings, pinnings)
 
-  redrawn<F64, Wide>(settings, Course.straight(trend), pinnings, drawing) is not none
+  not drawing.suspects(settings, pinnings).is_empty()
+    and redrawn<F64, Wide>(settings, Course.straight(trend), pinnings, drawing) is not none
 }
 
 // Returns every channel's value at each pinning's tick.
@@ -80,6 +81,16 @@ pub fn draw(settings: Settings, trend: Trend, pinnings: [Pinning]) -> List<List<
 // The factors' moves at each pinning's tick, and each channel's weight on them.
 pub data Drawing<N: Real> { loadings: List<List<N>>, moves: List<List<N>> }
 
+// Finds the steps that could have misplaced a channel, at the worst that the weights may be
+// rounded.
+fn Drawing.suspects(self, settings: Settings, pinnings: [Pinning]) -> Map<Int, F64> {
+  proved require can_draw(settings, pinnings) and @fits(settings, pinnings)
+
+  is_singular = @loadings.all(row => row[row.size - 1].rounded() == 0.0)
+  rounding = N.precision() + (if is_singular { leaps.rounded_weight } else { 0.0 })
+  leaps.find(settings, pinnings, @moves, rounding)
+}
+
 // Returns the same drawing in finer numbers, if a leap has misplaced a channel in it. The first
 // tests are only estimates, which spare other paths the time of a second drawing.
 fn redrawn<N: Real, Finer: Real>(
@@ -93,17 +104,18 @@ fn redrawn<N: Real, Finer: Real>(
 
   claim if result is some(finer) { finer.fits(settings, pinnings) }
 
-  count = settings.channels.size
-  is_singular = drawing.loadings.all(row => row[count - 1].rounded() == 0.0)
-  most = N.precision() + (if is_singular { leaps.rounded_weight } else { 0.0 })
-  suspects = leaps.find(settings, pinnings, drawing.moves, most)
+  suspects = drawing.suspects(settings, pinnings)
   if suspects.is_empty() { return none }
 
   aligned = leaps.aligned(drawing.loadings, pinnings, suspects)
   rounding = N.precision() + leaps.largest_difference(drawing.loadings, aligned)
   allowed = try leaps.find(settings, pinnings, drawing.moves, rounding).values().min()
 
-  loadings = leaps.aligned(wide_loadings<Finer>(settings.correlation, count), pinnings, suspects)
+  loadings = leaps.aligned(
+    wide_loadings<Finer>(settings.correlation, settings.channels.size),
+    pinnings,
+    suspects,
+  )
   finer = Drawing.new(settings, course, pinnings, loadings, no_slack(settings, pinnings))
   error = leaps.separation(settings, pinnings, drawing.moves, finer.moves, rounding)
   if error > allowed { finer } else { none }
