@@ -8,7 +8,7 @@ None.
 2. My path passes exactly through every pin.
 3. Pins that can't all hold are refused, and pins that can are accepted. A forced pin is accepted within the limits below and refused beyond them, whichever way my matrix was rounded.
 4. A query's work grows only with the logarithm of the span. For a tick past the end, the span counts as reaching the largest tick, here and in rule 10. A crossing chance may take one more step for each pinned tick in its interval. Searches have rule 10 instead.
-5. The motion is Brownian at every zoom, with the drift, volatility and correlations that I gave, conditioned on my pins. That holds beside a pin too, whether or not I pinned the other channels there. An increment is exactly the difference of two values, and so is only as fine as they are. It holds for leaps of up to 1e15 volatilities, after any gap and with any matrix, and README.md gives the known limit beyond that.
+5. The motion is Brownian at every zoom, with the drift, volatility and correlations that I gave, conditioned on my pins. That holds beside a pin too, whether or not I pinned the other channels there. An increment is exactly the difference of two values, and so is only as fine as they are. It holds for leaps of up to 1e15 volatilities, after any gap and with any matrix, apart from the known limits in README.md.
 6. A crossing chance is an honest probability, conditioned on its two ticks and the pinned ticks between them: it's from 0 to 1, it's 1 when those values show that the path has crossed, and over many seeds it averages to how often paths do cross.
 7. Bad input is refused with a reason, and I never get a NaN, an infinity or a panic.
 8. A search gives exactly what reading every tick in turn would give, to the last bit. It never misses a tick because a crossing there was unlikely.
@@ -23,6 +23,7 @@ None.
 - A pin on a channel whose value is already forced, by a zero volatility or a perfect correlation, may miss by 1e-12 of the numbers involved: the pins, the starting values, and the drift and standard deviation since the start. The path then takes the pin's value at that tick.
 - A pin that other pins force through correlations may also miss by 1e-8 of the random motion that those pins call for, since the correlations are rounded too. That's added up over the pins, each for the motion that it calls for beyond those before it, and a pin excuses no more than twice its pull on the forced channel, directly or through the other pinned ones.
 - A pin with large numbers excuses no conflict that it has no part in. Pins that miss these limits by themselves, with 1e-7 in place of the 1e-8, are still refused beside one that could excuse four times as much as any of them, unless the matrix gives it a pull on them beyond its rounding, which is about 1e-9 of correlations that cancel. They're accepted if they're just where that rounding puts them, to within 1e-4 of its pull or of a tick's motion.
+- If a forced pin misses those limits and holds more than ten shares of another pinned channel, that one's pin is judged as the forced one instead.
 - Between two channels whose correlation is exactly 1 or -1, that 1e-8 is only 1e-14, and pins on other channels excuse nothing.
 - A forced pin's allowance grows with a drift that doesn't cancel, so two perfectly correlated channels with drifts of 1 and 2 may miss by about 4,500 at tick 2^50.
 - Drift that cancels out between correlated channels excuses only a miss the size of its own rounding, and none if it cancels exactly. So if a path was pinned thousands of standard deviations against such a drift, the values that it gives those channels may be too roughly rounded to pin another path.

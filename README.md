@@ -74,9 +74,9 @@ Values are F64s, so an increment is only precise to about 16 digits of the value
 
 A pin may leap by up to 1e15 volatilities, after any gap and with any matrix. If rounding would then misplace a correlated channel, the path is drawn again with up to 48 digits, which takes longer to set up. What's left is about 1e-4 of a standard deviation, or at most about 0.05 of one for a step that's too small to call a leap or that parts channels which are nearly in lockstep. In a singular matrix, a channel follows a leap only as exactly as the matrix is given.
 
-**A known limit.** Beyond 1e15 volatilities, a leap after the longest gap starts to misplace an unpinned channel at about 1e36, or at about 1e27 if channels are nearly in lockstep. Several smaller leaps can do that too, if each is on a channel that's a mix of others, and those mixes overlap and very nearly coincide.
+**Known limits.** Beyond 1e15 volatilities, a leap after the longest gap starts to misplace an unpinned channel at about 1e36, or at about 1e27 if channels are nearly in lockstep. Several smaller leaps can do that too, if each is on a channel that's a mix of others, and those mixes overlap and very nearly coincide.
 
-With one channel and 2^40 ticks, a random tick takes about 4 µs, and each increment of a sweep about 0.5 µs. A million pins take about 3 s to set up, or a few times as long if the path has numbers beyond 1e11 volatilities. The package is meant for several channels rather than thousands: a split's work grows with the square of their number, and each pinned tick's setup with the cube.
+With one channel and 2^40 ticks, a random tick takes about 4 µs, and each increment of a sweep about 0.5 µs. A million pins take about 3 s to set up, or a few times as long if the path has numbers beyond 1e11 volatilities or has to be drawn again for a leap. The package is meant for several channels rather than thousands: a split's work grows with the square of their number, and each pinned tick's setup with the cube.
 
 ## Searches
 

@@ -15,6 +15,30 @@ fn main() {
 
   // This span ends a little after its last pin.
   try_queries(drift: 0.0, runs_on: true)
+  try_leaps()
+}
+
+// Two channels that are nearly in lockstep are parted at every tick, after the longest gap.
+fn try_leaps() {
+  gap_end = last - pin_count
+  pins = List.filled_by(pin_count, i => Pin {
+    tick: gap_end + i / 2,
+    channel: 1 + i % 2,
+    value: if i < 2 { 0.0 } else { F64(i % 11) * 1e14 },
+  })
+
+  var path = RandomPath.new(Settings {
+    seed: 1,
+    start: Int.min_value(),
+    end: last,
+    channels: List.filled(3, Channel {}),
+    correlation: [[1.0, 0.5, 0.5001], [0.5, 1.0, 0.99999999], [0.5001, 0.99999999, 1.0]],
+    pins,
+  })
+
+  // Its standard deviation is 2.1e9.
+  before = path.value(gap_end)
+  if not (before.abs() < 1e10) { fail Wrong { what: "the leaps moved a channel to {before}" } }
 }
 
 fn try_queries(drift: F64, runs_on: Bool = false) {

@@ -32,7 +32,14 @@ test "the last two of 24 channels move apart as their correlation says" {
   expect mean(gaps.map(gap => gap * gap)).sqrt().is_near(73.2, 5.0)
 }
 
-test "they can be pinned apart, and so can the last two of 100" {
+// So many channels take too long to set up for thousands of seeds.
+test "so do the last two of 100" {
+  weights = loadings(cascade(100, 1.13, 0.9831).correlation, 100)
+  gap = List.filled_by(100, factor => weights[99][factor] - weights[98][factor])
+  expect (1000.0 * dot(gap, gap).sqrt()).is_near(652.0, 1.0)
+}
+
+test "both pairs can be pinned apart" {
   (count, first, decay) = each((24, 1.5, 0.75), (100, 1.13, 0.9831))
   pins: List<Pin> = [at_end(count - 2, 0.0), at_end(count - 1, 1.0)]
   expect RandomPath.new(Settings { ..cascade(count, first, decay), pins }) succeeds
