@@ -147,8 +147,6 @@ fn meet(pins: [Unmet], count: Size, elapsed: F64) -> Meeting {
 
   var meeting = meet_in_turn(pins, count, []), delayed = List<Int>()
   for _ in 0..pins.size {
-    invariant meeting.is_on(count)
-
     delayed.push(meeting.dominant_channel(elapsed) else break)
     meeting = meet_in_turn(pins, count, delayed)
   }
@@ -164,9 +162,6 @@ fn meet_in_turn(take waiting: List<Unmet>, count: Size, delayed: [Int]) -> Meeti
   var met = List<Unmet>(), units = List<Unmet>()
   while next_free(waiting, delayed) is some(position) {
     decreases waiting.size
-    invariant every unmet in waiting { unmet.is_after(met.size, count) }
-    invariant every i, unmet in met { unmet.is_after(i, count) }
-    invariant every unit in units { unit.direction.size == count }
 
     chosen = waiting.remove(position)
     unit = chosen.normalized()

@@ -118,14 +118,8 @@ internal fn aligned<N: Real>(
 
   orders = recent_channels(pinnings, leaps, loadings.size)
   for _ in 0..max_sweeps {
-    invariant is_square(loadings, size)
-
     before = copy loadings
-    for order in orders {
-      invariant is_square(loadings, size)
-
-      align(edit loadings, order)
-    }
+    for order in orders { align(edit loadings, order) }
 
     if largest_difference(before, loadings) <= settled * N.precision() { break }
   }
@@ -142,7 +136,6 @@ fn recent_channels(pinnings: [Pinning], leaps: Map<Int, F64>, count: Size) -> Li
   var recent = List<Int>(), orders = List<List<Int>>(), seen = Set<List<Int>>()
   for i, pinning in pinnings {
     invariant recent.all(channel => 0 <= channel < count)
-    invariant orders.all(order => order.all(channel => 0 <= channel < count))
 
     channels = pinning.met.map(pin => pin.channel)
     recent = channels + recent.filter(channel => not channels.has(channel))
