@@ -26,16 +26,16 @@ fn hidden_conflict(pins: [Unmet], whole: Meeting, matrix: [List<F64>], elapsed: 
 
   if whole.forced.is_empty() { return none }
 
-  // A pin must pass both with its drift and without, and another may be the largest in each.
-  var rankings: List<List<F64>> = [pins.map(pin => excuse(pin.demand.offset, pin.demand.tolerance))]
-  rankings.push_unique(pins.map(pin => excuse(pin.demand.rise, pin.demand.rise_tolerance)))
-  for excuses in rankings {
-    var kept = List.filled_by(pins.size, i => i)
+  // A pin's offset and its rise must both pass, and with drift another pin may be largest in each.
+  for by_rise in [false, true] {
+    if by_rise and pins.all(pin => pin.demand.drift == 0.0) { break }
+
+    var excuses = pins.map(pin => pin.excuse(by_rise))
     for _ in 0..pins.size {
-      largest = kept.map(i => excuses[i]).max() else break
-      kept.retain(i => much_larger * excuses[i] < largest)
-      if kept.size < 2 { break }
-      group = meet(kept.map(i => pins[i]), matrix.size, elapsed)
+      limit = (excuses.max() else break) / much_larger
+      excuses.retain(excuse => excuse < limit)
+      if excuses.size < 2 { break }
+      group = meet(pins.filter(pin => pin.excuse(by_rise) < limit), matrix.size, elapsed)
       if group.forced.is_empty() { break }
       for forced in group.forced {
         demand = forced.excused(group.met, elapsed, group_tolerance)
@@ -56,7 +56,13 @@ fn hidden_conflict(pins: [Unmet], whole: Meeting, matrix: [List<F64>], elapsed: 
 }
 
 // Returns the most that a pin can excuse, for each share of it.
-fn excuse(distance: F64, tolerance: F64) -> F64 { tolerance + motion_tolerance * distance.abs() }
+fn Unmet.excuse(self, by_rise: Bool) -> F64 {
+  if by_rise {
+    @demand.rise_tolerance + motion_tolerance * @demand.rise.abs()
+  } else {
+    @demand.tolerance + motion_tolerance * @demand.offset.abs()
+  }
+}
 
 // Says whether the mix really moves with another pin's channel. A tiny covariance doesn't count if
 // it's only what rounding has left of larger correlations.

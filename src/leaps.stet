@@ -29,8 +29,7 @@ const settled = 1e9
 const max_sweeps = 20_000
 
 // Finds the pinnings whose steps could misplace a channel, if the factors' moves were drawn with
-// this much rounding in each weight. Returns their positions, each with the error that it may
-// cause.
+// this much rounding in each weight. Returns their positions, each with the error that's allowed.
 internal fn find<N: Real>(
   settings: Settings,
   pinnings: [Pinning],
@@ -92,8 +91,7 @@ fn Step.allowed_error(self) -> F64 {
 }
 
 // Says whether the step would misplace a channel, if a pinned one had this speck of its wandering.
-// Without a leap, only the rounding of ten decimals counts. A larger speck may be a real weak
-// factor.
+// Without a leap only the rounding of ten decimals counts, since more may be a real weak factor.
 fn Step.is_misled_by(self, speck: F64) -> Bool {
   counted = if @is_leap() { speck } else { min(speck, tenth_decimal) }
   counted * @wander * @size / @length > @allowed_error()
@@ -109,18 +107,15 @@ internal fn aligned<N: Real>(
   pinnings: [Pinning],
   leaps: Map<Int, F64>,
 ) -> List<List<N>> {
-  spec size = (old loadings).size
-
   proved require is_square(loadings, loadings.size)
   proved require pinnings.all(pinning => pinning.is_on(loadings.size))
 
-  claim is_square(result, size)
+  claim is_square(result, (old loadings).size)
 
   orders = recent_channels(pinnings, leaps, loadings.size)
   for _ in 0..max_sweeps {
     before = copy loadings
     for order in orders { align(edit loadings, order) }
-
     if largest_difference(before, loadings) <= settled * N.precision() { break }
   }
 

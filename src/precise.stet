@@ -81,8 +81,7 @@ pub fn draw(settings: Settings, trend: Trend, pinnings: [Pinning]) -> List<List<
 // The factors' moves at each pinning's tick, and each channel's weight on them.
 pub data Drawing<N: Real> { loadings: List<List<N>>, moves: List<List<N>> }
 
-// Finds the steps that could have misplaced a channel, at the worst that the weights may be
-// rounded.
+// Finds the steps that could have misplaced a channel, if the weights are at their roughest.
 fn Drawing.suspects(self, settings: Settings, pinnings: [Pinning]) -> Map<Int, F64> {
   proved require can_draw(settings, pinnings) and @fits(settings, pinnings)
 
