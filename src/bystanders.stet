@@ -104,5 +104,6 @@ fn Unmet.matches_pull(self, demand: Demand, whole: Meeting) -> Bool {
   pull = whole.units.sum(unit => dot(@direction, unit.direction) * unit.demand.offset)
   shift = if pull.abs() > noise { pull } else { 0.0 }
   doubt = min(noise, pull_precision * max(shift.abs(), 1.0))
-  (demand.rise - demand.drift - shift).abs() <= demand.rise_tolerance + doubt
+  (demand.offset - shift).abs() <= demand.tolerance + doubt
+    and (demand.rise - demand.drift - shift).abs() <= demand.rise_tolerance + doubt
 }

@@ -173,6 +173,16 @@ test "nor do any excuse a stray, if the three are so close that they magnify the
   expect_strays_refused(settings, seed, is_rounded: true)
 }
 
+test "nor does the allowance for a small drift beside them" {
+  bystanders: List<([Weight; 3], Largeness, u8)> = [
+    ([1, 1, 1], :start, 0),
+    ([-1, 0, 0], :drift, 1),
+    ([0, 1, 0], :drift, 11),
+  ]
+  settings = with_bystanders(bystanders, [5, -7], 100, is_rounded: true, shared: 300.0)
+  expect_strays_refused(settings, 5, is_rounded: true)
+}
+
 test "a speck of a large drift doesn't get pins that agree refused" (seed: u64) {
   bystanders: List<([Weight; 3], Largeness, u8)> = [
     ([0, 3, -1], :drift, 11),
