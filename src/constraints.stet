@@ -3,12 +3,13 @@ part bystanders
 
 import math { dot }
 import ./bridge { Motion }
-import ./correlation { dominant_share, is_determined, is_significant, is_square, turn }
+import ./correlation { is_determined, is_significant, is_square }
 import ./demand { Demand }
 import ./factors { Constraint }
 import ./gaussian { add_scaled }
 import ./pins { Trend }
 import ./setup { Pin, SetupError }
+import ./turns { Turns, dominant_share, until_balanced }
 
 // The correlations are rounded, so a forced pin may miss by this share of the random motion that
 // the other pins call for.
@@ -145,22 +146,21 @@ fn meet(pins: [Unmet], count: Size, elapsed: F64) -> Meeting {
 
   claim result.is_on(count)
 
-  var meeting = meet_in_turn(pins, count, []), delayed = List<Int>()
-  for _ in 0..pins.size {
-    delayed.push(meeting.dominant_channel(elapsed) else break)
-    meeting = meet_in_turn(pins, count, delayed)
-  }
-
-  meeting
+  until_balanced(
+    meet_in_turn(pins, count, Turns.equal()),
+    pins.size,
+    meeting => meeting.dominant_channel(elapsed),
+    (_, turns) => meet_in_turn(pins, count, turns),
+  )
 }
 
-fn meet_in_turn(take waiting: List<Unmet>, count: Size, delayed: [Int]) -> Meeting {
+fn meet_in_turn(take waiting: List<Unmet>, count: Size, turns: Turns) -> Meeting {
   proved require are_fresh(waiting, count)
 
   claim result.is_on(count)
 
   var met = List<Unmet>(), units = List<Unmet>()
-  while next_free(waiting, delayed) is some(position) {
+  while next_free(waiting, turns) is some(position) {
     decreases waiting.size
 
     chosen = waiting.remove(position)
@@ -208,19 +208,19 @@ spec fn Meeting.is_on(self, count: Size) -> Bool {
 
 // Chooses the pin to meet next, or none if the rest are forced. One that's nearly forced goes late,
 // since dividing by its deviation would magnify the rounding in all that follow it.
-fn next_free(waiting: [Unmet], delayed: [Int]) -> Size? {
+fn next_free(waiting: [Unmet], turns: Turns) -> Size? {
   claim if result is some(position) { position < waiting.size }
 
   var first = Int.max_value(), largest = 0.0
   for unmet in waiting {
-    own = turn(unmet.pin.channel, delayed)
+    own = turns.turn_of(unmet.pin.channel)
     if own > first or unmet.is_forced() { continue }
     largest = if own < first { unmet.deviation() } else { max(largest, unmet.deviation()) }
     first = own
   }
 
   waiting.find_where(
-    unmet => turn(unmet.pin.channel, delayed) == first
+    unmet => turns.turn_of(unmet.pin.channel) == first
       and much_freer * unmet.deviation() >= largest
       and not unmet.is_forced()
   )

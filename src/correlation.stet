@@ -2,6 +2,7 @@
 import ./gaussian { add_scaled, unit_vector }
 import ./real { Real }
 import ./setup { SetupError }
+import ./turns { Turns, dominant_share, until_balanced }
 
 // A correlation matrix that was computed from data is off by rounding, so its entries may miss
 // symmetry, a diagonal of ones and consistency by this much.
@@ -30,14 +31,6 @@ pub fn is_determined(variance: F64, shares: [F64]) -> Bool {
 
 // Says whether that's too much of a variance or a covariance to lose.
 pub fn is_significant(amount: F64) -> Bool { amount.abs() > negligible_variance }
-
-// Returns the position of the share that counts for most, if it's beyond the limit.
-pub fn dominant_share(shares: [F64], limit: F64) -> Size? {
-  claim if result is some(position) { position < shares.size }
-
-  position = try shares.find_max_by(share => share.abs())
-  if shares[position].abs() > limit { position } else { none }
-}
 
 // Returns each channel's weight on each factor. The dot product of two channels' rows is their
 // correlation. There are as many factors as channels, and one that isn't needed has no weight.
@@ -138,22 +131,20 @@ fn factorize(matrix: [List<F64>]) -> Factoring<F64> {
   cholesky(symmetric(matrix, diagonal: 1.0), has_own_motion)
 }
 
-// A channel may seem determined only because it holds a huge share of a pivot, and would then lose
-// much of its own motion. So this starts again with that pivot last, until no channel is like that.
+// Factors the matrix again while a channel loses its own motion to a pivot that dominates it.
 fn rebalanced(take factoring: Factoring<F64>) -> Factoring<F64> {
   claim result.matrix.size == (old factoring).matrix.size
 
   size = factoring.matrix.size
-  var delayed = List<Int>()
-  for _ in 0..size {
-    delayed.push(dominant_pivot(factoring) else break)
-    factoring = cholesky(factoring.matrix, has_own_motion, delayed)
-  }
-
-  factoring
+  until_balanced(
+    factoring,
+    size,
+    dominant_pivot,
+    (last, turns) => cholesky(last.matrix, has_own_motion, turns),
+  )
 }
 
-fn dominant_pivot(factoring: Factoring<F64>) -> Size? {
+fn dominant_pivot(factoring: Factoring<F64>) -> Int? {
   for channel, lost in factoring.unexplained {
     // The share magnifies rounding too, which may cancel the variance and leave its covariances.
     if lost.any(is_significant)
@@ -163,11 +154,6 @@ fn dominant_pivot(factoring: Factoring<F64>) -> Size? {
   }
 
   none
-}
-
-// Channels that aren't delayed go first, and the one that was delayed last goes last.
-pub fn turn(channel: Int, delayed: [Int]) -> Int {
-  delayed.find_last_where(other => other == channel) else -1
 }
 
 // Says whether the matrix is positive semidefinite, or nearly so. That takes every factor, however
@@ -236,11 +222,11 @@ fn Factoring.is_within(self, limit: F64) -> Bool {
 }
 
 // Takes each factor from the eligible channel that has the most variance left, which keeps this
-// accurate on a singular matrix, until none is eligible.
+// accurate on a singular matrix, until none is eligible. A channel with a later turn waits for it.
 fn cholesky(
   matrix: [List<F64>],
   is_eligible: pure fn(Factoring<F64>, Size) -> Bool,
-  delayed: [Int] = [],
+  turns: Turns = Turns.equal(),
 ) -> Factoring<F64> {
   proved require is_square(matrix, matrix.size)
 
@@ -249,7 +235,7 @@ fn cholesky(
   var factoring = Factoring<F64>.new(matrix)
   for _ in 0..matrix.size {
     left = List.filled_by(matrix.size, i => (i, factoring.unexplained[i][i]))
-    ranked = left.sorted_by(((channel, variance)) => (turn(channel, delayed), -variance))
+    ranked = left.sorted_by(((channel, variance)) => (turns.turn_of(channel), -variance))
     (pivot, _) = ranked.first_where(((channel, _)) => is_eligible(factoring, channel)) else break
     factoring.add_factor(pivot)
   }
