@@ -11,6 +11,9 @@ const entry_tolerance = 1e-9
 // The last place of an entry that's given to ten decimals.
 pub const tenth_decimal = 1e-10
 
+// With up to this many channels, the rounding of a whole row is within half of `entry_tolerance`.
+const max_small_matrix = 10
+
 // If the other channels explain all but this share of a channel's variance, they determine it. A
 // matrix can't show whether less than that is real or is rounding.
 const negligible_variance = 1e-9
@@ -50,18 +53,18 @@ pub fn loadings(correlation: List<List<F64>>?, size: Size) -> List<List<F64>> fa
   tied(rebalanced(factoring).weights, matrix)
 }
 
-// Returns the same loadings to more digits. The factors are taken in the same order, since rounding
-// decides between equal channels, and another order would give a seed another path.
-internal fn wide_loadings<N: Real>(correlation: List<List<F64>>?, size: Size) -> List<List<N>> {
+// Returns the same loadings as `Wide`s or `Triple`s. The factors are taken in the same order, since
+// rounding decides between equal channels, and another order would give a seed another path.
+internal fn finer_loadings<N: Real>(correlation: List<List<F64>>?, size: Size) -> List<List<N>> {
   proved require if correlation is some(rows) { is_square(rows, size) }
 
   claim is_square(result, size)
 
   matrix = correlation else return identity(size)
-  narrow = rebalanced(factorize(matrix))
-  var wide = Factoring<N>.new(narrow.matrix)
-  for pivot in narrow.pivots { wide.add_factor(pivot) }
-  tied(wide.weights, matrix)
+  in_f64s = rebalanced(factorize(matrix))
+  var finer = Factoring<N>.new(in_f64s.matrix)
+  for pivot in in_f64s.pivots { finer.add_factor(pivot) }
+  tied(finer.weights, matrix)
 }
 
 // Channels in lockstep share their weights, or rounding elsewhere in the matrix would part them.
@@ -128,6 +131,8 @@ fn factorize(matrix: [List<F64>]) -> Factoring<F64> {
 
   as_given = cholesky(matrix, has_own_motion)
   if as_given.is_within(entry_tolerance) { return as_given }
+
+  // A weak factor may have magnified the little by which the matrix misses symmetry or its ones.
   cholesky(symmetric(matrix, diagonal: 1.0), has_own_motion)
 }
 
@@ -158,14 +163,24 @@ fn dominant_pivot(factoring: Factoring<F64>) -> Int? {
 
 // Says whether the matrix is positive semidefinite, or nearly so. That takes every factor, however
 // weak. One that's only rounding magnifies the rest of it, so this also asks whether a little more
-// variance would make the matrix possible. That has to cover the rounding of a whole row.
+// variance would make the matrix possible.
 fn is_possible(matrix: [List<F64>]) -> Bool {
   proved require is_square(matrix, matrix.size)
 
-  padding = if matrix.size <= 10 { entry_tolerance / 2.0 } else { tenth_decimal * F64(matrix.size) }
-  padded = symmetric(matrix, diagonal: 1.0 + padding)
+  padded = symmetric(matrix, diagonal: 1.0 + padding(matrix.size))
   cholesky(matrix, has_any_variance).is_within(entry_tolerance)
     or cholesky(padded, has_any_variance).is_within(float_variance)
+}
+
+// Returns how much variance each channel may lack. Rounding to ten decimals moves an entry by up to
+// half of `tenth_decimal`, and a channel can lose that much for every entry in its row.
+//
+// Two channels' padding adds up in what one leaves unexplained of the other, so a small matrix gets
+// half of `entry_tolerance`. A larger one needs more, and gets a whole `tenth_decimal` for each
+// entry, which is twice its worst rounding. That margin is why the padding jumps between the two.
+// Users rely on both limits, so smoothing the jump would change which matrices are refused.
+fn padding(size: Size) -> F64 {
+  if size <= max_small_matrix { entry_tolerance / 2.0 } else { tenth_decimal * F64(size) }
 }
 
 fn symmetric(matrix: [List<F64>], diagonal: F64) -> List<List<F64>> {

@@ -32,7 +32,7 @@ test "wide loadings are the same ones, to twice the digits" (vectors: [[i8; 4]; 
     rows.map(a => rows.map(b => dot(a, b) / (dot(a, a) * dot(b, b)).sqrt())),
   )
 
-  (narrow, wide) = (loadings(matrix, 4), wide_loadings<Wide>(matrix, 4))
+  (narrow, wide) = (loadings(matrix, 4), finer_loadings<Wide>(matrix, 4))
   is_full_rank = narrow.any(row => row[3] != 0.0)
   for i in 0..4 {
     for j in 0..4 {

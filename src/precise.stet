@@ -2,7 +2,7 @@
 // have no digits left for the motion beside it, so everything here is in wide numbers. A path whose
 // forced pins need slack is drawn here too, and so is one that a leap would misplace.
 import ./constraints { Pinning, are_in_order }
-import ./correlation { is_square, wide_loadings }
+import ./correlation { is_square, finer_loadings }
 import ./course { Course }
 import ./factors { Constraint, Stop }
 import ./gaussian { add_scaled }
@@ -69,7 +69,7 @@ pub fn draw(settings: Settings, trend: Trend, pinnings: [Pinning]) -> List<List<
   claim result.size == pinnings.size and result.all(row => row.size == settings.channels.size)
 
   course = Course.new(settings, trend)
-  loadings = wide_loadings<Wide>(settings.correlation, settings.channels.size)
+  loadings = finer_loadings<Wide>(settings.correlation, settings.channels.size)
   drawing = Drawing.new(settings, course, pinnings, loadings, no_slack(settings, pinnings))
   if redrawn<Wide, Triple>(settings, course, pinnings, drawing) is some(finer) {
     values_with_slack(settings, course, pinnings, finer)
@@ -111,7 +111,7 @@ fn redrawn<N: Real, Finer: Real>(
   allowed = try leaps.find(settings, pinnings, drawing.moves, rounding).values().min()
 
   loadings = leaps.aligned(
-    wide_loadings<Finer>(settings.correlation, settings.channels.size),
+    finer_loadings<Finer>(settings.correlation, settings.channels.size),
     pinnings,
     suspects,
   )
