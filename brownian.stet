@@ -69,14 +69,14 @@ pub fn RandomPath.new(settings: Settings, cache_size: Size = 1024) -> RandomPath
   claim if succeeds {
     every pin in settings.pins {
       result.start <= pin.tick <= result.end
-        and result.is_anchored(pin.tick)
+        and result.is_given(pin.tick)
         and result.has_channel(pin.channel)
         and result.values_at(pin.tick)[pin.channel] == pin.value
     }
   }
 
   // A crossing chance that passes the end doesn't take it as given, unless it's pinned.
-  claim if succeeds and result.covers(settings.end + 1) and result.is_anchored(settings.end) {
+  claim if succeeds and result.covers(settings.end + 1) and result.is_given(settings.end) {
     settings.pins.any(pin => pin.tick == settings.end)
   }
 
@@ -314,7 +314,7 @@ pub spec fn RandomPath.values_at(self, tick: Int) -> [F64] { @tree.outline.point
 
 // A crossing chance takes these ticks' values as given: its own two, and the pinned ones between.
 pub spec fn RandomPath.is_known(self, tick: Int, from: Int, to: Int) -> Bool {
-  tick == from or tick == to or (min(from, to) < tick < max(from, to) and @is_anchored(tick))
+  tick == from or tick == to or (min(from, to) < tick < max(from, to) and @is_given(tick))
 }
 
 pub spec fn RandomPath.reaches(self, limit: Limit, tick: Int) -> Bool {
@@ -336,7 +336,10 @@ pub spec fn is_nearer(tick: Int, other: Int, from: Int) -> Bool {
 }
 
 // The path has a pin at this tick, on any channel, or its span ends there and it goes no farther.
-pub spec fn RandomPath.is_anchored(self, tick: Int) -> Bool { @tree.outline.is_anchored(tick) }
+pub spec fn RandomPath.is_given(self, tick: Int) -> Bool { @tree.outline.is_given(tick) }
+
+// An older name for `is_given`, which importers' claims may use.
+pub spec fn RandomPath.is_anchored(self, tick: Int) -> Bool { @is_given(tick) }
 
 pub spec fn RandomPath.is_same_path(self, other: RandomPath) -> Bool {
   identical(@tree.outline, other.tree.outline)

@@ -1,6 +1,6 @@
 // Remembers recent splits. Each tick has one slot that it can go in, and replaces what was there.
 import splitmix
-import ./bridge { Point }
+import ./point { Point }
 
 const initial_size = 1024
 

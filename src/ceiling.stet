@@ -1,8 +1,9 @@
 // How far a piece's splits could possibly take a channel, which lets a search skip the piece.
 //
 // True Brownian motion has no such bound, but this path's random numbers have a largest size.
-import ./bridge { Motion, Point, distance }
+import ./bridge { Motion }
 import ./noise { max_normal }
+import ./point { Point, distance }
 
 pub type Side = at_or_above | at_or_below
 
@@ -20,8 +21,8 @@ pub fn Side.height(self, value: F64) -> F64 {
 // end, and adds the largest move for each depth. It has to multiply and add in the same order as
 // `Motion.split`. Rounding never puts two numbers out of order, so the bound then needs no margin,
 // and a move that the path loses in rounding is lost here too. With any margin, a search would have
-// to read every tick of a flat stretch. A `Line` never turns back, so it stays between the ends
-// too.
+// to read every tick of a flat stretch. A line past the end never turns back, so it stays between
+// the piece's ends too.
 pub fn ceiling(motion: Motion, left: Point, right: Point, channel: Size, side: Side) -> F64 {
   require channel < motion.volatilities.size
   require channel < left.values.size, channel < right.values.size

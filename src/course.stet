@@ -4,9 +4,9 @@
 // A line may only bend at a knot, which is a pin that leaves no correlated channel unpinned at its
 // tick. The motion between two knots is a bridge, and starts afresh after the last, so bending
 // there changes nothing but the rounding.
-import ./bridge { distance }
 import ./correlation { is_square }
 import ./pins { Trend }
+import ./point { distance }
 import ./real { Real, Wide }
 import ./setup { Pin, Settings }
 

@@ -1,6 +1,6 @@
 // The chance that a channel touched a threshold between two known points.
-import ./bridge { Point, distance }
 import ./outline { is_rising }
+import ./point { Point, distance }
 
 // A threshold on one channel, with that channel's volatility.
 pub data Barrier { channel: Size, threshold: F64, volatility: F64 }

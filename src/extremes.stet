@@ -1,8 +1,9 @@
 // Finds a channel's highest or lowest value. It splits only the pieces that could beat the best
 // value so far.
-import ./bridge { Motion, Point }
+import ./bridge { Motion }
 import ./ceiling { Side, ceiling }
 import ./outline { Outline }
+import ./point { Point }
 import ./route { Route }
 import ./tree { Piece, Tree, is_bounded }
 

@@ -3,9 +3,9 @@
 // A pin on one channel fixes only one mix of the factors, and tells something about the channels
 // that are correlated with it, both before and after its tick. So this runs a Kalman filter forward
 // through the pins and then samples backward, which gives the exact conditional distribution.
-import ./bridge { distance }
 import ./gaussian { Gaussian, unit_vector }
 import ./noise
+import ./point { distance }
 import ./real { Real }
 
 // Says that `dot(direction, factors) == value`.

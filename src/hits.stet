@@ -1,8 +1,9 @@
 // Finds the first tick that reaches a limit. It goes through the pieces in order, and splits only
 // those in which a limit could be reached.
-import ./bridge { Motion, Point }
+import ./bridge { Motion }
 import ./ceiling { Side, ceiling }
 import ./outline { Outline }
+import ./point { Point }
 import ./route { Route }
 import ./tree { Piece, Tree, is_bounded }
 

@@ -3,11 +3,11 @@
 // After a long gap, a channel that's just been pinned is known to a tick's motion, and one that
 // hasn't may be billions of those from its course. Rounding leaves a speck of the second in the
 // first. If a pin then leaps, that speck is taken to explain some of it, which moves the second.
-import ./bridge { distance }
 import ./constraints { Pinning, are_in_order }
 import ./correlation { is_square, tenth_decimal }
 import ./course { correlated_channels }
 import ./gaussian { add_scaled }
+import ./point { distance }
 import ./real { Real }
 import ./setup { Settings }
 

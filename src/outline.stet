@@ -1,13 +1,15 @@
 // The part of a path that's drawn when it's made, and that fixes its value at every tick.
-import ./bridge { Line, Motion, Point }
+import ./bridge { Motion }
 import ./conflicts
 import ./constraints { Pinning, constraints }
 import ./correlation
 import ./factors { Stop }
 import ./halving { halvings, halvings_grow }
 import ./pins { Trend }
+import ./point { Point }
 import ./precise { Drawing }
-import ./setup { Channel, Pin, Settings, SetupError, max_magnitude }
+import ./run_on { RunOn }
+import ./setup { Pin, Settings, SetupError, max_magnitude }
 import ./slack
 
 // The anchors are the points that all splits start from. There's one at each end of the span and at
@@ -17,12 +19,12 @@ pub type Outline {
   pub readonly motion: Motion,
   anchors: List<Point>,
   end_position: Size,
-  // The path runs on through an end that has no pin, so a crossing chance can't take it as given.
-  passes_free_end: Bool,
+  pub readonly run_on: RunOn?,
 }
   where end_position < anchors.size <= end_position + 2
     and anchors.all(anchor => anchor.values.size == motion.volatilities.size)
   claim is_rising(@anchors)
+  claim if @run_on is some(past) { past.end.tick == @anchors[@end_position].tick }
   claim @motion.volatilities.all(volatility => volatility.is_finite() and volatility >= 0.0)
 
 pub fn Outline.new(settings: Settings) -> Outline fails SetupError {
@@ -33,10 +35,10 @@ pub fn Outline.new(settings: Settings) -> Outline fails SetupError {
   claim if succeeds { result.last_tick() == settings.last_tick() }
   claim if succeeds { result.motion.volatilities.size == settings.channels.size }
   claim if succeeds {
-    every pin in settings.pins { is_met(pin, result.anchors) and result.is_anchored(pin.tick) }
+    every pin in settings.pins { is_met(pin, result.anchors) and result.is_given(pin.tick) }
   }
 
-  claim if succeeds and settings.end < settings.last_tick() and result.is_anchored(settings.end) {
+  claim if succeeds and settings.end < settings.last_tick() and result.is_given(settings.end) {
     settings.pins.any(pin => pin.tick == settings.end)
   }
 
@@ -52,7 +54,7 @@ pub fn Outline.new(settings: Settings) -> Outline fails SetupError {
   pins.check_agreement(settings.pins)
 
   // allow(slow-guard): testing each row's size costs less than building the rows.
-  var motion = Motion {
+  motion = Motion {
     seed: settings.seed,
     volatilities: settings.channels.map(channel => channel.volatility),
     loadings: correlation.loadings(settings.correlation, settings.channels.size),
@@ -64,37 +66,32 @@ pub fn Outline.new(settings: Settings) -> Outline fails SetupError {
 
   // The span is drawn first and by itself, so that running on can't change it.
   anchors = draw_anchors(settings, trend, motion)
-  motion.lines = lines_from(anchors[anchors.size - 1], settings.channels)
 
   // allow(slow-guard): testing each anchor's size costs less than drawing the anchors.
-  var outline = Outline { end_position: anchors.size - 1, anchors, motion, passes_free_end: false }
-  if settings.end < settings.last_tick() { outline.run_on(settings) }
+  var outline = Outline { end_position: anchors.size - 1, anchors, motion, run_on: none }
+  if settings.end < settings.last_tick() { outline.add_run_on(settings) }
   outline
 }
 
-fn lines_from(end: Point, channels: [Channel]) -> List<Line?> {
-  proved require end.values.size == channels.size
-
-  List.filled_by(channels.size, i => {
-    if channels[i].volatility > 0.0 { return none }
-    some(Line { end: end.tick, end_value: end.values[i], drift: channels[i].drift })
-  })
-}
-
-// Adds the anchor at the largest tick. One at a tick that a query named would make the path depend
-// on what it had been asked.
-fn Outline.run_on(edit self, settings: Settings) {
+fn Outline.add_run_on(edit self, settings: Settings) {
   proved require @anchors.size == @end_position + 1 and @end() < settings.last_tick()
   proved require settings.channels.size == @motion.volatilities.size
 
-  drifts = settings.channels.map(channel => channel.drift)
-  @anchors.push(@motion.advance(@anchors[@end_position], settings.last_tick(), drifts))
-  @passes_free_end = settings.pins.all(pin => pin.tick != settings.end)
+  past = RunOn {
+    end: @anchors[@end_position],
+    is_end_pinned: settings.pins.any(pin => pin.tick == settings.end),
+    channels: settings.channels,
+  }
+
+  @anchors.push(@motion.last_point(past))
+  @run_on = past
 }
 
 pub fn Outline.start(self) -> Int { @anchors[0].tick }
 pub fn Outline.end(self) -> Int { @anchors[@end_position].tick }
 pub fn Outline.last_tick(self) -> Int { @anchors[@anchors.size - 1].tick }
+
+fn Outline.passes_free_end(self) -> Bool { @run_on is some(past) and not past.is_end_pinned }
 
 pub fn Outline.anchor(self, position: Size) -> read Point {
   require position < @anchors.size
@@ -134,16 +131,16 @@ pub fn Outline.anchors_between(self, from: Int, to: Int) -> [Point] {
   proved require from <= to <= @last_tick()
 
   claim Outline.anchor.calls.size <= 2 * @depth() + 2
-  claim every anchor in result { from < anchor.tick < to and @is_anchored(anchor.tick) }
+  claim every anchor in result { from < anchor.tick < to and @is_given(anchor.tick) }
   claim every anchor in @anchors {
-    if from < anchor.tick < to and @is_anchored(anchor.tick) {
+    if from < anchor.tick < to and @is_given(anchor.tick) {
       any kept in result { identical(kept, anchor) }
     }
   }
 
   claim result.all(anchor => anchor.values.size == @motion.volatilities.size)
 
-  until = if @passes_free_end { min(to, @end()) } else { to }
+  until = if @passes_free_end() { min(to, @end()) } else { to }
   if from >= until { return @anchors[..0] }
   @anchors[@first_anchor_from(from + 1)..@first_anchor_from(until)]
 }
@@ -328,8 +325,10 @@ pub spec fn Outline.depth_at(self, tick: Int) -> Int {
 
 pub spec fn Outline.anchor_count(self) -> Int { @anchors.size }
 
-pub spec fn Outline.is_anchored(self, tick: Int) -> Bool {
-  not (@passes_free_end and tick == @end()) and any anchor in @anchors { anchor.tick == tick }
+// A crossing chance that passes this tick takes its values as given. That's so at every anchor but
+// an end that has no pin, on a path that runs on.
+pub spec fn Outline.is_given(self, tick: Int) -> Bool {
+  not (@passes_free_end() and tick == @end()) and any anchor in @anchors { anchor.tick == tick }
 }
 
 // There's at most one anchor for each tick.
@@ -363,10 +362,24 @@ pub spec fn Outline.point_at(self, tick: Int) -> Point {
   claim result.values.size == @motion.volatilities.size
 
   next = @anchors.find_where(anchor => anchor.tick >= tick) else return @anchors[@anchors.size - 1]
-  if next == 0 {
-    @anchors[0]
+  if next == 0 { @anchors[0] } else { @point_between(@anchors[next - 1], @anchors[next], tick) }
+}
+
+// Defines the point at a tick inside a piece, by plain recursion with no cache.
+pub spec fn Outline.point_between(self, left: Point, right: Point, tick: Int) -> Point {
+  require left.values.size == @motion.volatilities.size
+  require right.values.size == @motion.volatilities.size
+  decreases max(right.tick - left.tick, 0)
+
+  claim result.values.size == @motion.volatilities.size
+
+  if tick >= right.tick { return right }
+  if tick <= left.tick { return left }
+  point = @motion.split(left, right, @run_on)
+  if tick <= point.tick {
+    @point_between(left, point, tick)
   } else {
-    @motion.point_between(@anchors[next - 1], @anchors[next], tick)
+    @point_between(point, right, tick)
   }
 }
 
@@ -389,6 +402,37 @@ pub proof fn span_decides_points(one: Outline, other: Outline) {
 
   claim every tick: Int {
     if tick <= one.end() { identical(one.point_at(tick), other.point_at(tick)) }
+  }
+
+  prove every next in 1..one.end_position + 1 {
+    are_split_alike(one, other, one.anchors[next - 1], one.anchors[next])
+  } by {
+    span_decides_piece(one, other, one.anchors[next - 1], one.anchors[next])
+  }
+}
+
+// Running on only changes a split that's past the end.
+proof fn span_decides_piece(one: Outline, other: Outline, left: Point, right: Point) {
+  require one.has_span_of(other) and right.tick <= one.end()
+  require left.values.size == right.values.size == one.motion.volatilities.size
+  decreases max(right.tick - left.tick, 0)
+
+  claim are_split_alike(one, other, left, right)
+
+  if left.tick + 1 < right.tick {
+    spec point = one.motion.split(left, right, one.run_on)
+    prove identical(point, other.motion.split(left, right, other.run_on))
+    span_decides_piece(one, other, left, point)
+    span_decides_piece(one, other, point, right)
+  }
+}
+
+spec fn are_split_alike(one: Outline, other: Outline, left: Point, right: Point) -> Bool {
+  require one.has_span_of(other)
+  require left.values.size == right.values.size == one.motion.volatilities.size
+
+  every tick: Int {
+    identical(one.point_between(left, right, tick), other.point_between(left, right, tick))
   }
 }
 

@@ -1,6 +1,6 @@
 // Measures pins against their channels' trends, and finds those that disagree.
-import ./bridge { distance }
 import ./demand { Target }
+import ./point { distance }
 import ./setup { Channel, Pin, Settings, SetupError }
 
 // Each channel's average course before any later pin is considered: its starting value plus drift.

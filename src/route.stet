@@ -1,6 +1,6 @@
 // The ticks that a search goes through, and their order.
-import ./bridge { Point }
 import ./outline { Outline }
+import ./point { Point }
 import ./tree { Piece }
 
 // It includes both ticks, and goes backward if `to` is the earlier.

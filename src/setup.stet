@@ -1,5 +1,5 @@
 // What a user says about a path, and the reasons that it can be refused.
-import ./bridge { distance }
+import ./point { distance }
 
 // An F64 reaches 1.8e308. The rest is room for the path to wander between its anchors and past its
 // end, which is at most a few dozen times this, and for the difference of two values.

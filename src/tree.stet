@@ -1,9 +1,10 @@
 // Finds the path's value at a tick, by splitting only the pieces that hold that tick.
-import ./bridge { Motion, Point, middle }
+import ./bridge { Motion }
 import ./cache { Cache }
 import ./ceiling { ceiling }
 import ./halving { halvings, halvings_grow }
 import ./outline { Outline }
+import ./point { Point, middle }
 
 // The stretch between two neighboring anchors, or a half of another piece.
 pub data Piece { left: Point, right: Point }
@@ -100,14 +101,14 @@ fn Tree.midpoint(edit self, left: Point, right: Point) -> Point {
   proved require is_piece(@outline, left, right)
 
   claim identical(@outline, old @outline)
-  claim identical(result, @outline.motion.split(left, right))
+  claim identical(result, @outline.motion.split(left, right, @outline.run_on))
   claim result.values.size == @outline.motion.volatilities.size
   claim left.tick < result.tick < right.tick
   claim @splits <= old @splits + 1
   claim Motion.split.calls.size <= 1
 
   if @cache.get(middle(left.tick, right.tick)) is some(point) { return point }
-  point = @outline.motion.split(left, right)
+  point = @outline.motion.split(left, right, @outline.run_on)
   @cache.put(point)
   if @splits < Int.max_value() { @splits += 1 }
   point
@@ -119,7 +120,7 @@ spec fn is_piece(outline: Outline, left: Point, right: Point) -> Bool {
     and right.values.size == outline.motion.volatilities.size
     and every tick: Int {
       if left.tick < tick < right.tick {
-        identical(outline.point_at(tick), outline.motion.point_between(left, right, tick))
+        identical(outline.point_at(tick), outline.point_between(left, right, tick))
       }
     }
 }
