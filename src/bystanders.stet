@@ -58,9 +58,9 @@ fn hidden_conflict(pins: [Unmet], whole: Meeting, matrix: [List<F64>], elapsed: 
 // Returns the most that a pin can excuse, for each share of it.
 fn Unmet.excuse(self, by_rise: Bool) -> F64 {
   if by_rise {
-    @demand.rise_tolerance + motion_tolerance * @demand.rise.abs()
+    @demand.rise.tolerance + motion_tolerance * @demand.rise.amount.abs()
   } else {
-    @demand.tolerance + motion_tolerance * @demand.offset.abs()
+    @demand.offset.tolerance + motion_tolerance * @demand.offset.amount.abs()
   }
 }
 
@@ -89,7 +89,7 @@ fn Unmet.is_within_pull(self, excused: Demand, whole: Meeting) -> Bool {
   var demand = excused
   for unit in whole.units {
     pull = dot(@direction, unit.direction)
-    demand = demand.less(unit.demand, pull).excused_by(unit.demand, pull, 2.0 * pull.abs())
+    demand = demand.less(unit.demand, pull).allowing_for(unit.demand, pull, 2.0 * pull.abs())
   }
 
   demand.is_negligible()
@@ -100,10 +100,10 @@ fn Unmet.is_within_pull(self, excused: Demand, whole: Meeting) -> Bool {
 fn Unmet.matches_pull(self, demand: Demand, whole: Meeting) -> Bool {
   proved require whole.is_on(@direction.size)
 
-  noise = float_precision * whole.units.sum(unit => unit.demand.offset.abs())
-  pull = whole.units.sum(unit => dot(@direction, unit.direction) * unit.demand.offset)
+  noise = float_precision * whole.units.sum(unit => unit.demand.offset.amount.abs())
+  pull = whole.units.sum(unit => dot(@direction, unit.direction) * unit.demand.offset.amount)
   shift = if pull.abs() > noise { pull } else { 0.0 }
   doubt = min(noise, pull_precision * max(shift.abs(), 1.0))
-  (demand.offset - shift).abs() <= demand.tolerance + doubt
-    and (demand.rise - demand.drift - shift).abs() <= demand.rise_tolerance + doubt
+  (demand.offset.amount - shift).abs() <= demand.offset.tolerance + doubt
+    and (demand.rise.amount - demand.drift - shift).abs() <= demand.rise.tolerance + doubt
 }

@@ -99,7 +99,7 @@ pub fn constraints(
   var found = List<Constraint<F64>>(), magnification = 1.0
   for unit in take units {
     magnification = max(magnification, unit.weight())
-    found.push(Constraint { value: unit.demand.offset, direction: take unit.direction })
+    found.push(Constraint { value: unit.demand.offset.amount, direction: take unit.direction })
   }
 
   mixes = forced.map(other => other.forced_by(met))
@@ -297,7 +297,7 @@ fn Unmet.is_negligible(self, met: [Unmet], elapsed: F64) -> Bool {
   proved require every i, other in met { other.overlaps.size == i }
 
   demand = @excused(met, elapsed, motion_tolerance)
-  demand.offset.is_finite() and demand.is_negligible()
+  demand.offset.amount.is_finite() and demand.is_negligible()
 }
 
 // Returns a forced pin's demand, with all that it's allowed to miss by.
@@ -306,21 +306,18 @@ fn Unmet.excused(self, met: [Unmet], elapsed: F64, max_doubt: F64) -> Demand {
   proved require every i, other in met { other.overlaps.size == i }
 
   // The channel may still have a trace of its own motion.
-  var demand = @demand
-  reach = max_deviations * @deviation() * elapsed.sqrt()
-  demand.tolerance += reach
-  demand.rise_tolerance += reach
+  var demand = @demand.widened(max_deviations * @deviation() * elapsed.sqrt())
 
   for i, other in met {
     // A weight that should be zero is often a speck of rounding, so all of a tiny one is in doubt.
     pull = @pull(met, i)
     doubt = min(2.0 * pull, max_doubt) / other.deviation()
-    demand = demand.excused_by(other.demand, @shares[i], doubt)
+    demand = demand.allowing_for(other.demand, @shares[i], doubt)
 
     // Such a speck of a large drift could also cancel the drift that's really left.
     if @shares[i].abs() <= motion_tolerance {
       speck = @shares[i].abs() + F64.epsilon() * pull / other.deviation()
-      demand.rise_tolerance += 2.0 * speck * other.demand.drift.abs()
+      demand.rise.tolerance += 2.0 * speck * other.demand.drift.abs()
     }
   }
 

@@ -1,6 +1,6 @@
 // Pins that no path could meet, described apart from the code that refuses them. Each miss is twice
 // what NOTES.md allows for rounding.
-import ./demand { Demand, Target, lockstep_doubt, pull_apart }
+import ./demand { Demand, Measure, Target, lockstep_doubt, pull_apart }
 
 // The prover only follows floats that have a range.
 pub spec fn is_moderate(pin: Target) -> Bool {
@@ -91,22 +91,15 @@ pub proof fn breaking_is_noticed(a: Target, b: Target, sign: F64) {
   demand_is_in_scale(a)
   demand_is_in_scale(b)
   spec (one, other) = (Demand.of(a), Demand.of(b))
-  spec left = other.less(one, sign).excused_by(one, sign, lockstep_doubt)
-  tolerances_add(
-    one.tolerance,
-    other.tolerance,
-    one.offset,
-    sign,
-    scale_with_drift(a),
-    scale_with_drift(b),
-  )
-  tolerances_add(one.rise_tolerance, other.rise_tolerance, one.rise, sign, scale(a), scale(b))
-  prove left.tolerance <= 2e-12 * (scale_with_drift(a) + scale_with_drift(b))
-  prove 0.0 <= left.rise_tolerance <= 2e-12 * (scale(a) + scale(b))
-  prove if motions_differ(a, b, sign) { left.offset.abs() > left.tolerance }
+  spec left = other.less(one, sign).allowing_for(one, sign, lockstep_doubt)
+  tolerances_add(one.offset, other.offset, sign, scale_with_drift(a), scale_with_drift(b))
+  tolerances_add(one.rise, other.rise, sign, scale(a), scale(b))
+  prove left.offset.tolerance <= 2e-12 * (scale_with_drift(a) + scale_with_drift(b))
+  prove 0.0 <= left.rise.tolerance <= 2e-12 * (scale(a) + scale(b))
+  prove if motions_differ(a, b, sign) { left.offset.amount.abs() > left.offset.tolerance }
   prove if rises_differ(a, b, sign) { left.drift == 0.0 }
   prove if rises_differ(a, b, sign) {
-    left.rise.abs() > left.rise_tolerance + 2.0 * left.drift.abs()
+    left.rise.amount.abs() > left.rise.tolerance + 2.0 * left.drift.abs()
   }
 }
 
@@ -118,13 +111,13 @@ pub proof fn moderate_pin_is_in_reach(pin: Target) {
   // Both parts of the demand are limited by the pin's scale, which is far below 1e300.
   demand_is_in_scale(pin)
   spec demand = Demand.of(pin)
-  sum_is_small(demand.offset, demand.tolerance, scale_with_drift(pin))
+  sum_is_small(demand.offset, scale_with_drift(pin))
 }
 
-proof fn sum_is_small(amount: F64, tolerance: F64, size: F64) {
-  require is_in_scale(amount, tolerance, size)
+proof fn sum_is_small(measure: Measure, size: F64) {
+  require is_in_scale(measure, size)
 
-  claim amount.abs() + tolerance <= 1e56
+  claim measure.amount.abs() + measure.tolerance <= 1e56
 }
 
 proof fn demand_is_in_scale(pin: Target) {
@@ -132,21 +125,23 @@ proof fn demand_is_in_scale(pin: Target) {
 
   spec demand = Demand.of(pin)
 
-  claim is_in_scale(demand.offset, demand.tolerance, scale_with_drift(pin))
-  claim is_in_scale(demand.rise, demand.rise_tolerance, scale(pin))
+  claim is_in_scale(demand.offset, scale_with_drift(pin))
+  claim is_in_scale(demand.rise, scale(pin))
   claim demand.drift.abs() <= 1e55
 }
 
-spec fn is_in_scale(amount: F64, tolerance: F64, size: F64) -> Bool {
-  1.0 <= size <= 1e55 and amount.abs() <= 1.01 * size and 0.0 <= tolerance <= 1.01e-12 * size
+spec fn is_in_scale(measure: Measure, size: F64) -> Bool {
+  1.0 <= size <= 1e55
+    and measure.amount.abs() <= 1.01 * size
+    and 0.0 <= measure.tolerance <= 1.01e-12 * size
 }
 
-proof fn tolerances_add(one: F64, other: F64, amount: F64, sign: F64, size: F64, other_size: F64) {
+proof fn tolerances_add(one: Measure, other: Measure, sign: F64, size: F64, other_size: F64) {
   require sign.abs() == 1.0
-  require is_in_scale(amount, one, size)
-  require 1.0 <= other_size <= 1e55 and 0.0 <= other <= 1.01e-12 * other_size
+  require is_in_scale(one, size)
+  require 1.0 <= other_size <= 1e55 and 0.0 <= other.tolerance <= 1.01e-12 * other_size
 
   claim 0.0
-    <= other + sign.abs() * one + lockstep_doubt * amount.abs()
+    <= other.tolerance + sign.abs() * one.tolerance + lockstep_doubt * one.amount.abs()
     <= 2e-12 * (size + other_size)
 }
