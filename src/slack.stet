@@ -1,11 +1,12 @@
 // A forced pin may miss the value that the factors give its channel, and beside large numbers that
 // can be many ticks' motion. So its channel gets some slack, which is a slow bend that takes it
 // through the pin and carries on from there, with no jump.
-import ./constraints { Forced, Pinning, are_in_order }
+import ./constraints { Pinning, are_in_order }
 import ./course { Course }
 import ./factors { Constraint, Stop }
+import ./meeting { Forced }
 import ./real { Real, Wide }
-import ./setup { Channel }
+import ./setup { Channel, Pin }
 
 // A miss of up to this share of one tick's motion is left as it is.
 const unnoticeable = 1e-4
@@ -18,7 +19,7 @@ internal fn is_needed<N: Real>(pinnings: [Pinning], rows: [List<N>], channels: [
 
   for i, pinning in pinnings {
     for forced in pinning.forced {
-      if miss(forced, rows[i], channels).rounded().abs() > unnoticeable { return true }
+      if miss(forced, pinning.met, rows[i], channels).rounded().abs() > unnoticeable { return true }
     }
   }
 
@@ -40,12 +41,12 @@ pub fn to_take_up(
 
   claim result.size == pinnings.size and result.all(row => row.size == channels.size)
 
-  loose = Set.of(pinnings.flat_map(pinning => pinning.forced.map(forced => forced.channel)))
+  loose = Set.of(pinnings.flat_map(pinning => pinning.forced.map(forced => forced.pin.channel)))
   stops = List.filled_by(pinnings.size, i => Stop {
     tick: pinnings[i].tick,
     constraints: pinnings[i].forced.map(forced => Constraint {
-      direction: direction(forced, loose, channels.size),
-      value: miss(forced, rows[i], channels),
+      direction: direction(forced, pinnings[i].met, loose, channels.size),
+      value: miss(forced, pinnings[i].met, rows[i], channels),
     }),
     is_centered: course.is_shared_knot(pinnings[i].tick),
   })
@@ -61,29 +62,41 @@ pub fn to_take_up(
 
 // Returns how far a forced pin is from its channel's value, in volatilities. The pins that force it
 // count too, so that rounding which they share isn't taken for a miss.
-fn miss<N: Real>(forced: Forced, values: [N], channels: [Channel]) -> N {
+fn miss<N: Real>(forced: Forced, met: [Pin], values: [N], channels: [Channel]) -> N {
   require values.size == channels.size
-  proved require forced.is_on(channels.size)
+  proved require is_mix_on(forced, met, channels.size)
 
   var total = N.of(0.0)
-  for (pin, share) in forced.mix {
-    gap = N.of(pin.value).minus(values[pin.channel]).over(N.of(channels[pin.channel].volatility))
-    total = total.plus(gap.times(N.of(share)))
+  for i, pin in met {
+    total = total.plus(gap(pin, values, channels).times(N.of(forced.shares[i])))
   }
 
-  total
+  total.plus(gap(forced.pin, values, channels))
+}
+
+fn gap<N: Real>(pin: Pin, values: [N], channels: [Channel]) -> N {
+  proved require 0 <= pin.channel < values.size == channels.size
+
+  N.of(pin.value).minus(values[pin.channel]).over(N.of(channels[pin.channel].volatility))
 }
 
 // Returns how much of a forced pin's miss each channel's slack takes up.
-fn direction(forced: Forced, loose: Set<Int>, count: Size) -> List<Wide> {
-  proved require forced.is_on(count)
+fn direction(forced: Forced, met: [Pin], loose: Set<Int>, count: Size) -> List<Wide> {
+  proved require is_mix_on(forced, met, count)
 
   claim result.size == count
 
   var shares = List.filled(count, Wide.of(0.0))
-  for (pin, share) in forced.mix {
-    if loose.has(pin.channel) { shares[pin.channel] = Wide.of(share) }
+  for i, pin in met {
+    if loose.has(pin.channel) { shares[pin.channel] = Wide.of(forced.shares[i]) }
   }
 
+  shares[forced.pin.channel] = Wide.of(1.0)
   shares
+}
+
+spec fn is_mix_on(forced: Forced, met: [Pin], count: Size) -> Bool {
+  forced.is_on(count)
+    and forced.shares.size == met.size
+    and met.all(pin => 0 <= pin.channel < count)
 }
