@@ -10,6 +10,7 @@ pub module
 must not panic
 must terminate
 
+import ./src/anchors { check_drawn }
 import ./src/bridge { Motion }
 import ./src/ceiling
 import ./src/correlation
@@ -17,7 +18,7 @@ import ./src/crossing { Barrier }
 import ./src/extremes
 import ./src/halving { halvings }
 import ./src/hits
-import ./src/outline { Outline, check_drawn }
+import ./src/outline { Outline }
 import ./src/pins
 import ./src/route { Route }
 import ./src/setup

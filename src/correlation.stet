@@ -55,7 +55,7 @@ pub fn loadings(correlation: List<List<F64>>?, size: Size) -> List<List<F64>> fa
 
 // Returns the same loadings as `Wide`s or `Triple`s. The factors are taken in the same order, since
 // rounding decides between equal channels, and another order would give a seed another path.
-internal fn finer_loadings<N: Real>(correlation: List<List<F64>>?, size: Size) -> List<List<N>> {
+internal fn finer_loadings<N: Real>(correlation: [List<F64>]?, size: Size) -> List<List<N>> {
   proved require if correlation is some(rows) { is_square(rows, size) }
 
   claim is_square(result, size)

@@ -1,6 +1,5 @@
 // The chance that a channel touched a threshold between two known points.
-import ./outline { is_rising }
-import ./point { Point, distance }
+import ./point { Point, distance, is_rising }
 
 // A threshold on one channel, with that channel's volatility.
 pub data Barrier { channel: Size, threshold: F64, volatility: F64 }

@@ -1,16 +1,13 @@
 // The part of a path that's drawn when it's made, and that fixes its value at every tick.
+import ./anchors { check_drawn, draw_anchors, is_met }
 import ./bridge { Motion }
 import ./conflicts
-import ./constraints { Pinning, constraints }
 import ./correlation
-import ./factors { Stop }
 import ./halving { halvings, halvings_grow }
 import ./pins { Trend }
-import ./point { Point }
-import ./precise { Drawing }
+import ./point { Point, is_rising }
 import ./run_on { RunOn }
-import ./setup { Pin, Settings, SetupError, max_magnitude }
-import ./slack
+import ./setup { Settings, SetupError }
 
 // The anchors are the points that all splits start from. There's one at each end of the span and at
 // each tick that has a pin. A path that runs on past its end has one more, at the largest tick.
@@ -145,174 +142,6 @@ pub fn Outline.anchors_between(self, from: Int, to: Int) -> [Point] {
   @anchors[@first_anchor_from(from + 1)..@first_anchor_from(until)]
 }
 
-fn draw_anchors(settings: Settings, trend: Trend, motion: Motion) -> List<Point> fails SetupError {
-  require trend.origins.size == settings.channels.size
-  proved require trend.start == settings.start
-  proved require if settings.correlation is some(matrix) {
-    correlation.is_square(matrix, settings.channels.size)
-  }
-
-  require motion.volatilities.size == settings.channels.size
-  proved require settings.is_in_range() and pins.agree(settings.pins)
-
-  claim never fails :conflicting_pins(_, _)
-  claim if fails and settings.is_ordinary() { check_drawn failed _ }
-  claim if succeeds { result.size >= 1 and is_rising(result) }
-  claim if succeeds {
-    result[0].tick == settings.start and result[result.size - 1].tick == settings.end
-  }
-
-  claim if succeeds {
-    every anchor in result { anchor.values.size == settings.channels.size }
-  }
-
-  claim if succeeds {
-    every pin in settings.pins { is_met(pin, result) }
-  }
-
-  ticks = anchor_ticks(settings)
-  rows = draw_values(settings, trend, motion, ticks)
-  var anchors = List.filled_by(ticks.size, i => Point { tick: ticks[i], values: rows[i] })
-
-  // The values that were drawn meet the pins only to within rounding.
-  for done, pin in settings.pins {
-    invariant every i, anchor in anchors {
-      anchor.tick == ticks[i] and anchor.values.size == settings.channels.size
-    }
-
-    invariant every earlier in settings.pins[..done] { is_met(earlier, anchors) }
-
-    position = anchors.partition_point(anchor => anchor.tick < pin.tick)
-    anchors[position].values[pin.channel] = pin.value
-  }
-
-  anchors
-}
-
-fn anchor_ticks(settings: Settings) -> List<Int> {
-  proved require settings.is_in_range()
-
-  claim result.size >= 1 and result[0] == settings.start and result[result.size - 1] == settings.end
-  claim every j in 0..result.size {
-    every i in 0..j { result[i] < result[j] }
-  }
-
-  claim every pin in settings.pins { result.has(pin.tick) }
-
-  var ticks = settings.pins.map(pin => pin.tick)
-  ticks.push(settings.start)
-  ticks.push(settings.end)
-  ticks.sort()
-  ticks.dedup()
-  ticks
-}
-
-// Returns every channel's value at each of the ticks, the first of which is the start.
-fn draw_values(settings: Settings, trend: Trend, motion: Motion, ticks: [Int]) -> List<List<F64>>
-    fails SetupError {
-  require trend.origins.size == settings.channels.size
-  proved require trend.start == settings.start
-  proved require if settings.correlation is some(matrix) {
-    correlation.is_square(matrix, settings.channels.size)
-  }
-
-  require motion.volatilities.size == settings.channels.size, ticks.size >= 1
-  proved require settings.is_in_range() and ticks[0] == settings.start
-  proved require every j in 0..ticks.size {
-    every i in 0..j { ticks[i] < ticks[j] }
-  }
-
-  claim never fails :conflicting_pins(_, _)
-  claim if fails and settings.is_ordinary() { check_drawn failed _ }
-  claim if succeeds {
-    result.size == ticks.size and every row in result { row.size == settings.channels.size }
-  }
-
-  // Sorting by channel too keeps the order of the user's list from affecting the rounding.
-  sorted = settings.pins.sorted_by(pin => (pin.tick, pin.channel))
-  var stops = List<Stop<F64>>(), pinnings = List<Pinning>()
-  for tick in ticks[1..] {
-    (found, pinning) = constraints(tick, pins_at(sorted, tick), trend, motion, settings.correlation)
-    stops.push(Stop { tick, constraints: found })
-    pinnings.push(pinning)
-  }
-
-  // Most paths are drawn once, in F64s.
-  rows = if draw_plainly(settings, trend, motion, stops, pinnings) is some(plain)
-      and not slack.is_needed(pinnings, plain, settings.channels) {
-    plain
-  } else {
-    precise.draw(settings, trend, pinnings)
-  }
-
-  for row in rows {
-    for channel, value in row { check_drawn(value, channel) }
-  }
-
-  [trend.origins] + rows
-}
-
-// Draws in F64s, or returns none if the path's numbers are too large for them, or it leaps too
-// abruptly.
-fn draw_plainly(
-  settings: Settings,
-  trend: Trend,
-  motion: Motion,
-  stops: [Stop<F64>],
-  pinnings: [Pinning],
-) -> List<List<F64>>? {
-  require trend.origins.size == settings.channels.size
-  require motion.volatilities.size == settings.channels.size
-  proved require precise.can_draw(settings, pinnings) and trend.start == settings.start
-  proved require factors.are_valid(stops, settings.channels.size, settings.start)
-  proved require stops.size == pinnings.size
-
-  claim if result is some(rows) {
-    rows.size == stops.size and rows.all(row => row.size == settings.channels.size)
-  }
-
-  if precise.has_large_pin(settings, trend) { return none }
-
-  count = settings.channels.size
-  drawing = Drawing {
-    loadings: motion.loadings,
-    moves: factors.draw(settings.seed, count, settings.start, stops),
-  }
-
-  var rows = List<List<F64>>()
-  for i, moves in drawing.moves {
-    tick = stops[i].tick
-    row = List.filled_by(
-      count,
-      channel => trend.value(tick, channel) + motion.channel_move(channel, moves),
-    )
-    if precise.has_large_move(trend, tick, row) { return none }
-    rows.push(row)
-  }
-
-  if precise.has_misplacing_leap(settings, trend, pinnings, drawing) { none } else { rows }
-}
-
-pub fn check_drawn(value: F64, channel: Size) fails SetupError {
-  claim succeeds == (value.abs() <= 1e300)
-  claim if fails { fails :too_large(_) }
-
-  if not (value.abs() <= max_magnitude) { fail :too_large(channel) }
-}
-
-fn pins_at(sorted: [Pin], tick: Int) -> [Pin] {
-  claim every pin in result {
-    any other in sorted { identical(other, pin) }
-  }
-
-  claim if sorted.map(pin => pin.tick).is_sorted() {
-    every pin in result { pin.tick == tick }
-  }
-
-  later = sorted[sorted.partition_point(pin => pin.tick < tick)..]
-  later[..later.partition_point(pin => pin.tick <= tick)]
-}
-
 // The base-2 logarithm of the span's length, rounded up.
 pub spec fn Outline.depth(self) -> Int { halvings(@end() - @start()) }
 
@@ -340,21 +169,6 @@ proof fn search_is_shallow(outline: Outline) {
   spec length = outline.end() - outline.start()
   halvings_grow(outline.end_position + 1, length + 1)
   if length >= 1 { halvings_grow((length + 2) / 2, length) }
-}
-
-pub spec fn is_rising(anchors: [Point]) -> Bool {
-  every j in 0..anchors.size {
-    every i in 0..j { anchors[i].tick < anchors[j].tick }
-  }
-}
-
-// There's an anchor at the pin's tick, and it has the pin's value.
-pub spec fn is_met(pin: Pin, anchors: [Point]) -> Bool {
-  (any anchor in anchors { anchor.tick == pin.tick }) and every anchor in anchors {
-    if anchor.tick == pin.tick {
-      0 <= pin.channel < anchor.values.size and anchor.values[pin.channel] == pin.value
-    }
-  }
 }
 
 // Defines the path's point at a tick. It depends on nothing but the outline.

@@ -20,3 +20,9 @@ pub fn middle(from: Int, to: Int) -> Int {
 
   from + Int(distance(from, to) / 2)
 }
+
+pub spec fn is_rising(anchors: [Point]) -> Bool {
+  every j in 0..anchors.size {
+    every i in 0..j { anchors[i].tick < anchors[j].tick }
+  }
+}

@@ -1,25 +1,45 @@
 // A forced pin may miss the value that the factors give its channel, and beside large numbers that
 // can be many ticks' motion. So its channel gets some slack, which is a slow bend that takes it
 // through the pin and carries on from there, with no jump.
-import ./constraints { Pinning, are_in_order }
 import ./course { Course }
+import ./drawing { Drawing, finer_drawing }
 import ./factors { Constraint, Stop }
 import ./meeting { Forced }
+import ./plan { Plan }
 import ./real { Real, Wide }
 import ./setup { Channel, Pin }
 
 // A miss of up to this share of one tick's motion is left as it is.
 const unnoticeable = 1e-4
 
-// Says whether the rows that were drawn at the pinnings' ticks would make a forced channel jump.
-internal fn is_needed<N: Real>(pinnings: [Pinning], rows: [List<N>], channels: [Channel]) -> Bool {
-  require rows.size == pinnings.size
-  proved require rows.all(row => row.size == channels.size)
-  proved require pinnings.all(pinning => pinning.is_on(channels.size))
+// One redraw takes up a forced pin's miss, unless its channel has a trace of its own motion. That's
+// at most about 3e-5 of the miss, so this many take one of 1e15 volatilities down to nothing.
+const max_redraws = 5
 
-  for i, pinning in pinnings {
+// Returns a drawing's values, once it's been drawn again with any slack that its forced pins need.
+internal fn values_with_slack<N: Real>(first: Drawing<N>, take course: Course) -> List<List<F64>> {
+  proved require first.is_of(course.plan)
+
+  claim (old course).plan.fits(result)
+
+  var rows = first.values(course)
+  for _ in 0..max_redraws {
+    if not is_needed(course.plan, rows) { break }
+    course.add_slack(to_take_up(course, rows))
+    rows = finer_drawing(course, first.loadings).values(course)
+  }
+
+  rows.map(row => row.map(value => value.rounded()))
+}
+
+// Says whether the rows that were drawn at the pinnings' ticks would make a forced channel jump.
+internal fn is_needed<N: Real>(plan: Plan, rows: [List<N>]) -> Bool {
+  proved require plan.fits(rows)
+
+  for i, pinning in plan.pinnings {
     for forced in pinning.forced {
-      if miss(forced, pinning.met, rows[i], channels).rounded().abs() > unnoticeable { return true }
+      jump = miss(forced, pinning.met, rows[i], plan.trend.channels)
+      if jump.rounded().abs() > unnoticeable { return true }
     }
   }
 
@@ -29,18 +49,13 @@ internal fn is_needed<N: Real>(pinnings: [Pinning], rows: [List<N>], channels: [
 // Returns each channel's slack at each pinning's tick, in volatilities, that would take up what the
 // rows miss by. It's the smoothest that will do, which is the mean of a Brownian motion that's
 // constrained to. Channels whose pins are never forced get none.
-pub fn to_take_up(
-  pinnings: [Pinning],
-  rows: [List<Wide>],
-  channels: [Channel],
-  course: Course,
-) -> List<List<Wide>> {
-  require channels.size >= 1, rows.size == pinnings.size
-  proved require rows.all(row => row.size == channels.size)
-  proved require are_in_order(pinnings, channels.size, course.trend.start)
+fn to_take_up(course: Course, rows: [List<Wide>]) -> List<List<Wide>> {
+  proved require course.plan.fits(rows)
 
-  claim result.size == pinnings.size and result.all(row => row.size == channels.size)
+  claim course.plan.fits(result)
 
+  plan = course.plan
+  (pinnings, channels) = (plan.pinnings, plan.trend.channels)
   loose = Set.of(pinnings.flat_map(pinning => pinning.forced.map(forced => forced.pin.channel)))
   stops = List.filled_by(pinnings.size, i => Stop {
     tick: pinnings[i].tick,
@@ -57,7 +72,7 @@ pub fn to_take_up(
       and every constraint in stop.constraints { constraint.direction.size == channels.size }
   }
 
-  factors.draw(none, channels.size, course.trend.start, stops)
+  factors.draw(none, channels.size, plan.trend.start, stops)
 }
 
 // Returns how far a forced pin is from its channel's value, in volatilities. The pins that force it
