@@ -11,6 +11,11 @@ pub const rounded_weight = 1e-8
 // A channel may be in several mixes, and making one exact disturbs the others. So that's repeated
 // until no weight moves by more than this many times the numbers' own rounding.
 const settled = 1e9
+
+// Mixes that very nearly coincide settle too slowly to wait for. If the sweeps run out, the
+// loadings are used as they stand, with no refusal. The last leap's mixes are then exact, and the
+// others keep some of their specks, so those leaps may still misplace a channel. README.md gives
+// that limit.
 const max_sweeps = 20_000
 
 // Returns loadings in which a channel is exactly a mix of those that were pinned last before each

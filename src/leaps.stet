@@ -1,8 +1,9 @@
-// Finds the pins that are so abrupt that rounding could misplace another channel.
+// Finds the pins that are so abrupt that rounding misplaces another channel, and corrects that.
 //
 // After a long gap, a channel that's just been pinned is known to a tick's motion, and one that
 // hasn't may be billions of those from its course. Rounding leaves a speck of the second in the
 // first. If a pin then leaps, that speck is taken to explain some of it, which moves the second.
+// That's the main one of three risks, each of which has a method of `Step`.
 import ./alignment { aligned, largest_difference, largest_step, rounded_weight }
 import ./correlation { tenth_decimal }
 import ./course { Course }
@@ -20,6 +21,10 @@ const ordinary_step = 10.0
 // Rounding that no long gap and leap have magnified may reach this many.
 const ordinary_error = 0.05
 
+// A move comes from several sums and products, so even a right one is off by a few times the
+// rounding of one. This is a margin for that, and not an exact count.
+const roundings_per_move = 10.0
+
 // The positions of the pinnings whose steps may have misplaced a channel, how much rounding there
 // is in each weight, and how many standard deviations off the drawing may be.
 pub data Suspicion { steps: Map<Int, F64>, rounding: F64, allowed_error: F64 }
@@ -31,12 +36,13 @@ internal fn suspicion<N: Real>(plan: Plan, drawn: Drawing<N>) -> Suspicion? {
 
   // Measuring a singular matrix's specks takes time, so they're first taken to be at their worst.
   is_singular = drawn.loadings.all(row => row[row.size - 1].rounded() == 0.0)
-  steps = find(plan, drawn.moves, N.precision() + (if is_singular { rounded_weight } else { 0.0 }))
+  steps =
+    risky_steps(plan, drawn.moves, N.precision() + (if is_singular { rounded_weight } else { 0.0 }))
   if steps.is_empty() { return none }
 
   specks = largest_difference(drawn.loadings, aligned(drawn.loadings, plan.pinnings, steps))
   rounding = N.precision() + specks
-  allowed_error = try find(plan, drawn.moves, rounding).values().min()
+  allowed_error = try risky_steps(plan, drawn.moves, rounding).values().min()
   Suspicion { steps, rounding, allowed_error }
 }
 
@@ -60,36 +66,33 @@ internal fn corrected<N: Real, Finer: Real>(
 
 // Finds the pinnings whose steps could misplace a channel, if the factors' moves were drawn with
 // this much rounding in each weight. Returns their positions, each with the error that's allowed.
-fn find<N: Real>(plan: Plan, moves: [List<N>], rounding: F64) -> Map<Int, F64> {
+fn risky_steps<N: Real>(plan: Plan, moves: [List<N>], rounding: F64) -> Map<Int, F64> {
   proved require plan.fits(moves)
 
-  var found = Map<Int, F64>(), magnification = 1.0
+  var found = Map<Int, F64>(), worst_magnification = 1.0
   origin = List.filled(plan.channel_count(), N.of(0.0))
   for i, pinning in plan.pinnings {
     tick = plan.tick_before(i)
-    before = if i == 0 { origin[..] } else { moves[i - 1][..] }
     step = Step {
-      size: largest_step(before, moves[i]),
+      size: largest_step(if i == 0 { origin[..] } else { moves[i - 1][..] }, moves[i]),
       length: F64(distance(tick, pinning.tick)),
       wander: F64(distance(plan.trend.start, tick)).sqrt(),
     }
 
-    magnification = max(magnification, pinning.magnification)
-    is_misled = step.is_misled_by(rounding * magnification)
-    is_skewed = step.is_skewed_by(N.precision() * pinning.magnification.powi(2))
-    if not (is_misled or is_skewed) { continue }
+    // A speck that an earlier pinning magnified is still there.
+    worst_magnification = max(worst_magnification, pinning.magnification)
+    risks_earlier = step.may_move_the_past(rounding * worst_magnification)
+    risks_later = step.may_be_skewed(N.precision(), pinning.magnification)
+      or step.may_revive_wandering(N.precision())
+    if not (risks_earlier or risks_later) { continue }
 
+    // These tests come last because they're slower. Only a correlated channel's pin moves another,
+    // and only where that one has no pin of its own.
     correlated = plan.correlated_channels()
     if not pinning.met.any(pin => correlated.has(pin.channel)) { continue }
-
-    // It takes an unpinned channel to show it. Once they've all been pinned, what's left of their
-    // wandering is itself only a speck.
-    was_free = i > 0 and not plan.pinnings[i - 1].has_pins_on(correlated)
-    is_free = not pinning.has_pins_on(correlated)
-    if (was_free and is_misled)
-        or (is_free and (is_skewed or step.is_misled_by(N.precision().powi(2) * step.wander))) {
-      found[i] = step.allowed_error()
-    }
+    shows_earlier = risks_earlier and i > 0 and not plan.pinnings[i - 1].has_pins_on(correlated)
+    shows_later = risks_later and not pinning.has_pins_on(correlated)
+    if shows_earlier or shows_later { found[i] = step.allowed_error() }
   }
 
   found
@@ -107,15 +110,29 @@ fn Step.allowed_error(self) -> F64 {
   if @is_leap() { unnoticeable } else { ordinary_error }
 }
 
-// Says whether the step would misplace a channel, if a pinned one had this speck of its wandering.
-// Without a leap only the rounding of ten decimals counts, since more may be a real weak factor.
-fn Step.is_misled_by(self, speck: F64) -> Bool {
+// The first risk is to a channel that had no pin before the step, and so has a variance of
+// wander^2. If the step holds this speck of it, their covariance is speck * wander^2. Conditioning
+// moves the channel by that times the step's size, over the step's variance, which is its length.
+// Dividing by one `wander` puts that in the channel's own standard deviations.
+fn Step.may_move_the_past(self, speck: F64) -> Bool {
+  // Without a leap only the rounding of ten decimals counts, since more may be a real weak factor.
   counted = if @is_leap() { speck } else { min(speck, tenth_decimal) }
   counted * @wander * @size / @length > @allowed_error()
 }
 
-// Channels that are nearly in lockstep magnify the rounding of the step itself, after any gap.
-fn Step.is_skewed_by(self, share: F64) -> Bool { share * @deviations() > ordinary_error }
+// The second is to a channel that has no pin after the step, and needs no gap. Channels that are
+// nearly in lockstep leave each other a variance of about 1 / magnification^2, which is only known
+// to within `precision`. So one that follows their parting is off by that share of the step.
+fn Step.may_be_skewed(self, precision: F64, magnification: F64) -> Bool {
+  precision * magnification.powi(2) * @deviations() > ordinary_error
+}
+
+// The third is to such a channel too, even if they were all pinned before the step. Those pins
+// leave each with precision * wander of its wandering, and so with a covariance of that squared.
+// This is the first formula for that covariance, but in units of one tick's motion.
+fn Step.may_revive_wandering(self, precision: F64) -> Bool {
+  @may_move_the_past(precision.powi(2) * @wander)
+}
 
 // Returns how far apart two draws of the factors' moves are, beyond the rounding of the moves
 // themselves. Their steps are independent, so this is in standard deviations of whatever would show
@@ -131,8 +148,10 @@ fn separation<N: Real, Finer: Real>(
   var total = 0.0, errors = List.filled(plan.channel_count(), 0.0), magnitude = 0.0
   for i, pinning in plan.pinnings {
     length = F64(distance(plan.tick_before(i), pinning.tick))
+
+    // A step is the difference of two moves, so it's blurred by the rounding of both.
     earlier = replace(edit magnitude, finer[i].sum(move => move.rounded().abs()))
-    blur = 10.0 * rounding * (earlier + magnitude)
+    blur = roundings_per_move * rounding * (earlier + magnitude)
     for factor in 0..errors.size {
       error = finer[i][factor].minus(Finer.of_wide(moves[i][factor].wide())).rounded()
       total += max((error - errors[factor]).abs() - blur, 0.0).powi(2) / length
