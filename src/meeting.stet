@@ -49,14 +49,28 @@ pub fn Meeting.new(requests: [Request], count: Size, turns: Turns) -> Meeting {
   var waiting = requests.map(request => Waiting { rest: request }), met = List<Met>()
   while next_free(waiting, turns) is some(position) {
     decreases waiting.size
+    invariant every other in waiting { other.is_after(met.size, count) }
+    invariant every i, other in met { other.overlaps.size == i and other.is_on(count) }
 
     chosen = waiting.remove(position).into_met()
-    for edit other in waiting { other.subtract(chosen.axis) }
+    for i in 0..waiting.size {
+      invariant every j, other in waiting {
+        other.is_after(if j < i { met.size + 1 } else { met.size }, count)
+      }
+
+      waiting[i].subtract(chosen.axis)
+    }
+
     met.push(chosen)
   }
 
   var forced = List<Forced>()
-  for other in take waiting { forced.push(other.into_forced()) }
+  for other in take waiting {
+    invariant every done in forced { done.is_on(count) and done.shares.size == met.size }
+
+    forced.push(other.into_forced())
+  }
+
   Meeting { met, forced }
 }
 
@@ -142,12 +156,21 @@ pub spec fn Request.is_on(self, count: Size) -> Bool {
 
 pub spec fn Meeting.is_on(self, count: Size) -> Bool {
   @is_in_order()
-    and @met.all(met => met.axis.direction.size == count and 0 <= met.pin.channel < count)
+    and @met.all(met => met.is_on(count))
     and @forced.all(forced => forced.is_on(count))
+}
+
+pub spec fn Met.is_on(self, count: Size) -> Bool {
+  @axis.direction.size == count and 0 <= @pin.channel < count
 }
 
 pub spec fn Forced.is_on(self, count: Size) -> Bool {
   @direction.size == count and 0 <= @pin.channel < count
+}
+
+// This also says how many pins were met before it.
+spec fn Waiting.is_after(self, earlier: Int, count: Size) -> Bool {
+  @rest.is_on(count) and @shares.size == earlier and @overlaps.size == earlier
 }
 
 // Each pin has an overlap or a share for every one that was met before it.
