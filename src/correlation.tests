@@ -1,19 +1,17 @@
-import math { dot }
 import ./real { Wide }
-import ../tests/rank { rank }
+import ../tests/matrices {
+  cosines, covariances, expect_entries_near, nonzero_mixes, rank, rough_cosines,
+}
 
-// The cosines between any vectors are a correlation matrix. With more than three, it's singular.
 fn expect_matrix_back(vectors: [[i8; 3]]) {
-  rows = vectors.filter(v => v != [0, 0, 0]).map(v => v.map(x => F64(x)))
-  matrix = rows.map(a => rows.map(b => dot(a, b) / dot(a, a).sqrt() / dot(b, b).sqrt()))
+  rows = nonzero_mixes(vectors)
+  matrix = rough_cosines(rows)
   weights = loadings(matrix, rows.size)
 
   // A factor may be lost if it's under 1e-9 of one channel, of which another may hold two shares.
   is_factor_lost = not rows.is_empty() and weights.all(row => row[rank(rows) - 1] == 0.0)
   limit = if is_factor_lost { 4e-9 } else { 1e-11 }
-  for i, a in weights {
-    for j, b in weights { expect dot(a, b).is_near(matrix[i][j], limit) }
-  }
+  expect_entries_near(covariances(weights), matrix, limit)
 }
 
 test "the loadings of any possible matrix give that matrix back" (vectors: List<[i8; 3]>) {
@@ -29,7 +27,7 @@ test "wide loadings are the same ones, to twice the digits" (vectors: [[i8; 4]; 
   rows = vectors.map(v => v.map(x => F64(x) + 0.5))
   matrix = each(
     List.filled_by(4, i => List.filled_by(4, j => if i == j { 1.0 } else { F64(rho) / 255.0 })),
-    rows.map(a => rows.map(b => dot(a, b) / (dot(a, a) * dot(b, b)).sqrt())),
+    cosines(rows),
   )
 
   (narrow, wide) = (loadings(matrix, 4), finer_loadings<Wide>(matrix, 4))

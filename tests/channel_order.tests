@@ -3,18 +3,16 @@
 import brownian { Channel, Pin, RandomPath, Settings }
 import math { dot }
 import random
-import ../src/correlation { loadings }
+import ./matrices { cascade, covariances, expect_entries_near, to_ten_decimals }
 import ./statistics { mean }
+import ../src/correlation { loadings }
 
-// Each channel leans away from all those before it.
-fn cascade(count: Size, first: F64, decay: F64) -> Settings {
+fn cascading(count: Size, first: F64, decay: F64) -> Settings {
   Settings {
     seed: 1,
     end: 1_000_000,
     channels: List.filled(count, Channel {}),
-    correlation: List.filled_by(count, i => List.filled_by(count, j => {
-      if i == j { 1.0 } else { 1.0 - first * decay.powi(min(i, j)) }
-    })),
+    correlation: cascade(count, first, decay),
   }
 }
 
@@ -22,7 +20,7 @@ fn at_end(channel: Int, value: F64) -> Pin { Pin { tick: 1_000_000, channel, val
 
 test "the last two of 24 channels move apart as their correlation says" {
   set_time_limit(120s)
-  settings = cascade(24, 1.5, 0.75)
+  settings = cascading(24, 1.5, 0.75)
   gaps = List.filled_by(2000, i => {
     var path = RandomPath.new(Settings { ..settings, seed: u64(i + 1) })
     values = path.values(path.end)
@@ -34,7 +32,7 @@ test "the last two of 24 channels move apart as their correlation says" {
 
 // So many channels take too long to set up for thousands of seeds.
 test "so do the last two of 100" {
-  weights = loadings(cascade(100, 1.13, 0.9831).correlation, 100)
+  weights = loadings(cascade(100, 1.13, 0.9831), 100)
   gap = List.filled_by(100, factor => weights[99][factor] - weights[98][factor])
   expect (1000.0 * dot(gap, gap).sqrt()).is_near(652.0, 1.0)
 }
@@ -42,7 +40,7 @@ test "so do the last two of 100" {
 test "both pairs can be pinned apart" {
   (count, first, decay) = each((24, 1.5, 0.75), (100, 1.13, 0.9831))
   pins: List<Pin> = [at_end(count - 2, 0.0), at_end(count - 1, 1.0)]
-  expect RandomPath.new(Settings { ..cascade(count, first, decay), pins }) succeeds
+  expect RandomPath.new(Settings { ..cascading(count, first, decay), pins }) succeeds
 }
 
 type ChannelCount = Int where 4 <= it <= 32
@@ -63,16 +61,13 @@ fn any_cascades(seed: u64, count: Size) -> List<List<F64>> {
   }
 
   rng.shuffle(edit mixes[[0, count, rng.below(count)][rng.below(3)]..])
-  mixes.map(a => mixes.map(b => dot(a, b)))
+  covariances(mixes)
 }
 
-fn expect_matrix_back(seed: u64, count: Size, is_rounded: Bool) {
+fn expect_cascades_back(seed: u64, count: Size, is_rounded: Bool) {
   exact = any_cascades(seed, count)
-  matrix = exact.map(row => row.map(x => if is_rounded { (x * 1e10).round() / 1e10 } else { x }))
-  weights = loadings(matrix, count)
-  for i, a in weights {
-    for j, b in weights { expect dot(a, b).is_near(matrix[i][j], 4e-9) }
-  }
+  matrix = if is_rounded { to_ten_decimals(exact) } else { exact }
+  expect_entries_near(covariances(loadings(matrix, count)), matrix, 4e-9)
 }
 
 test "in any order, the channels have the variances and correlations that were given" (
@@ -80,11 +75,11 @@ test "in any order, the channels have the variances and correlations that were g
   count: ChannelCount,
   is_rounded: Bool,
 ) {
-  expect_matrix_back(seed, count, is_rounded)
+  expect_cascades_back(seed, count, is_rounded)
 }
 
 test "even if rounding hides the variance that they'd lose" {
-  expect_matrix_back(14973657751861876700, 31, is_rounded: true)
+  expect_cascades_back(14973657751861876700, 31, is_rounded: true)
 }
 
 // A pull on one channel takes each of the others along by its correlation. That's also where pins

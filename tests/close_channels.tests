@@ -1,6 +1,7 @@
 // Pins on channels that are nearly in lockstep, where rounding is easily magnified.
 import brownian { Channel, Pin, RandomPath, Settings }
 import math { dot }
+import ./matrices { covariances }
 
 // Points along a curve, such as interest rates by term. Each moves much as its neighbors do.
 fn smooth_curve(count: Size, reach: F64) -> Settings {
@@ -66,7 +67,7 @@ test "however close the channels are, pins are accepted only if one motion meets
     seed,
     end: 51,
     channels: List.filled(mixes.size, Channel {}),
-    correlation: mixes.map(a => mixes.map(b => dot(a, b))),
+    correlation: covariances(mixes),
   }
 
   var values = mixes.map(mix => dot(mix, factors.map(x => F64(x))))

@@ -1,6 +1,7 @@
 // Exact answers from each way of drawing a path, and exact refusals. If one of these fails,
 // everyone who saved a seed or matched a message would see the change.
 import brownian { Channel, Extreme, Limit, Pin, RandomPath, Settings }
+import ./matrices { cascade }
 
 fn half_correlated(end: Int, take pins: List<Pin>) -> RandomPath {
   RandomPath.new(Settings {
@@ -78,9 +79,7 @@ test "24 channels whose factors are taken again keep their bits, pinned or not" 
     seed: 1,
     end: 1_000_000,
     channels: List.filled(24, Channel {}),
-    correlation: List.filled_by(24, i => List.filled_by(24, j => {
-      if i == j { 1.0 } else { 1.0 - 1.5 * (0.75).powi(min(i, j)) }
-    })),
+    correlation: cascade(24, 1.5, 0.75),
   }
 
   var free = RandomPath.new(settings)

@@ -1,5 +1,6 @@
 // Whatever the numbers are, a path is either refused or gives finite answers.
 import brownian { Channel, Pin, RandomPath, Settings }
+import ./matrices { all_alike }
 
 const magnitudes: List<F64> = [
   0.0, 5e-324, 1e-300, 1e-150, 1e-9, 1.0, 1e9, 1e150, 1e290, 1e300, 1.7e308,
@@ -91,11 +92,7 @@ test "moderate settings are accepted if no channel is forced" (
       drift: moderate_number(drift),
       volatility: moderate_size(volatility),
     }),
-    correlation: if rho == 0.0 {
-      none
-    } else {
-      [[1.0, rho, rho], [rho, 1.0, rho], [rho, rho, 1.0]]
-    },
+    correlation: if rho == 0.0 { none } else { all_alike(3, rho) },
     pins,
   })
 

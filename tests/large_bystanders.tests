@@ -2,6 +2,7 @@
 import brownian { Channel, Pin, RandomPath, Settings }
 import math { dot }
 import random
+import ./matrices { Weight, cosines, to_ten_decimals }
 
 // Lists the channels in another order. The first in it is the one that comes first.
 fn reordered(settings: Settings, order: [Int]) -> Settings {
@@ -47,7 +48,6 @@ test "a channel near 1e14 doesn't excuse a conflict among three others, in any o
   }
 }
 
-type Weight = Int where -3 <= it <= 3
 type Largeness = start | drift | motion | low_volatility
 
 // Channels 0 to 2 are mixes of two factors, so each is forced by the other two. The bystanders may
@@ -93,14 +93,8 @@ fn with_bystanders(
     }
   }
 
-  Settings { seed: 1, end, channels, correlation: cosines(mixes, is_rounded), pins }
-}
-
-fn cosines(mixes: [List<F64>], is_rounded: Bool) -> List<List<F64>> {
-  mixes.map(a => mixes.map(b => {
-    rho = dot(a, b) / (dot(a, a) * dot(b, b)).sqrt()
-    if is_rounded { (rho * 1e10).round() / 1e10 } else { rho }
-  }))
+  matrix = if is_rounded { to_ten_decimals(cosines(mixes)) } else { cosines(mixes) }
+  Settings { seed: 1, end, channels, correlation: matrix, pins }
 }
 
 fn any_size(pick: u8) -> F64 { (10.0).powi(Int(pick) % 41) }
@@ -207,7 +201,7 @@ test "nor does the rounding among three close channels, which they'd be refused 
     seed: 1,
     end: 100,
     channels,
-    correlation: cosines(mixes, is_rounded: true),
+    correlation: to_ten_decimals(cosines(mixes)),
     pins,
   }
 

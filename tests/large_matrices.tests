@@ -2,6 +2,7 @@
 import brownian { Channel, Pin, RandomPath, Settings }
 import math { dot }
 import random
+import ./matrices { all_alike, cosines, covariances, to_ten_decimals }
 import ../src/noise { normals }
 
 fn correlated(take matrix: List<List<F64>>, take pins: List<Pin> = []) -> Settings {
@@ -12,10 +13,6 @@ fn correlated(take matrix: List<List<F64>>, take pins: List<Pin> = []) -> Settin
     correlation: matrix,
     pins,
   }
-}
-
-fn all_alike(count: Size, rho: F64) -> List<List<F64>> {
-  List.filled_by(count, i => List.filled_by(count, j => if i == j { 1.0 } else { rho }))
 }
 
 test "61 channels that add up to nothing are accepted at ten decimals, and not at eight" {
@@ -32,7 +29,7 @@ test "the sample correlations of 200 prices over 100 days are accepted at ten de
     row.map(x => x / length)
   })
 
-  matrix = units.map(a => units.map(b => (dot(a, b) * 1e10).round() / 1e10))
+  matrix = to_ten_decimals(covariances(units))
   expect RandomPath.new(correlated(matrix)) succeeds
 }
 
@@ -51,10 +48,9 @@ test "a possible matrix of any size is accepted, even if its tenth decimals all 
   center = List.filled_by(rank, j => raw.sum(row => row[j]) / F64(count))
   mixes = List.filled_by(count, i => List.filled_by(rank, j => signs[i] * (raw[i][j] - center[j])))
 
+  exact = cosines(mixes)
   matrix = List.filled_by(count, i => List.filled_by(count, j => {
-    (a, b) = (mixes[i], mixes[j])
-    if i == j { return 1.0 }
-    dot(a, b) / (dot(a, a) * dot(b, b)).sqrt() - 5e-11 * signs[i] * signs[j]
+    if i == j { 1.0 } else { exact[i][j] - 5e-11 * signs[i] * signs[j] }
   }))
 
   expect RandomPath.new(correlated(matrix)) succeeds

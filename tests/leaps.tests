@@ -2,8 +2,9 @@
 import brownian { Channel, Pin, RandomPath, Settings }
 import math { dot }
 import random
-import ../src/noise { normals }
+import ./matrices { Weight, cosines, to_ten_decimals }
 import ./statistics { mean }
+import ../src/noise { normals }
 
 // The span ends a tick after the gap. Each leap is a channel's value then, and it's 0 until then.
 fn leaping(take matrix: List<List<F64>>, gap: Int, leaps: [(Int, F64)]) -> Settings {
@@ -54,7 +55,6 @@ test "nor does one that parts two channels which are nearly in lockstep" {
   expect center.is_near(0.0, 5e7) and deviation.is_near(5.0e8, 3.5e7)
 }
 
-type Weight = Int where -3 <= it <= 3
 type Kind = full_rank | singular | rounded
 
 // Channel 1 may be nearly channel 0. Channel 2 is a mix of those two, or else has its own motion,
@@ -84,10 +84,8 @@ test "no leap moves any channel beforehand, after any gap and with any matrix in
   mixes = any_mixes(weights, if kind == :rounded { 0 } else { closeness }, kind != :full_rank)
   var rng = random.new(seed), order = List.filled_by(5, i => i)
   rng.shuffle(edit order)
-  matrix = order.map(i => order.map(j => {
-    rho = dot(mixes[i], mixes[j]) / (dot(mixes[i], mixes[i]) * dot(mixes[j], mixes[j])).sqrt()
-    if kind == :rounded { (rho * 1e10).round() / 1e10 } else { rho }
-  }))
+  exact = cosines(order.map(i => mixes[i]))
+  matrix = if kind == :rounded { to_ten_decimals(exact) } else { exact }
 
   // The leap is on one of the three, and another of them may stay still.
   gap = 1 << (62 - Int(gap_bits) % 62)
@@ -174,7 +172,7 @@ fn expect_triangles_unmoved(seed: u64) {
   })
 
   mixes.push(normals(seed, 4, 5))
-  matrix = mixes.map(a => mixes.map(b => dot(a, b) / (dot(a, a) * dot(b, b)).sqrt()))
+  matrix = cosines(mixes)
 
   // Each time, two sides of a triangle are pinned, and the third leaps and comes back.
   gap = 1 << 60

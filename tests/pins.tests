@@ -1,6 +1,7 @@
 // The path passes through its pins, and pins that can't all hold are refused.
 import brownian { Channel, Pin, RandomPath, Settings }
 import math { dot }
+import ./matrices { nonzero_mixes, rough_cosines }
 
 // The first two channels move in lockstep, the third is partly correlated with them, and the fourth
 // has no volatility.
@@ -125,12 +126,12 @@ test "pins that a path already meets are accepted, whatever the correlations" (
   vectors: [[i8; 3]; 5],
   ticks: List<u32>,
 ) {
-  rows = vectors.filter(v => v != [0, 0, 0]).map(v => v.map(x => F64(x))) + [[1.0, 0.0, 0.0]]
+  rows = nonzero_mixes(vectors) + [[1.0, 0.0, 0.0]]
   settings = Settings {
     seed,
     end: 1 << 32,
     channels: rows.map(row => Channel { drift: row[1] / 1000.0, volatility: row[0].abs() / 7.0 }),
-    correlation: rows.map(a => rows.map(b => dot(a, b) / dot(a, a).sqrt() / dot(b, b).sqrt())),
+    correlation: rough_cosines(rows),
   }
 
   var source = RandomPath.new(settings), pins = List<Pin>()
@@ -195,7 +196,7 @@ fn held_back(
   factor_values: [i32; 3],
   tick: Int,
 ) -> Settings {
-  rows = vectors.filter(v => v != [0, 0, 0]).map(v => v.map(x => F64(x))) + [[1.0, 0.0, 0.0]]
+  rows = nonzero_mixes(vectors) + [[1.0, 0.0, 0.0]]
   (drifts, values) = (factor_drifts.map(x => F64(x)), factor_values.map(x => F64(x)))
   Settings {
     seed: 1,
@@ -204,7 +205,7 @@ fn held_back(
       drift: dot(row, drifts),
       volatility: dot(row, row).sqrt(),
     }),
-    correlation: rows.map(a => rows.map(b => dot(a, b) / dot(a, a).sqrt() / dot(b, b).sqrt())),
+    correlation: rough_cosines(rows),
     pins: List.filled_by(rows.size, i => Pin { tick, channel: i, value: dot(rows[i], values) }),
   }
 }

@@ -2,6 +2,7 @@
 import brownian { Channel, Pin, RandomPath, Settings }
 import math { dot }
 import random
+import ./matrices { all_alike, covariances, expect_entries_near, rough_cosines }
 import ../src/correlation { loadings }
 
 // Pins the first channels at tick 50.
@@ -26,10 +27,9 @@ test "a little extra on the diagonal doesn't part identical channels" {
   expect RandomPath.new(correlated(matrix, path.values(50))) succeeds
 }
 
-// The cosines between any vectors are a correlation matrix. With more than three, it's singular.
-fn cosines(vectors: [[i8; 3]]) -> List<List<F64>> {
-  rows = vectors.map(v => v.map(x => F64(x) + 0.5))
-  rows.map(a => rows.map(b => dot(a, b) / dot(a, a).sqrt() / dot(b, b).sqrt()))
+// Adding a half keeps every mix from being zero.
+fn matrix_of(vectors: [[i8; 3]]) -> List<List<F64>> {
+  rough_cosines(vectors.map(vector => vector.map(weight => F64(weight) + 0.5)))
 }
 
 // Moves each entry by up to `limit`.
@@ -45,7 +45,7 @@ test "channels with a correlation of 1 or -1 move as one, however the rest is ro
   overshoots: Bool,
 ) {
   // Each channel is one of three motions, or its opposite.
-  motions = cosines(vectors)
+  motions = matrix_of(vectors)
   channels = picks.map(((pick, is_opposed)) => (Int(pick) % 3, if is_opposed { -1.0 } else { 1.0 }))
   exact = channels.map(a => channels.map(b => a.1 * b.1 * motions[a.0][b.0]))
   var matrix = blurred(exact, 1e-11, seed)
@@ -73,7 +73,7 @@ test "a nearly singular matrix may be a little lopsided" {
 }
 
 test "a singular matrix may be off by 1e-11" {
-  exact = cosines([[-1, -1, -1], [0, 0, 1], [-1, -1, -2], [0, 0, 0], [0, 0, 0]])
+  exact = matrix_of([[-1, -1, -1], [0, 0, 1], [-1, -1, -2], [0, 0, 0], [0, 0, 0]])
   var matrix = blurred(exact, 1e-11, 9019073134066137122)
   for (i, j) in [(2, 1), (3, 0), (4, 0), (4, 3)] {
     matrix[i][j] = exact[i][j].round() * (1.0 + 1e-11)
@@ -86,14 +86,10 @@ test "any possible matrix is accepted with ten decimals right, and keeps its cor
   seed: u64,
   vectors: [[i8; 3]; 5],
 ) {
-  exact = cosines(vectors)
+  exact = matrix_of(vectors)
   matrix = blurred(exact, 1e-10, seed)
   expect RandomPath.new(correlated(matrix, [])) succeeds
-
-  weights = loadings(matrix, matrix.size)
-  for i, a in weights {
-    for j, b in weights { expect dot(a, b).is_near(exact[i][j], 1e-7) }
-  }
+  expect_entries_near(covariances(loadings(matrix, matrix.size)), exact, 1e-7)
 }
 
 test "a channel that rounding leaves a trace of its own motion can be pinned to its own value" {
@@ -124,13 +120,13 @@ test "a mix of two channels is forced alike, whichever way its tenth decimal was
   }
 }
 
-fn pair(rho: F64) -> List<List<F64>> { [[1.0, rho], [rho, 1.0]] }
-
 test "a correlation that's 1 to nine decimals can't be pulled apart" {
-  expect RandomPath.new(ending_at(pair(0.9999999999), [0.0, 1.0])) fails :unreachable_pin(_)
-  expect RandomPath.new(ending_at(pair(0.99999999), [0.0, 1.0])) succeeds
+  expect RandomPath.new(ending_at(all_alike(2, 0.9999999999), [0.0, 1.0])) fails :unreachable_pin(_)
+  expect RandomPath.new(ending_at(all_alike(2, 0.99999999), [0.0, 1.0])) succeeds
 }
 
 test "a correlation of exactly 1 gets no allowance for rounding in the matrix" {
-  expect RandomPath.new(ending_at(pair(1.0), [10.0, 10.000000001])) fails :unreachable_pin(_)
+  expect RandomPath.new(ending_at(all_alike(2, 1.0), [10.0, 10.000000001])) fails :unreachable_pin(
+    _
+  )
 }

@@ -3,16 +3,16 @@
 import brownian { Channel, Pin, RandomPath, Settings }
 import math { dot }
 import random
-import ./rank { rank }
+import ./matrices { cosines, rank }
 
 // Each correlation is rounded up or down, as the seed decides. Each channel's volatility is the
 // length of its mix, so its true value is the dot product of its mix and the factors.
 fn rounded_model(mixes: [List<F64>], seed: u64) -> Settings {
   var rng = random.new(seed)
   var matrix = List.filled(mixes.size, List.filled(mixes.size, 1.0))
-  for i, a in mixes {
-    for j, b in mixes[..i] {
-      digits = 1e10 * dot(a, b) / (dot(a, a) * dot(b, b)).sqrt()
+  for i, row in cosines(mixes) {
+    for j, exact in row[..i] {
+      digits = 1e10 * exact
       entry = (if rng.below(2) == 0 { digits.floor() } else { digits.ceil() }) / 1e10
       matrix[i][j] = entry
       matrix[j][i] = entry
@@ -28,12 +28,12 @@ fn true_pins(mixes: [List<F64>], factors: [F64]) -> List<Pin> {
   List.filled_by(mixes.size, i => Pin { tick: 100, channel: i, value: dot(mixes[i], factors) })
 }
 
-type Weight = Int where -2 <= it <= 2
+type SmallWeight = Int where -2 <= it <= 2
 type PinCount = Int where 1 <= it <= 5
 
 test "pins are accepted exactly when the true factors could meet them" (
   seed: u64,
-  weights: [[Weight; 3]; 5],
+  weights: [[SmallWeight; 3]; 5],
   factors: [i8; 3],
   count: PinCount,
   stray_pick: u8,

@@ -1,6 +1,7 @@
 // Each limit in NOTES.md is tried from just inside and just outside. The numbers are written out
 // here, so that a change to one of the package's constants is noticed.
 import brownian { Channel, Pin, RandomPath, Settings }
+import ./matrices { all_alike }
 
 const inside = 0.99
 const outside = 1.01
@@ -201,8 +202,7 @@ test "a matrix may miss positive semidefiniteness by 1e-9" {
 
 // The channels are all alike, and would be possible with this much more variance in each.
 fn short_of_variance(count: Size, miss: F64) -> Settings {
-  rho = -(1.0 + miss) / F64(count - 1)
-  correlated(List.filled_by(count, i => List.filled_by(count, j => if i == j { 1.0 } else { rho })))
+  correlated(all_alike(count, -(1.0 + miss) / F64(count - 1)))
 }
 
 test "with more than ten channels, it may miss by 1e-10 for each" {
