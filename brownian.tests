@@ -1,6 +1,4 @@
-fn one_channel(drift: F64, volatility: F64) -> Settings {
-  Settings { seed: 1, end: 100, channels: [Channel { drift, volatility }] }
-}
+import ./tests/settings { single }
 
 test "a path starts at zero, even if its span is a single tick" {
   var path = RandomPath.new(Settings { seed: 1, start: -5, end: each(-5, -4, 100) })
@@ -8,7 +6,7 @@ test "a path starts at zero, even if its span is a single tick" {
 }
 
 test "a channel with no volatility follows its drift" {
-  var path = RandomPath.new(one_channel(0.25, 0.0))
+  var path = RandomPath.new(single(Channel { drift: 0.25, volatility: 0.0 }))
   for tick in 0..=100 { expect path.value(tick).is_near(0.25 * F64(tick), 1e-13) }
 }
 
@@ -24,11 +22,11 @@ test "bad settings are refused" {
   expect RandomPath.new(Settings { seed: 1, start: 1, end: 0 }) fails :backward_span
   expect RandomPath.new(Settings { seed: 1, end: 9, channels: [] }) fails :no_channels
   not_finite = each(F64.nan(), F64.infinity(), -F64.infinity())
-  expect RandomPath.new(one_channel(not_finite, 1.0)) fails :bad_drift(0)
-  expect RandomPath.new(one_channel(0.0, not_finite)) fails :bad_volatility(0)
-  expect RandomPath.new(one_channel(0.0, -1.0)) fails :bad_volatility(0)
-  expect RandomPath.new(one_channel(1e299, 1.0)) fails :too_large(0)
-  expect RandomPath.new(one_channel(0.0, 1e300)) fails :too_large(0)
+  expect RandomPath.new(single(Channel { drift: not_finite })) fails :bad_drift(0)
+  expect RandomPath.new(single(Channel { volatility: not_finite })) fails :bad_volatility(0)
+  expect RandomPath.new(single(Channel { volatility: -1.0 })) fails :bad_volatility(0)
+  expect RandomPath.new(single(Channel { drift: 1e299 })) fails :too_large(0)
+  expect RandomPath.new(single(Channel { volatility: 1e300 })) fails :too_large(0)
 }
 
 test "bad queries are refused" {

@@ -4,23 +4,17 @@ import brownian { Channel, Pin, RandomPath, Settings }
 import math { dot }
 import random
 import ./matrices { cascade, covariances, expect_entries_near, to_ten_decimals }
+import ./settings { correlated }
 import ./statistics { mean }
 import ../src/correlation { loadings }
 
-fn cascading(count: Size, first: F64, decay: F64) -> Settings {
-  Settings {
-    seed: 1,
-    end: 1_000_000,
-    channels: List.filled(count, Channel {}),
-    correlation: cascade(count, first, decay),
-  }
-}
+const end = 1_000_000
 
-fn at_end(channel: Int, value: F64) -> Pin { Pin { tick: 1_000_000, channel, value } }
+fn at_end(channel: Int, value: F64) -> Pin { Pin { tick: end, channel, value } }
 
 test "the last two of 24 channels move apart as their correlation says" {
   set_time_limit(120s)
-  settings = cascading(24, 1.5, 0.75)
+  settings = correlated(cascade(24, 1.5, 0.75), end: end)
   gaps = List.filled_by(2000, i => {
     var path = RandomPath.new(Settings { ..settings, seed: u64(i + 1) })
     values = path.values(path.end)
@@ -40,7 +34,7 @@ test "so do the last two of 100" {
 test "both pairs can be pinned apart" {
   (count, first, decay) = each((24, 1.5, 0.75), (100, 1.13, 0.9831))
   pins: List<Pin> = [at_end(count - 2, 0.0), at_end(count - 1, 1.0)]
-  expect RandomPath.new(Settings { ..cascading(count, first, decay), pins }) succeeds
+  expect RandomPath.new(correlated(cascade(count, first, decay), pins, end)) succeeds
 }
 
 type ChannelCount = Int where 4 <= it <= 32
@@ -94,14 +88,7 @@ test "in any order, possible pins are accepted, and take the other channels alon
   pulled = count - 1 - Int(pulled_pick) % count
   free = free_picks.map(pick => count - 1 - Int(pick) % count)
   pinned = List.filled_by(count, i => i).filter(i => i == pulled or not free.has(i))
-  still = Settings {
-    seed,
-    end: 1_000_000,
-    channels: List.filled(count, Channel {}),
-    correlation: matrix,
-    pins: pinned.map(channel => at_end(channel, 0.0)),
-  }
-
+  still = Settings { ..correlated(matrix, pinned.map(channel => at_end(channel, 0.0)), end), seed }
   pins = pinned.map(channel => at_end(channel, 1e7 * matrix[channel][pulled]))
   var plain = RandomPath.new(still), path = RandomPath.new(Settings { ..still, pins })
 
@@ -115,7 +102,5 @@ test "in any order, possible pins are accepted, and take the other channels alon
 test "that holds when the pull is on the channel whose variance was lost" {
   matrix = any_cascades(3, 26)
   pins = List.filled_by(25, channel => at_end(channel, 1e7 * matrix[channel][0]))
-  channels = List.filled(26, Channel {})
-  settings = Settings { seed: 1, end: 1_000_000, channels, correlation: matrix, pins }
-  expect RandomPath.new(settings) succeeds
+  expect RandomPath.new(correlated(matrix, pins, end)) succeeds
 }

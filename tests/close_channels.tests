@@ -2,23 +2,17 @@
 import brownian { Channel, Pin, RandomPath, Settings }
 import math { dot }
 import ./matrices { covariances }
+import ./settings { correlated, pins_at }
 
 // Points along a curve, such as interest rates by term. Each moves much as its neighbors do.
 fn smooth_curve(count: Size, reach: F64) -> Settings {
-  Settings {
-    seed: 1,
-    end: 51,
-    channels: List.filled(count, Channel {}),
-    correlation: List.filled_by(count, i => List.filled_by(count, j => {
-      (-(F64(i - j) / reach).powi(2)).exp()
-    })),
-  }
+  matrix =
+    List.filled_by(count, i => List.filled_by(count, j => (-(F64(i - j) / reach).powi(2)).exp()))
+  correlated(matrix, end: 51)
 }
 
-// Pins the first channels at tick 50.
 fn pinned_to(settings: Settings, values: [F64]) -> Settings {
-  pins = List.filled_by(values.size, channel => Pin { tick: 50, channel, value: values[channel] })
-  Settings { ..settings, pins }
+  Settings { ..settings, pins: pins_at(50, values) }
 }
 
 test "a pin that puts a kink in a smooth curve is refused" {
@@ -63,13 +57,7 @@ test "however close the channels are, pins are accepted only if one motion meets
   stray: u8,
 ) {
   mixes = chain_of_mixes(turns)
-  settings = Settings {
-    seed,
-    end: 51,
-    channels: List.filled(mixes.size, Channel {}),
-    correlation: covariances(mixes),
-  }
-
+  settings = Settings { ..correlated(covariances(mixes), end: 51), seed }
   var values = mixes.map(mix => dot(mix, factors.map(x => F64(x))))
   var path = RandomPath.new(pinned_to(settings, values))
 

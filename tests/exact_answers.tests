@@ -1,59 +1,32 @@
 // Exact answers from each way of drawing a path, and exact refusals. If one of these fails,
 // everyone who saved a seed or matched a message would see the change.
 import brownian { Channel, Extreme, Limit, Pin, RandomPath, Settings }
-import ./matrices { cascade }
-
-fn half_correlated(end: Int, take pins: List<Pin>) -> RandomPath {
-  RandomPath.new(Settings {
-    seed: 1,
-    end,
-    channels: List.filled(2, Channel {}),
-    correlation: [[1.0, 0.5], [0.5, 1.0]],
-    pins,
-  })
-}
+import ./matrices { all_alike, cascade }
+import ./settings { correlated, leaping, pins_at }
 
 test "a path whose lone pin cancels a huge starting value keeps its bits" {
-  var path = half_correlated(1010, [
-    Pin { tick: 0, channel: 0, value: 5e17 },
-    Pin { tick: 0, channel: 1, value: 1e18 },
-    Pin { tick: 1000, channel: 1, value: 0.0 },
-  ])
-
+  pins = pins_at(0, [5e17, 1e18]) + [Pin { tick: 1000, channel: 1, value: 0.0 }]
+  var path = RandomPath.new(correlated(all_alike(2, 0.5), pins, end: 1010))
   expect path.values(1000) == [-19.283588948562645, 0.0]
   expect path.values(1010) == [-14.026903676489905, 5.336180047031595]
 }
 
-fn leap_after(gap: Int, value: F64) -> RandomPath {
-  still = Pin { tick: gap, channel: 1, value: 0.0 }
-  half_correlated(gap + 1, [still, Pin { tick: gap + 1, channel: 1, value }])
-}
-
 test "a path that's drawn again for a leap of 1e10 keeps its bits" {
   gap = 1_000_000_000_000_000
-  var path = leap_after(gap, 1e10)
+  var path = RandomPath.new(leaping(all_alike(2, 0.5), gap, [(1, 1e10)]))
   expect path.value(gap) == -7743334.769545075
   expect path.value(gap + 1) == 4992256664.557207
 }
 
 test "a path that's drawn again for a leap of 1e24 keeps its bits" {
   gap = 1_000_000_000_000_000_000
-  var path = leap_after(gap, 1e24)
+  var path = RandomPath.new(leaping(all_alike(2, 0.5), gap, [(1, 1e24)]))
   expect path.value(gap) == -209981591.03073034
 }
 
 fn forced_to(value: F64) -> Settings {
-  Settings {
-    seed: 1,
-    end: 101,
-    channels: List.filled(3, Channel {}),
-    correlation: [[1.0, 0.0, 0.6], [0.0, 1.0, 0.8], [0.6, 0.8, 1.0]],
-    pins: [
-      Pin { tick: 100, channel: 0, value: 1e10 },
-      Pin { tick: 100, channel: 1, value: 1e10 },
-      Pin { tick: 100, channel: 2, value },
-    ],
-  }
+  mix: List<List<F64>> = [[1.0, 0.0, 0.6], [0.0, 1.0, 0.8], [0.6, 0.8, 1.0]]
+  correlated(mix, pins_at(100, [1e10, 1e10, value]), end: 101)
 }
 
 test "a path that bends to meet a forced pin keeps its bits" {
@@ -75,13 +48,7 @@ test "a forced pin that misses by too much is named in its refusal" {
 }
 
 test "24 channels whose factors are taken again keep their bits, pinned or not" {
-  settings = Settings {
-    seed: 1,
-    end: 1_000_000,
-    channels: List.filled(24, Channel {}),
-    correlation: cascade(24, 1.5, 0.75),
-  }
-
+  settings = correlated(cascade(24, 1.5, 0.75), end: 1_000_000)
   var free = RandomPath.new(settings)
   expect [0, 22, 23].map(channel => free.value(500_000, channel))
     == [251.90480385281518, 717.4360015028113, 739.7404372702568]

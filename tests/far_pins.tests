@@ -1,5 +1,7 @@
 // The motion beside a pin keeps its detail, however large the numbers are elsewhere on the path.
 import brownian { Channel, Pin, RandomPath, Settings }
+import ./matrices { all_alike }
+import ./settings { correlated }
 import ./statistics { expect_normal, mean }
 
 fn across_seeds(settings: Settings, tick: Int) -> List<F64> {
@@ -123,13 +125,10 @@ test "an independent channel is a bridge between its own pins, wherever others a
   for tick in -200..200 by 13 { expect path.value(tick).is_near(plain.value(tick), 1e-3) }
 }
 
-fn pair(rho: F64, drift: F64, end: Int, take pins: List<Pin>) -> Settings {
+fn equally_drifting(rho: F64, drift: F64, end: Int, take pins: List<Pin>) -> Settings {
   Settings {
-    seed: 1,
-    end,
+    ..correlated(all_alike(2, rho), pins, end),
     channels: List.filled(2, Channel { drift }),
-    correlation: [[1.0, rho], [rho, 1.0]],
-    pins,
   }
 }
 
@@ -147,7 +146,7 @@ fn expect_ends_around(settings: Settings, center: F64) {
 
 test "a channel follows its twin's lone pin after a long drift" {
   far = 1 << 50
-  var path = RandomPath.new(pair(1.0, 1.0, far + 100, [Pin { tick: far, value: 0.1 }]))
+  var path = RandomPath.new(equally_drifting(1.0, 1.0, far + 100, [Pin { tick: far, value: 0.1 }]))
   for tick in far..=far + 100 {
     expect path.value(tick, 1).is_near(path.value(tick, 0), 1e-4)
   }
@@ -155,18 +154,18 @@ test "a channel follows its twin's lone pin after a long drift" {
 
 test "a correlated channel keeps moving after a lone pin that cancels its drift" {
   far = 1 << 62
-  expect_ends_around(pair(0.5, 1.0, far + 100, [Pin { tick: far, value: 0.1 }]), 100.1)
+  expect_ends_around(equally_drifting(0.5, 1.0, far + 100, [Pin { tick: far, value: 0.1 }]), 100.1)
 }
 
 test "and after two lone pins that are a tick apart" {
   far = 1 << 62
   pins: List<Pin> = [Pin { tick: far - 1, channel: 1, value: 0.0 }, Pin { tick: far, value: 0.0 }]
-  expect_ends_around(pair(0.5, 1.0, far + 100, pins), 100.0)
+  expect_ends_around(equally_drifting(0.5, 1.0, far + 100, pins), 100.0)
 }
 
 test "and after a lone pin that cancels its starting value" {
   pins: List<Pin> = [Pin { tick: 0, value: 1e18 }, Pin { tick: 10, value: 0.0 }]
-  expect_ends_around(pair(0.5, 0.0, 110, pins), 0.0)
+  expect_ends_around(equally_drifting(0.5, 0.0, 110, pins), 0.0)
 }
 
 test "and after smaller pins that throw an unpinned channel far away" (seed: u64) {

@@ -3,17 +3,8 @@ import brownian { Channel, Pin, RandomPath, Settings }
 import math { dot }
 import random
 import ./matrices { all_alike, cosines, covariances, to_ten_decimals }
+import ./settings { correlated }
 import ../src/noise { normals }
-
-fn correlated(take matrix: List<List<F64>>, take pins: List<Pin> = []) -> Settings {
-  Settings {
-    seed: 1,
-    end: 100,
-    channels: List.filled(matrix.size, Channel {}),
-    correlation: matrix,
-    pins,
-  }
-}
 
 test "61 channels that add up to nothing are accepted at ten decimals, and not at eight" {
   expect RandomPath.new(correlated(all_alike(61, -0.0166666667))) succeeds

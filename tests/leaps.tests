@@ -3,20 +3,9 @@ import brownian { Channel, Pin, RandomPath, Settings }
 import math { dot }
 import random
 import ./matrices { Weight, cosines, to_ten_decimals }
+import ./settings { leaping }
 import ./statistics { mean }
 import ../src/noise { normals }
-
-// The span ends a tick after the gap. Each leap is a channel's value then, and it's 0 until then.
-fn leaping(take matrix: List<List<F64>>, gap: Int, leaps: [(Int, F64)]) -> Settings {
-  Settings {
-    seed: 1,
-    end: gap + 1,
-    channels: List.filled(matrix.size, Channel {}),
-    correlation: matrix,
-    pins: leaps.map(((channel, _)) => Pin { tick: gap, channel, value: 0.0 })
-      + leaps.map(((channel, value)) => Pin { tick: gap + 1, channel, value }),
-  }
-}
 
 // Returns a channel's mean and standard deviation a tick before the end, over seeds 1 to 2,000.
 fn before_leap(settings: Settings, channel: Int) -> (F64, F64) {

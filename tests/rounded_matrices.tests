@@ -3,28 +3,20 @@ import brownian { Channel, Pin, RandomPath, Settings }
 import math { dot }
 import random
 import ./matrices { all_alike, covariances, expect_entries_near, rough_cosines }
+import ./settings { correlated, ending_at, pins_at }
 import ../src/correlation { loadings }
-
-// Pins the first channels at tick 50.
-fn correlated(take matrix: List<List<F64>>, values: [F64]) -> Settings {
-  Settings {
-    seed: 1,
-    end: 100,
-    channels: List.filled(matrix.size, Channel {}),
-    correlation: matrix,
-    pins: List.filled_by(values.size, channel => Pin { tick: 50, channel, value: values[channel] }),
-  }
-}
 
 test "identical channels can be pinned to the same value, though their matrix is rounded" {
   (diagonal, entry) = each((1.0 - 1e-10, 1.0), (1.0, 1.0 + 1e-10))
-  expect RandomPath.new(correlated([[diagonal, entry], [entry, diagonal]], [5.0, 5.0])) succeeds
+  expect RandomPath.new(correlated([[diagonal, entry], [entry, diagonal]], pins_at(50, [
+    5.0, 5.0,
+  ]))) succeeds
 }
 
 test "a little extra on the diagonal doesn't part identical channels" {
   matrix: List<List<F64>> = [[1.0 + 1e-10, 1.0], [1.0, 1.0 + 1e-10]]
-  var path = RandomPath.new(correlated(matrix, []))
-  expect RandomPath.new(correlated(matrix, path.values(50))) succeeds
+  var path = RandomPath.new(correlated(matrix))
+  expect RandomPath.new(correlated(matrix, pins_at(50, path.values(50)))) succeeds
 }
 
 // Adding a half keeps every mix from being zero.
@@ -57,7 +49,7 @@ test "channels with a correlation of 1 or -1 move as one, however the rest is ro
     }
   }
 
-  var path = RandomPath.new(correlated(matrix, []))
+  var path = RandomPath.new(correlated(matrix))
   values = path.values(50)
   for i, a in channels {
     for j, b in channels[..i] {
@@ -65,11 +57,11 @@ test "channels with a correlation of 1 or -1 move as one, however the rest is ro
     }
   }
 
-  expect RandomPath.new(correlated(matrix, values)) succeeds
+  expect RandomPath.new(correlated(matrix, pins_at(50, values))) succeeds
 }
 
 test "a nearly singular matrix may be a little lopsided" {
-  expect RandomPath.new(correlated([[1.0, 1.0 - 5e-10], [1.0 - 1e-11, 1.0]], [])) succeeds
+  expect RandomPath.new(correlated([[1.0, 1.0 - 5e-10], [1.0 - 1e-11, 1.0]])) succeeds
 }
 
 test "a singular matrix may be off by 1e-11" {
@@ -79,7 +71,7 @@ test "a singular matrix may be off by 1e-11" {
     matrix[i][j] = exact[i][j].round() * (1.0 + 1e-11)
   }
 
-  expect RandomPath.new(correlated(matrix, [])) succeeds
+  expect RandomPath.new(correlated(matrix)) succeeds
 }
 
 test "any possible matrix is accepted with ten decimals right, and keeps its correlations" (
@@ -88,7 +80,7 @@ test "any possible matrix is accepted with ten decimals right, and keeps its cor
 ) {
   exact = matrix_of(vectors)
   matrix = blurred(exact, 1e-10, seed)
-  expect RandomPath.new(correlated(matrix, [])) succeeds
+  expect RandomPath.new(correlated(matrix)) succeeds
   expect_entries_near(covariances(loadings(matrix, matrix.size)), exact, 1e-7)
 }
 
@@ -99,34 +91,31 @@ test "a channel that rounding leaves a trace of its own motion can be pinned to 
     matrix[i][j] = signs[i] * signs[j] * (1.0 + 1e-11)
   }
 
-  var path = RandomPath.new(correlated(matrix, []))
-  expect RandomPath.new(correlated(matrix, path.values(50))) succeeds
-}
-
-fn ending_at(take matrix: List<List<F64>>, values: [F64]) -> Settings {
-  settings = correlated(matrix, values)
-  Settings { ..settings, pins: settings.pins.map(pin => Pin { ..pin, tick: 100 }) }
+  var path = RandomPath.new(correlated(matrix))
+  expect RandomPath.new(correlated(matrix, pins_at(50, path.values(50)))) succeeds
 }
 
 test "a mix of two channels is forced alike, whichever way its tenth decimal was rounded" {
   weight = each(0.7071067812, 0.7071067811)
   mix: List<List<F64>> = [[1.0, 0.0, weight], [0.0, 1.0, weight], [weight, weight, 1.0]]
   for near in [14.142135623730951, 14.1421356] {
-    expect RandomPath.new(ending_at(mix, [10.0, 10.0, near])) succeeds
+    expect RandomPath.new(correlated(mix, ending_at([10.0, 10.0, near]))) succeeds
   }
 
   for far in [14.14214, 15.0] {
-    expect RandomPath.new(ending_at(mix, [10.0, 10.0, far])) fails :unreachable_pin(_)
+    expect RandomPath.new(correlated(mix, ending_at([10.0, 10.0, far]))) fails :unreachable_pin(_)
   }
 }
 
 test "a correlation that's 1 to nine decimals can't be pulled apart" {
-  expect RandomPath.new(ending_at(all_alike(2, 0.9999999999), [0.0, 1.0])) fails :unreachable_pin(_)
-  expect RandomPath.new(ending_at(all_alike(2, 0.99999999), [0.0, 1.0])) succeeds
+  expect RandomPath.new(
+    correlated(all_alike(2, 0.9999999999), ending_at([0.0, 1.0]))
+  ) fails :unreachable_pin(_)
+  expect RandomPath.new(correlated(all_alike(2, 0.99999999), ending_at([0.0, 1.0]))) succeeds
 }
 
 test "a correlation of exactly 1 gets no allowance for rounding in the matrix" {
-  expect RandomPath.new(ending_at(all_alike(2, 1.0), [10.0, 10.000000001])) fails :unreachable_pin(
-    _
-  )
+  expect RandomPath.new(
+    correlated(all_alike(2, 1.0), ending_at([10.0, 10.000000001]))
+  ) fails :unreachable_pin(_)
 }

@@ -2,28 +2,10 @@
 // here, so that a change to one of the package's constants is noticed.
 import brownian { Channel, Pin, RandomPath, Settings }
 import ./matrices { all_alike }
+import ./settings { correlated, ending_at, single }
 
 const inside = 0.99
 const outside = 1.01
-
-fn single(channel: Channel, take pins: List<Pin> = []) -> Settings {
-  Settings { seed: 1, end: 100, channels: [channel], pins }
-}
-
-fn correlated(take matrix: List<List<F64>>, take pins: List<Pin> = []) -> Settings {
-  Settings {
-    seed: 1,
-    end: 100,
-    channels: List.filled(matrix.size, Channel {}),
-    correlation: matrix,
-    pins,
-  }
-}
-
-// Pins the first channels at tick 100.
-fn ending_at(values: [F64]) -> List<Pin> {
-  List.filled_by(values.size, channel => Pin { tick: 100, channel, value: values[channel] })
-}
 
 test "a pin with no volatility may miss by 1e-12 of itself, the start and the drift" {
   (origin, drift) = each((0.0, 0.5), (-8.0, 0.0), (-50.0, 0.5), (3e9, -1e7))
