@@ -4,6 +4,7 @@ import brownian { Channel, Pin, RandomPath, Settings }
 import math { dot }
 import random
 import ./matrices { cascade, covariances, expect_entries_near, to_ten_decimals }
+import ./sampling { Sampling }
 import ./settings { correlated }
 import ./statistics { mean }
 import ../src/correlation { loadings }
@@ -15,8 +16,7 @@ fn at_end(channel: Int, value: F64) -> Pin { Pin { tick: end, channel, value } }
 test "the last two of 24 channels move apart as their correlation says" {
   set_time_limit(120s)
   settings = correlated(cascade(24, 1.5, 0.75), end: end)
-  gaps = List.filled_by(2000, i => {
-    var path = RandomPath.new(Settings { ..settings, seed: u64(i + 1) })
+  gaps = Sampling { first_seed: 1, count: 2000 }.results(settings, path => {
     values = path.values(path.end)
     values[23] - values[22]
   })

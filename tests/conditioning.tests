@@ -1,6 +1,7 @@
 // Compares pinned paths with the textbook way of conditioning a normal distribution, which works on
 // one dense covariance matrix and shares no code with the package.
 import brownian { Channel, Pin, RandomPath, Settings }
+import ./sampling { Sampling }
 import ./statistics { expect_covariance, expect_mean }
 
 // Variable `(tick - 1) * channels + channel` is that channel's value at that tick.
@@ -56,8 +57,7 @@ test "pins on some channels give every tick of every channel its conditional dis
     ],
   }
 
-  samples = List.filled_by(3000, seed => {
-    var path = RandomPath.new(Settings { ..settings, seed: u64(seed) })
+  samples = Sampling { first_seed: 0, count: 3000 }.results(settings, path => {
     List.filled_by(9, i => path.values(i + 1)).flat_map(values => values)
   })
 

@@ -1,10 +1,15 @@
 // A crossing chance is an honest probability.
 import brownian { Channel, Pin, RandomPath, Settings }
+import ./sampling { Sampling }
+import ./settings { single }
 import ./statistics { expect_mean }
 
-fn through(points: [(Int, F64)], volatility: F64 = 1.0, seed: u64 = 1) -> RandomPath {
-  pins = points.map(((tick, value)) => Pin { tick, value })
-  RandomPath.new(Settings { seed, end: 400, channels: [Channel { volatility }], pins })
+fn pinned_through(points: [(Int, F64)], volatility: F64 = 1.0) -> Settings {
+  single(Channel { volatility }, points.map(((tick, value)) => Pin { tick, value }), end: 400)
+}
+
+fn through(points: [(Int, F64)], volatility: F64 = 1.0) -> RandomPath {
+  RandomPath.new(pinned_through(points, volatility))
 }
 
 fn normal_below(x: F64) -> F64 { 0.5 * (-x / (2.0).sqrt()).erfc() }
@@ -127,15 +132,15 @@ test "over many seeds, it averages to the first-passage law, whole or in pieces"
 
   step = each(100, 20)
   (end, runs_on) = each((333, false), (33, true))
-  chances = List.filled_by(4000, seed => {
-    var path = RandomPath.new(Settings {
-      seed: u64(seed),
-      end,
-      channels: [Channel {}, Channel { drift, volatility }],
-      correlation: [[1.0, 0.6], [0.6, 1.0]],
-      runs_on,
-    })
+  settings = Settings {
+    seed: 0,
+    end,
+    channels: [Channel {}, Channel { drift, volatility }],
+    correlation: [[1.0, 0.6], [0.6, 1.0]],
+    runs_on,
+  }
 
+  chances = Sampling { first_seed: 0, count: 4000 }.results(settings, path => {
     var missed = 1.0
     for from in 0..100 by step {
       missed *= 1.0 - path.crossing_chance(from, from + step, threshold, 1)
@@ -153,8 +158,7 @@ test "it predicts how often the path itself reaches the threshold" {
     [(0, 0.0), (40, 9.0), (130, 10.0), (220, 8.0), (310, 10.0), (400, -5.0)],
   )
 
-  reached = List.filled_by(1000, seed => {
-    var path = through(points, seed: u64(seed))
+  reached = Sampling { first_seed: 0, count: 1000 }.results(pinned_through(points), path => {
     for tick in 0..=400 {
       if path.value(tick) >= 18.0 { return 1.0 }
     }

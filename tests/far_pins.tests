@@ -1,15 +1,11 @@
 // The motion beside a pin keeps its detail, however large the numbers are elsewhere on the path.
 import brownian { Channel, Pin, RandomPath, Settings }
 import ./matrices { all_alike }
+import ./sampling { Sampling }
 import ./settings { correlated }
-import ./statistics { expect_normal, mean }
+import ./statistics { deviation, expect_normal, mean }
 
-fn across_seeds(settings: Settings, tick: Int) -> List<F64> {
-  List.filled_by(1000, seed => {
-    var path = RandomPath.new(Settings { ..settings, seed: u64(seed) })
-    path.value(tick)
-  })
-}
+const seeds = Sampling { first_seed: 0, count: 1000 }
 
 test "a path that's pinned after a long drift still drifts and wanders" {
   settings = Settings {
@@ -20,12 +16,12 @@ test "a path that's pinned after a long drift still drifts and wanders" {
     pins: [Pin { tick: 0, value: 0.0 }],
   }
 
-  expect_normal(across_seeds(settings, 100), 100.0, 100.0)
+  expect_normal(seeds.values(settings, 100), 100.0, 100.0)
 }
 
 test "so does one that's pinned far from where it started" {
   pins: List<Pin> = [Pin { tick: 0, value: 1e18 }, Pin { tick: 10, value: 0.0 }]
-  expect_normal(across_seeds(Settings { seed: 0, end: 110, pins }, 110), 0.0, 100.0)
+  expect_normal(seeds.values(Settings { seed: 0, end: 110, pins }, 110), 0.0, 100.0)
 }
 
 test "a channel with no volatility keeps drifting after a distant pin" {
@@ -56,7 +52,7 @@ test "a path keeps its detail just before a pin, even beside a correlated channe
     ],
   }
 
-  expect_normal(across_seeds(settings, -10), -10.0, 10.0)
+  expect_normal(seeds.values(settings, -10), -10.0, 10.0)
 }
 
 // Returns a number of either sign, from 1 to 1e30 in size.
@@ -134,14 +130,8 @@ fn equally_drifting(rho: F64, drift: F64, end: Int, take pins: List<Pin>) -> Set
 
 // Checks the first channel at the end of the span, which is a hundred ticks after its last pin.
 fn expect_ends_around(settings: Settings, center: F64) {
-  ends = List.filled_by(2000, i => {
-    var path = RandomPath.new(Settings { ..settings, seed: u64(i + 1) })
-    path.value(settings.end)
-  })
-
-  average = mean(ends)
-  expect average.is_near(center, 1.0)
-  expect mean(ends.map(end => (end - average).powi(2))).sqrt().is_near(10.0, 0.7)
+  ends = Sampling { first_seed: 1, count: 2000 }.values(settings, settings.end)
+  expect mean(ends).is_near(center, 1.0) and deviation(ends).is_near(10.0, 0.7)
 }
 
 test "a channel follows its twin's lone pin after a long drift" {

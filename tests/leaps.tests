@@ -3,19 +3,14 @@ import brownian { Channel, Pin, RandomPath, Settings }
 import math { dot }
 import random
 import ./matrices { Weight, cosines, to_ten_decimals }
+import ./sampling { Sampling }
 import ./settings { leaping }
-import ./statistics { mean }
+import ./statistics { deviation, mean }
 import ../src/noise { normals }
 
-// Returns a channel's mean and standard deviation a tick before the end, over seeds 1 to 2,000.
-fn before_leap(settings: Settings, channel: Int) -> (F64, F64) {
-  values = List.filled_by(2000, i => {
-    var path = RandomPath.new(Settings { ..settings, seed: u64(i + 1) })
-    path.value(settings.end - 1, channel)
-  })
-
-  center = mean(values)
-  (center, mean(values.map(value => (value - center).powi(2))).sqrt())
+// Returns a channel's values a tick before the end.
+fn before_leap(settings: Settings, channel: Int) -> List<F64> {
+  Sampling { first_seed: 1, count: 2000 }.values(settings, settings.end - 1, channel)
 }
 
 test "a price that jumps after half a year of nanoseconds doesn't move another beforehand" {
@@ -24,14 +19,13 @@ test "a price that jumps after half a year of nanoseconds doesn't move another b
     channels: List.filled(2, Channel { volatility: 1e-9 }),
   }
 
-  (center, deviation) = before_leap(settings, 0)
-  expect center.is_near(0.0, 0.008) and deviation.is_near(0.0753, 0.005)
+  values = before_leap(settings, 0)
+  expect mean(values).is_near(0.0, 0.008) and deviation(values).is_near(0.0753, 0.005)
 }
 
 test "nor does a leap of 1e10 volatilities" {
-  (center, deviation) =
-    before_leap(leaping([[1.0, 0.5], [0.5, 1.0]], 1_000_000_000_000_000, [(1, 1e10)]), 0)
-  expect center.is_near(0.0, 3e6) and deviation.is_near(2.74e7, 2e6)
+  values = before_leap(leaping([[1.0, 0.5], [0.5, 1.0]], 1_000_000_000_000_000, [(1, 1e10)]), 0)
+  expect mean(values).is_near(0.0, 3e6) and deviation(values).is_near(2.74e7, 2e6)
 }
 
 fn close_pair(leap: F64) -> Settings {
@@ -40,8 +34,8 @@ fn close_pair(leap: F64) -> Settings {
 }
 
 test "nor does one that parts two channels which are nearly in lockstep" {
-  (center, deviation) = before_leap(close_pair(each(1e5, 1e15)), 2)
-  expect center.is_near(0.0, 5e7) and deviation.is_near(5.0e8, 3.5e7)
+  values = before_leap(close_pair(each(1e5, 1e15)), 2)
+  expect mean(values).is_near(0.0, 5e7) and deviation(values).is_near(5.0e8, 3.5e7)
 }
 
 type Kind = full_rank | singular | rounded

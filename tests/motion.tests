@@ -1,14 +1,9 @@
 // The path has the distribution of Brownian motion, at every zoom.
 import brownian { Channel, RandomPath, Settings }
+import ./sampling { Sampling }
 import ./statistics { expect_covariance, expect_normal }
 
-// Returns one increment of the paths of many seeds.
-fn increments(settings: Settings, from: Int, to: Int, channel: Int = 0) -> List<F64> {
-  List.filled_by(2000, seed => {
-    var path = RandomPath.new(Settings { ..settings, seed: u64(seed) })
-    path.increment(from, to, channel)
-  })
-}
+const seeds = Sampling { first_seed: 0, count: 2000 }
 
 test "every increment of a short, odd span has the right distribution" {
   settings = Settings {
@@ -20,16 +15,16 @@ test "every increment of a short, odd span has the right distribution" {
 
   from = each(-2..3)
   for to in from + 1..=3 {
-    expect_normal(increments(settings, from, to), 0.5 * F64(to - from), 4.0 * F64(to - from))
+    expect_normal(seeds.increments(settings, from, to), 0.5 * F64(to - from), 4.0 * F64(to - from))
   }
 }
 
 test "increments are right and independent at every zoom of the widest span" {
   settings = Settings { seed: 0, start: Int.min_value(), end: Int.max_value() }
   length = each(1, 1000, 3 << 60)
-  before = increments(settings, 12_345 - length, 12_345)
+  before = seeds.increments(settings, 12_345 - length, 12_345)
   expect_normal(before, 0.0, F64(length))
-  expect_covariance(before, increments(settings, 12_345, 12_345 + length), 0.0)
+  expect_covariance(before, seeds.increments(settings, 12_345, 12_345 + length), 0.0)
 }
 
 test "the steps of a single path are normal and independent" {
@@ -48,9 +43,9 @@ test "channels are independent, and each has its own drift and volatility" {
     channels: [Channel {}, Channel { drift: 2.0, volatility: 3.0 }],
   }
 
-  second = increments(settings, 10, 90, 1)
+  second = seeds.increments(settings, 10, 90, 1)
   expect_normal(second, 160.0, 720.0)
-  expect_covariance(increments(settings, 10, 90, 0), second, 0.0)
+  expect_covariance(seeds.increments(settings, 10, 90, 0), second, 0.0)
 }
 
 test "channels have their correlations at every zoom" {
@@ -58,7 +53,7 @@ test "channels have their correlations at every zoom" {
   channels: List<Channel> = [Channel {}, Channel { volatility: 2.0 }, Channel { volatility: 3.0 }]
   settings = Settings { seed: 0, end: 1000, channels, correlation: matrix }
   (from, to) = each((0, 1000), (100, 400), (777, 778))
-  moves = List.filled_by(3, channel => increments(settings, from, to, channel))
+  moves = List.filled_by(3, channel => seeds.increments(settings, from, to, channel))
   for i in 0..3 {
     for j in 0..=i {
       scale = channels[i].volatility * channels[j].volatility * F64(to - from)

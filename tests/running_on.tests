@@ -1,10 +1,12 @@
 // A path that runs on past its end.
 import brownian { Channel, Extreme, Limit, Pin, RandomPath, Settings }
 import random
+import ./sampling { Sampling }
 import ./short_paths { ShortPath }
-import ./statistics { expect_covariance, expect_normal, mean }
+import ./statistics { covariance, deviation, expect_covariance, expect_normal, mean }
 
 const largest = Int.max_value()
+const seeds = Sampling { first_seed: 1, count: 4000, cache_size: 0 }
 
 fn running(channel: Channel = Channel {}, pins: List<Pin> = []) -> Settings {
   Settings { seed: 1, end: 1000, channels: [channel], pins, runs_on: true }
@@ -38,20 +40,6 @@ test "a channel with no volatility stays on its line" {
   expect path.crossing_chance(2000, 3000, 1600.0) == 0.0
 }
 
-// Returns one increment of the paths of seeds 1 to 4,000.
-fn increments(settings: Settings, from: Int, to: Int, channel: Int = 0) -> List<F64> {
-  List.filled_by(4000, i => {
-    var path = RandomPath.new(Settings { ..settings, seed: u64(i + 1) }, cache_size: 0)
-    path.increment(from, to, channel)
-  })
-}
-
-fn covariance(xs: [F64], ys: [F64]) -> F64 {
-  mean(List.filled_by(xs.size, i => xs[i] * ys[i])) - mean(xs) * mean(ys)
-}
-
-fn deviation(samples: [F64]) -> F64 { covariance(samples, samples).sqrt() }
-
 fn half_pinned_pair() -> Settings {
   Settings {
     ..running(pins: [Pin { tick: 1000, value: 50.0 }]),
@@ -62,16 +50,16 @@ fn half_pinned_pair() -> Settings {
 
 test "each channel goes on from the end, with its drift, volatility and correlation" {
   pair = half_pinned_pair()
-  (first, second) = (increments(pair, 0, 1400, 0), increments(pair, 0, 1400, 1))
+  (first, second) = (seeds.increments(pair, 0, 1400, 0), seeds.increments(pair, 0, 1400, 1))
   expect mean(first).is_near(90.0, 3.0) and deviation(first).is_near(40.0, 2.0)
   expect mean(second).is_near(-20.0, 3.0) and deviation(second).is_near(27.6, 2.0)
 
-  (xs, ys) = (increments(pair, 1000, 1400, 0), increments(pair, 1000, 1400, 1))
+  (xs, ys) = (seeds.increments(pair, 1000, 1400, 0), seeds.increments(pair, 1000, 1400, 1))
   expect (covariance(xs, ys) / (deviation(xs) * deviation(ys))).is_near(0.8, 0.03)
 }
 
 test "a span of a single tick runs on to the largest" {
-  values = increments(Settings { ..running(), end: 0 }, 0, largest)
+  values = seeds.increments(Settings { ..running(), end: 0 }, 0, largest)
   expect (deviation(values) / 3.04e9).is_near(1.0, 0.05)
 }
 
@@ -122,23 +110,23 @@ test "it changes nothing if the span ends at the largest tick" {
 test "past the end, increments are right at every zoom, and owe nothing to those before" {
   (pair, length) = (half_pinned_pair(), each(1, 400, 1 << 40, largest - 1000))
   (first, second) =
-    (increments(pair, 1000, 1000 + length), increments(pair, 1000, 1000 + length, 1))
+    (seeds.increments(pair, 1000, 1000 + length), seeds.increments(pair, 1000, 1000 + length, 1))
   expect_normal(first, 0.1 * F64(length), 4.0 * F64(length))
   expect_normal(second, 0.0, F64(length))
   expect_covariance(first, second, 1.6 * F64(length))
-  expect_covariance(second, increments(pair, max(1000 - length, 0), 1000, 1), 0.0)
+  expect_covariance(second, seeds.increments(pair, max(1000 - length, 0), 1000, 1), 0.0)
 }
 
 test "a step over the end is like any other, wherever the end is" {
   end = each(Int.min_value() + 10, -1, largest - 1)
   settings = Settings { ..running(Channel { drift: 0.5, volatility: 2.0 }), start: end - 10, end }
-  expect_normal(increments(settings, end - 1, end + 1), 1.0, 8.0)
+  expect_normal(seeds.increments(settings, end - 1, end + 1), 1.0, 8.0)
 }
 
 test "there's no jump after a pin at the end that cancels a huge number" {
   pins: List<Pin> = [Pin { tick: 0, value: each(0.0, 1e30) }, Pin { tick: 1000, value: 0.0 }]
   settings = running(Channel { drift: 1e10 }, pins)
-  expect_normal(increments(settings, 1000, 1001), 1e10, 1.0)
+  expect_normal(seeds.increments(settings, 1000, 1001), 1e10, 1.0)
 }
 
 test "perfectly opposed channels go on mirroring each other" (seed: u64, tick: Int) {

@@ -5,16 +5,22 @@ const allowed_errors = 4.5
 
 pub fn mean(samples: [F64]) -> F64 { samples.sum() / F64(samples.size) }
 
+pub fn covariance(xs: [F64], ys: [F64]) -> F64 { mean(centered_products(xs, ys)) }
+pub fn deviation(samples: [F64]) -> F64 { covariance(samples, samples).sqrt() }
+
+fn centered_products(xs: [F64], ys: [F64]) -> List<F64> {
+  (x_mean, y_mean) = (mean(xs), mean(ys))
+  List.filled_by(xs.size, i => (xs[i] - x_mean) * (ys[i] - y_mean))
+}
+
 // The standard error is estimated from the samples themselves.
 pub fn expect_mean(samples: [F64], expected: F64) {
-  center = mean(samples)
-  variance = mean(samples.map(x => (x - center) * (x - center)))
-  expect (center - expected).abs() <= allowed_errors * (variance / F64(samples.size)).sqrt()
+  variance = covariance(samples, samples)
+  expect (mean(samples) - expected).abs() <= allowed_errors * (variance / F64(samples.size)).sqrt()
 }
 
 pub fn expect_covariance(xs: [F64], ys: [F64], expected: F64) {
-  (x_mean, y_mean) = (mean(xs), mean(ys))
-  expect_mean(List.filled_by(xs.size, i => (xs[i] - x_mean) * (ys[i] - y_mean)), expected)
+  expect_mean(centered_products(xs, ys), expected)
 }
 
 // Checks the mean, the variance, and the share of the samples below five points of the bell curve.
