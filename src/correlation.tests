@@ -18,7 +18,7 @@ test "the loadings of any possible matrix give that matrix back" (vectors: List<
   expect_matrix_back(vectors)
 }
 
-test "even one with a factor that's too weak to keep" {
+test "the loadings nearly give back a matrix with a factor that's too weak to keep" {
   expect_matrix_back([[-104, -103, 99], [-104, -103, 100], [1, 1, 1]])
 }
 

@@ -30,7 +30,7 @@ test "a constraint makes a bridge before it, and a fresh start after it" {
   expect_normal(across_seeds(stops, 1, 1), 0.0, 10.0)
 }
 
-test "every constraint holds" (seed: u64, steps: List<(u32, i8, i8)>) {
+test "the factors that are drawn meet every constraint" (seed: u64, steps: List<(u32, i8, i8)>) {
   var stops = List<Stop<F64>>(), tick = 0
   for (gap, angle, value) in steps {
     tick += 1 + Int(gap)

@@ -13,7 +13,7 @@ fn product_error(a: Wide, b: Wide, c: Wide) -> F64 {
   (exact_dot(left, [b.high, b.low, b.high, b.low, -1.0, -1.0]) / c.high).abs()
 }
 
-test "a product, a quotient and a root are right to 31 digits" (x: (i32, i8), y: (i32, i8)) {
+test "wide numbers multiply, divide and take roots to 31 digits" (x: (i32, i8), y: (i32, i8)) {
   (a, b) = (sample(x), sample(y))
   expect product_error(a, b, a.times(b)) < 1e-31
   expect product_error(a.over(b), b, a) < 1e-31
@@ -21,7 +21,7 @@ test "a product, a quotient and a root are right to 31 digits" (x: (i32, i8), y:
   expect product_error(square.root(), square.root(), square) < 1e-31
 }
 
-test "so is a difference, however much of it cancels" (x: (i32, i8), y: (i32, i8)) {
+test "wide numbers subtract to 31 digits, however much cancels" (x: (i32, i8), y: (i32, i8)) {
   (a, other) = (sample(x), sample(y))
   b = each(other, a, a.plus(other), Wide.of(a.high))
   difference = a.minus(b)
@@ -29,7 +29,7 @@ test "so is a difference, however much of it cancels" (x: (i32, i8), y: (i32, i8
   expect error.abs() <= 1e-31 * difference.high.abs()
 }
 
-test "every count of ticks is exact" (count: u64) {
+test "every count of ticks is exact as a wide number" (count: u64) {
   if count > 0 {
     expect Wide.of_ticks(count).minus(Wide.of_ticks(count - 1)) == Wide.of(1.0)
   }
@@ -61,7 +61,7 @@ test "triples multiply, divide and take roots to 46 digits" (x: (i32, i8), y: (i
   expect triple_product_error(square.root(), square.root(), square) < 1e-46
 }
 
-test "their difference is right to 47 of their digits, and its parts stay in order" (
+test "triples subtract to 47 of their digits, and the parts stay in order" (
   x: (i32, i8),
   y: (i32, i8),
 ) {

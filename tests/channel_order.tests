@@ -25,19 +25,19 @@ test "the last two of 24 channels move apart as their correlation says" {
 }
 
 // So many channels take too long to set up for thousands of seeds.
-test "so do the last two of 100" {
+test "the last two of 100 channels move apart as their correlation says" {
   weights = loadings(cascade(100, 1.13, 0.9831), 100)
   gap = List.filled_by(100, factor => weights[99][factor] - weights[98][factor])
   expect (1000.0 * dot(gap, gap).sqrt()).is_near(652.0, 1.0)
 }
 
-test "both pairs can be pinned apart" {
+test "the last two of 24 or 100 channels can be pinned apart" {
   (count, first, decay) = each((24, 1.5, 0.75), (100, 1.13, 0.9831))
   pins: List<Pin> = [at_end(count - 2, 0.0), at_end(count - 1, 1.0)]
   expect RandomPath.new(correlated(cascade(count, first, decay), pins, end)) succeeds
 }
 
-type ChannelCount = Int where 4 <= it <= 32
+type CascadeSize = Int where 4 <= it <= 32
 
 // Returns the correlations of one cascade or two, with uneven leans and any part of them shuffled.
 fn any_cascades(seed: u64, count: Size) -> List<List<F64>> {
@@ -66,13 +66,13 @@ fn expect_cascades_back(seed: u64, count: Size, is_rounded: Bool) {
 
 test "in any order, the channels have the variances and correlations that were given" (
   seed: u64,
-  count: ChannelCount,
+  count: CascadeSize,
   is_rounded: Bool,
 ) {
   expect_cascades_back(seed, count, is_rounded)
 }
 
-test "even if rounding hides the variance that they'd lose" {
+test "channels keep their correlations even if rounding hides the variance that they'd lose" {
   expect_cascades_back(14973657751861876700, 31, is_rounded: true)
 }
 
@@ -80,7 +80,7 @@ test "even if rounding hides the variance that they'd lose" {
 // on any of them would put the rest, so long as the pulled channel is among them.
 test "in any order, possible pins are accepted, and take the other channels along" (
   seed: u64,
-  count: ChannelCount,
+  count: CascadeSize,
   pulled_pick: u8,
   free_picks: [u8; 2],
 ) {
@@ -99,7 +99,7 @@ test "in any order, possible pins are accepted, and take the other channels alon
   }
 }
 
-test "that holds when the pull is on the channel whose variance was lost" {
+test "possible pins are accepted when they pull on the channel whose variance was lost" {
   matrix = any_cascades(3, 26)
   pins = List.filled_by(25, channel => at_end(channel, 1e7 * matrix[channel][0]))
   expect RandomPath.new(correlated(matrix, pins, end)) succeeds

@@ -11,7 +11,7 @@ test "a clock reads the very tick past the end, and a search stops there" {
   expect path.crossing_chance(0, 2023, 2023.0) == 1.0
 }
 
-test "so does a countdown, and the channel beside it keeps its path" {
+test "a countdown is exact past the end, and the channel beside it keeps its path" {
   var path = RandomPath.new(Settings {
     seed: 1,
     end: 1000,

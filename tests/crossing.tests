@@ -116,14 +116,14 @@ test "a tiny chance isn't rounded to zero" {
   expect (path.crossing_chance(0, 2, 10.0) / (-200.0).exp()).is_near(2.0, 1e-12)
 }
 
-test "without time or volatility, the answer is yes or no" {
+test "without time or volatility, a crossing chance is 0 or 1" {
   var path = through([(7, 2.0)]), still = through([], 0.0)
   expect path.crossing_chance(7, 7, 2.0) == 1.0 and path.crossing_chance(7, 7, 2.001) == 0.0
   expect still.crossing_chance(0, 400, 0.0) == 1.0 and still.crossing_chance(0, 400, 1e-300) == 0.0
   expect path.crossing_chance(0, 400, each(F64.infinity(), -F64.infinity())) == 0.0
 }
 
-test "over many seeds, it averages to the first-passage law, whole or in pieces" {
+test "over many seeds, a crossing chance averages to the first-passage law, whole or in pieces" {
   (drift, volatility, threshold, time) = (0.1, 2.0, 25.0, 100.0)
   deviation = volatility * time.sqrt()
   weight = (2.0 * drift * threshold / (volatility * volatility)).exp()
@@ -152,7 +152,7 @@ test "over many seeds, it averages to the first-passage law, whole or in pieces"
   expect_mean(chances, expected)
 }
 
-test "it predicts how often the path itself reaches the threshold" {
+test "a crossing chance predicts how often the path itself reaches the threshold" {
   points: List<(Int, F64)> = each(
     [(0, 0.0), (150, 12.0), (400, -5.0)],
     [(0, 0.0), (40, 9.0), (130, 10.0), (220, 8.0), (310, 10.0), (400, -5.0)],

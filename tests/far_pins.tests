@@ -19,7 +19,7 @@ test "a path that's pinned after a long drift still drifts and wanders" {
   expect_normal(seeds.values(settings, 100), 100.0, 100.0)
 }
 
-test "so does one that's pinned far from where it started" {
+test "a path that's pinned far from where it started still wanders" {
   pins: List<Pin> = [Pin { tick: 0, value: 1e18 }, Pin { tick: 10, value: 0.0 }]
   expect_normal(seeds.values(Settings { seed: 0, end: 110, pins }, 110), 0.0, 100.0)
 }
@@ -56,7 +56,7 @@ test "a path keeps its detail just before a pin, even beside a correlated channe
 }
 
 // Returns a number of either sign, from 1 to 1e30 in size.
-fn any_size(pick: u8) -> F64 {
+fn signed_power_of_ten(pick: u8) -> F64 {
   (if pick < 128 { 1.0 } else { -1.0 }) * (10.0).powi(Int(pick) % 31)
 }
 
@@ -86,7 +86,7 @@ test "once every channel is pinned, the path goes on as if it had started there"
   earlier = Map.of(history, ((place, size)) => (Int(place) % 8, size)).map((place, size) => Pin {
     tick: start / (1 + place / 2),
     channel: place % 2,
-    value: any_size(size),
+    value: signed_power_of_ten(size),
   })
 
   var fresh = RandomPath.new(short)
@@ -106,7 +106,7 @@ test "an independent channel is a bridge between its own pins, wherever others a
 ) {
   pins = Map
     .of(others, pick => pick)
-    .map((tick, size) => Pin { tick, channel: 1, value: any_size(size) })
+    .map((tick, size) => Pin { tick, channel: 1, value: signed_power_of_ten(size) })
   still = Settings {
     seed,
     start: long_ago(age),
@@ -116,7 +116,7 @@ test "an independent channel is a bridge between its own pins, wherever others a
   }
 
   // A bridge doesn't depend on the drift.
-  channels: List<Channel> = [Channel { drift: any_size(drift) }, Channel {}]
+  channels: List<Channel> = [Channel { drift: signed_power_of_ten(drift) }, Channel {}]
   var plain = RandomPath.new(still), path = RandomPath.new(Settings { ..still, channels })
   for tick in -200..200 by 13 { expect path.value(tick).is_near(plain.value(tick), 1e-3) }
 }
@@ -147,18 +147,18 @@ test "a correlated channel keeps moving after a lone pin that cancels its drift"
   expect_ends_around(equally_drifting(0.5, 1.0, far + 100, [Pin { tick: far, value: 0.1 }]), 100.1)
 }
 
-test "and after two lone pins that are a tick apart" {
+test "a correlated channel keeps moving after two lone pins, a tick apart, that cancel its drift" {
   far = 1 << 62
   pins: List<Pin> = [Pin { tick: far - 1, channel: 1, value: 0.0 }, Pin { tick: far, value: 0.0 }]
   expect_ends_around(equally_drifting(0.5, 1.0, far + 100, pins), 100.0)
 }
 
-test "and after a lone pin that cancels its starting value" {
+test "a correlated channel keeps moving after a lone pin that cancels its starting value" {
   pins: List<Pin> = [Pin { tick: 0, value: 1e18 }, Pin { tick: 10, value: 0.0 }]
   expect_ends_around(equally_drifting(0.5, 0.0, 110, pins), 0.0)
 }
 
-test "and after smaller pins that throw an unpinned channel far away" (seed: u64) {
+test "a channel keeps its detail beside pins that throw an unpinned one far away" (seed: u64) {
   // The last two channels are nearly in lockstep, and their difference moves the first.
   lean = 1e-4
   (near, across) = ((1.0 - lean * lean).sqrt(), 0.6 * (1.0 - lean * lean).sqrt() + 0.8 * lean)

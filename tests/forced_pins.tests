@@ -15,7 +15,7 @@ test "a forced channel carries on from its pin, though its drift only cancels to
   expect path.value(far + 1, 1).is_near(3.0 * path.value(far + 1, 0), 1e-4)
 }
 
-test "so does one whose pin uses the allowance for a rounded matrix" {
+test "a forced channel carries on from a pin that uses the allowance for a rounded matrix" {
   var path = RandomPath.new(Settings {
     seed: 1,
     end: 101,
@@ -88,21 +88,21 @@ test "the motion beside forced pins is the same, whatever large numbers they mis
   for edit pin in large.pins {
     if pin.channel < 3 {
       pin.value += levels[pin.channel]
-        + line(levels[pin.channel], drifts[pin.channel], age, pin.tick)
+        + trend_from_level(levels[pin.channel], drifts[pin.channel], age, pin.tick)
     }
   }
 
   var plain = RandomPath.new(small), path = RandomPath.new(large)
   for channel in 0..3 {
     for tick in -20..=20 {
-      expected =
-        plain.increment(0, tick, channel) + line(levels[channel], drifts[channel], age, tick)
+      expected = plain.increment(0, tick, channel)
+        + trend_from_level(levels[channel], drifts[channel], age, tick)
       expect path.increment(0, tick, channel).is_near(expected, 1e-3)
     }
   }
 }
 
 // A channel comes straight to its level at tick 0, and then drifts on.
-fn line(level: F64, drift: F64, age: Int, tick: Int) -> F64 {
+fn trend_from_level(level: F64, drift: F64, age: Int, tick: Int) -> F64 {
   F64(tick) * (if tick < 0 { level / F64(age) } else { drift })
 }

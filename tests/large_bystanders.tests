@@ -69,12 +69,12 @@ fn with_bystanders(
   }
 
   far = bystanders.first_where(((_, largeness, _)) => largeness == :motion)
-  moves = [F64(factors[0]), F64(factors[1]), far.map(((_, _, pick)) => any_size(pick)) else 0.0]
+  moves = [F64(factors[0]), F64(factors[1]), far.map(((_, _, pick)) => power_of_ten(pick)) else 0.0]
   var channels = mixes.map(mix => Channel { volatility: dot(mix, mix).sqrt() })
   var pins =
     List.filled_by(mixes.size, i => Pin { tick: end, channel: i, value: dot(mixes[i], moves) })
   for i, (_, largeness, pick) in bystanders {
-    (channel, size) = (3 + i, any_size(pick))
+    (channel, size) = (3 + i, power_of_ten(pick))
     match largeness {
       :start => {
         pins[channel].value += size
@@ -97,7 +97,7 @@ fn with_bystanders(
   Settings { seed: 1, end, channels, correlation: matrix, pins }
 }
 
-fn any_size(pick: u8) -> F64 { (10.0).powi(Int(pick) % 41) }
+fn power_of_ten(pick: u8) -> F64 { (10.0).powi(Int(pick) % 41) }
 
 fn shuffled(settings: Settings, seed: u64) -> Settings {
   var rng = random.new(seed), order = List.filled_by(settings.channels.size, i => i)
@@ -153,13 +153,16 @@ const rare_bystanders: List<List<([Weight; 3], Largeness, u8)>> = [
   [([0, -1, -1], :drift, 26), ([1, 1, 1], :motion, 26), ([-1, 0, 0], :drift, 0)],
 ]
 
-test "nor do some that are seldom drawn" (seed: u64, is_rounded: Bool) {
+test "rare mixes of large numbers on other channels don't decide whether three pins agree" (
+  seed: u64,
+  is_rounded: Bool,
+) {
   settings = with_bystanders(rare_bystanders[each(0..4)], [0, 0], 1, is_rounded)
   expect_only_agreement_accepted(settings, seed, is_rounded)
 }
 
 // Ten decimals are too few for pins that agree on such channels to be sure of being accepted.
-test "nor do any excuse a stray, if the three are so close that they magnify the rounding" (
+test "no large numbers excuse a stray among three channels so close that they magnify rounding" (
   seed: u64,
   bystanders: [([Weight; 3], Largeness, u8); 3],
 ) {
@@ -167,7 +170,7 @@ test "nor do any excuse a stray, if the three are so close that they magnify the
   expect_strays_refused(settings, seed, is_rounded: true)
 }
 
-test "nor does the allowance for a small drift beside them" {
+test "the allowance for a small drift doesn't excuse a stray among three close channels" {
   bystanders: List<([Weight; 3], Largeness, u8)> = [
     ([1, 1, 1], :start, 0),
     ([-1, 0, 0], :drift, 1),
@@ -187,7 +190,7 @@ test "a speck of a large drift doesn't get pins that agree refused" (seed: u64) 
   expect_only_agreement_accepted(settings, seed, is_rounded: true)
 }
 
-test "nor does the rounding among three close channels, which they'd be refused for alone" {
+test "a large motion excuses rounding among three close channels that they'd be refused for alone" {
   mixes: List<List<F64>> = [
     [298.0, 0.0, 0.0],
     [300.0, -2.0, 0.0],

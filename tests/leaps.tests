@@ -23,7 +23,7 @@ test "a price that jumps after half a year of nanoseconds doesn't move another b
   expect mean(values).is_near(0.0, 0.008) and deviation(values).is_near(0.0753, 0.005)
 }
 
-test "nor does a leap of 1e10 volatilities" {
+test "a leap of 1e10 volatilities doesn't move another channel beforehand" {
   values = before_leap(leaping([[1.0, 0.5], [0.5, 1.0]], 1_000_000_000_000_000, [(1, 1e10)]), 0)
   expect mean(values).is_near(0.0, 3e6) and deviation(values).is_near(2.74e7, 2e6)
 }
@@ -33,7 +33,7 @@ fn close_pair(leap: F64) -> Settings {
   leaping(matrix, 1_000_000_000_000_000_000, [(0, 0.0), (1, leap)])
 }
 
-test "nor does one that parts two channels which are nearly in lockstep" {
+test "a leap that parts two channels which are nearly in lockstep doesn't move a third beforehand" {
   values = before_leap(close_pair(each(1e5, 1e15)), 2)
   expect mean(values).is_near(0.0, 5e7) and deviation(values).is_near(5.0e8, 3.5e7)
 }
@@ -113,7 +113,7 @@ test "a channel follows a leap exactly, even just after they were all pinned" {
   expect extra_step(settings, 0).is_near(0.3 * 9e10, 1e-4)
 }
 
-test "or if it parts two channels that are nearly in lockstep, after little or no gap" {
+test "a channel follows a leap that parts two which are nearly in lockstep, after little or no gap" {
   // The third channel has this covariance with the second's motion beyond the first.
   (apart, lean) = (1.0 / F64(1 << 28), 1.0 / F64(1 << 15))
   matrix: List<List<F64>> = [[1.0, 1.0 - apart, 0.0], [1.0 - apart, 1.0, lean], [0.0, lean, 1.0]]
@@ -122,7 +122,7 @@ test "or if it parts two channels that are nearly in lockstep, after little or n
   expect extra_step(settings, 2).is_near(leap * lean / (apart * (2.0 - apart)), 0.01)
 }
 
-test "even a small jump moves nothing, after the longest gap with a matrix of ten decimals" (
+test "a small jump moves nothing beforehand, after the longest gap with a matrix of ten decimals" (
   seed: u64,
 ) {
   // The third channel is a mix of the first two.
@@ -185,7 +185,7 @@ test "several leaps move nothing beforehand, though their channels are in severa
   expect_triangles_unmoved(seed)
 }
 
-test "even if those mixes nearly coincide" {
+test "several leaps move nothing beforehand, though their channels' mixes nearly coincide" {
   set_time_limit(120s)
   expect_triangles_unmoved(9960515837454487618)
 }

@@ -54,7 +54,7 @@ test "pins on any channels leave no trace of a drift or a starting value that th
 
   // One more pin is a few ticks to either side.
   (near_tick, near_channel) = (2 * (Int(nearby.0) % 8) + 1, Int(nearby.1) % 4)
-  near_line = line(pulls[near_channel], near_tick, is_drift)
+  near_line = leftover_trend(pulls[near_channel], near_tick, is_drift)
   near = Pin { tick: near_tick, channel: near_channel, value: near_line + F64(nearby.2) / 16.0 }
 
   small = Settings {
@@ -85,13 +85,13 @@ test "pins on any channels leave no trace of a drift or a starting value that th
     // The plain path is drawn in F64s, which blur where a channel has wandered to since the start.
     expect path.value(0, channel).is_near(plain.value(0, channel), limit + 1e-13 * F64(age))
     for tick in -20..=20 {
-      expected = plain.increment(0, tick, channel) + line(pull, tick, is_drift)
+      expected = plain.increment(0, tick, channel) + leftover_trend(pull, tick, is_drift)
       expect path.increment(0, tick, channel).is_near(expected, limit + 1e-14 * expected.abs())
     }
   }
 }
 
 // A drift goes on after the pins that cancel it, and a starting value is used up by then.
-fn line(pull: F64, tick: Int, is_drift: Bool) -> F64 {
+fn leftover_trend(pull: F64, tick: Int, is_drift: Bool) -> F64 {
   if is_drift { -pull * F64(max(tick, 0)) } else { pull * F64(min(tick, 0)) }
 }

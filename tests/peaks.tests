@@ -16,7 +16,7 @@ fn extremes_by_reading(path: ShortPath, from: Int, to: Int, channel: Int) -> (Ex
   (highest, lowest)
 }
 
-fn bits(extreme: Extreme) -> (Int, u64) { (extreme.tick, extreme.value.bits()) }
+fn tick_and_bits(extreme: Extreme) -> (Int, u64) { (extreme.tick, extreme.value.bits()) }
 
 test "a search finds the extremes that reading every tick finds, and changes no value" (
   seed: u64,
@@ -28,8 +28,8 @@ test "a search finds the extremes that reading every tick finds, and changes no 
   for _ in 0..8 {
     (from, to, channel) = (short.random_tick(edit rng), short.random_tick(edit rng), rng.below(2))
     (highest, lowest) = extremes_by_reading(short, from, to, channel)
-    expect bits(path.highest(from, to, channel)) == bits(highest)
-    expect bits(path.lowest(from, to, channel)) == bits(lowest)
+    expect tick_and_bits(path.highest(from, to, channel)) == tick_and_bits(highest)
+    expect tick_and_bits(path.lowest(from, to, channel)) == tick_and_bits(lowest)
     if rng.below(4) == 0 { path.forget() }
   }
 
@@ -104,6 +104,6 @@ test "motion that's lost in rounding is flat, and isn't read tick by tick" {
 test "zero ties with minus zero, and the winner keeps its sign" {
   pins: List<Pin> = [Pin { tick: 0, value: -0.0 }, Pin { tick: 1, value: 0.0 }]
   var path = RandomPath.new(Settings { seed: 1, end: 1, pins })
-  expect bits(path.highest(0, 1)) == bits(Extreme { tick: 0, value: -0.0 })
-  expect bits(path.lowest(1, 0)) == bits(Extreme { tick: 1, value: 0.0 })
+  expect tick_and_bits(path.highest(0, 1)) == tick_and_bits(Extreme { tick: 0, value: -0.0 })
+  expect tick_and_bits(path.lowest(1, 0)) == tick_and_bits(Extreme { tick: 1, value: 0.0 })
 }

@@ -161,7 +161,7 @@ test "a drift that two channels share doesn't hide a conflict between their pins
   expect RandomPath.new(drifting_pair(tick, sign, value, value)) succeeds
 }
 
-test "nor does a drift that cancels out of a mix, or cancels only to within rounding" {
+test "a drift that cancels out of a mix, if only to within rounding, doesn't hide a conflict" {
   tick = 1 << 50
   mixed = Settings {
     seed: 1,
@@ -232,7 +232,7 @@ test "a distant pin on another channel doesn't get two pins in lockstep refused"
   expect RandomPath.new(drifting) succeeds
 }
 
-test "nor does it get a mix of two nearly parallel channels refused" {
+test "a distant pin on another channel doesn't get a mix of two nearly parallel channels refused" {
   vectors: List<[i8; 3]> = [[-17, -18, -18], [-1, -1, -1], [0, 2, 1]]
   expect RandomPath.new(held_back(vectors, [0, 0, 0], [0, 184_988_764, -184_818_868], 1)) succeeds
 }

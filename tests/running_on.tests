@@ -100,7 +100,7 @@ test "running on changes no answer within the span, and adds no splits there" (s
   }
 }
 
-test "it changes nothing if the span ends at the largest tick" {
+test "running on changes nothing if the span ends at the largest tick" {
   start = each(Int.min_value(), largest - 1, largest)
   settings = Settings { seed: 1, start, end: largest, channels: [Channel {}, Channel {}] }
   var on = RandomPath.new(Settings { ..settings, runs_on: true }), off = RandomPath.new(settings)

@@ -69,7 +69,7 @@ test "a distant pin with a tiny weight excuses 1e-8 of itself, or twice its pull
   expect RandomPath.new(too_far) fails :unreachable_pin(_)
 }
 
-test "that's 1e-8 of the motion that's called for, which channels nearly in lockstep magnify" {
+test "a forced pin may miss by 1e-8 of the motion that's called for, which close channels magnify" {
   // The second and third channels lean away from the first, and the pins move the fourth by 1000.
   lean = 1e-4
   (near, across) = (1.0 - lean * lean / 2.0, 1.0 - 2.0 * lean * lean)
@@ -118,7 +118,7 @@ test "channels are in lockstep if they explain all but 1e-9 of the variance" {
   expect not loose.value(50, 0).is_near(loose.value(50, 1), 1e-6)
 }
 
-test "so is a mix of two channels, whether it comes before them or after" {
+test "a channel is a mix of two that explain all but 1e-9 of its variance, wherever it's listed" {
   (edge, place) = (each(inside, outside), each(0..3))
   weight = ((1.0 - edge * 1e-9) / 2.0).sqrt()
   mix = List.filled_by(3, i => List.filled_by(3, j => {
@@ -150,7 +150,7 @@ test "an unpinned channel can't rescue a pin if it's under 1e-9 of that channel'
   expect path.value(100, 3).is_near(0.01 / real, 1e-9)
 }
 
-test "such a pin may miss by ten of the standard deviations that its channel has left" {
+test "a forced pin may miss by ten of the standard deviations that its channel has left" {
   share = each(5e-10, 3e-5)
   limit = each(10.0, -10.0) * share * 10.0
   expect RandomPath.new(nearly_mixed(share, inside * limit)) succeeds
@@ -187,13 +187,13 @@ fn short_of_variance(count: Size, miss: F64) -> Settings {
   correlated(all_alike(count, -(1.0 + miss) / F64(count - 1)))
 }
 
-test "with more than ten channels, it may miss by 1e-10 for each" {
+test "a matrix of more than ten channels may miss positive semidefiniteness by 1e-10 for each" {
   (count, limit) = each((3, 5e-10), (10, 5e-10), (11, 11e-10), (40, 40e-10))
   expect RandomPath.new(short_of_variance(count, inside * limit)) succeeds
   expect RandomPath.new(short_of_variance(count, outside * limit)) fails :impossible_correlations
 }
 
-test "that's judged with every factor, including those too weak to be kept" {
+test "a matrix is judged possible with every factor, including those too weak to be kept" {
   // The first channel leaves the others variances of 9e-10, and a covariance of 1.2e-9.
   rho = (1.0 - 9e-10).sqrt()
   between = rho * rho + 1.2e-9
@@ -238,7 +238,7 @@ test "a path that runs on may move by 1e300 from its start to the largest tick" 
   }
 }
 
-test "that movement may take a value past 1e300" {
+test "running on may take a value past 1e300" {
   var path = RandomPath.new(Settings {
     seed: 1,
     end: 0,
