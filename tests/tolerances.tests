@@ -1,8 +1,9 @@
-// Each limit in NOTES.md is tried from just inside and just outside. The numbers are written out
-// here, so that a change to one of the package's constants is noticed.
+// Most limits in NOTES.md are tried from just inside and just outside, and README.md names the
+// rest. The numbers are written out here, so that a change to one of the package's constants is
+// noticed.
 import brownian { Channel, Pin, RandomPath, Settings }
-import ./matrices { all_alike }
-import ./settings { correlated, ending_at, single }
+import ./matrices { all_alike, covariances }
+import ./settings { correlated, ending_at, pins_at, single }
 
 const inside = 0.99
 const outside = 1.01
@@ -40,6 +41,19 @@ test "pins in lockstep may miss by 1e-12 of both channels' numbers" {
   expect RandomPath.new(near) succeeds
   too_far = Settings { ..settings, pins: ending_at([leader, forced + outside * limit]) }
   expect RandomPath.new(too_far) fails :unreachable_pin(_)
+}
+
+test "pins near drifts of 1 and 2 in lockstep may miss by about 6,700 at tick 2^50" {
+  (tick, limit) = (1 << 50, each(6755.0, -6755.0))
+  settings = Settings {
+    ..correlated(all_alike(2, 1.0), end: tick),
+    channels: [Channel { drift: 1.0 }, Channel { drift: 2.0 }],
+  }
+
+  near = pins_at(tick, [F64(tick), 2.0 * F64(tick) + inside * limit])
+  expect RandomPath.new(Settings { ..settings, pins: near }) succeeds
+  too_far = pins_at(tick, [F64(tick), 2.0 * F64(tick) + outside * limit])
+  expect RandomPath.new(Settings { ..settings, pins: too_far }) fails :unreachable_pin(_)
 }
 
 test "a pin on a mix of channels may miss by 1e-12 of each one's share, and 1e-8 of each pin" {
@@ -101,6 +115,47 @@ test "a distant pin excuses nothing between two channels whose correlation is ex
   expect RandomPath.new(correlated(twins, ending_at([0.0, 1e15, 1e-9]))) fails :unreachable_pin(_)
 }
 
+// Channel 3 moves by 0.6 of channel 1's move plus 0.8 of channel 2's. Channel 0 is another mix of
+// those two, and is met first, so its rounding could excuse a conflict among the rest.
+fn beside_bystander(origins: [F64], moves: [F64]) -> Settings {
+  matrix = covariances([[0.6, -0.8], [1.0, 0.0], [0.0, 1.0], [0.6, 0.8]])
+  ends = List.filled_by(4, channel => origins[channel] + moves[channel])
+  correlated(matrix, pins_at(0, origins) + ending_at(ends))
+}
+
+test "beside a large pin, the others may miss by 1e-7 of the motion that they call for" {
+  (origins, limit) = ([1e14, 0.0, 0.0, 0.0], each(1e-7, -1e-7) * (10.0 + 10.0))
+  near = beside_bystander(origins, [-2.0, 10.0, 10.0, 14.0 + inside * limit])
+  expect RandomPath.new(near) succeeds
+  too_far = beside_bystander(origins, [-2.0, 10.0, 10.0, 14.0 + outside * limit])
+  expect RandomPath.new(too_far) fails :unreachable_pin(_)
+}
+
+test "pins are judged without one that could excuse four times as much as any of them" {
+  // The last three allow a miss of 4.8 among themselves, and all four allow 12.4.
+  moves = [0.0, 0.0, 0.0, 8.0]
+  alike = beside_bystander([inside * 4e12, 1e12, 1e12, 1e12], moves)
+  expect RandomPath.new(alike) succeeds
+  larger = beside_bystander([outside * 4e12, 1e12, 1e12, 1e12], moves)
+  expect RandomPath.new(larger) fails :unreachable_pin(_)
+}
+
+test "if a forced pin holds more than ten shares of another, that one is judged in its place" {
+  (share, judged) = each((inside * 10.0, 3), (outside * 10.0, 1))
+
+  // Channel 3 holds 1 / 0.28 shares of channel 2, each of which holds 0.96 / lean of channel 1.
+  lean = 0.96 / 0.28 / share
+  chain = covariances([
+    [1.0, 0.0, 0.0],
+    [(1.0 - lean * lean).sqrt(), lean, 0.0],
+    [0.0, 0.96, 0.28],
+    [0.0, 0.0, 1.0],
+  ])
+
+  stray = correlated(chain, ending_at([0.0, 0.0, 0.0, 1.0]))
+  expect RandomPath.new(stray) fails :unreachable_pin(pin) and pin.channel == judged
+}
+
 // Two channels that explain all but this share of each other's variance.
 fn nearly_locked(unexplained: F64, take pins: List<Pin> = []) -> Settings {
   rho = (1.0 - unexplained).sqrt()
@@ -155,6 +210,26 @@ test "a forced pin may miss by ten of the standard deviations that its channel h
   limit = each(10.0, -10.0) * share * 10.0
   expect RandomPath.new(nearly_mixed(share, inside * limit)) succeeds
   expect RandomPath.new(nearly_mixed(share, outside * limit)) fails :unreachable_pin(_)
+}
+
+test "a variance that was lost gives a forced pin no allowance" {
+  // The gap between these two would have a standard deviation of 28.
+  tick = 1_000_000_000_000
+  apart = correlated(all_alike(2, 0.9999999996), pins_at(tick, [0.0, 0.001]), end: tick)
+  expect RandomPath.new(apart) fails :unreachable_pin(_)
+}
+
+test "beside a leap, a channel is exactly a mix of pinned ones if it's within 1e-8 of that" {
+  (edge, gap, leap) = (each(inside, outside), 1 << 40, 1e6)
+  pins = pins_at(gap, [0.0, 0.0]) + [Pin { tick: gap + 1, channel: 2, value: leap }]
+
+  // The latest pins count first, so it's channel 1 that's measured, as a mix of channels 2 and 0.
+  share = 0.8 * edge * 1e-8
+  var path = RandomPath.new(Settings { ..nearly_mixed(share), end: gap + 1, pins })
+
+  // A share that's real puts some of the leap down to the unpinned channel, and moves it by 9e9.
+  expected = if edge == inside { 0.0 } else { share * F64(gap) * leap }
+  expect path.value(gap, 3).is_near(expected, 5.0 * F64(gap).sqrt())
 }
 
 test "a path's own values can pin it, however little the other pins leave of a channel" (
