@@ -1,8 +1,14 @@
 # brownian
 
-A Brownian path that you can query at any ticks, in any order. When an adaptive simulation retries a step at a finer resolution, it sees the same random motion as before. The path is never stored: each query works out only the midpoints that lead to its tick, so a span can cover every 64-bit integer.
+This package gives you a random Brownian path that you can query at any ticks, in any order. A tick is a whole-number time, in whatever unit you choose.
 
-Add the package to your project with `stet add DIR you/brownian`, where DIR is this folder.
+It's meant for adaptive simulations. When a solver retries a step at a finer resolution, it has to see the same random motion as before, and here it always does. The path is never stored. Each query works out only the midpoints that lead to its tick, so a span can cover every 64-bit integer.
+
+A path can have several correlated *channels*, such as two prices, and *pins*, which are values that it must pass through. You can also ask for the chance that it crossed a threshold, and search for its peak or for the first tick at which it reaches a level.
+
+## Getting started
+
+Add the package to your project with `stet add DIR you/brownian`, where DIR is this folder. That prints [a warning](#the-warning-from-stet-add), which you don't need to act on. Then put this in src/main.stet, and run it with `stet run`.
 
 ```stet
 import you/brownian { Channel, Limit, Pin, RandomPath, Settings }
@@ -23,20 +29,25 @@ fn main() {
   Console.print("Chance of touching 20: {path.crossing_chance(0, 1000, 20.0).to_fixed(3)}")
 
   if path.first_hit(0, path.end, [Limit.at_or_above(20.0)]) is some(hit) {
-    Console.print("It first reaches 20 at tick {hit.tick}, with {hit.value}")
+    Console.print("It first reaches 20 at tick {hit.tick}, with {hit.value.to_fixed(3)}")
   }
 
-  corridor = [Limit.at_or_above(50.0, channel: 1), Limit.at_or_below(-50.0, channel: 1)]
-  if path.first_hit(0, path.end, corridor) is some(hit) {
-    Console.print("Channel 1 reaches {corridor[hit.position].level} first, at tick {hit.tick}")
-  }
-
-  (peak, trough) = (path.highest(0, 1000), path.lowest(0, 1000))
-  Console.print("Highest: {peak.value} at {peak.tick}. Lowest: {trough.value} at {trough.tick}")
+  peak = path.highest(0, 1000)
+  Console.print("Up to the pin, it peaks at tick {peak.tick}, with {peak.value.to_fixed(3)}")
 }
 ```
 
-demo/main.stet is a longer program, which finds the second in a year when a price first reaches a limit, and its peak.
+It prints these lines:
+
+```text
+12 = 3.350 + 8.650
+Both channels at tick 500: [3.3497126580728853, 35.49334480135154]
+Chance of touching 20: 0.278
+It first reaches 20 at tick 8714, with 20.083
+Up to the pin, it peaks at tick 973, with 12.952
+```
+
+Queries update the path's cache, so keep the path in a `var`, and give each task its own copy. demo/main.stet is a longer program, which finds the second in a year when a price first reaches a limit.
 
 ## Settings
 
@@ -49,9 +60,9 @@ demo/main.stet is a longer program, which finds the second in a year when a pric
 | `pins` | None | Each gives one channel's value at one tick. A channel starts at 0 unless it's pinned at `start`. |
 | `runs_on` | `false` | Lets queries go past `end`, up to the largest tick, 2^63 - 1. See [Running on](#running-on). |
 
-The path is conditioned on its pins, so a pin also pulls on the channels that are correlated with its own. Pins conflict if two give a channel different values at one tick, if one takes a channel with no volatility off its line, or if they pull perfectly correlated channels apart.
+The path is conditioned on its pins, so a pin also pulls on the channels that are correlated with its own.
 
-A matrix can't show whether a tiny variance is real or is rounding. So a channel is determined by others if they explain all but 1e-9 of its variance, and a real variance under 1e-9 is lost. A pin that other pins force may miss by 1e-8 of the random motion that they call for, or by about 1e-12 if the correlation is exactly 1 or -1. Drift that cancels out between the channels excuses only its own rounding, and a large number on a channel that has no part in a conflict doesn't excuse it. For those limits to cover the rounding, give a singular matrix to ten decimals, or more if a factor is very weak. NOTES.md has the exact limits.
+Pins that conflict are refused. That happens if two give a channel different values at one tick, or if a *forced* pin isn't where it has to be. A pin is forced if its channel has no volatility, or if the other channels that are pinned at its tick determine it, as they do when two are perfectly correlated, or *in lockstep*.
 
 ## Calls
 
@@ -68,23 +79,29 @@ A matrix can't show whether a tiny variance is real or is rounding. So a channel
 | `splits()` | Counts the midpoints that have been worked out, which helps to choose `cache_size`. |
 | `start`, `end`, `channel_count()` | Describe the path. |
 
-A query fails with a `QueryError` for a tick outside the span, a channel that doesn't exist or a NaN threshold or level. With `runs_on`, the only ticks refused are those before the start. Queries update the cache, so keep the path in a `var`, and give each task its own copy.
-
-Values are F64s, so an increment is only precise to about 16 digits of the values at its ends. A pin may cancel a drift or an earlier value of up to 1e20 volatilities, whichever channels are pinned at its tick, and the motion beside it keeps its detail. It may cancel one of any size if its channel is independent, or if all the correlated channels are pinned at that tick. If only some are, those channels' values, including the pinned ones' at other ticks, are only precise to about 32 digits of what was cancelled. That starts to show at about 1e28 volatilities, or sooner if channels are nearly in lockstep.
-
-A pin may leap by up to 1e15 volatilities, after any gap and with any matrix. If rounding would then misplace a correlated channel, the path is drawn again with up to 48 digits, which takes longer to set up. What's left is about 1e-4 of a standard deviation, or at most about 0.05 of one for a step that's too small to call a leap or that parts channels which are nearly in lockstep. In a singular matrix, a channel follows a leap only as exactly as the matrix is given.
-
-**Known limits.** Beyond 1e15 volatilities, a leap after the longest gap starts to misplace an unpinned channel at about 1e36, or at about 1e27 if channels are nearly in lockstep. Several smaller leaps can do that too, if each is on a channel that's a mix of others, and those mixes overlap and very nearly coincide.
-
-With one channel and 2^40 ticks, a random tick takes about 4 µs, and each increment of a sweep about 0.5 µs. A million pins take about 3 s to set up, or a few times as long if the path has numbers beyond 1e11 volatilities or has to be drawn again for a leap. The package is meant for several channels rather than thousands: a split's work grows with the square of their number, and each pinned tick's setup with the cube.
+A query fails with a `QueryError` for a tick outside the span, a channel that doesn't exist or a NaN threshold or level. With `runs_on`, the only ticks refused are those before the start.
 
 ## Searches
 
-`first_hit`, `highest` and `lowest` go from `from` to `to` and include both. If `to` is the earlier they go backward, so `first_hit` then finds the latest tick. Each gives exactly what reading every tick in turn would. No split moves a factor by more than 8.6 standard deviations, so a search can skip the stretches where an answer is impossible, and it skips no others.
+`first_hit`, `highest` and `lowest` go from `from` to `to` and include both. If `to` is the earlier they go backward, so `first_hit` then finds the latest tick. Each gives exactly what reading every tick in turn would, but skips the stretches where an answer is impossible. To find when the path leaves a corridor, give `first_hit` a limit on each side.
 
 **Only values at whole ticks count.** Brownian motion can touch a level between two ticks and be back by the second. A search doesn't see that, and `crossing_chance` does allow for it. So the chance may be well above 0 where `first_hit` finds nothing, and the motion's true peak is a little above `highest`. Search for a barrier that's checked at each tick, and use the chance for one that's watched all the time.
 
-The work varies with the seed. These are averages over 200 seeds, with one channel, no pins and the cache off. A cache makes little difference.
+## Running on
+
+Use `runs_on` when you can't tell how long a run will need, when you want to carry on a run that you've already made, or when a solver's last step may overshoot. A later `end` gives another path altogether, and `runs_on` changes no answer within the span. Choose a later `end` if you need pins out there, and leave `runs_on` off if a tick past the end would be a mistake.
+
+Each channel goes on from its value at the end, pinned or not, with the same drift, volatility and correlations. The values there don't depend on how far you've asked, or in what order. `path.end` is still the end that you gave, and a pin past it is still refused. A crossing chance that passes the end takes it as given only if it's pinned.
+
+A channel with no volatility can serve as a clock. Past the end it's exactly on its line, as long as its drift, its starting value and its values so far are whole numbers of at most 1e15 in size, and none of its pins is off the line.
+
+## Speed
+
+Work is counted in *splits*, each of which works out one midpoint. A value takes at most 64. With one channel and 2^40 ticks, a random tick takes about 4 µs, and each increment of a sweep about 0.5 µs. A tick past the end costs what it would if the span reached the largest tick.
+
+A million pins take about 3 s to set up. Setup takes a few times as long if the path has numbers beyond 1e11 volatilities, or a pin so abrupt that rounding would misplace another channel, since it then works with 32 or 48 digits.
+
+A search's work varies with the seed. These are averages over 200 seeds, with one channel, no pins and the cache off. A cache makes little difference.
 
 | Ticks | `highest` or `lowest` | A limit halfway to the peak | A limit that's just missed |
 |-|-|-|-|
@@ -94,22 +111,36 @@ The work varies with the seed. These are averages over 200 seeds, with one chann
 
 The worst of those searches took 42,300 splits. If there's no volatility, or it's all lost in rounding, one takes under 200. Correlated channels add work: on 2^64 ticks, the last of eight took about 110,000 splits and 30 ms. So does each pinned tick in the interval: with a million pins at one level, a search took about 50 splits for each, or 12 s in all. `first_hit` doesn't go through the pins past its answer. Each of its limits adds a little time to every split.
 
-## Running on
+## Limits
 
-Use `runs_on` when you can't tell how long a run will need, when you want to carry on a run that you've already made, or when a solver's last step may overshoot. A later `end` gives another path altogether, and `runs_on` changes no answer within the span. Choose a later `end` if you need pins out there, and leave `runs_on` off if a tick past the end would be a mistake.
+Most of these need an extreme number, a nearly singular matrix or many channels. Apart from the refusals, none gives a warning.
 
-```stet
-var path = RandomPath.new(Settings { seed: 7, end: 1000, runs_on: true })
-exit = path.first_hit(0, Int.max_value(), [Limit.at_or_above(13.0), Limit.at_or_below(-40.0)])
-```
+**Many channels**
+- The package is meant for several channels rather than thousands. A split's work grows with the square of their number, and each pinned tick's setup with the cube.
+- Independent channels pay that cubic cost too. With 20 pins each at random ticks, 100 of them take about 5 s to set up.
 
-Each channel goes on from its value at the end, pinned or not, with the same drift, volatility and correlations. The values there don't depend on how far you've asked, or in what order. `path.end` is still the end that you gave, and a pin past it is still refused. A crossing chance that passes the end takes it as given only if it's pinned.
+**Singular and nearly singular matrices**
+- A matrix can't show whether a tiny variance is real or is rounding. So a channel is determined by others if they explain all but 1e-9 of its variance, and a real variance under that is lost, in any order of the channels. A channel that holds two shares of that one may lose four times as much.
+- True samples of a smooth curve may be refused as pins, because of that lost variance. With eight channels and correlations of `exp(-((i - j) / 10)^2)`, 98 of 100 were.
+- Give a singular matrix to ten decimals, or to more if part of its motion is very weak. Otherwise its rounding may get pins that agree refused.
 
-A channel with no volatility can serve as a clock. Past the end it's exactly on its line, as long as its drift, its starting value and its values so far are whole numbers of at most 1e15 in size, and none of its pins is off the line.
+**Forced pins**
+- To allow for rounding, a forced pin may miss by 1e-12 of the numbers involved. Unless the correlation is exactly 1 or -1, it may also miss by 1e-8 of the random motion that the other pins call for. Beside large numbers, that can be many ticks' motion. NOTES.md has the exact allowance, and says what the path does after such a miss.
+- A forced pin tells an unpinned channel nothing. Of two pins in lockstep, the order of the channels may decide which counts.
 
-A channel's movement, which is its drift plus one standard deviation, may be at most 1e300. With `runs_on` that counts from the start to the largest tick, so from tick 0 a drift beyond about 1e281, or a volatility beyond about 3.3e290, is refused as `too_large`.
+**Large numbers**
+- Values are F64s, so an increment is only precise to about 16 digits of the values at its ends. Far along a drift, a single step may be lost altogether.
+- A pin may cancel a drift or an earlier value of up to 1e20 volatilities, and the motion beside it keeps its detail. It may cancel one of any size if its channel is independent, or if all the correlated channels are pinned at its tick. If only some are, those channels' values, including the pinned ones' at other ticks, are only precise to about 32 digits of what was cancelled. That starts to show at about 1e28 volatilities, or sooner if channels are nearly in lockstep.
+- Settings are refused as `too_large` if a pin, a value that's drawn during setup or a channel's movement exceeds 1e300, or if a pin is that many volatilities from its channel's trend. A channel's movement is its drift plus one standard deviation, over the span.
+- With `runs_on`, that movement counts from the start to the largest tick. So from tick 0, a drift beyond about 1e281 or a volatility beyond about 3.3e290 is refused. The values past the end may pass 1e300, and are still finite.
 
-A tick past the end costs what it would if the span reached the largest tick, which is at most 64 splits. Queries within the span take no more splits than before.
+**Leaps**
+
+A leap is a step between pinned ticks of more than ten standard deviations. A pin may leap by up to 1e15 volatilities, after any gap and with any matrix.
+- Rounding may misplace a correlated channel by about 1e-4 of a standard deviation. That can reach about 0.05 for a step that's too small to call a leap, or that parts channels which are nearly in lockstep.
+- In a singular matrix, a channel follows a leap only as exactly as the matrix is given.
+- After the longest gap, a larger leap starts to misplace an unpinned channel at about 1e36 volatilities, or at about 1e27 if channels are nearly in lockstep.
+- Several smaller leaps can do that too, if each is on a channel that's a mix of others, and those mixes overlap and very nearly coincide.
 
 ## What's proved
 
@@ -153,8 +184,15 @@ The "numbers involved" are the pins, their channels' starting values, and the dr
 
 proved.stet has the rules about several calls, and src/harm.stet says exactly which misses are refused.
 
+### The warning from `stet add`
+
+`stet add` says that the package "has 1 unproved guard that could panic and 2 loops that may not terminate", and that "its claims may rule those out". They do. All three are covered by the proof that no call panics or runs forever. To repeat that proof yourself, run `stet prove` in this folder.
+
+The guard tests that two rows of a matrix have the same size, in `align` in src/alignment.stet. The loops are the searches in src/hits.stet and src/extremes.stet.
+
 ## What's only tested
 
+Tests check the following, and no proof does.
 - The distribution: drift, volatility, correlation and independent increments at every zoom, and pinned paths against textbook Gaussian conditioning.
 - That past the end the motion has that same distribution, and goes on with no jump.
 - That a channel with no volatility is exactly on a line of whole numbers past the end.
@@ -167,8 +205,16 @@ proved.stet has the rules about several calls, and src/harm.stet says exactly wh
 - That a forced pin's channel doesn't jump by what the pin was allowed to miss.
 - That a nearly singular matrix keeps its variances and correlations, and accepts possible pins, in any order of its channels.
 - That possible matrices are accepted, even when they're large and rounded to ten decimals, and impossible ones refused.
-- Each tolerance and size limit in NOTES.md, from 1% inside and 1% outside.
 - That a query's real time hardly grows with the pins, the span or the cache, and that `splits()` misses no split.
 - The bound that searches rely on, for the largest random numbers, for motion that's partly lost in rounding, and by comparing searches with reading every tick.
-- That a search averages under 50,000 splits on 2^40 ticks and under 100,000 on the widest span, and that pins past a hit add no work.
+- That with one channel and no pins, a search averages under 50,000 splits on 2^40 ticks and under 100,000 on the widest span, and that pins past a hit add no work.
 - That no answer is a NaN or an infinity.
+- That some saved seeds keep their exact answers, and some refusals their exact words.
+- The tolerances in NOTES.md, the variance of 1e-9 and the limit of 1e300, from 1% inside and 1% outside, apart from those below.
+
+These limits aren't tested as closely as 1%, so a small change to one might not be noticed:
+- The 1e-14 that a pin excuses when a correlation is exactly 1 or -1.
+- The 1e-9 and the 1e-4 that decide whether a large pin has a part in a conflict.
+- The 1e-4 of a tick's motion beyond which a channel bends to meet a forced pin.
+- The two shares that a channel may hold of one whose variance is lost.
+- The 1e11 volatilities beyond which setup takes more digits, and the figures for cancelled numbers and for leaps under [Limits](#limits).

@@ -279,7 +279,7 @@ test "a matrix is judged possible with every factor, including those too weak to
   ])) succeeds
 }
 
-// Each of these takes one of the numbers that NOTES.md limits to 1e300, and none of the others.
+// Each of these takes one of the numbers that README.md limits to 1e300, and none of the others.
 fn reaching(size: F64) -> List<Settings> {
   half = size / 2.0
   [
