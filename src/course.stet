@@ -1,4 +1,4 @@
-// The lines that a path with large numbers measures its anchors' random motion from. An anchor is
+// The lines that a drawing in finer numbers measures its anchors' random motion from. An anchor is
 // only as precise as its distance from them, so they go through the pins wherever they can.
 //
 // A line may only bend at a knot, which is a pin that leaves no correlated channel unpinned at its
@@ -40,7 +40,7 @@ pub fn Course.through_pins(plan: Plan) -> Course {
   correlated = plan.correlated_channels()
   places = Set.of(plan.pins.map(pin => (pin.tick, pin.channel)))
   var course = Course.straight(plan)
-  for pin in plan.pins {
+  for pin in plan.pins.sorted_by(pin => pin.tick) {
     if correlated.has(pin.channel) {
       if not correlated.all(channel => places.has((pin.tick, channel))) { continue }
       course.shared_ticks.add(pin.tick)

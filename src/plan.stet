@@ -12,8 +12,7 @@ pub type Plan {
   pub readonly seed: u64,
   pub readonly trend: read Trend,
   correlation: [List<F64>]?,
-  // These are sorted by tick, and then by channel.
-  pub readonly pins: List<Pin>,
+  pub readonly pins: [Pin],
   // There's one for each anchor after the start.
   pub readonly pinnings: List<Pinning>,
   // The same pinnings, as constraints for a drawing in F64s.
@@ -62,7 +61,7 @@ pub fn Plan.new(settings: Settings, trend: Trend, motion: Motion, ticks: [Int]) 
     seed: settings.seed,
     trend,
     correlation: settings.correlation,
-    pins: sorted,
+    pins: settings.pins,
     pinnings,
     stops,
   }
