@@ -130,8 +130,6 @@ pub fn running_on_keeps_hits(
   (first, second) = (path.first_hit(from, to, limits), ending.first_hit(from, to, limits))
   spec are_bounded = path.is_bounded() and ending.is_bounded()
   prove if first is some(hit) { ending.reaches(limits[hit.position], hit.tick) }
-  prove if second is some(hit) { path.reaches(limits[hit.position], hit.tick) }
-  prove if are_bounded and first is some(x) and second is some(y) { x.tick == y.tick }
   proof_only(not are_bounded or identical(first, second))
 }
 

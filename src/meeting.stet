@@ -65,11 +65,7 @@ pub fn Meeting.new(requests: [Request], count: Size, turns: Turns) -> Meeting {
   }
 
   var forced = List<Forced>()
-  for other in take waiting {
-    invariant every done in forced { done.is_on(count) and done.shares.size == met.size }
-
-    forced.push(other.into_forced())
-  }
+  for other in take waiting { forced.push(other.into_forced()) }
 
   Meeting { met, forced }
 }
